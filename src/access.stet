@@ -1,0 +1,65 @@
+// Who is calling, and which rows they may reach. A statement takes each table from one of these
+// functions, and the library adds the owner's condition, so a handler can't forget it.
+
+import json { Json }
+import keys
+import sql { Row }
+import server/auth
+import server/http { MaybeStaff, Staff }
+import server/tables
+
+// ## Callers
+// A handler that takes a Staff is for supervising lawyers. One that takes a MaybeStaff is for
+// caseworkers too.
+
+// In order of rank, since the library knows a role by its number.
+pub type Role = caseworker | lawyer
+pub Role is Json
+pub Role is Row
+
+// The first migration adds this account, which has a lawyer's role.
+const admin_id: Str = "1"
+
+data TokenOwner is Row { id: Int, role: Role }
+
+// The admin's token is a setting. Every other is stored, as its hash.
+pub fn sign_in(request: http.SignInRequest, admin_token: keys.Key) -> auth.SignIn<Text> {
+  proof = auth.verify_key("ADMIN_TOKEN", request.bearer(), admin_token) catch e {
+    return auth.key_unavailable(e)
+  }
+
+  if proof is not none {
+    return auth.by_proof_lookup(proof, _ => :found(copy admin_id, Int(Role.lawyer)))
+  }
+
+  auth.by_hash(request.bearer(), hash => {
+    owner = Accounts.whole().find_by_token<TokenOwner>("token_hash", hash) else return :unknown
+    :found("{owner.id}", Int(owner.role))
+  })
+}
+
+// ## Tables
+
+pub type Accounts {}
+
+Accounts is tables.OfMember {
+  name = "account"
+  member_column = "id"
+}
+
+pub type Clients {}
+Clients is tables.Shared { name = "client" }
+
+pub fn accounts_for_staff(staff: Staff<Text>) -> sql.Writable<Accounts, sql.Everyone> {
+  Accounts.whole().for_staff(staff)
+}
+
+pub fn account_id(user: MaybeStaff<Text>) -> Int {
+  user.caller.id.to_int() else panic("sign_in names each caller by their account's number")
+}
+
+// A lawyer reaches every client, and a caseworker only their own.
+pub fn clients(user: MaybeStaff<Text>) -> sql.Writable<Clients, sql.Everyone> {
+  if user.staff is not none { return Clients.rows() }
+  Clients.rows().restrict_to("caseworker_id = {account_id(user)}")
+}

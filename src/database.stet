@@ -1,0 +1,35 @@
+// The tables.
+import server/db
+import server/idempotency_sql
+
+pub type Migrations {}
+
+// At startup the server runs any of these that it hasn't run before. To change a table, add a step
+// at the end, and never edit one that has run.
+pub Migrations is db.Schema {
+  steps = [
+    db.app_id("101fc2f9c6be5cc9"),
+    idempotency_sql.create_table,
+    db.step(
+      "create_account",
+      """
+        create table account (
+          id bigserial primary key,
+          name text not null,
+          role text not null check (role in ('caseworker', 'lawyer')),
+          token_hash bytea unique);
+        insert into account (name, role) values ('admin', 'lawyer')
+        """,
+    ),
+    db.step(
+      "create_client",
+      """
+        create table client (
+          id bigserial primary key,
+          name text not null,
+          caseworker_id bigint not null references account);
+        create index client_by_caseworker on client (caseworker_id, id)
+        """,
+    ),
+  ]
+}
