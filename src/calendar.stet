@@ -1,0 +1,43 @@
+// Months, and spans of them. A month is a number, so that it can index a list with an entry for
+// each.
+import time { YearMonth }
+
+const first_year = 1950
+pub const month_count = 1800  // from 1950-01 through 2099-12
+
+pub type Month = Int where 0 <= it < month_count
+
+pub fn month_of(date: YearMonth) -> Month? {
+  Month.of((Int(date.year) - first_year) * 12 + Int(date.month) - 1)
+}
+
+pub fn year_month(month: Month) -> YearMonth {
+  YearMonth { year: first_year + month / 12, month: month % 12 + 1 }
+}
+
+// Both ends are included. It's written 2024-01/2024-06, or 2024-03 if it's a single month.
+pub data Span { first: Month, last: Month } where first <= last
+
+pub fn Span.covers(self, month: Int) -> Bool { @first <= month <= @last }
+
+pub fn Span.contains(self, other: Span) -> Bool { @first <= other.first and other.last <= @last }
+
+pub fn Span.overlaps(self, other: Span) -> Bool { @first <= other.last and other.first <= @last }
+
+pub Span is Shown {
+  fn text(self) -> Text {
+    if @first == @last { return "{year_month(@first)}" }
+    "{year_month(@first)}/{year_month(@last)}"
+  }
+}
+
+pub Span is FromText {
+  misfit = "must be a month such as 2024-03 or a span such as 2024-01/2024-06, from 1950 to 2099"
+
+  fn read(text: Str) -> Span? {
+    (start, end) = text.cut('/')
+    first = try month_of(try YearMonth.parse(start))
+    last = try month_of(try YearMonth.parse(end else start))
+    if first <= last { Span { first, last } } else { none }
+  }
+}
