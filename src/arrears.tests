@@ -1,0 +1,60 @@
+import ./examples { credit, dues }
+import ./model
+
+fn ranges(arrears: Arrears, count: Int) -> List<(Int, Int)> {
+  List.filled_by(count, month => (arrears.least_owed(month), arrears.most_owed(month)))
+}
+
+test "a lump sum can leave money owed, with no one month certainly underpaid" {
+  arrears = Arrears(dues([800, 800, 800]), [credit(0, 2, 2000)])
+  expect arrears.outstanding == 400
+  expect ranges(arrears, 3) == [(0, 400), (0, 400), (0, 400)]
+  expect not arrears.is_certainly_underpaid(each(0..3))
+}
+
+test "a month is certainly underpaid if all that covers it is a cent too little" {
+  arrears = Arrears(dues([800, 799]), [credit(0, 1, 799)])
+  expect ranges(arrears, 2) == [(1, 800), (0, 799)]
+  expect arrears.is_certainly_underpaid(0) and not arrears.is_certainly_underpaid(1)
+}
+
+test "overlapping notices can settle a month that neither names alone" {
+  arrears = Arrears(dues([100, 100, 100]), [credit(0, 1, 200), credit(1, 2, 60)])
+  expect ranges(arrears, 3) == [(0, 0), (0, 0), (40, 40)]
+}
+
+test "an overpayment is unapplied, and offsets no other month" {
+  arrears = Arrears(dues([100, 100]), [credit(0, 0, 250), credit(5, 9, 7)])
+  expect arrears.outstanding == 100 and arrears.unapplied() == 157
+  expect ranges(arrears, 2) == [(0, 0), (100, 100)]
+}
+
+fn expect_same_as_model(awards: [Int], payments: [model.Payment]) {
+  outcomes = model.outcomes(awards, payments)
+  credits = payments.map(payment => credit(payment.first(), payment.last(), payment.cents))
+  arrears = Arrears(dues(awards.map(cents => Cents(cents))), credits)
+
+  expect arrears.outstanding == outcomes[0].sum()
+  for month in 0..model.months {
+    left = outcomes.map(outcome => outcome[month])
+    expect arrears.least_owed(month) == left.min()
+    expect arrears.most_owed(month) == left.max()
+    expect arrears.is_certainly_underpaid(month) == not left.has(0)
+    expect arrears.may_be_short[month] == left.any(cents => cents > 0)
+  }
+}
+
+test "the amounts are those found by trying every division" (
+  awards: [model.Few; model.months],
+  payments: [model.Payment; 4],
+) {
+  expect_same_as_model(awards.map(cents => Int(cents)), payments)
+}
+
+test "so are those of evenly drawn cases" {
+  set_time_limit(120s)
+  for seed in 0..1000 {
+    (awards, payments) = model.random_case(seed)
+    expect_same_as_model(awards, payments)
+  }
+}
