@@ -1,10 +1,12 @@
 // Who is calling, and which rows they may reach. A statement takes each table from one of these
 // functions, and the library adds the owner's condition, so a handler can't forget it.
 
+import error
 import json { Json }
 import keys
 import sql { Row }
 import server/auth
+import server/db { Tx }
 import server/http { MaybeStaff, Staff }
 import server/tables
 
@@ -62,4 +64,18 @@ pub fn account_id(user: MaybeStaff<Text>) -> Int {
 pub fn clients(user: MaybeStaff<Text>) -> sql.Writable<Clients, sql.Everyone> {
   if user.staff is not none { return Clients.rows() }
   Clients.rows().restrict_to("caseworker_id = {account_id(user)}")
+}
+
+pub fn all_clients(_lawyer: Staff<Text>) -> sql.Writable<Clients, sql.Everyone> { Clients.rows() }
+
+// ## A client's file
+
+pub data Client is Json, Row { id: Int, name: Text, caseworker_id: Int }
+
+// Only `open_file` makes one, so whoever holds it may work on this client.
+pub type File { pub readonly client: Client, pub readonly opened_by: Int }
+
+// Another caseworker's client gets 404, as if they didn't exist.
+pub fn open_file(edit tx: Tx, user: MaybeStaff<Text>, id: Int) -> File {
+  File { client: error.found(tx.find<Client>(clients(user), id)), opened_by: account_id(user) }
 }

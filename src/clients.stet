@@ -1,13 +1,19 @@
 // The clinic's clients. Each is assigned to one caseworker.
+import error
 import json { Json }
-import server/db { Tx }
-import server/http { Created, MaybeStaff }
+import server/db { Page, Tx }
+import server/http { Created, MaybeStaff, Staff }
 import server/row
 import server/verbs { Verbs }
-import ./access
-import ./fields { Added, Label }
+import ./access { Client }
+import ./fields { Added, Label, Paging }
 
-pub fn add_routes(edit router: http.Router<Text>) { router.change("POST /clients", add_client) }
+pub fn add_routes(edit router: http.Router<Text>) {
+  router.change("POST /clients", add_client)
+  router.read("GET /clients", list_clients)
+  router.query("GET /clients/:id", show_client)
+  router.change("PUT /clients/:id/caseworker", reassign)
+}
 
 data NewClient is Json { name: Label }
 
@@ -16,4 +22,23 @@ fn add_client(user: MaybeStaff<Text>, edit tx: Tx, new: NewClient) -> Created<Ad
     insert into {access.clients(user)} (name, caseworker_id)
     values ({new.name}, {access.account_id(user)}) returning id
     """)))
+}
+
+fn list_clients(user: MaybeStaff<Text>, paging: Paging) -> Page<Client> {
+  db.page<Client>(access.clients(user), "id", paging.page())
+}
+
+fn show_client(user: MaybeStaff<Text>, edit tx: Tx, id: Int) -> Client {
+  access.open_file(edit tx, user, id).client
+}
+
+data Assignment is Json { caseworker_id: Int }
+
+fn reassign(lawyer: Staff<Text>, edit tx: Tx, id: Int, new: Assignment) {
+  accounts = access.accounts_for_staff(lawyer)
+  found = tx.one<Int>("select id from {accounts} where id = {new.caseworker_id}")
+  caseworker_id = error.check_field("caseworker_id", found, "isn't an account")
+  tx.must_change(
+    "update {access.all_clients(lawyer)} set caseworker_id = {caseworker_id} where id = {id}"
+  )
 }

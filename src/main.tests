@@ -57,3 +57,30 @@ test "a client is assigned to whoever adds them" {
     expect test_db.rows("select name, caseworker_id from client") == [["Rosa Diaz", "2"]]
   })
 }
+
+test "someone whose token is revoked is shut out" {
+  with_server(() => {
+    ann = add_caseworker("ann")
+    expect admin().get("/accounts").json_at("items.1")
+      == `{"id":2,"name":"ann","role":"caseworker"}`
+    expect ann.get("/accounts").status() == 403
+    expect ann.delete("/accounts/2/token").status() == 403
+    expect admin().delete("/accounts/2/token").status() == 204
+    expect ann.get("/clients").status() == 401
+  })
+}
+
+test "a caseworker sees only their own clients, until a lawyer reassigns one" {
+  with_server(() => {
+    (ann, bo) = (add_caseworker("ann"), add_caseworker("bo"))
+    rosa = add_client(ann)
+    expect ann.get(rosa).text_at("name") == "Rosa Diaz"
+    expect admin().get("/clients").int_at("items.size") == 1
+    expect bo.get("/clients").int_at("items.size") == 0 and bo.get(rosa).status() == 404
+
+    expect bo.put("{rosa}/caseworker", `{"caseworker_id":3}`).status() == 403
+    expect admin().put("{rosa}/caseworker", `{"caseworker_id":9}`).status() == 400
+    expect admin().put("{rosa}/caseworker", `{"caseworker_id":3}`).status() == 204
+    expect bo.get(rosa).status() == 200 and ann.get(rosa).status() == 404
+  })
+}
