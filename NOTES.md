@@ -16,7 +16,9 @@ Each says what the program does until the owner decides.
 5. **What if a notice covers a month that has no award?** Nothing is owed for that month, so the whole
    payment counts toward the notice's other months. That can only make the demand smaller, and the
    statement names such months, since an award may be missing.
-6. **Who may see a client?** Their caseworker, and every supervising lawyer.
+6. **What about an award that runs on into the future?** It's entered up to the current month, and
+   extended by another award later. A month that hasn't begun is refused, since it isn't in arrears.
+7. **Who may see a client?** Their caseworker, and every supervising lawyer.
 
 ## Rules that must always hold
 1. A payment counts only toward the months that its notice covers.

@@ -1,5 +1,5 @@
 // Who is calling, and which rows they may reach. A statement takes each table from one of these
-// functions, and the library adds the owner's condition, so a handler can't forget it.
+// functions, so a handler can't forget whose the rows are.
 
 import error
 import json { Json }
@@ -43,17 +43,21 @@ pub fn sign_in(request: http.SignInRequest, admin_token: keys.Key) -> auth.SignI
 // ## Tables
 
 pub type Accounts {}
-
-Accounts is tables.OfMember {
-  name = "account"
-  member_column = "id"
-}
+Accounts is tables.Shared { name = "account" }
 
 pub type Clients {}
 Clients is tables.Shared { name = "client" }
 
-pub fn accounts_for_staff(staff: Staff<Text>) -> sql.Writable<Accounts, sql.Everyone> {
-  Accounts.whole().for_staff(staff)
+pub type Awards {}
+
+Awards is tables.OfParent {
+  Parent = Clients
+  name = "award"
+  parent_column = "client_id"
+}
+
+pub fn accounts_for_staff(_lawyer: Staff<Text>) -> sql.Writable<Accounts, sql.Everyone> {
+  Accounts.rows()
 }
 
 pub fn account_id(user: MaybeStaff<Text>) -> Int {
@@ -78,4 +82,8 @@ pub type File { pub readonly client: Client, pub readonly opened_by: Int }
 // Another caseworker's client gets 404, as if they didn't exist.
 pub fn open_file(edit tx: Tx, user: MaybeStaff<Text>, id: Int) -> File {
   File { client: error.found(tx.find<Client>(clients(user), id)), opened_by: account_id(user) }
+}
+
+pub fn awards(file: File) -> sql.Writable<Awards> {
+  Awards.under(Clients.rows().as_parents()).writable().under_parent(file.client.id)
 }

@@ -31,5 +31,19 @@ pub Migrations is db.Schema {
         create index client_by_caseworker on client (caseworker_id, id)
         """,
     ),
+    db.step(
+      "create_award",
+      """
+        create table award (
+          id bigserial primary key,
+          client_id bigint not null references client,
+          reference text not null,
+          decided_on date not null,
+          periods jsonb not null,
+          entered_by bigint not null references account,
+          entered_at timestamptz not null default now());
+        create index award_by_client on award (client_id, id)
+        """,
+    ),
   ]
 }

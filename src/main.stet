@@ -12,10 +12,12 @@ import ./access { Role }
 import ./accounts
 import ./clients
 import ./database
+import ./entries
 
 fn add_routes(edit router: http.Router<Text>) {
   accounts.add_routes(edit router)
   clients.add_routes(edit router)
+  entries.add_routes(edit router)
   router.health("/healthz", () => true)
 }
 

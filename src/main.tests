@@ -38,6 +38,11 @@ fn add_client(user: TestClient, name: Str = "Rosa Diaz") -> Text {
   "/clients/{reply.int_at("id")}"
 }
 
+fn award_body(months: Str, monthly: Str, decided_on: Str = "2026-05-10") -> Text {
+  periods = `[{"months":"` + months + `","monthly":` + monthly + `}]`
+  `{"reference":"A-1","decided_on":"` + decided_on + `","periods":` + periods + `}`
+}
+
 test "only lawyers hand out tokens, and a new token ends the last one" {
   with_server(() => {
     (ann, lee) = (add_caseworker("ann"), add_account("lee", "lawyer"))
@@ -82,5 +87,44 @@ test "a caseworker sees only their own clients, until a lawyer reassigns one" {
     expect admin().put("{rosa}/caseworker", `{"caseworker_id":9}`).status() == 400
     expect admin().put("{rosa}/caseworker", `{"caseworker_id":3}`).status() == 204
     expect bo.get(rosa).status() == 200 and ann.get(rosa).status() == 404
+  })
+}
+
+test "an award is listed as it was entered, for that client alone" {
+  with_server(() => {
+    (ann, bo) = (add_caseworker("ann"), add_caseworker("bo"))
+    (rosa, sam) = (add_client(ann), add_client(ann, "Sam Okoro"))
+    body = award_body("2025-01/2025-06", "812.5")
+    expect ann.post("{rosa}/awards", body).status() == 201
+    expect bo.post("{rosa}/awards", body).status() == 404
+
+    listed = ann.get("{rosa}/awards")
+    expect listed.int_at("items.size") == 1 and listed.int_at("items.0.entered_by") == 2
+    expect listed.json_at("items.0.periods") == `[{"months":"2025-01/2025-06","monthly":812.50}]`
+    expect ann.get("{sam}/awards").int_at("items.size") == 0
+    expect bo.get("{rosa}/awards").status() == 404
+  })
+}
+
+// The clock starts on 2027-03-01.
+test "an award that can't be right is refused" {
+  with_server(() => {
+    rosa = add_client(admin())
+    overlapping = `[{"months":"2025-01/2025-03","monthly":1},{"months":"2025-03","monthly":2}]`
+    for body in [
+      award_body("2025-06/2025-01", "800"),
+      award_body("2025-01", "-0.01"),
+      award_body("2025-01", "800.001"),
+      award_body("2025-01", "10000000.01"),
+      award_body("2027-01/2027-04", "800"),
+      award_body("2025-01", "800", decided_on: "2027-03-02"),
+      `{"reference":"A-1","decided_on":"2026-05-10","periods":[]}`,
+      `{"reference":"A-1","decided_on":"2026-05-10","periods":` + overlapping + `}`,
+    ] {
+      expect admin().post("{rosa}/awards", body).status() == 400
+    }
+
+    latest = award_body("2027-01/2027-03", "10000000", decided_on: "2027-03-01")
+    expect admin().post("{rosa}/awards", latest).status() == 201
   })
 }

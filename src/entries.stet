@@ -1,0 +1,58 @@
+// The routes by which a caseworker keeps a client's file.
+import error
+import json { Json }
+import time { Date }
+import server/db { Page, Tx }
+import server/http { Created, MaybeStaff }
+import server/row
+import server/verbs { Verbs }
+import ./access
+import ./award { Award, Periods }
+import ./calendar
+import ./fields { Added, Label, Paging }
+
+pub fn add_routes(edit router: http.Router<Text>) {
+  router.change("POST /clients/:id/awards", add_award)
+  router.query("GET /clients/:id/awards", list_awards)
+}
+
+// The latest date that it is anywhere, since the clinic's time zone isn't known.
+fn today() -> Date { time.date(Clock.now() + 14h) }
+
+// ## Awards
+
+const max_awards = 100  // for each client
+
+data NewAward is Json { reference: Label, decided_on: Date, periods: Periods }
+
+fn add_award(user: MaybeStaff<Text>, edit tx: Tx, id: Int, new: NewAward) -> Created<Added> {
+  file = access.open_file(edit tx, user, id)
+  check_dates(new, today())
+
+  awards = access.awards(file)
+  if row.required(tx.one<Int>("select count(*) from {awards}")) >= max_awards {
+    fail error.conflict("This client has too many awards.", code: "too_many_awards")
+  }
+
+  added = row.required(tx.execute_one<Added>("""
+    insert into {awards} (reference, decided_on, periods, entered_by)
+    values ({new.reference}, {new.decided_on}, {json.AsText(new.periods)}, {file.opened_by})
+    returning id
+    """))
+  Created(added)
+}
+
+// A mistyped year would outrank every real revision, or have us demand money that isn't due yet.
+fn check_dates(new: NewAward, today: Date) {
+  error.check(new.decided_on <= today, "The decision's date is in the future.", code: "future_date")
+  error.check(
+    new.periods.all(period => calendar.year_month(period.months.last) <= today.year_month()),
+    "A month that hasn't begun can't be in arrears.",
+    code: "future_month",
+  )
+}
+
+fn list_awards(user: MaybeStaff<Text>, edit tx: Tx, id: Int, paging: Paging) -> Page<Award> {
+  file = access.open_file(edit tx, user, id)
+  tx.page<Award>(access.awards(file), "id", paging.page())
+}
