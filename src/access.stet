@@ -56,6 +56,14 @@ Awards is tables.OfParent {
   parent_column = "client_id"
 }
 
+pub type Notices {}
+
+Notices is tables.OfParent {
+  Parent = Clients
+  name = "notice"
+  parent_column = "client_id"
+}
+
 pub fn accounts_for_staff(_lawyer: Staff<Text>) -> sql.Writable<Accounts, sql.Everyone> {
   Accounts.rows()
 }
@@ -86,4 +94,8 @@ pub fn open_file(edit tx: Tx, user: MaybeStaff<Text>, id: Int) -> File {
 
 pub fn awards(file: File) -> sql.Writable<Awards> {
   Awards.under(Clients.rows().as_parents()).writable().under_parent(file.client.id)
+}
+
+pub fn notices(file: File) -> sql.Writable<Notices> {
+  Notices.under(Clients.rows().as_parents()).writable().under_parent(file.client.id)
 }

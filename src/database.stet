@@ -45,5 +45,23 @@ pub Migrations is db.Schema {
         create index award_by_client on award (client_id, id)
         """,
     ),
+    db.step(
+      "create_notice",
+      """
+        create table notice (
+          id bigserial primary key,
+          client_id bigint not null references client,
+          reference text not null,
+          reference_key text not null,
+          issued_on date not null,
+          months text not null,
+          paid numeric(10, 2) not null check (paid >= 0),
+          deductions jsonb not null,
+          entered_by bigint not null references account,
+          entered_at timestamptz not null default now());
+        create index notice_by_client on notice (client_id, id);
+        create unique index notice_entered_once on notice (client_id, reference_key)
+        """,
+    ),
   ]
 }

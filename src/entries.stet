@@ -2,18 +2,23 @@
 import error
 import json { Json }
 import time { Date }
+import unicode
 import server/db { Page, Tx }
 import server/http { Created, MaybeStaff }
 import server/row
 import server/verbs { Verbs }
 import ./access
 import ./award { Award, Periods }
-import ./calendar
+import ./calendar { Span }
 import ./fields { Added, Label, Paging }
+import ./money { Amount }
+import ./notice { Deduction, Notice }
 
 pub fn add_routes(edit router: http.Router<Text>) {
   router.change("POST /clients/:id/awards", add_award)
   router.query("GET /clients/:id/awards", list_awards)
+  router.change("POST /clients/:id/notices", add_notice)
+  router.query("GET /clients/:id/notices", list_notices)
 }
 
 // The latest date that it is anywhere, since the clinic's time zone isn't known.
@@ -55,4 +60,47 @@ fn check_dates(new: NewAward, today: Date) {
 fn list_awards(user: MaybeStaff<Text>, edit tx: Tx, id: Int, paging: Paging) -> Page<Award> {
   file = access.open_file(edit tx, user, id)
   tx.page<Award>(access.awards(file), "id", paging.page())
+}
+
+// ## Notices
+
+const max_notices = 2000  // for each client
+
+type Deductions = List<Deduction> where it.size <= 12, "can't be more than 12"
+
+data NewNotice is Json {
+  reference: Label,
+  issued_on: Date,
+  months: Span,
+  paid: Amount,
+  deductions: Deductions = [],
+}
+
+fn add_notice(user: MaybeStaff<Text>, edit tx: Tx, id: Int, new: NewNotice) -> Created<Added> {
+  file = access.open_file(edit tx, user, id)
+  error.check(new.issued_on <= today(), "The notice's date is in the future.", code: "future_date")
+  error.check(
+    notice.are_within(new.deductions, new.months),
+    "A deduction names a month that its notice doesn't cover.",
+    code: "deduction_outside_notice",
+  )
+
+  notices = access.notices(file)
+  if row.required(tx.one<Int>("select count(*) from {notices}")) >= max_notices {
+    fail error.conflict("This client has too many notices.", code: "too_many_notices")
+  }
+
+  added = tx.execute_one<Added>("""
+    insert into {notices} (reference, reference_key, issued_on, months, paid, deductions, entered_by)
+    values ({new.reference}, {unicode.name_key(new.reference)}, {new.issued_on}, {new.months},
+      {new.paid}, {json.AsText(new.deductions)}, {file.opened_by})
+    on conflict (reference_key) do nothing returning id
+    """)
+    else fail error.conflict("That notice has already been entered.", code: "duplicate_notice")
+  Created(added)
+}
+
+fn list_notices(user: MaybeStaff<Text>, edit tx: Tx, id: Int, paging: Paging) -> Page<Notice> {
+  file = access.open_file(edit tx, user, id)
+  tx.page<Notice>(access.notices(file), "id", paging.page())
 }

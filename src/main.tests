@@ -2,6 +2,7 @@
 import json
 import keys { FakeKeys }
 import tasks
+import tasks
 import server/db { Schema }
 import server/scenarios {
   Reply, TestClient, anonymous, as_user, becomes_true, day, kill, start, wait,
@@ -41,6 +42,17 @@ fn add_client(user: TestClient, name: Str = "Rosa Diaz") -> Text {
 fn award_body(months: Str, monthly: Str, decided_on: Str = "2026-05-10") -> Text {
   periods = `[{"months":"` + months + `","monthly":` + monthly + `}]`
   `{"reference":"A-1","decided_on":"` + decided_on + `","periods":` + periods + `}`
+}
+
+fn notice_body(reference: Str, months: Str, paid: Str, deductions: Str = "[]") -> Text {
+  amounts = `"paid":` + paid + `,"deductions":` + deductions
+  `{"reference":"`
+    + reference
+    + `","issued_on":"2026-06-01","months":"`
+    + months
+    + `",`
+    + amounts
+    + `}`
 }
 
 test "only lawyers hand out tokens, and a new token ends the last one" {
@@ -126,5 +138,55 @@ test "an award that can't be right is refused" {
 
     latest = award_body("2027-01/2027-03", "10000000", decided_on: "2027-03-01")
     expect admin().post("{rosa}/awards", latest).status() == 201
+  })
+}
+
+test "a notice is listed as it was entered, for that client alone" {
+  with_server(() => {
+    (ann, bo) = (add_caseworker("ann"), add_caseworker("bo"))
+    (rosa, sam) = (add_client(ann), add_client(ann, "Sam Okoro"))
+    deductions = `[{"reason":"Premium","amount":50.00,"months":"2025-02"}]`
+    body = notice_body("N-1", "2025-01/2025-03", "2000.1", deductions)
+    expect ann.post("{rosa}/notices", body).status() == 201
+    expect bo.post("{rosa}/notices", body).status() == 404
+
+    listed = ann.get("{rosa}/notices")
+    expect listed.text_at("items.0.months") == "2025-01/2025-03"
+    expect listed.json_at("items.0.paid") == "2000.10"
+    expect listed.json_at("items.0.deductions") == deductions
+    expect ann.get("{sam}/notices").int_at("items.size") == 0
+    expect bo.get("{rosa}/notices").status() == 404
+  })
+}
+
+test "a notice that can't be right is refused" {
+  with_server(() => {
+    rosa = add_client(admin())
+    for body in [
+      notice_body("N-1", "2025-01", "-1"),
+      notice_body(" ", "2025-01", "1"),
+      notice_body("N-1", "2025-01", "1").replace("2026-06-01", "2027-03-02"),
+      notice_body("N-1", "2025-01", "1", `[{"reason":"Fee","amount":-1}]`),
+      notice_body(
+        "N-1",
+        "2025-01",
+        "1",
+        `[{"reason":"Fee","amount":1,"months":"2025-01/2025-02"}]`,
+      ),
+    ] {
+      expect admin().post("{rosa}/notices", body).status() == 400
+    }
+  })
+}
+
+test "a notice is entered once, even by two people at once and however it's typed" {
+  with_server(() => {
+    users = [add_caseworker("ann"), admin()]
+    (rosa, sam) = (add_client(users[0]), add_client(users[0], "Sam Okoro"))
+    body = notice_body("N-1", "2025-01", "800")
+    expect tasks.map_index(2, i => users[i].post("{rosa}/notices", body).status()).sorted()
+      == [201, 409]
+    expect admin().post("{rosa}/notices", notice_body(" n-1 ", "2025-02", "5")).status() == 409
+    expect admin().post("{sam}/notices", body).status() == 201
   })
 }

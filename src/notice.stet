@@ -1,0 +1,49 @@
+// An agency's payment notice, as a caseworker enters it.
+import json { Json }
+import sql { Row }
+import time { Date }
+import ./calendar { Span }
+import ./division { Credit }
+import ./fields { Label }
+import ./money { Amount }
+
+// Money that the notice says was withheld. With no months of its own, it's for all of the notice's.
+pub data Deduction is Json { reason: Label, amount: Amount, months: Span? = none }
+
+pub fn are_within(deductions: [Deduction], months: Span) -> Bool {
+  deductions.all(deduction => months.contains(deduction.months else months))
+}
+
+pub data Notice is Json, Row {
+  id: Int,
+  reference: Text,
+  issued_on: Date,
+  months: Span,
+  paid: Amount,  // what reached the client, after the deductions
+  deductions: json.AsText<List<Deduction>>,
+  entered_by: Int,
+  entered_at: Moment,
+} where are_within(deductions.value, months)
+
+// A notice's payment, or one of its deductions with the reason given.
+pub data Line { notice_id: Int, reference: Text, deducted_for: Text?, credit: Credit }
+
+pub fn Notice.lines(self) -> List<Line> {
+  claim result.sum(line => line.credit.cents)
+    == @paid.units + @deductions.value.sum(deduction => deduction.amount.units)
+  claim every line in result {
+    @months.first <= line.credit.months.first and line.credit.months.last <= @months.last
+  }
+
+  var lines: List<Line> = [@line(none, @months, @paid)]
+  for deduction in @deductions.value {
+    lines.push(@line(deduction.reason, deduction.months else @months, deduction.amount))
+  }
+
+  lines
+}
+
+fn Notice.line(self, take deducted_for: Text?, months: Span, amount: Amount) -> Line {
+  credit = Credit { months, cents: amount.units }
+  Line { notice_id: @id, reference: @reference, deducted_for, credit }
+}
