@@ -79,16 +79,6 @@ pub fn Arrears.most_owed(self, month: Month) -> Int {
   @outstanding - shortfall(@due, @credits, others)
 }
 
-pub fn Arrears.is_certainly_underpaid(self, month: Month) -> Bool {
-  claim if result {
-    every shares: List<Share> {
-      if is_allowed(@due, @credits, shares) { owed(@due, shares, month) > 0 }
-    }
-  }
-
-  @least_owed(month) > 0
-}
-
 // The money that none of its months had room for.
 pub fn Arrears.unapplied(self) -> Int {
   @credits.sum(credit => credit.cents) - (@due.sum() - @outstanding)

@@ -9,13 +9,11 @@ test "a lump sum can leave money owed, with no one month certainly underpaid" {
   arrears = Arrears(dues([800, 800, 800]), [credit(0, 2, 2000)])
   expect arrears.outstanding == 400
   expect ranges(arrears, 3) == [(0, 400), (0, 400), (0, 400)]
-  expect not arrears.is_certainly_underpaid(each(0..3))
 }
 
 test "a month is certainly underpaid if all that covers it is a cent too little" {
   arrears = Arrears(dues([800, 799]), [credit(0, 1, 799)])
   expect ranges(arrears, 2) == [(1, 800), (0, 799)]
-  expect arrears.is_certainly_underpaid(0) and not arrears.is_certainly_underpaid(1)
 }
 
 test "overlapping notices can settle a month that neither names alone" {
@@ -39,7 +37,6 @@ fn expect_same_as_model(awards: [Int], payments: [model.Payment]) {
     left = outcomes.map(outcome => outcome[month])
     expect arrears.least_owed(month) == left.min()
     expect arrears.most_owed(month) == left.max()
-    expect arrears.is_certainly_underpaid(month) == not left.has(0)
     expect arrears.may_be_short[month] == left.any(cents => cents > 0)
   }
 }

@@ -55,6 +55,45 @@ fn notice_body(reference: Str, months: Str, paid: Str, deductions: Str = "[]") -
     + `}`
 }
 
+fn enter_award(client: Str, months: Str, monthly: Str, decided_on: Str = "2026-05-10") -> Int {
+  admin().post("{client}/awards", award_body(months, monthly, decided_on)).int_at("id")
+}
+
+fn enter_notice(
+  client: Str,
+  reference: Str,
+  months: Str,
+  paid: Str,
+  deductions: Str = "[]",
+) -> Int {
+  admin().post("{client}/notices", notice_body(reference, months, paid, deductions)).int_at("id")
+}
+
+// The values of some fields of the object at `path`, with spaces between them.
+fn fields_at(reply: Reply, path: Str, names: [Str]) -> Text {
+  names.map(name => reply.json_at(path + name).replace(`"`, "")).join(" ")
+}
+
+fn month_lines(reply: Reply, path: Str = "months") -> List<Text> {
+  names = ["month", "awarded", "least_owed", "most_owed", "status"]
+  List.filled_by(reply.int_at("{path}.size"), at => fields_at(reply, "{path}.{at}.", names))
+}
+
+// Six months at 800, of which the last two were revised to 850.
+fn enter_example(client: Str) {
+  _ = enter_award(client, "2025-01/2025-06", "800")
+  _ = enter_award(client, "2025-05/2025-06", "850", decided_on: "2026-05-20")
+  _ = enter_notice(client, "N-1", "2025-01", "800")
+  _ = enter_notice(client, "N-2", "2025-02/2025-04", "1800", `[{"reason":"Fee","amount":200}]`)
+  _ = enter_notice(
+    client,
+    "N-3",
+    "2025-05/2025-06",
+    "500",
+    `[{"reason":"Premium","amount":50,"months":"2025-06"}]`,
+  )
+}
+
 test "only lawyers hand out tokens, and a new token ends the last one" {
   with_server(() => {
     (ann, lee) = (add_caseworker("ann"), add_account("lee", "lawyer"))
@@ -188,5 +227,56 @@ test "a notice is entered once, even by two people at once and however it's type
       == [201, 409]
     expect admin().post("{rosa}/notices", notice_body(" n-1 ", "2025-02", "5")).status() == 409
     expect admin().post("{sam}/notices", body).status() == 201
+  })
+}
+
+test "a statement has the least and the most owed for each month" {
+  with_server(() => {
+    (ann, bo) = (add_caseworker("ann"), add_caseworker("bo"))
+    rosa = add_client(ann)
+    expect ann.get("{rosa}/statement").int_at("months.size") == 0
+    enter_example(rosa)
+
+    found = ann.get("{rosa}/statement")
+    totals = ["awarded", "paid", "deducted", "unapplied", "outstanding"]
+    expect fields_at(found, "", totals) == "4900.00 3100.00 250.00 0.00 1550.00"
+    expect month_lines(found) == [
+      "2025-01 800.00 0.00 0.00 settled",
+      "2025-02 800.00 0.00 400.00 uncertain",
+      "2025-03 800.00 0.00 400.00 uncertain",
+      "2025-04 800.00 0.00 400.00 uncertain",
+      "2025-05 850.00 350.00 850.00 certainly_underpaid",
+      "2025-06 850.00 300.00 800.00 certainly_underpaid",
+    ]
+    expect bo.get("{rosa}/statement").status() == 404
+  })
+}
+
+test "a revision stands even if the decision that it revised is entered after it" {
+  with_server(() => {
+    rosa = add_client(admin())
+    revision = enter_award(rosa, "2025-02", "0", decided_on: "2026-05-20")
+    _ = enter_award(rosa, "2025-01/2025-03", "0.01")
+
+    found = admin().get("{rosa}/statement")
+    expect found.int_at("months.1.award_id") == revision
+    expect month_lines(found) == [
+      "2025-01 0.01 0.01 0.01 certainly_underpaid",
+      "2025-02 0.00 0.00 0.00 settled",
+      "2025-03 0.01 0.01 0.01 certainly_underpaid",
+    ]
+  })
+}
+
+test "a statement points out money and months that match no award" {
+  with_server(() => {
+    rosa = add_client(admin())
+    _ = enter_award(rosa, "2025-03/2025-04", "100")
+    _ = enter_notice(rosa, "N-1", "2025-01/2025-03", "130")
+    _ = enter_notice(rosa, "N-2", "2099-12", "5")
+
+    found = admin().get("{rosa}/statement")
+    expect fields_at(found, "", ["unapplied", "outstanding"]) == "35.00 100.00"
+    expect found.json_at("months_without_award") == `["2025-01/2025-02","2099-12"]`
   })
 }

@@ -1,0 +1,105 @@
+// Where a client stands, month by month.
+import json { Json }
+import time { YearMonth }
+import ./access { Client }
+import ./calendar { Month, Span, month_count }
+import ./division { Share, is_allowed, is_valid, owed }
+import ./ledger { Ledger }
+import ./money { Money }
+
+// outstanding = awarded - (paid + deducted - unapplied)
+pub data Statement is Json {
+  client: Client,
+  awarded: Money,
+  paid: Money,
+  deducted: Money,
+  unapplied: Money,
+  outstanding: Money,
+  months: List<MonthOwed>,
+  months_without_award: List<Span>,
+}
+
+pub type Status = settled | uncertain | certainly_underpaid
+
+pub data MonthOwed is Json {
+  month: YearMonth,
+  award_id: Int,
+  awarded: Money,
+  least_owed: Money,
+  most_owed: Money,
+  status: Status,
+}
+
+pub fn Statement.new(client: Client, ledger: Ledger) -> Statement {
+  arrears = ledger.arrears
+  paid = ledger.lines.sum(line => if line.deducted_for is none { line.credit.cents } else { 0 })
+  awarded_months =
+    List.filled_by(month_count, month => month).filter(month => ledger.in_force[month] is not none)
+  Statement {
+    client,
+    awarded: Money.units(arrears.due.sum()),
+    paid: Money.units(paid),
+    deducted: Money.units(arrears.credits.sum(credit => credit.cents) - paid),
+    unapplied: Money.units(arrears.unapplied()),
+    outstanding: Money.units(arrears.outstanding),
+    months: awarded_months.map(month => MonthOwed(ledger, month)),
+    months_without_award: months_without_award(ledger),
+  }
+}
+
+pub fn MonthOwed.new(ledger: Ledger, month: Month) -> MonthOwed {
+  require ledger.in_force.get(month) is some(some(_))
+
+  spec due = ledger.arrears.due
+  spec credits = ledger.arrears.credits
+
+  // No valid division leaves less or more owed than we show.
+  claim every shares: List<Share> {
+    if is_valid(due, credits, shares) {
+      result.least_owed.units <= owed(due, shares, month) <= result.most_owed.units
+    }
+  }
+
+  // No division could cover a month that we call certainly underpaid.
+  claim every shares: List<Share> {
+    if result.status is :certainly_underpaid and is_allowed(due, credits, shares) {
+      owed(due, shares, month) > 0
+    }
+  }
+
+  // Every valid division covers a month that we call settled.
+  claim every shares: List<Share> {
+    if result.status is :settled and is_valid(due, credits, shares) {
+      owed(due, shares, month) == 0
+    }
+  }
+
+  arrears = ledger.arrears
+  grant = ledger.in_force[month] else panic("the month has an award")
+  (least, most) = (arrears.least_owed(month), arrears.most_owed(month))
+  MonthOwed {
+    month: calendar.year_month(month),
+    award_id: grant.award_id,
+    awarded: Money.units(grant.cents),
+    least_owed: Money.units(least),
+    most_owed: Money.units(most),
+    status: if least > 0 { :certainly_underpaid } else if most > 0 { :uncertain } else { :settled },
+  }
+}
+
+// The months that a notice covers and no award names. They may mean that an award is missing.
+fn months_without_award(ledger: Ledger) -> List<Span> {
+  var spans = List<Span>()
+  for month in 0..month_count {
+    if ledger.in_force[month] is not none { continue }
+    if not ledger.arrears.credits.any(credit => credit.months.covers(month)) { continue }
+
+    if edit spans.last() is some(span) and span.last == month - 1 {
+      span.last = month
+    } else {
+      spans.push(Span { first: month, last: month })
+    }
+  }
+
+  spans
+}
