@@ -84,12 +84,16 @@ pub fn all_clients(_lawyer: Staff<Text>) -> sql.Writable<Clients, sql.Everyone> 
 
 pub data Client is Json, Row { id: Int, name: Text, caseworker_id: Int }
 
-// Only `open_file` makes one, so whoever holds it may work on this client.
-pub type File { pub readonly client: Client, pub readonly opened_by: Int }
+// Only this module makes one, so whoever holds it may work on this client.
+pub type File { pub readonly client: Client }
 
 // Another caseworker's client gets 404, as if they didn't exist.
 pub fn open_file(edit tx: Tx, user: MaybeStaff<Text>, id: Int) -> File {
-  File { client: error.found(tx.find<Client>(clients(user), id)), opened_by: account_id(user) }
+  File { client: error.found(tx.find<Client>(clients(user), id)) }
+}
+
+pub fn open_any_file(edit tx: Tx, lawyer: Staff<Text>, id: Int) -> File {
+  File { client: error.found(tx.find<Client>(all_clients(lawyer), id)) }
 }
 
 pub fn awards(file: File) -> sql.Writable<Awards> {

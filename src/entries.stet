@@ -41,7 +41,7 @@ fn add_award(user: MaybeStaff<Text>, edit tx: Tx, id: Int, new: NewAward) -> Cre
 
   added = row.required(tx.execute_one<Added>("""
     insert into {awards} (reference, decided_on, periods, entered_by)
-    values ({new.reference}, {new.decided_on}, {json.AsText(new.periods)}, {file.opened_by})
+    values ({new.reference}, {new.decided_on}, {json.AsText(new.periods)}, {access.account_id(user)})
     returning id
     """))
   Created(added)
@@ -93,7 +93,7 @@ fn add_notice(user: MaybeStaff<Text>, edit tx: Tx, id: Int, new: NewNotice) -> C
   added = tx.execute_one<Added>("""
     insert into {notices} (reference, reference_key, issued_on, months, paid, deductions, entered_by)
     values ({new.reference}, {unicode.name_key(new.reference)}, {new.issued_on}, {new.months},
-      {new.paid}, {json.AsText(new.deductions)}, {file.opened_by})
+      {new.paid}, {json.AsText(new.deductions)}, {access.account_id(user)})
     on conflict (reference_key) do nothing returning id
     """)
     else fail error.conflict("That notice has already been entered.", code: "duplicate_notice")

@@ -280,3 +280,23 @@ test "a statement points out money and months that match no award" {
     expect found.json_at("months_without_award") == `["2025-01/2025-02","2099-12"]`
   })
 }
+
+test "a lawyer's demand has an item for each group of months that share a payment" {
+  with_server(() => {
+    ann = add_caseworker("ann")
+    rosa = add_client(ann)
+    enter_example(rosa)
+    _ = enter_award(rosa, "2025-09", "75.25")
+    expect ann.get("{rosa}/demand").status() == 403
+    expect admin().get("/clients/9/demand").status() == 404
+
+    found = admin().get("{rosa}/demand")
+    expect found.json_at("total") == "1625.25" and found.int_at("items.size") == 3
+    amounts = ["awarded", "owed", "months.0.month", "months.size", "credits.size"]
+    expect fields_at(found, "items.0.", amounts) == "2400.00 400.00 2025-02 3 2"
+    expect fields_at(found, "items.1.", amounts) == "1700.00 1150.00 2025-05 2 2"
+    expect fields_at(found, "items.2.", amounts) == "75.25 75.25 2025-09 1 0"
+    expect found.json_at("items.1.credits.1")
+      == `{"notice_id":3,"reference":"N-3","months":"2025-06","amount":50.00,"deducted_for":"Premium"}`
+  })
+}
