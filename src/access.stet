@@ -103,3 +103,7 @@ pub fn awards(file: File) -> sql.Writable<Awards> {
 pub fn notices(file: File) -> sql.Writable<Notices> {
   Notices.under(Clients.rows().as_parents()).writable().under_parent(file.client.id)
 }
+
+pub fn client_row(file: File) -> sql.Writable<Clients, sql.Everyone> {
+  Clients.rows().where("id = {file.client.id}")
+}

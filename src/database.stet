@@ -63,5 +63,12 @@ pub Migrations is db.Schema {
         create unique index notice_entered_once on notice (client_id, reference_key)
         """,
     ),
+    db.step(
+      "rank_clients",
+      """
+        alter table client add outstanding numeric(15, 2) not null default 0 check (outstanding >= 0);
+        create index client_by_outstanding on client (outstanding, id)
+        """,
+    ),
   ]
 }

@@ -11,6 +11,7 @@ import ./access
 import ./award { Award, Periods }
 import ./calendar { Span }
 import ./fields { Added, Label, Paging }
+import ./ledger
 import ./money { Amount }
 import ./notice { Deduction, Notice }
 
@@ -44,6 +45,7 @@ fn add_award(user: MaybeStaff<Text>, edit tx: Tx, id: Int, new: NewAward) -> Cre
     values ({new.reference}, {new.decided_on}, {json.AsText(new.periods)}, {access.account_id(user)})
     returning id
     """))
+  ledger.save_outstanding(edit tx, file)
   Created(added)
 }
 
@@ -97,6 +99,7 @@ fn add_notice(user: MaybeStaff<Text>, edit tx: Tx, id: Int, new: NewNotice) -> C
     on conflict (reference_key) do nothing returning id
     """)
     else fail error.conflict("That notice has already been entered.", code: "duplicate_notice")
+  ledger.save_outstanding(edit tx, file)
   Created(added)
 }
 

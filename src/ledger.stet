@@ -3,7 +3,7 @@ import server/db { Tx }
 import ./access { File }
 import ./arrears { Arrears }
 import ./award { Award }
-import ./money { Cents }
+import ./money { Cents, Money }
 import ./notice { Line, Notice }
 import ./revisions { Grant }
 
@@ -29,4 +29,11 @@ pub fn Ledger.new(papers: Papers) -> Ledger {
   lines = papers.notices.flat_map(notice => notice.lines())
   due: List<Cents> = in_force.map(grant => grant?.cents else 0)
   Ledger { in_force, lines, arrears: Arrears(due, lines.map(line => line.credit)) }
+}
+
+// The ranking reads each client's total from their row. So every change to a client's awards or
+// notices has to end with this, in the same transaction.
+pub fn save_outstanding(edit tx: Tx, file: File) {
+  outstanding = Money.units(Ledger(read_papers(edit tx, file)).arrears.outstanding)
+  tx.must_change("update {access.client_row(file)} set outstanding = {outstanding}")
 }

@@ -94,6 +94,14 @@ fn enter_example(client: Str) {
   )
 }
 
+// The total of the client who's owed the most, which the statement and the demand have to agree on.
+fn top_total(client: Str) -> Text {
+  total = admin().get("/ranking").json_at("items.0.outstanding")
+  expect admin().get("{client}/statement").json_at("outstanding") == total
+  expect admin().get("{client}/demand").json_at("total") == total
+  total
+}
+
 test "only lawyers hand out tokens, and a new token ends the last one" {
   with_server(() => {
     (ann, lee) = (add_caseworker("ann"), add_account("lee", "lawyer"))
@@ -298,5 +306,53 @@ test "a lawyer's demand has an item for each group of months that share a paymen
     expect fields_at(found, "items.2.", amounts) == "75.25 75.25 2025-09 1 0"
     expect found.json_at("items.1.credits.1")
       == `{"notice_id":3,"reference":"N-3","months":"2025-06","amount":50.00,"deducted_for":"Premium"}`
+  })
+}
+
+test "clients are ranked by what's outstanding, and the newer comes first in a tie" {
+  with_server(() => {
+    clients = ["Abe", "Bea", "Cal", "Dee"].map(name => add_client(admin(), name))
+    _ = enter_award(clients[1], "2025-01", "90")
+    _ = enter_award(clients[2], "2025-01/2025-02", "500")
+    _ = enter_award(clients[3], "2025-01/2025-02", "100")
+    _ = enter_notice(clients[3], "N-1", "2025-01/2025-02", "110")
+
+    first = admin().get("/ranking?limit=2")
+    second = admin().get("/ranking?limit=2&after={first.text_at("next")}")
+    ranked = [first, second].flat_map(page => {
+      List.filled_by(2, at => fields_at(page, "items.{at}.", ["name", "outstanding"]))
+    })
+
+    expect ranked == ["Cal 1000.00", "Dee 90.00", "Bea 90.00", "Abe 0.00"]
+    expect add_caseworker("ann").get("/ranking").status() == 403
+  })
+}
+
+test "the ranking keeps up with entries that are made at the same time" {
+  with_server(() => {
+    rosa = add_client(admin())
+    _ = enter_award(rosa, "2025-01/2025-06", "800")
+    _ = tasks.map_index(6, i => {
+      if i == 0 {
+        enter_award(rosa, "2025-06", "900", decided_on: "2026-05-20")
+      } else {
+        enter_notice(rosa, "N-{i}", "2025-01/2025-06", "100")
+      }
+    })
+
+    expect top_total(rosa) == "4400.00"
+  })
+}
+
+test "a payment that's sent again counts once, whatever failed the first time" {
+  set_time_limit(5m)
+  with_server(() => {
+    rosa = add_client(admin())
+    _ = enter_award(rosa, "2025-01", "800")
+    (user, body) =
+      (admin().with_header("idempotency-key", "k"), notice_body("N-1", "2025-01", "300"))
+    _ = simulate(() => user.post("{rosa}/notices", body))
+    expect user.post("{rosa}/notices", body).status() == 201
+    expect top_total(rosa) == "500.00"
   })
 }
