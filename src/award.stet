@@ -27,6 +27,8 @@ pub data Award is Json, Row {
   periods: json.AsText<List<Period>>,
   entered_by: Int,
   entered_at: Moment,
+  voided_by: Int? = none,
+  voided_at: Moment? = none,
 }
 
 // In the order that they were decided, since an old decision may be entered after its revision.

@@ -70,5 +70,15 @@ pub Migrations is db.Schema {
         create index client_by_outstanding on client (outstanding, id)
         """,
     ),
+    db.step(
+      "void_entries",
+      """
+        alter table award add voided_by bigint references account, add voided_at timestamptz;
+        alter table notice add voided_by bigint references account, add voided_at timestamptz;
+        drop index notice_entered_once;
+        create unique index notice_entered_once on notice (client_id, reference_key)
+          where voided_at is null
+        """,
+    ),
   ]
 }

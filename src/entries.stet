@@ -1,4 +1,5 @@
-// The routes by which a caseworker keeps a client's file.
+// The routes by which a caseworker keeps a client's file. An entry is never edited or deleted. A
+// mistake is voided and entered again, so the file still shows what an earlier demand was based on.
 import error
 import json { Json }
 import time { Date }
@@ -18,8 +19,10 @@ import ./notice { Deduction, Notice }
 pub fn add_routes(edit router: http.Router<Text>) {
   router.change("POST /clients/:id/awards", add_award)
   router.query("GET /clients/:id/awards", list_awards)
+  router.change("POST /clients/:id/awards/:award_id/void", void_award)
   router.change("POST /clients/:id/notices", add_notice)
   router.query("GET /clients/:id/notices", list_notices)
+  router.change("POST /clients/:id/notices/:notice_id/void", void_notice)
 }
 
 // The latest date that it is anywhere, since the clinic's time zone isn't known.
@@ -36,7 +39,8 @@ fn add_award(user: MaybeStaff<Text>, edit tx: Tx, id: Int, new: NewAward) -> Cre
   check_dates(new, today())
 
   awards = access.awards(file)
-  if row.required(tx.one<Int>("select count(*) from {awards}")) >= max_awards {
+  count = row.required(tx.one<Int>("select count(*) from {awards} where voided_at is null"))
+  if count >= max_awards {
     fail error.conflict("This client has too many awards.", code: "too_many_awards")
   }
 
@@ -64,6 +68,15 @@ fn list_awards(user: MaybeStaff<Text>, edit tx: Tx, id: Int, paging: Paging) -> 
   tx.page<Award>(access.awards(file), "id", paging.page())
 }
 
+fn void_award(user: MaybeStaff<Text>, edit tx: Tx, id: Int, award_id: Int) {
+  file = access.open_file(edit tx, user, id)
+  tx.must_change("""
+    update {access.awards(file)} set voided_by = {access.account_id(user)}, voided_at = now()
+    where id = {award_id} and voided_at is null
+    """)
+  ledger.save_outstanding(edit tx, file)
+}
+
 // ## Notices
 
 const max_notices = 2000  // for each client
@@ -88,7 +101,8 @@ fn add_notice(user: MaybeStaff<Text>, edit tx: Tx, id: Int, new: NewNotice) -> C
   )
 
   notices = access.notices(file)
-  if row.required(tx.one<Int>("select count(*) from {notices}")) >= max_notices {
+  count = row.required(tx.one<Int>("select count(*) from {notices} where voided_at is null"))
+  if count >= max_notices {
     fail error.conflict("This client has too many notices.", code: "too_many_notices")
   }
 
@@ -96,7 +110,7 @@ fn add_notice(user: MaybeStaff<Text>, edit tx: Tx, id: Int, new: NewNotice) -> C
     insert into {notices} (reference, reference_key, issued_on, months, paid, deductions, entered_by)
     values ({new.reference}, {unicode.name_key(new.reference)}, {new.issued_on}, {new.months},
       {new.paid}, {json.AsText(new.deductions)}, {access.account_id(user)})
-    on conflict (reference_key) do nothing returning id
+    on conflict (reference_key) where voided_at is null do nothing returning id
     """)
     else fail error.conflict("That notice has already been entered.", code: "duplicate_notice")
   ledger.save_outstanding(edit tx, file)
@@ -106,4 +120,13 @@ fn add_notice(user: MaybeStaff<Text>, edit tx: Tx, id: Int, new: NewNotice) -> C
 fn list_notices(user: MaybeStaff<Text>, edit tx: Tx, id: Int, paging: Paging) -> Page<Notice> {
   file = access.open_file(edit tx, user, id)
   tx.page<Notice>(access.notices(file), "id", paging.page())
+}
+
+fn void_notice(user: MaybeStaff<Text>, edit tx: Tx, id: Int, notice_id: Int) {
+  file = access.open_file(edit tx, user, id)
+  tx.must_change("""
+    update {access.notices(file)} set voided_by = {access.account_id(user)}, voided_at = now()
+    where id = {notice_id} and voided_at is null
+    """)
+  ledger.save_outstanding(edit tx, file)
 }

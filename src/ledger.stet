@@ -11,8 +11,10 @@ pub data Papers { awards: List<Award>, notices: List<Notice> }
 
 pub fn read_papers(edit tx: Tx, file: File) -> Papers {
   Papers {
-    awards: tx.all<Award>("select * from {access.awards(file)}"),
-    notices: tx.all<Notice>("select * from {access.notices(file)} order by id"),
+    awards: tx.all<Award>("select * from {access.awards(file)} where voided_at is null"),
+    notices: tx.all<Notice>(
+      "select * from {access.notices(file)} where voided_at is null order by id"
+    ),
   }
 }
 

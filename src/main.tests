@@ -356,3 +356,35 @@ test "a payment that's sent again counts once, whatever failed the first time" {
     expect top_total(rosa) == "500.00"
   })
 }
+
+test "a voided notice stays on file, counts for nothing, and can be entered again" {
+  with_server(() => {
+    ann = add_caseworker("ann")
+    (rosa, sam) = (add_client(ann), add_client(ann, "Sam Okoro"))
+    _ = enter_award(rosa, "2025-01", "800")
+    id = enter_notice(rosa, "N-1", "2025-01", "700")
+    expect ann.post("{sam}/notices/{id}/void", "").status() == 404
+    expect top_total(rosa) == "100.00"
+
+    expect ann.post("{rosa}/notices/{id}/void", "").status() == 204
+    expect admin().post("{rosa}/notices/{id}/void", "").status() == 404
+    expect top_total(rosa) == "800.00"
+    expect ann.get("{rosa}/notices").int_at("items.0.voided_by") == 2
+
+    _ = enter_notice(rosa, "N-1", "2025-01", "70")
+    expect top_total(rosa) == "730.00"
+  })
+}
+
+test "voiding a revision brings back the award that it replaced" {
+  with_server(() => {
+    (rosa, sam) = (add_client(admin()), add_client(admin(), "Sam Okoro"))
+    _ = enter_award(rosa, "2025-01/2025-02", "800")
+    id = enter_award(rosa, "2025-02", "8500")
+    expect admin().post("{sam}/awards/{id}/void", "").status() == 404
+    expect top_total(rosa) == "9300.00"
+
+    expect admin().post("{rosa}/awards/{id}/void", "").status() == 204
+    expect top_total(rosa) == "1600.00"
+  })
+}

@@ -23,6 +23,8 @@ pub data Notice is Json, Row {
   deductions: json.AsText<List<Deduction>>,
   entered_by: Int,
   entered_at: Moment,
+  voided_by: Int? = none,
+  voided_at: Moment? = none,
 } where are_within(deductions.value, months)
 
 // A notice's payment, or one of its deductions with the reason given.
