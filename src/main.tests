@@ -3,6 +3,7 @@ import json
 import keys { FakeKeys }
 import tasks
 import tasks
+import server/access_test { Customer }
 import server/db { Schema }
 import server/scenarios {
   Reply, TestClient, anonymous, as_user, becomes_true, day, kill, start, wait,
@@ -387,4 +388,30 @@ test "voiding a revision brings back the award that it replaced" {
     expect admin().post("{rosa}/awards/{id}/void", "").status() == 204
     expect top_total(rosa) == "1600.00"
   })
+}
+
+fn set_up_caseworker(name: Str) -> Customer {
+  user = add_caseworker(name)
+  client = add_client(user, "{name}'s client")
+  _ = add_client(user, "{name}'s other client")
+  for number in 1..=2 {
+    _ = user.post("{client}/awards", award_body("2025-01/2025-06", "800").replace("A-1", name))
+    _ = user.post("{client}/notices", notice_body("{name} {number}", "2025-01/2025-02", "100"))
+  }
+
+  for list in ["/clients", "{client}/awards", "{client}/notices"] {
+    _ = user.get("{list}?after={user.get("{list}?limit=1").text_at("next")}")
+  }
+
+  Customer {
+    people: [user],
+    staff: [admin()],
+    staff_only: ["/accounts/*", "/ranking", "/clients/:id/demand", "/clients/:id/caseworker"],
+  }
+}
+
+// This finds each route by itself, including any that's added later.
+test "each route keeps caseworkers' clients apart" {
+  set_time_limit(10m)
+  access_test.run(with_server, set_up_caseworker)
 }
