@@ -1,0 +1,90 @@
+#!/usr/bin/env python3
+"""Fills one client's file to its quotas through the built server, and reads it back."""
+import csv
+import io
+import json
+import os
+import random
+import subprocess
+import time
+
+from served import expect, server
+
+MONTHS = 900  # 1950-01 to 2024-12
+AWARDS, PERIODS, NOTICES, DEDUCTIONS = 100, 240, 2000, 12
+MONTHLY = 10_000_000
+
+
+def timed(status, method, path, body=None):
+    start = time.monotonic()
+    reply = expect(status, method, path, body)
+    print(f"{method} {path}: {time.monotonic() - start:.2f} s", flush=True)
+    return reply
+
+
+def span(first, last):
+    return "/".join(f"{1950 + month // 12}-{month % 12 + 1:02}" for month in (first, last))
+
+
+def award():
+    starts = [MONTHS * at // PERIODS for at in range(PERIODS + 1)]
+    periods = [{"months": span(a, b - 1), "monthly": MONTHLY} for a, b in zip(starts, starts[1:])]
+    return {"reference": "A", "decided_on": "2025-01-01", "periods": periods}
+
+
+# Every line has its own span, and together they leave every month in doubt.
+def notice(number):
+    rng = random.Random(number)
+    first, last = rng.randrange(100), MONTHS - 1 - rng.randrange(100)
+    deductions = [
+        {"reason": "x" * 200, "amount": 300_000, "months": span(*sorted(rng.sample(range(first, last), 2)))}
+        for _ in range(DEDUCTIONS)
+    ]
+    return {
+        "reference": f"{number:0200}",
+        "issued_on": "2025-02-01",
+        "months": span(first, last),
+        "paid": 400_000,
+        "deductions": deductions,
+    }
+
+
+def copy_rows(table, rows):
+    """Saves rows directly, since thousands of requests would take minutes."""
+    text = io.StringIO()
+    for row in rows:
+        csv.writer(text).writerow(json.dumps(cell) if isinstance(cell, list) else cell for cell in row.values())
+    command = f"copy {table} ({', '.join(rows[0])}) from stdin csv"
+    subprocess.run(["psql", os.environ["DATABASE_URL"], "-c", command], input=text.getvalue(), text=True, check=True)
+
+
+def check():
+    client_id = expect(201, "POST", "/clients", {"name": "Rosa Diaz"})["id"]
+    client, owner = f"/clients/{client_id}", {"client_id": client_id, "entered_by": 1}
+    copy_rows("award", [award() | owner] * (AWARDS - 1))
+    copy_rows("notice", [notice(number) | owner | {"reference_key": number} for number in range(NOTICES - 1)])
+
+    timed(201, "POST", f"{client}/awards", award())
+    timed(201, "POST", f"{client}/notices", notice(NOTICES - 1))
+    assert "too_many_awards" in str(expect(409, "POST", f"{client}/awards", award()))
+    assert "too_many_notices" in str(expect(409, "POST", f"{client}/notices", notice(NOTICES)))
+
+    owed = MONTHS * MONTHLY - NOTICES * (400_000 + DEDUCTIONS * 300_000)
+    statement = timed(200, "GET", f"{client}/statement")
+    assert statement["outstanding"] == owed and len(statement["months"]) == MONTHS
+    demand = timed(200, "GET", f"{client}/demand")
+    assert sum(item["owed"] for item in demand["items"]) == owed
+    assert sum(len(item["credits"]) for item in demand["items"]) == NOTICES * (1 + DEDUCTIONS)
+    assert timed(200, "GET", "/ranking")["items"][0]["outstanding"] == owed
+    timed(200, "GET", f"{client}/notices?limit=100")
+    timed(200, "GET", f"{client}/awards?limit=100")
+
+    # What's voided no longer counts toward a quota.
+    timed(204, "POST", f"{client}/notices/1/void")
+    timed(204, "POST", f"{client}/awards/1/void")
+    expect(201, "POST", f"{client}/notices", notice(NOTICES))
+    expect(201, "POST", f"{client}/awards", award())
+
+
+with server():
+    check()
