@@ -29,3 +29,19 @@ Each says what the program does until the owner decides.
    that it owes.
 6. The ranking shows the same amount for a client as their statement does.
 7. A client's file is seen and changed only by their caseworker and the supervising lawyers.
+
+## Other rules
+- Two notices for one client are the same if their references match, ignoring case and outer spaces.
+  The second gets 409. So a letter that lists several payments is entered as several notices, with
+  references such as "N-7 a" and "N-7 b", and one payment entered under two references counts twice.
+- An award's periods can't share a month. A monthly amount of 0 takes away an earlier award.
+- An award or a notice can't be dated in the future. Today is the latest date that it is anywhere.
+- An entry is never edited or deleted. A voided one stays in its list, with who voided it and when. It
+  counts for nothing, its reference is free again, and voiding it again gets 404.
+- A statement has only the months that an award names.
+- A demand's item is the smallest group of months that may be short and share no credit with the rest.
+- The ranking has every client, even if nothing is owed. In a tie, the newer client comes first.
+- A client is assigned to whoever adds them. Another caseworker's client gets 404.
+- Months run from 1950 to 2099. An amount is 0 to 10,000,000.00, in whole cents, in one currency.
+- A client may have 100 awards of 240 periods each, and 2,000 notices of 12 deductions each, not
+  counting voided ones. A name, a reference or a reason has up to 200 characters.
