@@ -35,7 +35,7 @@ Each says what the program does until the owner decides.
   The second gets 409. So a letter that lists several payments is entered as several notices, with
   references such as "N-7 a" and "N-7 b", and one payment entered under two references counts twice.
 - An award's periods can't share a month. A monthly amount of 0 takes away an earlier award.
-- An award or a notice can't be dated in the future. Today is the latest date that it is anywhere.
+- An award or a notice is dated from 1950 to today, which is the latest date that it is anywhere.
 - An entry is never edited or deleted. A voided one stays in its list, with who voided it and when. It
   counts for nothing, its reference is free again, and voiding it again gets 404.
 - A statement has only the months that an award names.

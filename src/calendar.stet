@@ -2,7 +2,7 @@
 // each.
 import time { YearMonth }
 
-const first_year = 1950
+pub const first_year = 1950
 pub const month_count = 1800  // from 1950-01 through 2099-12
 
 pub type Month = Int where 0 <= it < month_count

@@ -28,6 +28,15 @@ pub fn add_routes(edit router: http.Router<Text>) {
 // The latest date that it is anywhere, since the clinic's time zone isn't known.
 fn today() -> Date { time.date(Clock.now() + 14h) }
 
+// Awards apply in the order of their dates, so a mistyped year could undo a revision.
+fn check_date(date: Date) {
+  error.check(
+    calendar.first_year <= date.year and date <= today(),
+    "The date has to be from 1950 to today.",
+    code: "impossible_date",
+  )
+}
+
 // ## Awards
 
 const max_awards = 100  // for each client
@@ -36,7 +45,13 @@ data NewAward is Json { reference: Label, decided_on: Date, periods: Periods }
 
 fn add_award(user: MaybeStaff<Text>, edit tx: Tx, id: Int, new: NewAward) -> Created<Added> {
   file = access.open_file(edit tx, user, id)
-  check_dates(new, today())
+  check_date(new.decided_on)
+  this_month = today().year_month()
+  error.check(
+    new.periods.all(period => calendar.year_month(period.months.last) <= this_month),
+    "A month that hasn't begun can't be in arrears.",
+    code: "future_month",
+  )
 
   awards = access.awards(file)
   count = row.required(tx.one<Int>("select count(*) from {awards} where voided_at is null"))
@@ -51,16 +66,6 @@ fn add_award(user: MaybeStaff<Text>, edit tx: Tx, id: Int, new: NewAward) -> Cre
     """))
   ledger.save_outstanding(edit tx, file)
   Created(added)
-}
-
-// A mistyped year would outrank every real revision, or have us demand money that isn't due yet.
-fn check_dates(new: NewAward, today: Date) {
-  error.check(new.decided_on <= today, "The decision's date is in the future.", code: "future_date")
-  error.check(
-    new.periods.all(period => calendar.year_month(period.months.last) <= today.year_month()),
-    "A month that hasn't begun can't be in arrears.",
-    code: "future_month",
-  )
 }
 
 fn list_awards(user: MaybeStaff<Text>, edit tx: Tx, id: Int, paging: Paging) -> Page<Award> {
@@ -93,7 +98,7 @@ data NewNotice is Json {
 
 fn add_notice(user: MaybeStaff<Text>, edit tx: Tx, id: Int, new: NewNotice) -> Created<Added> {
   file = access.open_file(edit tx, user, id)
-  error.check(new.issued_on <= today(), "The notice's date is in the future.", code: "future_date")
+  check_date(new.issued_on)
   error.check(
     notice.are_within(new.deductions, new.months),
     "A deduction names a month that its notice doesn't cover.",

@@ -178,6 +178,7 @@ test "an award that can't be right is refused" {
       award_body("2025-01", "10000000.01"),
       award_body("2027-01/2027-04", "800"),
       award_body("2025-01", "800", decided_on: "2027-03-02"),
+      award_body("2025-01", "800", decided_on: "0026-05-10"),
       `{"reference":"A-1","decided_on":"2026-05-10","periods":[]}`,
       `{"reference":"A-1","decided_on":"2026-05-10","periods":` + overlapping + `}`,
     ] {
