@@ -40,6 +40,9 @@ pub fn Demand.new(client: Client, ledger: Ledger) -> Demand {
 }
 
 fn Item.new(ledger: Ledger, months: [Month]) -> Item {
+  claim result.months.size == months.size
+  claim every at, month in months { result.months[at].month == calendar.year_month(month) }
+
   // No division leaves these months less short than we demand.
   claim every shares: List<Share> {
     if is_allowed(ledger.arrears.due, ledger.arrears.credits, shares) {

@@ -31,6 +31,8 @@ pub data MonthOwed is Json {
 }
 
 pub fn Statement.new(client: Client, ledger: Ledger) -> Statement {
+  claim result.outstanding.units == ledger.arrears.outstanding
+
   arrears = ledger.arrears
   paid = ledger.lines.sum(line => if line.deducted_for is none { line.credit.cents } else { 0 })
   awarded_months =
@@ -47,11 +49,12 @@ pub fn Statement.new(client: Client, ledger: Ledger) -> Statement {
   }
 }
 
+// The month has to have an award.
 pub fn MonthOwed.new(ledger: Ledger, month: Month) -> MonthOwed {
-  require ledger.in_force.get(month) is some(some(_))
-
   spec due = ledger.arrears.due
   spec credits = ledger.arrears.credits
+
+  claim result.month == calendar.year_month(month) and result.awarded.units == due[month]
 
   // No valid division leaves less or more owed than we show.
   claim every shares: List<Share> {
