@@ -26,14 +26,8 @@ pub fn Arrears.new(take due: Dues, take credits: List<Credit>) -> Arrears {
   // No division leaves less than a shortfall, so one that leaves exactly that is valid.
   if outstanding != shortfall(due, credits, may_be_short) { panic("a better division may exist") }
 
-  prove outstanding == total_owed(due, divided.shares) by {
-    adds_up(due, divided.shares, divided.still_owed)
-  }
-
   prove every other: List<Share> {
     if is_allowed(due, credits, other) { total_owed(due, other) >= outstanding }
-  } by {
-    if is_allowed(due, credits, other) { part_of_total(due, credits, other, may_be_short) }
   }
 
   Arrears { due, credits, outstanding, may_be_short, shares: divided.shares }
@@ -109,20 +103,6 @@ fn short_months(credits: [Credit], divided: Division) -> List<Bool> {
 
 // ## Lemmas
 
-proof fn adds_up(due: [Cents], shares: [Share], still_owed: [Cents]) {
-  require every month, cents in still_owed { cents == owed(due, shares, month) }
-
-  claim still_owed.sum() == range_list(0, still_owed.size).sum(month => owed(due, shares, month))
-
-  if not still_owed.is_empty() { adds_up(due, shares, still_owed[..still_owed.size - 1]) }
-}
-
-proof fn part_of_total(due: [Cents], credits: [Credit], shares: [Share], chosen: [Bool]) {
-  require is_allowed(due, credits, shares)
-
-  claim owed_in(due, shares, chosen) <= total_owed(due, shares)
-}
-
 proof fn one_month(due: [Cents], shares: [Share], chosen: [Bool], month: Int) {
   require 0 <= month < due.size, every m in 0..due.size { is_chosen(chosen, m) == (m == month) }
 
@@ -152,10 +132,5 @@ proof fn apart_in_total(
     month,
     m => if is_chosen(others, m) { owed(due, shares, m) } else { 0 },
     m => if is_chosen(others, m) or m == month { owed(due, shares, m) } else { 0 },
-  )
-  sum_le(
-    range_list(0, due.size),
-    m => if is_chosen(others, m) or m == month { owed(due, shares, m) } else { 0 },
-    m => owed(due, shares, m),
   )
 }

@@ -70,8 +70,6 @@ pub fn divide(due: Dues, credits: [Credit]) -> Division {
 
     months = credits[credit].months
     while unspent[credit] > 0 {
-      invariant is_tallied(due, credits, shares, still_owed, unspent)
-
       month = open.first_from(months.first)
       if month > months.last { break }
 

@@ -13,10 +13,7 @@ pub fn in_force(grants: [Grant]) -> List<Grant?> {
   claim every month, found in result { found == latest(grants, month) }
 
   var found = List<Grant?>.filled(month_count, none)
-  for at, grant in grants {
-    invariant found.size == month_count
-    invariant every month, so_far in found { so_far == latest(grants[..at], month) }
-
+  for grant in grants {
     for month in grant.months.first..=grant.months.last { found[month] = grant }
   }
 

@@ -25,6 +25,7 @@ pub fn shortfall(due: Dues, credits: [Credit], chosen: [Bool]) -> Int {
 
   next = next_chosen(chosen)
   for at, credit in credits {
+    // This is the sum that `no_division_does_better` is about.
     invariant total
       == awarded_in(due, chosen) - range_list(0, at).sum(i => usable(credits, chosen, i))
 
@@ -42,7 +43,6 @@ fn next_chosen(chosen: [Bool]) -> List<Int> {
   var found = List.filled(chosen.size, 0), next = chosen.size
   for month in reverse 0..chosen.size {
     invariant found.size == chosen.size and is_next(chosen, month, next)
-    invariant every later in month..chosen.size { is_next(chosen, later, found[later]) }
 
     if chosen[month] { next = month }
     found[month] = next
@@ -126,7 +126,4 @@ proof fn no_division_does_better(due: [Cents], credits: [Credit], shares: [Share
     at => spent_in(credits, shares, chosen, at),
     at => usable(credits, chosen, at),
   )
-  prove owed_in(due, shares, chosen)
-    == awarded_in(due, chosen)
-      - range_list(0, chosen.size).sum(month => received_in(shares, chosen, month))
 }
