@@ -2,13 +2,17 @@
 import json
 import keys { FakeKeys }
 import tasks
-import tasks
 import server/access_test { Customer }
 import server/db { Schema }
 import server/scenarios {
   Reply, TestClient, anonymous, as_user, becomes_true, day, kill, start, wait,
 }
 import server/test_db
+import ./compare
+import ./demand { Demand }
+import ./model
+import ./money { Money }
+import ./statement { Statement }
 
 with scenarios
 
@@ -388,6 +392,50 @@ test "voiding a revision brings back the award that it replaced" {
 
     expect admin().post("{rosa}/awards/{id}/void", "").status() == 204
     expect top_total(rosa) == "1600.00"
+  })
+}
+
+// `file` has the steps before this one.
+fn send_step(client: Str, file: model.File, step: model.Step) -> Reply {
+  match step {
+    :award(decision) => admin().post(
+      "{client}/awards",
+      json.object()
+        .text("reference", "A")
+        .put("decided_on", compare.date(decision.day))
+        .put("periods", compare.periods(decision))
+        .finish(),
+    )
+    :notice(letter) => admin().post(
+      "{client}/notices",
+      notice_body(
+        "N-{file.letters.size + 1}",
+        "{compare.span(letter.payment)}",
+        "{Money.units(letter.payment.cents)}",
+        json.encode(compare.deductions(letter)),
+      ),
+    )
+    :void_award(id) => admin().post("{client}/awards/{id}/void", "")
+    :void_notice(id) => admin().post("{client}/notices/{id}/void", "")
+  }
+}
+
+test "after each entry and each voiding, the statement, the demand and the ranking are the model's" {
+  set_time_limit(120s)
+  steps = model.random_steps(each(0..20))
+  with_server(() => {
+    rosa = add_client(admin())
+    var file = model.File {}
+    for step in steps {
+      expect send_step(rosa, file, step).status()
+        == if step is :award(_) | :notice(_) { 201 } else { 204 }
+      file.apply(step)
+
+      found = json.decode<Statement>(admin().get("{rosa}/statement").body)
+      compare.expect_statement(file, found)
+      compare.expect_demand(file, json.decode<Demand>(admin().get("{rosa}/demand").body))
+      expect admin().get("/ranking").json_at("items.0.outstanding") == "{found.outstanding}"
+    }
   })
 }
 

@@ -12,6 +12,7 @@ pub data Payment { one_end: Position, other_end: Position, cents: Few }
 
 pub fn Payment.first(self) -> Int { min(@one_end, @other_end) }
 pub fn Payment.last(self) -> Int { max(@one_end, @other_end) }
+pub fn Payment.covers(self, month: Int) -> Bool { @first() <= month <= @last() }
 
 // What each valid division leaves owed for each month.
 pub fn outcomes(awards: [Int], payments: [Payment]) -> List<List<Int>> {
@@ -46,4 +47,104 @@ pub fn random_case(seed: Int) -> (List<Int>, List<Payment>) {
   })
 
   (awards, payments)
+}
+
+// ## A client's file
+// An entry's id is one more than its position, as on a server that has only this client.
+
+// Each period is a Payment's months, at its cents a month.
+pub data Decision { day: Int, periods: List<Payment>, is_voided: Bool = false }
+
+// A deduction that has the payment's months is entered with no months of its own.
+pub data Letter { payment: Payment, deductions: List<Payment>, is_voided: Bool = false }
+
+pub data File { decisions: List<Decision> = [], letters: List<Letter> = [] }
+
+pub type Step = award(Decision) | notice(Letter) | void_award(Int) | void_notice(Int)
+
+pub fn File.apply(edit self, step: Step) {
+  match step {
+    :award(decision) => @decisions.push(decision)
+    :notice(letter) => @letters.push(letter)
+    :void_award(id) => @decisions[id - 1].is_voided = true
+    :void_notice(id) => @letters[id - 1].is_voided = true
+  }
+}
+
+// The id and the amount of the last decision on this month.
+pub fn File.award_for(self, month: Int) -> (Int, Int)? {
+  var found: (Int, Int)? = none, latest_day = 0
+  for at, decision in @decisions {
+    if decision.is_voided or decision.day < latest_day { continue }
+    if decision.periods.first_where(period => period.covers(month)) is some(period) {
+      found = (at + 1, Int(period.cents))
+      latest_day = decision.day
+    }
+  }
+
+  found
+}
+
+pub fn File.awards(self) -> List<Int> {
+  List.filled_by(months, month => @award_for(month).map(award => award.1) else 0)
+}
+
+pub data Line { notice_id: Int, is_deduction: Bool, payment: Payment }
+
+pub fn File.lines(self) -> List<Line> {
+  var lines = List<Line>()
+  for at, letter in @letters {
+    if letter.is_voided { continue }
+    lines.push(Line { notice_id: at + 1, is_deduction: false, payment: letter.payment })
+    for payment in letter.deductions {
+      lines.push(Line { notice_id: at + 1, is_deduction: true, payment })
+    }
+  }
+
+  lines
+}
+
+pub fn File.outcomes(self) -> List<List<Int>> {
+  outcomes(@awards(), @lines().map(line => line.payment))
+}
+
+// There are only three days, so that decisions often tie and are often entered out of order.
+pub fn random_steps(seed: Int) -> List<Step> {
+  var rng = random.new(u64(seed)), steps = List<Step>(), file = File {}
+  for _ in 0..10 {
+    step: Step = match rng.below(8) {
+      0..=2 => :award(Decision { day: 1 + rng.below(3), periods: random_periods(edit rng) })
+      3..=5 => :notice(random_letter(edit rng))
+      6 if file.decisions.size > 0 => :void_award(1 + rng.below(file.decisions.size))
+      7 if file.letters.size > 0 => :void_notice(1 + rng.below(file.letters.size))
+      else => continue
+    }
+
+    // Nothing is voided twice.
+    if step is :void_award(_) | :void_notice(_) and steps.has(step) { continue }
+    file.apply(step)
+    steps.push(step)
+  }
+
+  steps
+}
+
+fn random_payment(edit rng: random.Rng, first: Int, last: Int) -> Payment {
+  Payment {
+    one_end: first + rng.below(last - first + 1),
+    other_end: first + rng.below(last - first + 1),
+    cents: rng.below(4),
+  }
+}
+
+fn random_periods(edit rng: random.Rng) -> List<Payment> {
+  (one, other) = (random_payment(edit rng, 0, months - 1), random_payment(edit rng, 0, months - 1))
+  if one.last() < other.first() or other.last() < one.first() { [one, other] } else { [one] }
+}
+
+fn random_letter(edit rng: random.Rng) -> Letter {
+  payment = random_payment(edit rng, 0, months - 1)
+  deductions =
+    List.filled_by(rng.below(3), _ => random_payment(edit rng, payment.first(), payment.last()))
+  Letter { payment, deductions }
 }

@@ -1,0 +1,152 @@
+// Turns the model's entries into the program's, and compares the program's reports with the model.
+import json
+import time { Date, YearMonth }
+import ./award { Award, Period }
+import ./calendar { Span }
+import ./demand { Demand }
+import ./ledger { Papers }
+import ./model
+import ./money { Money }
+import ./notice { Deduction, Notice }
+import ./statement { MonthOwed, Statement, Status }
+
+// ## Entries
+
+pub fn span(payment: model.Payment) -> Span {
+  Span { first: payment.first(), last: payment.last() }
+}
+
+pub fn date(day: Int) -> Date { Date.of(2026, 5, day) else panic("May has that day") }
+
+pub fn periods(decision: model.Decision) -> List<Period> {
+  decision.periods.map(period => Period {
+    months: span(period),
+    monthly: Money.units(period.cents),
+  })
+}
+
+pub fn deductions(letter: model.Letter) -> List<Deduction> {
+  letter.deductions.map(part => Deduction {
+    reason: "Fee",
+    amount: Money.units(part.cents),
+    months: if span(part) == span(letter.payment) { none } else { some(span(part)) },
+  })
+}
+
+// Leaves out the voided entries, as the database does.
+pub fn papers(file: model.File) -> Papers {
+  var found = Papers { awards: [], notices: [] }
+  for at, decision in file.decisions {
+    if decision.is_voided { continue }
+    found.awards.push(Award {
+      id: at + 1,
+      reference: "A",
+      decided_on: date(decision.day),
+      periods: json.AsText(periods(decision)),
+      entered_by: 1,
+      entered_at: Moment.epoch(),
+    })
+  }
+
+  for at, letter in file.letters {
+    if letter.is_voided { continue }
+    found.notices.push(Notice {
+      id: at + 1,
+      reference: "N-{at + 1}",
+      issued_on: date(1),
+      months: span(letter.payment),
+      paid: Money.units(letter.payment.cents),
+      deductions: json.AsText(deductions(letter)),
+      entered_by: 1,
+      entered_at: Moment.epoch(),
+    })
+  }
+
+  found
+}
+
+// ## Reports
+
+const all_months = List.filled_by(model.months, month => month)
+
+fn month_owed(file: model.File, outcomes: [List<Int>], month: Int) -> MonthOwed? {
+  (award_id, awarded) = try file.award_for(month)
+  left = outcomes.map(outcome => outcome[month])
+  covered = left.count(cents => cents == 0)
+  MonthOwed {
+    month: YearMonth { year: 1950, month: month + 1 },
+    award_id,
+    awarded: Money.units(awarded),
+    least_owed: Money.units(try left.min()),
+    most_owed: Money.units(try left.max()),
+    status: if covered == 0 {
+      :certainly_underpaid
+    } else if covered == left.size {
+      :settled
+    } else {
+      :uncertain
+    },
+  }
+}
+
+pub fn expect_statement(file: model.File, found: Statement) {
+  (outcomes, lines) = (file.outcomes(), file.lines())
+  expect found.months == all_months.filter_map(month => month_owed(file, outcomes, month))
+  expect found.outstanding.units == outcomes[0].sum()
+  expect found.awarded.units == file.awards().sum()
+  expect found.paid.units
+    == lines.filter(line => not line.is_deduction).sum(line => line.payment.cents)
+  expect found.deducted.units
+    == lines.filter(line => line.is_deduction).sum(line => line.payment.cents)
+  expect found.outstanding == found.awarded - (found.paid + found.deducted - found.unapplied)
+
+  for month in all_months {
+    is_listed = file.award_for(month) is none and lines.any(line => line.payment.covers(month))
+    expect found.months_without_award.count(months => months.covers(month))
+      == if is_listed { 1 } else { 0 }
+  }
+}
+
+pub fn expect_demand(file: model.File, found: Demand) {
+  (outcomes, lines) = (file.outcomes(), file.lines().filter(line => line.payment.cents > 0))
+  expect found.total.units == outcomes[0].sum()
+
+  // Each month that may be short is in one item, and no other month is in any.
+  groups = found.items.map(item => item.months.map(entry => Int(entry.month.month) - 1))
+  expect groups.flat_map(months => months)
+    == all_months.filter(month => outcomes.any(left => left[month] > 0))
+
+  // No payment or deduction is in two items.
+  for line in lines {
+    expect groups.count(months => months.any(month => line.payment.covers(month))) <= 1
+  }
+
+  for at, item in found.items {
+    months = groups[at]
+    expect item.months == months.filter_map(month => month_owed(file, outcomes, month))
+    expect item.awarded.units == months.sum(month => file.awards()[month])
+    expect item.owed > 0 and item.owed == item.awarded - item.credits.sum(line => line.amount)
+    expect outcomes.all(left => months.sum(month => left[month]) == item.owed.units)
+
+    usable = lines.filter(line => months.any(month => line.payment.covers(month)))
+    expect item.credits.map(
+      line => (line.notice_id, line.deducted_for is not none, line.months, line.amount)
+    )
+      == usable.map(
+        line => (
+          line.notice_id,
+          line.is_deduction,
+          span(line.payment),
+          Money.units(line.payment.cents),
+        )
+      )
+    expect item.credits.all(line => line.reference == "N-{line.notice_id}")
+
+    // The item can't be split.
+    for next in 1..months.size {
+      expect usable.any(
+        line => line.payment.covers(months[next - 1]) and line.payment.covers(months[next])
+      )
+    }
+  }
+}
