@@ -8,3 +8,6 @@ limits src/main.stet
   // One file says which rows a statement can reach. Plain SQL can reach any (stet doc POSTGRES).
   only src/access may use server/tables
   nobody may use db.unchecked
+
+  // So no route can change an award or a notice and leave the ranking behind.
+  only src/papers may use src/access.writable_awards, src/access.writable_notices, src/access.client_row

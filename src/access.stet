@@ -96,11 +96,16 @@ pub fn open_any_file(edit tx: Tx, lawyer: Staff<Text>, id: Int) -> File {
   File { client: error.found(tx.find<Client>(all_clients(lawyer), id)) }
 }
 
-pub fn awards(file: File) -> sql.Writable<Awards> {
+pub fn awards(file: File) -> sql.Rows<Awards> { writable_awards(file).read_only() }
+
+pub fn notices(file: File) -> sql.Rows<Notices> { writable_notices(file).read_only() }
+
+// package.stet keeps these three for src/papers, which saves the client's total after each write.
+pub fn writable_awards(file: File) -> sql.Writable<Awards> {
   Awards.under(Clients.rows().as_parents()).writable().under_parent(file.client.id)
 }
 
-pub fn notices(file: File) -> sql.Writable<Notices> {
+pub fn writable_notices(file: File) -> sql.Writable<Notices> {
   Notices.under(Clients.rows().as_parents()).writable().under_parent(file.client.id)
 }
 

@@ -3,6 +3,7 @@ import json { Json }
 import sql { Row }
 import time { Date }
 import ./calendar { Span }
+import ./fields { Label }
 import ./money { Amount }
 import ./revisions { Grant }
 
@@ -19,6 +20,8 @@ fn has_overlap(periods: [Period]) -> Bool {
 
   false
 }
+
+pub data NewAward is Json { reference: Label, decided_on: Date, periods: Periods }
 
 pub data Award is Json, Row {
   id: Int,

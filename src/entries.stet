@@ -1,20 +1,17 @@
 // The routes by which a caseworker keeps a client's file. An entry is never edited or deleted. A
 // mistake is voided and entered again, so the file still shows what an earlier demand was based on.
 import error
-import json { Json }
 import time { Date }
-import unicode
 import server/db { Page, Tx }
 import server/http { Created, MaybeStaff }
 import server/row
 import server/verbs { Verbs }
 import ./access
-import ./award { Award, Periods }
-import ./calendar { Span }
-import ./fields { Added, Label, Paging }
-import ./ledger
-import ./money { Amount }
-import ./notice { Deduction, Notice }
+import ./award { Award, NewAward }
+import ./calendar
+import ./fields { Added, Paging }
+import ./notice { NewNotice, Notice }
+import ./papers
 
 pub fn add_routes(edit router: http.Router<Text>) {
   router.change("POST /clients/:id/awards", add_award)
@@ -41,8 +38,6 @@ fn check_date(date: Date) {
 
 const max_awards = 100  // for each client
 
-data NewAward is Json { reference: Label, decided_on: Date, periods: Periods }
-
 fn add_award(user: MaybeStaff<Text>, edit tx: Tx, id: Int, new: NewAward) -> Created<Added> {
   file = access.open_file(edit tx, user, id)
   check_date(new.decided_on)
@@ -59,13 +54,7 @@ fn add_award(user: MaybeStaff<Text>, edit tx: Tx, id: Int, new: NewAward) -> Cre
     fail error.conflict("This client has too many awards.", code: "too_many_awards")
   }
 
-  added = row.required(tx.execute_one<Added>("""
-    insert into {awards} (reference, decided_on, periods, entered_by)
-    values ({new.reference}, {new.decided_on}, {json.AsText(new.periods)}, {access.account_id(user)})
-    returning id
-    """))
-  ledger.save_outstanding(edit tx, file)
-  Created(added)
+  Created(papers.change(edit tx, file, access.account_id(user), :add_award(new)))
 }
 
 fn list_awards(user: MaybeStaff<Text>, edit tx: Tx, id: Int, paging: Paging) -> Page<Award> {
@@ -75,26 +64,12 @@ fn list_awards(user: MaybeStaff<Text>, edit tx: Tx, id: Int, paging: Paging) -> 
 
 fn void_award(user: MaybeStaff<Text>, edit tx: Tx, id: Int, award_id: Int) {
   file = access.open_file(edit tx, user, id)
-  tx.must_change("""
-    update {access.awards(file)} set voided_by = {access.account_id(user)}, voided_at = now()
-    where id = {award_id} and voided_at is null
-    """)
-  ledger.save_outstanding(edit tx, file)
+  _ = papers.change(edit tx, file, access.account_id(user), :void_award(award_id))
 }
 
 // ## Notices
 
 const max_notices = 2000  // for each client
-
-type Deductions = List<Deduction> where it.size <= 12, "can't be more than 12"
-
-data NewNotice is Json {
-  reference: Label,
-  issued_on: Date,
-  months: Span,
-  paid: Amount,
-  deductions: Deductions = [],
-}
 
 fn add_notice(user: MaybeStaff<Text>, edit tx: Tx, id: Int, new: NewNotice) -> Created<Added> {
   file = access.open_file(edit tx, user, id)
@@ -111,15 +86,7 @@ fn add_notice(user: MaybeStaff<Text>, edit tx: Tx, id: Int, new: NewNotice) -> C
     fail error.conflict("This client has too many notices.", code: "too_many_notices")
   }
 
-  added = tx.execute_one<Added>("""
-    insert into {notices} (reference, reference_key, issued_on, months, paid, deductions, entered_by)
-    values ({new.reference}, {unicode.name_key(new.reference)}, {new.issued_on}, {new.months},
-      {new.paid}, {json.AsText(new.deductions)}, {access.account_id(user)})
-    on conflict (reference_key) where voided_at is null do nothing returning id
-    """)
-    else fail error.conflict("That notice has already been entered.", code: "duplicate_notice")
-  ledger.save_outstanding(edit tx, file)
-  Created(added)
+  Created(papers.change(edit tx, file, access.account_id(user), :add_notice(new)))
 }
 
 fn list_notices(user: MaybeStaff<Text>, edit tx: Tx, id: Int, paging: Paging) -> Page<Notice> {
@@ -129,9 +96,5 @@ fn list_notices(user: MaybeStaff<Text>, edit tx: Tx, id: Int, paging: Paging) ->
 
 fn void_notice(user: MaybeStaff<Text>, edit tx: Tx, id: Int, notice_id: Int) {
   file = access.open_file(edit tx, user, id)
-  tx.must_change("""
-    update {access.notices(file)} set voided_by = {access.account_id(user)}, voided_at = now()
-    where id = {notice_id} and voided_at is null
-    """)
-  ledger.save_outstanding(edit tx, file)
+  _ = papers.change(edit tx, file, access.account_id(user), :void_notice(notice_id))
 }

@@ -13,7 +13,20 @@ import ./accounts
 import ./clients
 import ./database
 import ./entries
+import ./papers
 import ./reports
+
+// Only these write to the database, so a new route can't leave the ranking behind unnoticed. One
+// that changes an award or a notice goes through `papers.change`. List any other here, once you've
+// seen that it leaves those, and each client's `outstanding`, alone.
+claim never uses Db.write except [
+  papers.change,
+  accounts.add_account,
+  accounts.replace_token,
+  accounts.revoke_token,
+  clients.add_client,
+  clients.reassign,
+]
 
 fn add_routes(edit router: http.Router<Text>) {
   accounts.add_routes(edit router)

@@ -14,6 +14,16 @@ pub fn are_within(deductions: [Deduction], months: Span) -> Bool {
   deductions.all(deduction => months.contains(deduction.months else months))
 }
 
+pub type Deductions = List<Deduction> where it.size <= 12, "can't be more than 12"
+
+pub data NewNotice is Json {
+  reference: Label,
+  issued_on: Date,
+  months: Span,
+  paid: Amount,
+  deductions: Deductions = [],
+}
+
 pub data Notice is Json, Row {
   id: Int,
   reference: Text,

@@ -9,6 +9,7 @@ import ./demand { Demand }
 import ./fields { Paging }
 import ./ledger { Ledger }
 import ./money { Money }
+import ./papers
 import ./statement { Statement }
 
 pub fn add_routes(edit router: http.Router<Text>) {
@@ -19,21 +20,21 @@ pub fn add_routes(edit router: http.Router<Text>) {
 
 // A long file takes a while to work out, so that's done once the database has been let go.
 fn show_statement(user: MaybeStaff<Text>, request: http.Request, id: Int) -> Statement {
-  (client, papers) = db.snapshot(tx => {
+  (client, found) = db.snapshot(tx => {
     file = access.open_file(edit tx, user, id)
-    (file.client, ledger.read_papers(edit tx, file))
+    (file.client, papers.read(edit tx, file))
   })
 
-  request.compute(() => Statement(client, Ledger(papers)))
+  request.compute(() => Statement(client, Ledger(found)))
 }
 
 fn show_demand(lawyer: Staff<Text>, request: http.Request, id: Int) -> Demand {
-  (client, papers) = db.snapshot(tx => {
+  (client, found) = db.snapshot(tx => {
     file = access.open_any_file(edit tx, lawyer, id)
-    (file.client, ledger.read_papers(edit tx, file))
+    (file.client, papers.read(edit tx, file))
   })
 
-  request.compute(() => Demand(client, Ledger(papers)))
+  request.compute(() => Demand(client, Ledger(found)))
 }
 
 data RankedClient is Json, Row { id: Int, name: Text, caseworker_id: Int, outstanding: Money }

@@ -1,0 +1,76 @@
+// Reads and changes a client's stored awards and notices. The ranking reads each client's total
+// from their row, so every change ends by saving it again.
+import error
+import json
+import unicode
+import server/db { Tx }
+import server/row
+import ./access { File }
+import ./award { Award, NewAward }
+import ./fields { Added }
+import ./ledger { Ledger, Papers }
+import ./money { Money }
+import ./notice { NewNotice, Notice }
+
+pub fn read(edit tx: Tx, file: File) -> Papers {
+  Papers {
+    awards: tx.all<Award>("select * from {access.awards(file)} where voided_at is null"),
+    notices: tx.all<Notice>(
+      "select * from {access.notices(file)} where voided_at is null order by id"
+    ),
+  }
+}
+
+pub type Change = add_award(NewAward) | void_award(Int) | add_notice(NewNotice) | void_notice(Int)
+
+// The only way to write an award or a notice. Returns the entry that it added or voided.
+pub fn change(edit tx: Tx, file: File, account_id: Int, wanted: Change) -> Added {
+  claim if succeeds { write(_, file, account_id, wanted) returned _ }
+
+  // Each write is followed by saving a total, which is that of the papers as they're read after it.
+  claim if succeeds {
+    after write(_, _, _, _) returned _ { read(_, file) returned _ }
+  }
+
+  claim if succeeds {
+    after read(_, _) returned _ { save_total(_, file, _) returned _ }
+  }
+
+  claim before save_total(_, _, cents) {
+    last read(_, file) returned found and cents == Ledger(found).arrears.outstanding
+  }
+
+  entry = write(edit tx, file, account_id, wanted)
+  save_total(edit tx, file, Ledger(read(edit tx, file)).arrears.outstanding)
+  entry
+}
+
+fn write(edit tx: Tx, file: File, account_id: Int, wanted: Change) -> Added {
+  (awards, notices) = (access.writable_awards(file), access.writable_notices(file))
+  match wanted {
+    :add_award(new) => row.required(tx.execute_one<Added>("""
+      insert into {awards} (reference, decided_on, periods, entered_by)
+      values ({new.reference}, {new.decided_on}, {json.AsText(new.periods)}, {account_id})
+      returning id
+      """))
+    :void_award(id) => error.found(tx.execute_one<Added>("""
+      update {awards} set voided_by = {account_id}, voided_at = now()
+      where id = {id} and voided_at is null returning id
+      """))
+    :add_notice(new) => tx.execute_one<Added>("""
+      insert into {notices} (reference, reference_key, issued_on, months, paid, deductions, entered_by)
+      values ({new.reference}, {unicode.name_key(new.reference)}, {new.issued_on}, {new.months},
+        {new.paid}, {json.AsText(new.deductions)}, {account_id})
+      on conflict (reference_key) where voided_at is null do nothing returning id
+      """)
+      else fail error.conflict("That notice has already been entered.", code: "duplicate_notice")
+    :void_notice(id) => error.found(tx.execute_one<Added>("""
+      update {notices} set voided_by = {account_id}, voided_at = now()
+      where id = {id} and voided_at is null returning id
+      """))
+  }
+}
+
+fn save_total(edit tx: Tx, file: File, cents: Int) {
+  tx.must_change("update {access.client_row(file)} set outstanding = {Money.units(cents)}")
+}
