@@ -1,5 +1,6 @@
 // The tables.
 import server/db
+import server/db_rules
 import server/idempotency_sql
 
 pub type Migrations {}
@@ -78,6 +79,32 @@ pub Migrations is db.Schema {
         drop index notice_entered_once;
         create unique index notice_entered_once on notice (client_id, reference_key)
           where voided_at is null
+        """,
+    ),
+
+    // An entry is never edited or deleted, even by another program, and it's voided only once.
+    db_rules.on_delete("award_is_kept", "award", "false"),
+    db_rules.on_delete("notice_is_kept", "notice", "false"),
+    db_rules.on_update(
+      "award_is_only_voided",
+      "award",
+      """
+        old.voided_at is null and new.voided_at is not null and new.voided_by is not null
+          and (new.id, new.client_id, new.reference, new.decided_on, new.periods, new.entered_by,
+            new.entered_at)
+          = (old.id, old.client_id, old.reference, old.decided_on, old.periods, old.entered_by,
+            old.entered_at)
+        """,
+    ),
+    db_rules.on_update(
+      "notice_is_only_voided",
+      "notice",
+      """
+        old.voided_at is null and new.voided_at is not null and new.voided_by is not null
+          and (new.id, new.client_id, new.reference, new.reference_key, new.issued_on, new.months,
+            new.paid, new.deductions, new.entered_by, new.entered_at)
+          = (old.id, old.client_id, old.reference, old.reference_key, old.issued_on, old.months,
+            old.paid, old.deductions, old.entered_by, old.entered_at)
         """,
     ),
   ]

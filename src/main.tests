@@ -1,6 +1,7 @@
 // These tests run the real server beside an empty database, on a simulated network and clock.
 import json
 import keys { FakeKeys }
+import sql
 import tasks
 import server/access_test { Customer }
 import server/db { Schema }
@@ -392,6 +393,34 @@ test "voiding a revision brings back the award that it replaced" {
 
     expect admin().post("{rosa}/awards/{id}/void", "").status() == 204
     expect top_total(rosa) == "1600.00"
+  })
+}
+
+fn is_refused(statement: sql.Statement) -> Bool {
+  with db.Pool = db.new_pool(), db.Db = test_db.of_scene() {
+    _ = db.execute(statement) catch _ { return true }
+  }
+
+  false
+}
+
+test "the database lets an entry be voided once, and never edited or deleted" {
+  with_server(() => {
+    rosa = add_client(admin())
+    _ = enter_award(rosa, "2025-01", "800")
+    _ = enter_notice(rosa, "N-1", "2025-01", "700")
+
+    expect is_refused("delete from award") and is_refused("delete from notice")
+    expect is_refused("update award set decided_on = '2020-01-01'")
+    expect is_refused("update notice set paid = 0")
+    expect is_refused("update award set voided_at = now(), voided_by = 1, periods = '[]'")
+    expect is_refused("update notice set voided_at = now(), voided_by = 1, paid = 0")
+    expect is_refused("update notice set voided_at = now()")
+
+    expect not is_refused("update award set voided_at = now(), voided_by = 1")
+    expect not is_refused("update notice set voided_at = now(), voided_by = 1")
+    expect is_refused("update award set voided_at = null, voided_by = null")
+    expect is_refused("update notice set voided_at = now()")
   })
 }
 
