@@ -2,10 +2,10 @@
 import json { Json }
 import sql { Row }
 import time { Date }
-import ./calendar { Span }
+import ./calendar { Span, month_count }
 import ./fields { Label }
 import ./money { Amount }
-import ./revisions { Grant }
+import ./revisions { Grant, latest }
 
 pub data Period is Json { months: Span, monthly: Amount }
 
@@ -34,14 +34,104 @@ pub data Award is Json, Row {
   voided_at: Moment? = none,
 }
 
+// ## Which award is in force
+
+pub spec fn names(award: Award, month: Int) -> Bool {
+  any period in award.periods.value { period.months.first <= month <= period.months.last }
+}
+
+// It was decided on a later day, or on the same day and entered later.
+pub spec fn revises(later: Award, earlier: Award) -> Bool {
+  later.decided_on > earlier.decided_on
+    or (later.decided_on == earlier.decided_on and later.id > earlier.id)
+}
+
+pub spec fn gives(award: Award, grant: Grant) -> Bool {
+  grant.award_id == award.id and any period in award.periods.value {
+    period.months == grant.months and period.monthly.units == grant.cents
+  }
+}
+
+// A month has what an award gives it, unless another that names the month revises that one. It has
+// nothing only if no award names it.
+pub spec fn is_in_force(awards: [Award], month: Int, found: Grant?) -> Bool {
+  grant = found else return every award in awards { not names(award, month) }
+  grant.months.first <= month <= grant.months.last and any award in awards {
+    gives(award, grant)
+      and every other in awards { not (names(other, month) and revises(other, award)) }
+  }
+}
+
+// Returns an entry for every month. The awards may be in any order.
+pub fn in_force(awards: [Award]) -> List<Grant?> {
+  claim result.size == month_count
+  claim every month, found in result { is_in_force(awards, month, found) }
+
+  revisions.in_force(grants(awards))
+}
+
 // In the order that they were decided, since an old decision may be entered after its revision.
-pub fn grants(awards: [Award]) -> List<Grant> {
+fn grants(awards: [Award]) -> List<Grant> {
+  claim every month in 0..month_count { is_in_force(awards, month, latest(result, month)) }
+
+  ordered = awards.sorted_by(award => (award.decided_on, award.id))
+  prove every j, later in ordered {
+    every i in 0..j { not revises(ordered[i], later) }
+  }
+
   var found = List<Grant>()
-  for award in awards.sorted_by(award => (award.decided_on, award.id)) {
-    for period in award.periods.value {
+  for at, award in ordered {
+    invariant every month in 0..month_count {
+      is_in_force(ordered[..at], month, latest(found, month))
+    }
+
+    spec before = found
+    for i, period in award.periods.value {
+      invariant every month in 0..month_count {
+        is_revised(award, i, month, latest(before, month), latest(found, month))
+      }
+
       found.push(Grant { award_id: award.id, months: period.months, cents: period.monthly.units })
+    }
+
+    prove every month in 0..month_count {
+      is_in_force(ordered[..at + 1], month, latest(found, month))
+    } by {
+      one_more_award(ordered, at, month, latest(before, month), latest(found, month))
     }
   }
 
+  prove every month in 0..month_count { is_in_force(awards, month, latest(found, month)) } by {
+    order_is_ignored(ordered, awards, month, latest(found, month))
+  }
+
   found
+}
+
+// ## The proof
+
+// What the award's first `count` periods make of a month.
+spec fn is_revised(award: Award, count: Int, month: Int, before: Grant?, after: Grant?) -> Bool {
+  (after is some(grant)
+      and grant.months.first <= month <= grant.months.last
+      and gives(award, grant))
+    or (after == before and every i, period in award.periods.value {
+      i >= count or not (period.months.first <= month <= period.months.last)
+    })
+}
+
+proof fn one_more_award(ordered: [Award], at: Int, month: Int, before: Grant?, after: Grant?) {
+  require 0 <= at < ordered.size, every i in 0..at { not revises(ordered[i], ordered[at]) }
+  require is_in_force(ordered[..at], month, before)
+  require is_revised(ordered[at], ordered[at].periods.value.size, month, before, after)
+
+  claim is_in_force(ordered[..at + 1], month, after)
+}
+
+proof fn order_is_ignored(ordered: [Award], awards: [Award], month: Int, found: Grant?) {
+  require is_permutation(ordered, awards), is_in_force(ordered, month, found)
+
+  claim is_in_force(awards, month, found)
+
+  permutation_has_same_items(ordered, awards)
 }

@@ -40,9 +40,29 @@ pub data Notice is Json, Row {
 // A notice's payment, or one of its deductions with the reason given.
 pub data Line { notice_id: Int, reference: Text, deducted_for: Text?, credit: Credit }
 
+// The payment, for the notice's months, and then each deduction, for its own if it names any.
+pub spec fn stated_lines(notice: Notice) -> [Line] {
+  payment = Line {
+    notice_id: notice.id,
+    reference: notice.reference,
+    deducted_for: none,
+    credit: Credit { months: notice.months, cents: notice.paid.units },
+  }
+
+  [payment] + notice.deductions.value.map(deduction => Line {
+    ..payment,
+    deducted_for: deduction.reason,
+    credit: Credit { months: deduction.months else notice.months, cents: deduction.amount.units },
+  })
+}
+
+pub spec fn stated_total(notice: Notice) -> Int {
+  notice.paid.units + notice.deductions.value.sum(deduction => deduction.amount.units)
+}
+
 pub fn Notice.lines(self) -> List<Line> {
-  claim result.sum(line => line.credit.cents)
-    == @paid.units + @deductions.value.sum(deduction => deduction.amount.units)
+  claim result == stated_lines(self)
+  claim result.sum(line => line.credit.cents) == stated_total(self)
   claim every line in result {
     @months.first <= line.credit.months.first and line.credit.months.last <= @months.last
   }
@@ -58,4 +78,14 @@ pub fn Notice.lines(self) -> List<Line> {
 fn Notice.line(self, take deducted_for: Text?, months: Span, amount: Amount) -> Line {
   credit = Credit { months, cents: amount.units }
   Line { notice_id: @id, reference: @reference, deducted_for, credit }
+}
+
+pub proof fn lines_add_up(notices: [Notice]) {
+  claim notices.flat_map(notice => stated_lines(notice)).sum(line => line.credit.cents)
+    == notices.sum(notice => stated_total(notice))
+
+  if notices.last() is some(last) {
+    lines_add_up(notices[..notices.size - 1])
+    prove stated_lines(last).sum(line => line.credit.cents) == stated_total(last)
+  }
 }

@@ -20,7 +20,7 @@ pub fn in_force(grants: [Grant]) -> List<Grant?> {
   found
 }
 
-spec fn latest(grants: [Grant], month: Int) -> Grant? {
+pub spec fn latest(grants: [Grant], month: Int) -> Grant? {
   newest = grants.last() else return none
   if newest.months.first <= month <= newest.months.last { return newest }
   latest(grants[..grants.size - 1], month)
