@@ -1,8 +1,9 @@
 // What a client is still owed: in all, and at least and at most for each month.
+import ./best { Best, is_best }
 import ./calendar { Month }
-import ./division { Credit, Division, Dues, Share, divide, is_allowed, is_valid, owed, total_owed }
+import ./division { Credit, Dues, Share, is_allowed, is_valid, owed, total_owed }
 import ./money { Cents }
-import ./shortfall { is_chosen, owed_in, shortfall }
+import ./shortfall { is_chosen, no_division_does_better, owed_in, shortfall, uncovered }
 
 pub type Arrears {
   pub readonly due: Dues,
@@ -11,7 +12,11 @@ pub type Arrears {
   pub readonly may_be_short: List<Bool>,  // for each month
   pub readonly shares: List<Share>,
 }
-  claim @may_be_short.size == @due.size
+  claim is_best(@due, @credits, Best {
+    shares: @shares,
+    outstanding: @outstanding,
+    may_be_short: @may_be_short,
+  })
 
   // `shares` is a valid division that leaves `outstanding` owed, so every valid division does.
   claim is_valid(@due, @credits, @shares) and @outstanding == total_owed(@due, @shares)
@@ -19,18 +24,10 @@ pub type Arrears {
 pub fn Arrears.new(take due: Dues, take credits: List<Credit>) -> Arrears {
   claim result.due == due and result.credits == credits
 
-  divided = divide(due, credits)
-  may_be_short = short_months(credits, divided)
-  outstanding = divided.still_owed.sum()
-
-  // No division leaves less than a shortfall, so one that leaves exactly that is valid.
-  if outstanding != shortfall(due, credits, may_be_short) { panic("a better division may exist") }
-
-  prove every other: List<Share> {
-    if is_allowed(due, credits, other) { total_owed(due, other) >= outstanding }
-  }
-
-  Arrears { due, credits, outstanding, may_be_short, shares: divided.shares }
+  found = Best(due, credits)
+  proof best.best_is_valid(due, credits, found)
+  Best { shares, outstanding, may_be_short } = take found
+  Arrears { due, credits, outstanding, may_be_short, shares }
 }
 
 // What's left if the month gets every credit that covers it.
@@ -59,46 +56,24 @@ pub fn Arrears.most_owed(self, month: Month) -> Int {
 
   var others_due = @due
   others_due[month] = 0
-  var others = short_months(@credits, divide(others_due, @credits))
-  others[month] = false
+  others = Best(others_due, @credits)
 
+  prove uncovered(@due, @credits, others.may_be_short) == others.outstanding
   prove every shares: List<Share> {
     if is_allowed(@due, @credits, shares) {
-      owed(@due, shares, month) + owed_in(@due, shares, others) <= total_owed(@due, shares)
+      owed(@due, shares, month) + others.outstanding <= total_owed(@due, shares)
     }
   } by {
-    if is_allowed(@due, @credits, shares) { apart_in_total(@due, @credits, shares, others, month) }
+    apart_in_total(@due, @credits, shares, others.may_be_short, month)
+    no_division_does_better(@due, @credits, shares, others.may_be_short)
   }
 
-  @outstanding - shortfall(@due, @credits, others)
+  @outstanding - others.outstanding
 }
 
 // The money that none of its months had room for.
 pub fn Arrears.unapplied(self) -> Int {
   @credits.sum(credit => credit.cents) - (@due.sum() - @outstanding)
-}
-
-// The months that some valid division leaves short. That's those which this one does, and any that
-// could pass a share on to one of them. `divide` fills early months first, so it's enough to look
-// for a later month to pass it to.
-fn short_months(credits: [Credit], divided: Division) -> List<Bool> {
-  claim result.size == divided.still_owed.size
-
-  month_count = divided.still_owed.size
-  var reach = List.filled(month_count, 0)
-  for share in divided.shares {
-    reach[share.month] = max(reach[share.month], credits[share.credit].months.last)
-  }
-
-  var is_short = List.filled(month_count, false), next_short = month_count
-  for month in reverse 0..month_count {
-    if divided.still_owed[month] > 0 or reach[month] >= next_short {
-      is_short[month] = true
-      next_short = month
-    }
-  }
-
-  is_short
 }
 
 // ## Lemmas

@@ -1,5 +1,5 @@
 // What it means to divide payments among months, and a way to do it that leaves the least owed.
-import ./calendar { Span, month_count }
+import ./calendar { Month, Span, month_count }
 import ./money { Cents }
 
 // What was awarded for each month.
@@ -59,18 +59,43 @@ pub fn divide(due: Dues, credits: [Credit]) -> Division {
   claim is_allowed(due, credits, result.shares)
   claim result.still_owed.size == due.size
   claim every month, cents in result.still_owed { cents == owed(due, result.shares, month) }
+  claim is_greedy(credits, result.shares, result.still_owed)
 
   var order = List.filled_by(credits.size, at => at)
+  spec unsorted = order
   order.sort_by_int(at => credits[at].months.last)
+  proof permutation_has_same_items(order, unsorted)
+  prove every at in 0..credits.size { unsorted[at] == at and order.has(at) }
+  prove every at in order { 0 <= at < credits.size }
 
   var shares = List<Share>(), open = OpenMonths()
   var still_owed: List<Cents> = due, unspent = credits.map(credit => credit.cents)
-  for credit in order {
+  for turn, credit in order {
     invariant is_tallied(due, credits, shares, still_owed, unspent)
+    invariant every month in 0..month_count { open.is_open(month) or still_owed[month] == 0 }
+    invariant has_no_gaps(credits, shares, still_owed)
+    invariant every share in shares {
+      every later in turn..order.size { end(credits, share.credit) <= end(credits, order[later]) }
+    }
+
+    invariant every done in 0..turn {
+      unspent[order[done]] == 0
+        or is_blocked(credits, shares, still_owed, order[done], end(credits, order[done]) + 1)
+    }
 
     months = credits[credit].months
     while unspent[credit] > 0 {
+      invariant is_tallied(due, credits, shares, still_owed, unspent)
+      invariant every month in 0..month_count { open.is_open(month) or still_owed[month] == 0 }
+      invariant has_no_gaps(credits, shares, still_owed)
+      invariant every share in shares { end(credits, share.credit) <= months.last }
+      invariant every done in 0..turn {
+        unspent[order[done]] == 0
+          or is_blocked(credits, shares, still_owed, order[done], end(credits, order[done]) + 1)
+      }
+
       month = open.first_from(months.first)
+      prove is_blocked(credits, shares, still_owed, credit, min(month, months.last + 1))
       if month > months.last { break }
 
       cents = min(unspent[credit], still_owed[month])
@@ -83,6 +108,39 @@ pub fn divide(due: Dues, credits: [Credit]) -> Division {
 
   Division { shares, still_owed }
 }
+
+// A credit passes over a month, or has money left, only if it's blocked.
+pub spec fn is_greedy(credits: [Credit], shares: [Share], still_owed: [Cents]) -> Bool {
+  has_no_gaps(credits, shares, still_owed) and every at, credit in credits {
+    spent(shares, at) == credit.cents
+      or is_blocked(credits, shares, still_owed, at, credit.months.last + 1)
+  }
+}
+
+spec fn has_no_gaps(credits: [Credit], shares: [Share], still_owed: [Cents]) -> Bool {
+  every share in shares {
+    share.cents > 0 and is_blocked(credits, shares, still_owed, share.credit, share.month)
+  }
+}
+
+// The credit's months before `until` are paid in full, by credits that end no later than it does.
+pub spec fn is_blocked(
+  credits: [Credit],
+  shares: [Share],
+  still_owed: [Cents],
+  at: Int,
+  until: Int,
+) -> Bool {
+  credit = credits.get(at) else return false
+  (every month in credit.months.first..until { still_owed.get(month) == 0 })
+    and every share in shares {
+      if credit.months.first <= share.month < until {
+        end(credits, share.credit) <= credit.months.last
+      }
+    }
+}
+
+pub spec fn end(credits: [Credit], at: Int) -> Int { credits.get(at)?.months.last else 0 }
 
 spec fn is_tallied(
   due: [Cents],
@@ -101,20 +159,45 @@ spec fn is_tallied(
 // The months that may still have room. An open month points at itself and a closed one points
 // ahead, so a long run of paid months isn't walked again for every credit.
 type OpenMonths { next: List<Int> }
-  claim every month, ahead in @next { ahead >= month }
+  claim @next.size == month_count + 1
+  claim every month, ahead in @next { month <= ahead <= month_count }
+  claim every month, ahead in @next {
+    every skipped in month..ahead { @next[skipped] != skipped }
+  }
+
+spec fn OpenMonths.is_open(self, month: Int) -> Bool { @next.get(month) == month }
 
 fn OpenMonths.new() -> OpenMonths {
+  claim every month in 0..month_count { result.is_open(month) }
+
   OpenMonths { next: List.filled_by(month_count + 1, month => month) }
 }
 
-fn OpenMonths.close(edit self, month: Int) { @next[month] = month + 1 }
+fn OpenMonths.close(edit self, month: Month) {
+  claim every other in 0..month_count {
+    @is_open(other) == (other != month and (old self).is_open(other))
+  }
+
+  @next[month] = month + 1
+}
 
 // Returns month_count if none is left.
-fn OpenMonths.first_from(edit self, start: Int) -> Int {
-  claim result >= start
+fn OpenMonths.first_from(edit self, start: Month) -> Int {
+  claim start <= result <= month_count and @is_open(result)
+  claim every skipped in start..result { not @is_open(skipped) }
+  claim every month in 0..month_count { @is_open(month) == (old self).is_open(month) }
 
-  var month = start
+  var month: Int = start
   while @next[month] != month {
+    invariant @next.size == month_count + 1 and start <= month <= month_count
+    invariant every m, ahead in @next { m <= ahead <= month_count }
+    invariant every m, ahead in @next {
+      every skipped in m..ahead { not (old self).is_open(skipped) }
+    }
+
+    invariant every m, ahead in @next { (ahead == m) == (old self).is_open(m) }
+    invariant every skipped in start..month { not (old self).is_open(skipped) }
+
     @next[month] = @next[@next[month]]
     month = @next[month]
   }

@@ -1,7 +1,7 @@
 // The one argument that every amount rests on. Choose some months, add up their awards, and
 // subtract every credit that could count toward any of them. What's left is owed, however the
-// credits are divided. That's true of any choice, so the code that chooses the months needs no
-// proof.
+// credits are divided. It's exactly what a division leaves if that spends all of those credits, and
+// only on the chosen months.
 import ./calendar { Span }
 import ./division { Credit, Dues, Share, is_allowed, owed, received, spent }
 import ./money { Cents }
@@ -10,6 +10,7 @@ import ./money { Cents }
 pub fn shortfall(due: Dues, credits: [Credit], chosen: [Bool]) -> Int {
   require chosen.size == due.size
 
+  claim result == uncovered(due, credits, chosen)
   claim every shares: List<Share> {
     if is_allowed(due, credits, shares) { owed_in(due, shares, chosen) >= result }
   } by {
@@ -60,6 +61,23 @@ pub spec fn owed_in(due: [Cents], shares: [Share], chosen: [Bool]) -> Int {
     .sum(month => if is_chosen(chosen, month) { owed(due, shares, month) } else { 0 })
 }
 
+pub spec fn uncovered(due: [Cents], credits: [Credit], chosen: [Bool]) -> Int {
+  awarded_in(due, chosen) - range_list(0, credits.size).sum(i => usable(credits, chosen, i))
+}
+
+// Each credit that reaches a chosen month is spent in full, and only on chosen months.
+pub spec fn gets_all_it_can(credits: [Credit], shares: [Share], chosen: [Bool]) -> Bool {
+  (every at, credit in credits {
+    if reaches(credits, chosen, at) { spent(shares, at) == credit.cents }
+  }) and stays_within(credits, shares, chosen)
+}
+
+spec fn stays_within(credits: [Credit], shares: [Share], chosen: [Bool]) -> Bool {
+  every share in shares {
+    if reaches(credits, chosen, share.credit) { is_chosen(chosen, share.month) }
+  }
+}
+
 spec fn is_next(chosen: [Bool], month: Int, next: Int) -> Bool {
   next >= month
     and (next == chosen.size or is_chosen(chosen, next))
@@ -70,7 +88,7 @@ spec fn awarded_in(due: [Cents], chosen: [Bool]) -> Int {
   range_list(0, due.size).sum(m => if is_chosen(chosen, m) { due[m] } else { 0 })
 }
 
-spec fn reaches(credits: [Credit], chosen: [Bool], at: Int) -> Bool {
+pub spec fn reaches(credits: [Credit], chosen: [Bool], at: Int) -> Bool {
   0 <= at < credits.size
     and any month in credits[at].months.first..=credits[at].months.last { is_chosen(chosen, month) }
 }
@@ -93,6 +111,10 @@ proof fn received_is_spent(credits: [Credit], shares: [Share], chosen: [Bool]) {
 
   claim range_list(0, chosen.size).sum(month => received_in(shares, chosen, month))
     <= range_list(0, credits.size).sum(at => spent_in(credits, shares, chosen, at))
+  claim if stays_within(credits, shares, chosen) {
+    range_list(0, chosen.size).sum(month => received_in(shares, chosen, month))
+      == range_list(0, credits.size).sum(at => spent_in(credits, shares, chosen, at))
+  }
 
   if shares.last() is some(last) {
     rest = shares[..shares.size - 1]
@@ -114,11 +136,18 @@ proof fn received_is_spent(credits: [Credit], shares: [Share], chosen: [Bool]) {
   }
 }
 
-proof fn no_division_does_better(due: [Cents], credits: [Credit], shares: [Share], chosen: [Bool]) {
+pub proof fn no_division_does_better(
+  due: [Cents],
+  credits: [Credit],
+  shares: [Share],
+  chosen: [Bool],
+) {
   require chosen.size == due.size, is_allowed(due, credits, shares)
 
-  claim owed_in(due, shares, chosen)
-    >= awarded_in(due, chosen) - range_list(0, credits.size).sum(i => usable(credits, chosen, i))
+  claim owed_in(due, shares, chosen) >= uncovered(due, credits, chosen)
+  claim if gets_all_it_can(credits, shares, chosen) {
+    owed_in(due, shares, chosen) == uncovered(due, credits, chosen)
+  }
 
   received_is_spent(credits, shares, chosen)
   sum_le(
