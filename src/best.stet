@@ -24,6 +24,10 @@ pub spec fn is_best(due: [Cents], credits: [Credit], best: Best) -> Bool {
 }
 
 pub fn Best.new(due: Dues, credits: [Credit]) -> Best {
+  require credits.size <= division.max_credits
+
+  claim never panics
+  claim terminates
   claim is_best(due, credits, result)
 
   divided = divide(due, credits)

@@ -8,6 +8,9 @@ pub type Dues = List<Cents> where it.size == month_count
 // A payment or a stated deduction, with the months that it may count toward.
 pub data Credit { months: Span, cents: Cents }
 
+// This is far more than the quotas allow. It's here to show that a division fits in a list.
+pub const max_credits = 1 << 32
+
 // The part of a credit that counts toward one month. A division is a list of these.
 pub data Share { credit: Int, month: Int, cents: Int }
 
@@ -49,6 +52,16 @@ pub spec fn is_valid(due: [Cents], credits: [Credit], shares: [Share]) -> Bool {
   }
 }
 
+// Any division at all, even one that's too long for the program to hold.
+pub spec data Candidate { shares: List<Share> }
+
+// Some valid division leaves exactly this much owed for the month.
+pub spec fn can_leave(due: [Cents], credits: [Credit], month: Int, cents: Int) -> Bool {
+  any found: Candidate {
+    is_valid(due, credits, found.shares) and owed(due, found.shares, month) == cents
+  }
+}
+
 // ## Dividing
 
 pub data Division { shares: List<Share>, still_owed: List<Cents> }
@@ -56,6 +69,10 @@ pub data Division { shares: List<Share>, still_owed: List<Cents> }
 // The credit that ends soonest goes first, and fills its earliest months. That keeps the later
 // months for the credits that can reach them.
 pub fn divide(due: Dues, credits: [Credit]) -> Division {
+  require credits.size <= max_credits
+
+  claim never panics
+  claim terminates
   claim is_allowed(due, credits, result.shares)
   claim result.still_owed.size == due.size
   claim every month, cents in result.still_owed { cents == owed(due, result.shares, month) }
@@ -71,6 +88,7 @@ pub fn divide(due: Dues, credits: [Credit]) -> Division {
   var shares = List<Share>(), open = OpenMonths()
   var still_owed: List<Cents> = due, unspent = credits.map(credit => credit.cents)
   for turn, credit in order {
+    invariant shares.size + open.open_count() <= turn + month_count
     invariant is_tallied(due, credits, shares, still_owed, unspent)
     invariant every month in 0..month_count { open.is_open(month) or still_owed[month] == 0 }
     invariant has_no_gaps(credits, shares, still_owed)
@@ -85,6 +103,9 @@ pub fn divide(due: Dues, credits: [Credit]) -> Division {
 
     months = credits[credit].months
     while unspent[credit] > 0 {
+      decreases unspent[credit] + open.open_count()
+      invariant shares.size + open.open_count()
+        <= turn + month_count + if unspent[credit] == 0 { 1 } else { 0 }
       invariant is_tallied(due, credits, shares, still_owed, unspent)
       invariant every month in 0..month_count { open.is_open(month) or still_owed[month] == 0 }
       invariant has_no_gaps(credits, shares, still_owed)
@@ -167,6 +188,10 @@ type OpenMonths { next: List<Int> }
 
 spec fn OpenMonths.is_open(self, month: Int) -> Bool { @next.get(month) == month }
 
+spec fn OpenMonths.open_count(self) -> Int {
+  range_list(0, month_count).sum(month => if @is_open(month) { 1 } else { 0 })
+}
+
 fn OpenMonths.new() -> OpenMonths {
   claim every month in 0..month_count { result.is_open(month) }
 
@@ -178,7 +203,15 @@ fn OpenMonths.close(edit self, month: Month) {
     @is_open(other) == (other != month and (old self).is_open(other))
   }
 
+  claim if (old self).is_open(month) { @open_count() == (old self).open_count() - 1 }
+
   @next[month] = month + 1
+  proof sum_differs_at(
+    range_list(0, month_count),
+    month,
+    m => if @is_open(m) { 1 } else { 0 },
+    m => if (old self).is_open(m) { 1 } else { 0 },
+  )
 }
 
 // Returns month_count if none is left.
@@ -186,9 +219,11 @@ fn OpenMonths.first_from(edit self, start: Month) -> Int {
   claim start <= result <= month_count and @is_open(result)
   claim every skipped in start..result { not @is_open(skipped) }
   claim every month in 0..month_count { @is_open(month) == (old self).is_open(month) }
+  claim @open_count() == (old self).open_count()
 
   var month: Int = start
   while @next[month] != month {
+    decreases month_count - month
     invariant @next.size == month_count + 1 and start <= month <= month_count
     invariant every m, ahead in @next { m <= ahead <= month_count }
     invariant every m, ahead in @next {

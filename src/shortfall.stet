@@ -74,7 +74,7 @@ pub spec fn gets_all_it_can(credits: [Credit], shares: [Share], chosen: [Bool]) 
 
 spec fn stays_within(credits: [Credit], shares: [Share], chosen: [Bool]) -> Bool {
   every share in shares {
-    if reaches(credits, chosen, share.credit) { is_chosen(chosen, share.month) }
+    if share.cents > 0 and reaches(credits, chosen, share.credit) { is_chosen(chosen, share.month) }
   }
 }
 

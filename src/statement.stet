@@ -3,7 +3,7 @@ import json { Json }
 import time { YearMonth }
 import ./access { Client }
 import ./calendar { Month, Span, month_count }
-import ./division { Share, is_allowed, is_valid, owed }
+import ./division { Share, can_leave, is_allowed, is_valid, owed }
 import ./ledger { Ledger }
 import ./money { Money }
 
@@ -62,6 +62,15 @@ pub fn MonthOwed.new(ledger: Ledger, month: Month) -> MonthOwed {
       result.least_owed.units <= owed(due, shares, month) <= result.most_owed.units
     }
   }
+
+  // One leaves the least that we show, and one leaves the most.
+  claim can_leave(due, credits, month, result.least_owed.units)
+  claim can_leave(due, credits, month, result.most_owed.units)
+
+  // We call a month certainly underpaid unless a valid division covers it, and settled unless one
+  // leaves it short.
+  claim result.status is :certainly_underpaid or can_leave(due, credits, month, 0)
+  claim result.status is :settled or result.most_owed.units > 0
 
   // No division could cover a month that we call certainly underpaid.
   claim every shares: List<Share> {

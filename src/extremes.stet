@@ -1,0 +1,234 @@
+// Proofs that some valid division leaves a month owed the least that we show, and another the most.
+import ./best { Best, is_best }
+import ./calendar { month_count }
+import ./division {
+  Candidate, Credit, Dues, Share, can_leave, is_allowed, is_valid, owed, received, spent,
+  total_owed,
+}
+import ./money { Cents }
+import ./shortfall { is_chosen, no_division_does_better, owed_in, reaches, uncovered }
+
+// ## The least
+// Start from any valid division, and move cents to the month until it's paid or has all it can get.
+
+pub proof fn least_is_reached(
+  due: Dues,
+  credits: [Credit],
+  shares: [Share],
+  chosen: [Bool],
+  month: Int,
+) {
+  require is_valid(due, credits, shares),
+    is_only(chosen, month),
+    credits.size <= division.max_credits
+  decreases owed(due, shares, month)
+
+  claim can_leave(due, credits, month, max(uncovered(due, credits, chosen), 0))
+
+  least = max(uncovered(due, credits, chosen), 0)
+  no_division_does_better(due, credits, shares, chosen)
+  one_month(due, shares, chosen, month)
+  if owed(due, shares, month) == least {
+    is_reached_by(due, credits, Candidate { shares }, month)
+    return
+  }
+
+  if shares.find_where(
+    share => share.cents > 0 and share.month != month and reaches(credits, chosen, share.credit)
+  ) is some(at) {
+    from = shares[at]
+    rest = shares.with_item_at(at, Share { ..from, cents: from.cents - 1 })
+    one_cent_less(due, credits, shares, at)
+    one_cent_more(due, credits, rest, from.credit, month)
+    least_is_reached(
+      due,
+      credits,
+      rest + [Share { credit: from.credit, month, cents: 1 }],
+      chosen,
+      month,
+    )
+  } else {
+    prove any at in 0..credits.size {
+      reaches(credits, chosen, at) and spent(shares, at) < credits[at].cents
+    }
+
+    prove every at in 0..credits.size {
+      if reaches(credits, chosen, at) and spent(shares, at) < credits[at].cents {
+        can_leave(due, credits, month, least)
+      }
+    } by {
+      one_cent_more(due, credits, shares, at, month)
+      least_is_reached(
+        due,
+        credits,
+        shares + [Share { credit: at, month, cents: 1 }],
+        chosen,
+        month,
+      )
+    }
+  }
+}
+
+proof fn one_cent_less(due: Dues, credits: [Credit], shares: [Share], at: Int) {
+  require is_allowed(due, credits, shares), 0 <= at < shares.size, shares[at].cents > 0
+
+  spec from = shares[at]
+  spec rest = shares.with_item_at(at, Share { ..from, cents: from.cents - 1 })
+
+  claim is_allowed(due, credits, rest) and spent(rest, from.credit) < credits[from.credit].cents
+  claim every month in 0..month_count {
+    owed(due, rest, month) == owed(due, shares, month) + if month == from.month { 1 } else { 0 }
+  }
+
+  claim total_owed(due, rest) == total_owed(due, shares) + 1
+
+  sum_differs_at(
+    range_list(0, month_count),
+    from.month,
+    m => owed(due, rest, m),
+    m => owed(due, shares, m),
+  )
+}
+
+proof fn one_cent_more(due: Dues, credits: [Credit], shares: [Share], credit: Int, month: Int) {
+  require is_allowed(due, credits, shares), 0 <= credit < credits.size
+  require credits[credit].months.first <= month <= credits[credit].months.last
+  require spent(shares, credit) < credits[credit].cents, owed(due, shares, month) > 0
+
+  spec more = shares + [Share { credit, month, cents: 1 }]
+
+  claim is_allowed(due, credits, more) and owed(due, more, month) == owed(due, shares, month) - 1
+  claim total_owed(due, more) == total_owed(due, shares) - 1
+
+  sum_differs_at(
+    range_list(0, month_count),
+    month,
+    m => owed(due, more, m),
+    m => owed(due, shares, m),
+  )
+}
+
+// ## The most
+// Cut the month's award by the most that we show. A valid division of what's left is then a valid
+// one of the whole award, since no choice of months is any shorter than the other months alone.
+
+pub proof fn most_is_reached(
+  due: Dues,
+  credits: List<Credit>,
+  month: Int,
+  all: Best,
+  others: Best,
+) {
+  require 0 <= month < month_count, credits.size <= division.max_credits
+  require is_best(due, credits, all), is_best(due.with_item_at(month, 0), credits, others)
+
+  claim can_leave(due, credits, month, all.outstanding - others.outstanding)
+
+  most = all.outstanding - others.outstanding
+  others_due = due.with_item_at(month, 0)
+  award_changed(due, credits, others.shares, others.may_be_short, month, 0)
+  award_changed(due, credits, all.shares, all.may_be_short, month, 0)
+  leaves_the_shortfall(due, credits, all.shares, others.may_be_short)
+  leaves_the_shortfall(others_due, credits, others.shares, all.may_be_short)
+  prove 0 <= most <= due[month]
+
+  cut_due = due.with_item_at(month, due[month] - most)
+  cut = Best(cut_due, credits)
+  award_changed(due, credits, cut.shares, cut.may_be_short, month, due[month] - most)
+  award_changed(due, credits, cut.shares, cut.may_be_short, month, 0)
+  leaves_the_shortfall(due, credits, all.shares, cut.may_be_short)
+  leaves_the_shortfall(others_due, credits, others.shares, cut.may_be_short)
+  prove is_allowed(due, credits, cut.shares) and total_owed(due, cut.shares) <= all.outstanding
+
+  best.best_is_valid(due, credits, all)
+  apart_in_total(due, credits, cut.shares, others.may_be_short, month)
+  no_division_does_better(due, credits, cut.shares, others.may_be_short)
+  prove owed(due, cut.shares, month) == most
+  is_reached_by(due, credits, Candidate { shares: cut.shares }, month)
+}
+
+proof fn award_changed(
+  due: Dues,
+  credits: [Credit],
+  shares: [Share],
+  chosen: [Bool],
+  month: Int,
+  cents: Cents,
+) {
+  require 0 <= month < month_count
+
+  spec changed = due.with_item_at(month, cents)
+
+  claim total_owed(changed, shares) == total_owed(due, shares) + cents - due[month]
+  claim uncovered(changed, credits, chosen)
+    == uncovered(due, credits, chosen)
+      + if is_chosen(chosen, month) { cents - due[month] } else { 0 }
+
+  sum_differs_at(
+    range_list(0, month_count),
+    month,
+    m => owed(changed, shares, m),
+    m => owed(due, shares, m),
+  )
+  sum_differs_at(
+    range_list(0, month_count),
+    month,
+    m => if is_chosen(chosen, m) { changed[m] } else { 0 },
+    m => if is_chosen(chosen, m) { due[m] } else { 0 },
+  )
+}
+
+proof fn leaves_the_shortfall(due: Dues, credits: [Credit], shares: [Share], chosen: [Bool]) {
+  require is_allowed(due, credits, shares), chosen.size == month_count
+
+  claim total_owed(due, shares) >= uncovered(due, credits, chosen)
+
+  no_division_does_better(due, credits, shares, chosen)
+  prove total_owed(due, shares) >= owed_in(due, shares, chosen)
+}
+
+// ## Both
+
+pub spec fn is_only(chosen: [Bool], month: Int) -> Bool {
+  0 <= month < month_count
+    and chosen.size == month_count
+    and every m in 0..month_count { is_chosen(chosen, m) == (m == month) }
+}
+
+pub proof fn one_month(due: Dues, shares: [Share], chosen: [Bool], month: Int) {
+  require is_only(chosen, month)
+
+  claim owed_in(due, shares, chosen) == owed(due, shares, month)
+
+  sum_differs_at(
+    range_list(0, due.size),
+    month,
+    m => if is_chosen(chosen, m) { owed(due, shares, m) } else { 0 },
+    _ => 0,
+  )
+}
+
+proof fn is_reached_by(due: Dues, credits: [Credit], found: Candidate, month: Int) {
+  require is_valid(due, credits, found.shares)
+
+  claim can_leave(due, credits, month, owed(due, found.shares, month))
+}
+
+pub proof fn apart_in_total(
+  due: [Cents],
+  credits: [Credit],
+  shares: [Share],
+  others: [Bool],
+  month: Int,
+) {
+  require is_allowed(due, credits, shares), 0 <= month < due.size, not is_chosen(others, month)
+
+  claim owed(due, shares, month) + owed_in(due, shares, others) <= total_owed(due, shares)
+
+  sum_differs_at(
+    range_list(0, due.size),
+    month,
+    m => if is_chosen(others, m) { owed(due, shares, m) } else { 0 },
+    m => if is_chosen(others, m) or m == month { owed(due, shares, m) } else { 0 },
+  )
+}
