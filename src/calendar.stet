@@ -7,11 +7,17 @@ pub const month_count = 1800  // from 1950-01 through 2099-12
 
 pub type Month = Int where 0 <= it < month_count
 
+pub spec fn number(date: YearMonth) -> Int { (Int(date.year) - 1950) * 12 + Int(date.month) - 1 }
+
 pub fn month_of(date: YearMonth) -> Month? {
+  claim if 1950 <= date.year <= 2099 { result == number(date) } else { result is none }
+
   Month.of((Int(date.year) - first_year) * 12 + Int(date.month) - 1)
 }
 
 pub fn year_month(month: Month) -> YearMonth {
+  claim number(result) == month
+
   YearMonth { year: first_year + month / 12, month: month % 12 + 1 }
 }
 

@@ -7,7 +7,6 @@ import ./division { Share, can_leave, is_allowed, is_valid, owed }
 import ./ledger { Ledger }
 import ./money { Money }
 
-// outstanding = awarded - (paid + deducted - unapplied)
 pub data Statement is Json {
   client: Client,
   awarded: Money,
@@ -31,12 +30,30 @@ pub data MonthOwed is Json {
 }
 
 pub fn Statement.new(client: Client, ledger: Ledger) -> Statement {
-  claim result.outstanding.units == ledger.arrears.outstanding
+  spec awarded = range_list(0, month_count).filter(month => ledger.in_force[month] is not none)
+
+  // It has every month that an award names, once and in order, and no other.
+  claim result.months.map(entry => calendar.number(entry.month)) == awarded
+  claim every at, entry in result.months { entry == MonthOwed(ledger, awarded[at]) }
+
+  claim result.client == client and result.outstanding.units == ledger.arrears.outstanding
+  claim result.awarded.units == result.months.sum(entry => entry.awarded.units)
+  claim result.paid.units
+    == ledger.lines.filter(line => line.deducted_for is none).sum(line => line.credit.cents)
+  claim result.deducted.units
+    == ledger.lines.filter(line => line.deducted_for is not none).sum(line => line.credit.cents)
+  claim result.outstanding.units
+    == result.awarded.units - (result.paid.units + result.deducted.units - result.unapplied.units)
 
   arrears = ledger.arrears
   paid = ledger.lines.sum(line => if line.deducted_for is none { line.credit.cents } else { 0 })
-  awarded_months =
-    List.filled_by(month_count, month => month).filter(month => ledger.in_force[month] is not none)
+  all_months = List.filled_by(month_count, month => month)
+  prove all_months == range_list(0, month_count)
+  awarded_months = all_months.filter(month => ledger.in_force[month] is not none)
+  prove awarded_months == awarded
+  prove arrears.credits.sum(credit => credit.cents) == ledger.lines.sum(line => line.credit.cents)
+  proof filter_sum(ledger.lines, line => line.deducted_for is not none, line => line.credit.cents)
+  proof filter_sum(ledger.lines, line => line.deducted_for is none, line => line.credit.cents)
   Statement {
     client,
     awarded: Money.units(arrears.due.sum()),
@@ -54,7 +71,8 @@ pub fn MonthOwed.new(ledger: Ledger, month: Month) -> MonthOwed {
   spec due = ledger.arrears.due
   spec credits = ledger.arrears.credits
 
-  claim result.month == calendar.year_month(month) and result.awarded.units == due[month]
+  claim calendar.number(result.month) == month and result.awarded.units == due[month]
+  claim ledger.in_force[month]?.award_id == result.award_id
 
   // No valid division leaves less or more owed than we show.
   claim every shares: List<Share> {
