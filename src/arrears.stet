@@ -23,11 +23,27 @@ pub type Arrears {
   // `shares` is a valid division that leaves `outstanding` owed, so every valid division does.
   claim is_valid(@due, @credits, @shares) and @outstanding == total_owed(@due, @shares)
 
+  // They all pay the other months in full.
+  claim every shares: List<Share> {
+    every month, is_short in @may_be_short {
+      if is_valid(@due, @credits, shares) and not is_short { owed(@due, shares, month) == 0 }
+    }
+  }
+
 pub fn Arrears.new(take due: Dues, take credits: List<Credit>) -> Arrears {
   claim result.due == due and result.credits == credits
 
   found = Best(due, credits)
   proof best.best_is_valid(due, credits, found)
+  prove every other: List<Share> {
+    every month, is_short in found.may_be_short {
+      if is_valid(due, credits, other) and not is_short { owed(due, other, month) == 0 }
+    }
+  } by {
+    extremes.apart_in_total(due, credits, other, found.may_be_short, month)
+    no_division_does_better(due, credits, other, found.may_be_short)
+  }
+
   Best { shares, outstanding, may_be_short } = take found
   Arrears { due, credits, outstanding, may_be_short, shares }
 }
