@@ -5,9 +5,9 @@ import ./calendar { Month, Span, month_count }
 import ./division { Credit, Share, is_allowed, is_valid, owed }
 import ./groups { are_apart, is_ascending, linked_months }
 import ./ledger { Ledger }
-import ./money { Money }
+import ./money { Cents, Money }
 import ./notice { Line }
-import ./shortfall { owed_in, shortfall }
+import ./shortfall { is_chosen, owed_in, shortfall, uncovered, usable }
 import ./statement { MonthOwed }
 
 pub data Demand is Json { client: Client, total: Money, items: List<Item> }
@@ -31,6 +31,15 @@ pub data CreditLine is Json {
 
 spec fn months_of(item: Item) -> [Int] { item.months.map(entry => calendar.number(entry.month)) }
 
+spec fn left_owed(due: [Cents], shares: [Share], item: Item) -> Int {
+  months_of(item).sum(month => owed(due, shares, month))
+}
+
+spec fn adds_up(item: Item) -> Bool {
+  item.awarded.units == item.months.sum(entry => entry.awarded.units)
+    and item.owed.units == item.awarded.units - item.credits.sum(line => line.amount.units)
+}
+
 // Every month of the first comes before those of the second, and they list no credit in common.
 spec fn are_separate(first: Item, second: Item) -> Bool {
   (every earlier in months_of(first) {
@@ -43,7 +52,31 @@ pub fn Demand.new(client: Client, ledger: Ledger) -> Demand {
   spec credits = ledger.arrears.credits
 
   claim result.client == client and result.total.units == ledger.arrears.outstanding
-  claim result.items.sum(item => item.owed) == result.total
+  claim result.items.sum(item => item.owed.units) == result.total.units
+
+  // Every division leaves an item's months at least as short as we demand, and a valid one exactly.
+  claim every item in result.items {
+    every shares: List<Share> {
+      if is_allowed(due, credits, shares) { left_owed(due, shares, item) >= item.owed.units }
+    }
+  }
+
+  claim every item in result.items {
+    every shares: List<Share> {
+      if is_valid(due, credits, shares) { left_owed(due, shares, item) == item.owed.units }
+    }
+  }
+
+  // That amount can be checked from the item alone, whose months are as the statement shows them.
+  claim every item in result.items {
+    adds_up(item) and lists_credits(ledger, item, months_of(item))
+  }
+
+  claim every item in result.items {
+    every entry in item.months {
+      any month in 0..month_count { entry == MonthOwed(ledger, month) }
+    }
+  }
 
   // No month, payment or deduction is in two items, and no item has a month twice.
   claim every j, item in result.items {
@@ -79,40 +112,66 @@ pub fn Demand.new(client: Client, ledger: Ledger) -> Demand {
     }
   }
 
+  prove every at, item in items {
+    every shares: List<Share> {
+      if is_valid(due, credits, shares) { left_owed(due, shares, item) == item.owed.units }
+    }
+  } by {
+    groups.group_is_exact(ledger.arrears, linked, at, choice_of(linked[at]), shares)
+    groups.sum_of_choice(linked[at], choice_of(linked[at]), month => owed(due, shares, month))
+  }
+
+  prove every at, item in items {
+    item.owed.units == linked[at].sum(month => owed(due, ledger.arrears.shares, month))
+  }
+
+  proof groups.groups_add_up(ledger.arrears, linked)
+
   total = Money.units(ledger.arrears.outstanding)
-  if items.sum(item => item.owed) != total { panic("a demand's items add up to its total") }
   Demand { client, total, items }
 }
 
 fn Item.new(ledger: Ledger, months: [Month]) -> Item {
+  proved require is_ascending(months)
+
   claim months_of(result) == months
   claim every at, month in months { result.months[at] == MonthOwed(ledger, month) }
-  claim lists_credits(ledger, result, months)
+  claim lists_credits(ledger, result, months) and adds_up(result)
+  claim result.owed.units
+    == uncovered(ledger.arrears.due, ledger.arrears.credits, choice_of(months))
 
   // No division leaves these months less short than we demand.
   claim every shares: List<Share> {
     if is_allowed(ledger.arrears.due, ledger.arrears.credits, shares) {
-      owed_in(ledger.arrears.due, shares, choose(months)) >= result.owed.units
+      left_owed(ledger.arrears.due, shares, result) >= result.owed.units
     }
   }
 
-  arrears = ledger.arrears
+  (arrears, chosen) = (ledger.arrears, choose(months))
+  prove every shares: List<Share> {
+    owed_in(arrears.due, shares, chosen) == months.sum(month => owed(arrears.due, shares, month))
+  } by {
+    groups.sum_of_choice(months, chosen, month => owed(arrears.due, shares, month))
+  }
+
+  proof awards_less_credits(ledger, months, chosen)
+
   Item {
     months: months.map(month => MonthOwed(ledger, month)),
     awarded: Money.units(months.sum(month => arrears.due[month])),
     credits: ledger.lines.filter(line => counts_toward(line, months)).map(line => CreditLine(line)),
-    owed: Money.units(shortfall(arrears.due, arrears.credits, choose(months))),
+    owed: Money.units(shortfall(arrears.due, arrears.credits, chosen)),
   }
 }
 
 // The item lists each payment and deduction that could count toward its months, once.
-spec fn lists_credits(ledger: Ledger, item: Item, months: [Month]) -> Bool {
-  usable = ledger.lines.filter(line => could_pay(line.credit, months))
-  item.credits.size == usable.size
-    and every at, listed in item.credits { shows(listed, usable[at]) }
+spec fn lists_credits(ledger: Ledger, item: Item, months: [Int]) -> Bool {
+  wanted = ledger.lines.filter(line => could_pay(line.credit, months))
+  item.credits.size == wanted.size
+    and every at, listed in item.credits { shows(listed, wanted[at]) }
 }
 
-spec fn could_pay(credit: Credit, months: [Month]) -> Bool {
+spec fn could_pay(credit: Credit, months: [Int]) -> Bool {
   credit.cents > 0 and any month in months { credit.months.first <= month <= credit.months.last }
 }
 
@@ -125,8 +184,7 @@ spec fn shows(listed: CreditLine, line: Line) -> Bool {
 }
 
 fn choose(months: [Month]) -> List<Bool> {
-  claim result.size == month_count
-  claim every month, is_chosen in result { is_chosen == months.has(month) }
+  claim result == choice_of(months)
 
   List.filled_by(month_count, month => months.has(month))
 }
@@ -148,6 +206,41 @@ fn CreditLine.new(line: Line) -> CreditLine {
 }
 
 // ## The proof
+
+spec fn choice_of(months: [Month]) -> [Bool] {
+  claim groups.is_choice_of(months, result)
+
+  range_list(0, month_count).map(month => any other in months { other == month })
+}
+
+proof fn awards_less_credits(ledger: Ledger, months: [Month], chosen: [Bool]) {
+  spec due = ledger.arrears.due
+  spec credits = ledger.arrears.credits
+
+  require is_ascending(months), groups.is_choice_of(months, chosen)
+
+  claim uncovered(due, credits, chosen)
+    == months.sum(month => due[month])
+      - ledger.lines.filter(line => could_pay(line.credit, months)).sum(line => line.credit.cents)
+
+  groups.sum_of_choice(months, chosen, month => due.get(month) else 0)
+  filter_sum(ledger.lines, line => could_pay(line.credit, months), line => line.credit.cents)
+  prove every at, line in ledger.lines {
+    usable(credits, chosen, at)
+      == if could_pay(line.credit, months) { line.credit.cents } else { 0 }
+  } by {
+    usable_by_months(credits, months, chosen, at)
+  }
+}
+
+proof fn usable_by_months(credits: [Credit], months: [Month], chosen: [Bool], at: Int) {
+  require groups.is_choice_of(months, chosen), 0 <= at < credits.size
+
+  claim usable(credits, chosen, at)
+    == if could_pay(credits[at], months) { credits[at].cents } else { 0 }
+
+  prove every month in months { chosen[month] and is_chosen(chosen, month) }
+}
 
 proof fn apart_items(ledger: Ledger, first: Item, firsts: [Month], second: Item, seconds: [Month]) {
   require months_of(first) == firsts, lists_credits(ledger, first, firsts)

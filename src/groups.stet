@@ -4,7 +4,7 @@
 import ./arrears { Arrears }
 import ./best { Best }
 import ./calendar { Month, month_count }
-import ./division { Credit, Share, is_valid, owed, spent, total_owed }
+import ./division { Credit, Dues, Share, is_allowed, is_valid, owed, spent, total_owed }
 import ./shortfall {
   gets_all_it_can, is_chosen, no_division_does_better, owed_in, reaches, uncovered,
 }
@@ -138,4 +138,116 @@ proof fn starts_another(
   prove every group in before {
     every earlier in group { are_apart(arrears.credits, earlier, month) }
   }
+}
+
+// ## What a group is owed
+
+pub spec fn is_choice_of(months: [Month], chosen: [Bool]) -> Bool {
+  chosen.size == month_count and every month, is_in in chosen { is_in == months.has(month) }
+}
+
+pub proof fn sum_of_choice(months: [Month], chosen: [Bool], f: fn(Int) -> Int) {
+  require is_ascending(months), is_choice_of(months, chosen)
+  decreases months.size
+
+  claim range_list(0, month_count).sum(m => if is_chosen(chosen, m) { f(m) } else { 0 })
+    == months.sum(m => f(m))
+
+  if months.last() is some(last) {
+    fewer = chosen.with_item_at(last, false)
+    sum_of_choice(months[..months.size - 1], fewer, f)
+    sum_differs_at(
+      range_list(0, month_count),
+      last,
+      m => if is_chosen(chosen, m) { f(m) } else { 0 },
+      m => if is_chosen(fewer, m) { f(m) } else { 0 },
+    )
+  }
+}
+
+// The chosen months may all be short, and share no credit with any other that may be.
+spec fn stands_alone(arrears: Arrears, chosen: [Bool]) -> Bool {
+  chosen.size == month_count and every inside in 0..month_count {
+    if chosen[inside] {
+      arrears.may_be_short[inside] and every outside in 0..month_count {
+        if arrears.may_be_short[outside] and not chosen[outside] {
+          are_apart(arrears.credits, inside, outside) or are_apart(arrears.credits, outside, inside)
+        }
+      }
+    }
+  }
+}
+
+proof fn is_left_its_shortfall(arrears: Arrears, chosen: [Bool]) {
+  require stands_alone(arrears, chosen)
+
+  claim owed_in(arrears.due, arrears.shares, chosen)
+    == uncovered(arrears.due, arrears.credits, chosen)
+
+  prove every at in 0..arrears.credits.size {
+    if reaches(arrears.credits, chosen, at) { reaches(arrears.credits, arrears.may_be_short, at) }
+  }
+
+  prove every share in arrears.shares { share.cents <= spent(arrears.shares, share.credit) }
+  prove gets_all_it_can(arrears.credits, arrears.shares, chosen)
+
+  no_division_does_better(arrears.due, arrears.credits, arrears.shares, chosen)
+}
+
+// A division that left this group more would have to leave the others less than their shortfall.
+pub proof fn group_is_exact(
+  arrears: Arrears,
+  groups: [List<Month>],
+  at: Int,
+  chosen: [Bool],
+  shares: [Share],
+) {
+  spec due = arrears.due
+
+  require is_grouping(arrears, month_count, groups), 0 <= at < groups.size
+  require is_choice_of(groups[at], chosen), is_allowed(due, arrears.credits, shares)
+  require total_owed(due, shares) == arrears.outstanding
+
+  claim owed_in(due, shares, chosen) == uncovered(due, arrears.credits, chosen)
+
+  rest = range_list(0, month_count)
+    .map(m => is_chosen(arrears.may_be_short, m) and not is_chosen(chosen, m))
+  prove stands_alone(arrears, chosen)
+  prove stands_alone(arrears, rest)
+  is_left_its_shortfall(arrears, chosen)
+  is_left_its_shortfall(arrears, rest)
+  no_division_does_better(due, arrears.credits, shares, chosen)
+  no_division_does_better(due, arrears.credits, shares, rest)
+  owed_in_both(due, arrears.shares, chosen, rest, arrears.may_be_short)
+  owed_in_both(due, shares, chosen, rest, arrears.may_be_short)
+  prove owed_in(due, arrears.shares, arrears.may_be_short) == arrears.outstanding
+  prove owed_in(due, shares, arrears.may_be_short) <= total_owed(due, shares)
+}
+
+proof fn owed_in_both(due: Dues, shares: [Share], one: [Bool], other: [Bool], both: [Bool]) {
+  require every m in 0..month_count {
+    if is_chosen(both, m) {
+      is_chosen(one, m) != is_chosen(other, m)
+    } else {
+      not is_chosen(one, m) and not is_chosen(other, m)
+    }
+  }
+
+  claim owed_in(due, shares, one) + owed_in(due, shares, other) == owed_in(due, shares, both)
+}
+
+pub proof fn groups_add_up(arrears: Arrears, groups: [List<Month>]) {
+  spec due = arrears.due
+
+  require is_grouping(arrears, month_count, groups)
+
+  claim groups.sum(group => group.sum(month => owed(due, arrears.shares, month)))
+    == arrears.outstanding
+
+  sum_by_pieces(groups.flat_map(group => group), groups, month => owed(due, arrears.shares, month))
+  filter_sum(
+    range_list(0, month_count),
+    month => is_chosen(arrears.may_be_short, month),
+    month => owed(due, arrears.shares, month),
+  )
 }

@@ -93,7 +93,7 @@ pub spec fn reaches(credits: [Credit], chosen: [Bool], at: Int) -> Bool {
     and any month in credits[at].months.first..=credits[at].months.last { is_chosen(chosen, month) }
 }
 
-spec fn usable(credits: [Credit], chosen: [Bool], at: Int) -> Int {
+pub spec fn usable(credits: [Credit], chosen: [Bool], at: Int) -> Int {
   if reaches(credits, chosen, at) { credits[at].cents } else { 0 }
 }
 
