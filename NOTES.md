@@ -19,6 +19,9 @@ Each says what the program does until the owner decides.
 6. **What about an award that runs on into the future?** It's entered up to the current month, and
    extended by another award later. A month that hasn't begun is refused, since it isn't in arrears.
 7. **Who may see a client?** Their caseworker, and every supervising lawyer.
+8. **May a caseworker know how busy the others are?** Clients, awards and notices are each numbered
+   across the clinic. So the gaps in a caseworker's own ids show how many the others have added,
+   though not for whom or what they say.
 
 ## Rules that must always hold
 1. A payment counts only toward the months that its notice covers.

@@ -8,7 +8,9 @@ import server/db { Schema }
 import server/scenarios {
   Reply, TestClient, anonymous, as_user, becomes_true, day, kill, start, wait,
 }
+import server/request_search
 import server/test_db
+import server/two_worlds
 import ./compare
 import ./demand { Demand }
 import ./model
@@ -492,4 +494,57 @@ fn set_up_caseworker(name: Str) -> Customer {
 test "each route keeps caseworkers' clients apart" {
   set_time_limit(10m)
   access_test.run(with_server, set_up_caseworker)
+}
+
+// Returns Ann, Bo and the path of Ann's client. Bo has a client too, with an award and a notice.
+fn set_up_colleagues() -> (TestClient, TestClient, Text) {
+  (ann, bo) = (add_caseworker("ann"), add_caseworker("bo"))
+  (rosa, sam) = (add_client(ann), add_client(bo, "Sam Okoro"))
+  _ = bo.post("{sam}/awards", award_body("2025-01/2025-06", "700"))
+  _ = bo.post("{sam}/notices", notice_body("N-1", "2025-01", "100"))
+  (ann, bo, rosa)
+}
+
+fn add_secrets(user: TestClient, client: Str, name: Str, reference: Str, amount: Str) -> Reply {
+  _ = add_client(user, name)
+  expect user.post("{client}/awards", award_body("2025-01/2025-06", amount)).status() == 201
+  user.post("{client}/notices", notice_body(reference, "2025-01/2025-02", amount))
+}
+
+test "nothing that a caseworker is sent depends on what another's files say" {
+  set_time_limit(10m)
+  two_worlds.run(with_server, worlds => {
+    (ann, bo, rosa) = set_up_colleagues()
+    _ = worlds.secretly_either(
+      owner: ann,
+      outsiders: [bo, anonymous()],
+      () => add_secrets(ann, rosa, "Ida Novak", "N-2", "800"),
+      () => add_secrets(ann, rosa, "Uma Patel", "N-3", "950"),
+    )
+    _ = bo.post("/clients/2/notices", notice_body("N-2", "2025-01", "100"))
+  })
+}
+
+// Ids are numbered across the clinic, so a new one shows how many came before it (NOTES.md).
+const routes_that_number: [Str] = [
+  "POST /clients",
+  "POST /clients/:id/awards",
+  "POST /clients/:id/notices",
+]
+
+test "only a new id shows that another caseworker has added anything" {
+  set_time_limit(10m)
+  two_worlds.run(with_server, except: routes_that_number, worlds => {
+    (ann, bo, rosa) = set_up_colleagues()
+    _ = worlds.secretly(
+      owner: ann,
+      outsiders: [bo, anonymous()],
+      () => add_secrets(ann, rosa, "Ida Novak", "N-2", "800"),
+    )
+  })
+}
+
+test "no run of requests gets a 500" (seed: request_search.Seed) {
+  set_time_limit(10m)
+  request_search.run(with_server, seed, set_up_caseworker)
 }
