@@ -58,11 +58,6 @@ pub fn Arrears.least_owed(self, month: Month) -> Int {
 
   var chosen = List.filled(@due.size, false)
   chosen[month] = true
-  prove every shares: List<Share> {
-    owed_in(@due, shares, chosen) == owed(@due, shares, month)
-  } by {
-    extremes.one_month(@due, shares, chosen, month)
-  }
 
   proof extremes.least_is_reached(@due, @credits, @shares, chosen, month)
   max(shortfall(@due, @credits, chosen), 0)
@@ -77,7 +72,6 @@ pub fn Arrears.most_owed(self, month: Month) -> Int {
 
   var others_due = @due
   others_due[month] = 0
-  prove others_due == @due.with_item_at(month, 0)
   others = Best(others_due, @credits)
 
   prove uncovered(@due, @credits, others.may_be_short) == others.outstanding

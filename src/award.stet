@@ -75,9 +75,6 @@ fn grants(awards: [Award]) -> List<Grant> {
   claim every month in 0..month_count { is_in_force(awards, month, latest(result, month)) }
 
   ordered = awards.sorted_by(award => (award.decided_on, award.id))
-  prove every j, later in ordered {
-    every i in 0..j { not revises(ordered[i], later) }
-  }
 
   var found = List<Grant>()
   for at, award in ordered {
@@ -92,12 +89,6 @@ fn grants(awards: [Award]) -> List<Grant> {
       }
 
       found.push(Grant { award_id: award.id, months: period.months, cents: period.monthly.units })
-    }
-
-    prove every month in 0..month_count {
-      is_in_force(ordered[..at + 1], month, latest(found, month))
-    } by {
-      one_more_award(ordered, at, month, latest(before, month), latest(found, month))
     }
   }
 
@@ -120,18 +111,8 @@ spec fn is_revised(award: Award, count: Int, month: Int, before: Grant?, after: 
     })
 }
 
-proof fn one_more_award(ordered: [Award], at: Int, month: Int, before: Grant?, after: Grant?) {
-  require 0 <= at < ordered.size, every i in 0..at { not revises(ordered[i], ordered[at]) }
-  require is_in_force(ordered[..at], month, before)
-  require is_revised(ordered[at], ordered[at].periods.value.size, month, before, after)
-
-  claim is_in_force(ordered[..at + 1], month, after)
-}
-
 proof fn order_is_ignored(ordered: [Award], awards: [Award], month: Int, found: Grant?) {
   require is_permutation(ordered, awards), is_in_force(ordered, month, found)
 
   claim is_in_force(awards, month, found)
-
-  permutation_has_same_items(ordered, awards)
 }

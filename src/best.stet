@@ -34,6 +34,8 @@ pub fn Best.new(due: Dues, credits: [Credit]) -> Best {
   may_be_short = short_months(credits, divided)
   proof short_months_get_all(due, credits, divided, may_be_short)
   proof no_division_does_better(due, credits, divided.shares, may_be_short)
+
+  // All that's left owed is in those months, and it's exactly their shortfall.
   prove owed_in(due, divided.shares, may_be_short) == total_owed(due, divided.shares)
   Best { outstanding: divided.still_owed.sum(), shares: divided.shares, may_be_short }
 }
@@ -50,7 +52,6 @@ fn short_months(credits: [Credit], divided: Division) -> List<Bool> {
   count = divided.still_owed.size
   var reach = List.filled(count, 0)
   for at, share in divided.shares {
-    invariant reach.size == count
     invariant every earlier in divided.shares[..at] {
       0 <= earlier.month < count and reach[earlier.month] >= end(credits, earlier.credit)
     }
@@ -68,10 +69,6 @@ fn short_months(credits: [Credit], divided: Division) -> List<Bool> {
   for month in reverse 0..count {
     invariant is_short.size == count and every m in 0..min(next_short, count) { not is_short[m] }
     invariant next_short == month_count or (month <= next_short < count and is_short[next_short])
-    invariant every m in 0..month { not is_short[m] }
-    invariant every m in month..count {
-      is_short[m] == is_left_short(credits, divided, is_short, m)
-    }
 
     if divided.still_owed[month] > 0 or reach[month] >= next_short {
       is_short[month] = true
@@ -108,7 +105,6 @@ proof fn covers_a_later_one(
   claim any later in until..=credits[at].months.last { is_chosen(short, later) }
 
   if month < until {
-    prove any later in month + 1..=credits[at].months.last { is_chosen(short, later) }
     prove every later in month + 1..=credits[at].months.last {
       if is_chosen(short, later) {
         any last in until..=credits[at].months.last { is_chosen(short, last) }
@@ -146,8 +142,6 @@ proof fn short_months_get_all(due: [Cents], credits: [Credit], divided: Division
   } by {
     covers_a_later_one(credits, divided, short, share.credit, share.month, month)
   }
-
-  prove every share in divided.shares { division.received(divided.shares, share.month) > 0 }
 }
 
 pub proof fn best_is_valid(due: [Cents], credits: [Credit], best: Best) {
@@ -159,6 +153,5 @@ pub proof fn best_is_valid(due: [Cents], credits: [Credit], best: Best) {
     if is_allowed(due, credits, other) { total_owed(due, other) >= best.outstanding }
   } by {
     no_division_does_better(due, credits, other, best.may_be_short)
-    prove total_owed(due, other) >= owed_in(due, other, best.may_be_short)
   }
 }

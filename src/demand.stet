@@ -251,8 +251,6 @@ proof fn apart_items(ledger: Ledger, first: Item, firsts: [Month], second: Item,
 
   claim are_separate(first, second)
 
-  filter_is(ledger.lines, line => could_pay(line.credit, firsts))
-  filter_is(ledger.lines, line => could_pay(line.credit, seconds))
   prove every line in ledger.lines {
     not (could_pay(line.credit, firsts) and could_pay(line.credit, seconds))
   }

@@ -79,11 +79,7 @@ pub fn divide(due: Dues, credits: [Credit]) -> Division {
   claim is_greedy(credits, result.shares, result.still_owed)
 
   var order = List.filled_by(credits.size, at => at)
-  spec unsorted = order
   order.sort_by_int(at => credits[at].months.last)
-  proof permutation_has_same_items(order, unsorted)
-  prove every at in 0..credits.size { unsorted[at] == at and order.has(at) }
-  prove every at in order { 0 <= at < credits.size }
 
   var shares = List<Share>(), open = OpenMonths()
   var still_owed: List<Cents> = due, unspent = credits.map(credit => credit.cents)
@@ -92,6 +88,8 @@ pub fn divide(due: Dues, credits: [Credit]) -> Division {
     invariant is_tallied(due, credits, shares, still_owed, unspent)
     invariant every month in 0..month_count { open.is_open(month) or still_owed[month] == 0 }
     invariant has_no_gaps(credits, shares, still_owed)
+
+    // This is what the sort is for.
     invariant every share in shares {
       every later in turn..order.size { end(credits, share.credit) <= end(credits, order[later]) }
     }
@@ -107,13 +105,7 @@ pub fn divide(due: Dues, credits: [Credit]) -> Division {
       invariant shares.size + open.open_count()
         <= turn + month_count + if unspent[credit] == 0 { 1 } else { 0 }
       invariant is_tallied(due, credits, shares, still_owed, unspent)
-      invariant every month in 0..month_count { open.is_open(month) or still_owed[month] == 0 }
-      invariant has_no_gaps(credits, shares, still_owed)
       invariant every share in shares { end(credits, share.credit) <= months.last }
-      invariant every done in 0..turn {
-        unspent[order[done]] == 0
-          or is_blocked(credits, shares, still_owed, order[done], end(credits, order[done]) + 1)
-      }
 
       month = open.first_from(months.first)
       prove is_blocked(credits, shares, still_owed, credit, min(month, months.last + 1))
@@ -224,14 +216,6 @@ fn OpenMonths.first_from(edit self, start: Month) -> Int {
   var month: Int = start
   while @next[month] != month {
     decreases month_count - month
-    invariant @next.size == month_count + 1 and start <= month <= month_count
-    invariant every m, ahead in @next { m <= ahead <= month_count }
-    invariant every m, ahead in @next {
-      every skipped in m..ahead { not (old self).is_open(skipped) }
-    }
-
-    invariant every m, ahead in @next { (ahead == m) == (old self).is_open(m) }
-    invariant every skipped in start..month { not (old self).is_open(skipped) }
 
     @next[month] = @next[@next[month]]
     month = @next[month]

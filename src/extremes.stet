@@ -28,10 +28,7 @@ pub proof fn least_is_reached(
   least = max(uncovered(due, credits, chosen), 0)
   no_division_does_better(due, credits, shares, chosen)
   one_month(due, shares, chosen, month)
-  if owed(due, shares, month) == least {
-    is_reached_by(due, credits, Candidate { shares }, month)
-    return
-  }
+  if owed(due, shares, month) == least { return }
 
   if shares.find_where(
     share => share.cents > 0 and share.month != month and reaches(credits, chosen, share.credit)
@@ -48,6 +45,7 @@ pub proof fn least_is_reached(
       month,
     )
   } else {
+    // No cent can be moved, so one is unspent.
     prove any at in 0..credits.size {
       reaches(credits, chosen, at) and spent(shares, at) < credits[at].cents
     }
@@ -130,7 +128,6 @@ pub proof fn most_is_reached(
   award_changed(due, credits, all.shares, all.may_be_short, month, 0)
   leaves_the_shortfall(due, credits, all.shares, others.may_be_short)
   leaves_the_shortfall(others_due, credits, others.shares, all.may_be_short)
-  prove 0 <= most <= due[month]
 
   cut_due = due.with_item_at(month, due[month] - most)
   cut = Best(cut_due, credits)
@@ -138,13 +135,13 @@ pub proof fn most_is_reached(
   award_changed(due, credits, cut.shares, cut.may_be_short, month, 0)
   leaves_the_shortfall(due, credits, all.shares, cut.may_be_short)
   leaves_the_shortfall(others_due, credits, others.shares, cut.may_be_short)
-  prove is_allowed(due, credits, cut.shares) and total_owed(due, cut.shares) <= all.outstanding
 
   best.best_is_valid(due, credits, all)
   apart_in_total(due, credits, cut.shares, others.may_be_short, month)
   no_division_does_better(due, credits, cut.shares, others.may_be_short)
-  prove owed(due, cut.shares, month) == most
-  is_reached_by(due, credits, Candidate { shares: cut.shares }, month)
+
+  // This is the division that we were after.
+  prove is_valid(due, credits, cut.shares) and owed(due, cut.shares, month) == most
 }
 
 proof fn award_changed(
@@ -170,12 +167,6 @@ proof fn award_changed(
     m => owed(changed, shares, m),
     m => owed(due, shares, m),
   )
-  sum_differs_at(
-    range_list(0, month_count),
-    month,
-    m => if is_chosen(chosen, m) { changed[m] } else { 0 },
-    m => if is_chosen(chosen, m) { due[m] } else { 0 },
-  )
 }
 
 proof fn leaves_the_shortfall(due: Dues, credits: [Credit], shares: [Share], chosen: [Bool]) {
@@ -184,7 +175,6 @@ proof fn leaves_the_shortfall(due: Dues, credits: [Credit], shares: [Share], cho
   claim total_owed(due, shares) >= uncovered(due, credits, chosen)
 
   no_division_does_better(due, credits, shares, chosen)
-  prove total_owed(due, shares) >= owed_in(due, shares, chosen)
 }
 
 // ## Both
@@ -206,12 +196,6 @@ pub proof fn one_month(due: Dues, shares: [Share], chosen: [Bool], month: Int) {
     m => if is_chosen(chosen, m) { owed(due, shares, m) } else { 0 },
     _ => 0,
   )
-}
-
-proof fn is_reached_by(due: Dues, credits: [Credit], found: Candidate, month: Int) {
-  require is_valid(due, credits, found.shares)
-
-  claim can_leave(due, credits, month, owed(due, found.shares, month))
 }
 
 pub proof fn apart_in_total(

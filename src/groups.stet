@@ -53,6 +53,7 @@ pub fn linked_months(arrears: Arrears) -> List<List<Month>> {
 
   var groups = List<List<Month>>()
   for month in 0..month_count {
+    // The two lemmas below each extend this by a month.
     invariant is_grouping(arrears, month, groups)
 
     if not arrears.may_be_short[month] { continue }
@@ -127,16 +128,10 @@ proof fn starts_another(
 
   claim is_grouping(arrears, month + 1, after)
 
-  prove after.flat_map(group => group) == before.flat_map(group => group) + [month]
-
   if before.last() is some(last) {
     prove every group in before {
       every earlier in group { earlier <= last[last.size - 1] }
     }
-  }
-
-  prove every group in before {
-    every earlier in group { are_apart(arrears.credits, earlier, month) }
   }
 }
 
@@ -184,11 +179,6 @@ proof fn is_left_its_shortfall(arrears: Arrears, chosen: [Bool]) {
   claim owed_in(arrears.due, arrears.shares, chosen)
     == uncovered(arrears.due, arrears.credits, chosen)
 
-  prove every at in 0..arrears.credits.size {
-    if reaches(arrears.credits, chosen, at) { reaches(arrears.credits, arrears.may_be_short, at) }
-  }
-
-  prove every share in arrears.shares { share.cents <= spent(arrears.shares, share.credit) }
   prove gets_all_it_can(arrears.credits, arrears.shares, chosen)
 
   no_division_does_better(arrears.due, arrears.credits, arrears.shares, chosen)
@@ -212,8 +202,6 @@ pub proof fn group_is_exact(
 
   rest = range_list(0, month_count)
     .map(m => is_chosen(arrears.may_be_short, m) and not is_chosen(chosen, m))
-  prove stands_alone(arrears, chosen)
-  prove stands_alone(arrears, rest)
   is_left_its_shortfall(arrears, chosen)
   is_left_its_shortfall(arrears, rest)
   no_division_does_better(due, arrears.credits, shares, chosen)

@@ -84,8 +84,5 @@ pub proof fn lines_add_up(notices: [Notice]) {
   claim notices.flat_map(notice => stated_lines(notice)).sum(line => line.credit.cents)
     == notices.sum(notice => stated_total(notice))
 
-  if notices.last() is some(last) {
-    lines_add_up(notices[..notices.size - 1])
-    prove stated_lines(last).sum(line => line.credit.cents) == stated_total(last)
-  }
+  if notices.last() is some(last) { lines_add_up(notices[..notices.size - 1]) }
 }
