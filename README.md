@@ -54,25 +54,45 @@ within the notice's. A list takes `limit`, and `after` with the last page's `nex
 A *division* shares out the payments and deductions so that each counts only toward its own months, no
 cent counts twice, and no month gets more than its award. It's *valid* if no other leaves less owed.
 
-**Proved,** for any monthly awards and any payments:
-- The division that the service works from is a division in that sense.
-- No division could cover a month that's called certainly underpaid, and every valid one covers a
-  month that's called settled.
-- No valid division leaves a month owed less than its `least_owed`, or more than its `most_owed`.
-- Every division leaves the months of a demand's item short by at least the item's amount.
-- Of awards in a given order, each replaces the months that it names and no others.
-- A notice is credited with exactly its payment and its deductions, and only within its own months.
+**Proved,** for any awards and notices, from the papers as they're read to the report that's made of them:
+- Each month has the amount of the last award that names it, by date and then by entry, in whatever
+  order they're read. So a revision replaces the months that it names and no others.
+- Each notice is credited once, with exactly its payment and its deductions, and only within its own
+  months. Nothing else is credited.
+- The total outstanding is exactly what every valid division leaves.
+- No valid division leaves a month owed less than its `least_owed`, or more than its `most_owed`. One
+  leaves exactly the least, and one exactly the most.
+- A month is called certainly underpaid if no division could cover it, and only then. It's called
+  settled if every valid one covers it, and only then.
+- A statement has every month that an award names, once and in order. Its `awarded`, `paid` and
+  `deducted` are those of the papers, and `unapplied` is what they and `outstanding` leave over.
+- Every division leaves the months of a demand's item short by at least its amount, and every valid one
+  by exactly that. The amount is the item's awards less the credits that it lists, which are all those
+  that could count toward its months.
+- Each month that may be short is in an item. No month, payment or deduction is in two, and the items
+  add up to the total.
+- An entry or a voiding goes on to read the client's papers again, and to save their total for the
+  ranking. The compiler refuses a write to the database from anywhere else, apart from five functions
+  on accounts and clients that src/main.stet lists.
 
-**Checked on every call,** which fails rather than give a wrong amount: the total outstanding is exactly
-what every valid division leaves, and a demand's items add up to it. The database refuses a second
-notice with the same reference.
+**Where the proofs stop.** They don't see what a SQL statement does, or how JSON is read and written.
+They're about the reports that are returned, and don't rule out a request that fails or runs out of time.
+They trust a few claims that Stet's library makes of itself, such as those on sorting.
+
+**Checked at run time,** by the database: a client has no two notices in force with the same reference,
+and an entry is never edited or deleted, other than by voiding it once.
 
 **Only tested:**
-- That the ranges are no wider than they have to be, so that no certainly underpaid month is missed, and
-  that no month or payment is in two items. A model that tries every division checks small cases.
-- Putting awards in order, reading months and amounts, saving and loading entries, voiding, the credits
-  that an item lists, and the totals other than `outstanding`.
-- That the ranking agrees with the statements, also through crashes and entries made at the same time.
-- Who may see and change what.
+- That the papers which are read are the client's entries, each once and without the voided ones, and
+  that the routes send the reports that were made of them. Drawn files with revisions, deductions and
+  voided entries go through the server, and are compared with a model that tries every division.
+- That the saved total reaches the ranking, also through crashes and entries made at the same time, and
+  that those five functions leave it alone. A row that another program adds isn't in the ranking until
+  the client's next entry.
+- That a demand's items are as small as they can be and have no settled month, and a statement's
+  `months_without_award`.
+- Reading months and amounts, and refusing an entry that can't be right.
+- Who may see and change what, and that no reply to a caseworker depends on what another's files say.
+  A new id does show how many clients, awards or notices the clinic has.
 
 The largest file that the quotas allow takes about a second for a statement or a demand.
