@@ -142,6 +142,23 @@ test "someone whose token is revoked is shut out" {
   })
 }
 
+test "a lawyer who's revoked can't get a new token by a request that was already on its way" {
+  with_server(() => {
+    lee = add_account("lee", "lawyer")
+    statuses = tasks.map_index(2, i => {
+      if i == 0 {
+        return lee.with_slow_body(400ms).post("/accounts/2/token", "\{}").status()
+      }
+
+      wait(100ms)
+      admin().delete("/accounts/2/token").status()
+    })
+
+    expect statuses == [401, 204]
+    expect test_db.rows("select id from account where token_hash is not null").is_empty()
+  })
+}
+
 test "a caseworker sees only their own clients, until a lawyer reassigns one" {
   with_server(() => {
     (ann, bo) = (add_caseworker("ann"), add_caseworker("bo"))
