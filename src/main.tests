@@ -159,6 +159,31 @@ test "a lawyer who's revoked can't get a new token by a request that was already
   })
 }
 
+// This finds each route by itself, including any that's added later.
+test "no route serves a request whose token was revoked or replaced while it was on its way" {
+  set_time_limit(120s)
+  ending = each("DELETE", "POST")
+  with_server(() => {
+    enter_example(add_client(admin()))
+    _ = add_account("lee", "lawyer")
+    routes = scenarios.served_routes().filter(route => route.1 != "/healthz")
+    expect not routes.is_empty()
+
+    for (method, pattern) in routes {
+      lee = with_token("lee", admin().post("/accounts/2/token", "").text_at("token"))
+      path =
+        pattern.split('/').map(part => if part.starts_with(":") { "1" } else { part }).join("/")
+      replies = tasks.map_index(2, i => {
+        if i == 0 { return lee.with_slow_body(400ms).call(method, path, "\{}") }
+        wait(100ms)
+        admin().call(ending, "/accounts/2/token", "")
+      })
+
+      expect (method, pattern, replies[0].status()) == (method, pattern, 401)
+    }
+  })
+}
+
 test "a caseworker sees only their own clients, until a lawyer reassigns one" {
   with_server(() => {
     (ann, bo) = (add_caseworker("ann"), add_caseworker("bo"))
