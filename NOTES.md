@@ -32,6 +32,7 @@ Each says what the program does until the owner decides.
    that it owes.
 6. The ranking shows the same amount for a client as their statement does.
 7. A client's file is seen and changed only by their caseworker and the supervising lawyers.
+8. A token that's been revoked or replaced starts no more work, even for a request that's on its way.
 
 ## Other rules
 - Two notices for one client are the same if their references match, ignoring case and outer spaces.

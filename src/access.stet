@@ -9,9 +9,10 @@ import server/auth
 import server/db { Tx }
 import server/http { MaybeStaff, Staff }
 import server/tables
+import server/verbs
 
 // ## Callers
-// A handler that takes a Staff is for supervising lawyers. One that takes a MaybeStaff is for
+// A handler that takes a Lawyer is for supervising lawyers. One that takes a User is for
 // caseworkers too.
 
 // In order of rank, since the library knows a role by its number.
@@ -20,24 +21,64 @@ pub Role is Json
 pub Role is Row
 
 // The first migration adds this account, which has a lawyer's role.
-const admin_id: Str = "1"
+const admin_id = 1
+
+// Whose token a request came with. The admin's is a setting. Every other is stored, as its hash.
+pub type Bearer { account_id: Int, token_hash: [u8; 32]? }
+
+fn Bearer.name(self) -> Text { "{@account_id}" }
 
 data TokenOwner is Row { id: Int, role: Role }
 
-// The admin's token is a setting. Every other is stored, as its hash.
-pub fn sign_in(request: http.SignInRequest, admin_token: keys.Key) -> auth.SignIn<Text> {
+pub fn sign_in(request: http.SignInRequest, admin_token: keys.Key) -> auth.SignIn<Bearer> {
   proof = auth.verify_key("ADMIN_TOKEN", request.bearer(), admin_token) catch e {
     return auth.key_unavailable(e)
   }
 
   if proof is not none {
-    return auth.by_proof_lookup(proof, _ => :found(copy admin_id, Int(Role.lawyer)))
+    admin = Bearer { account_id: admin_id, token_hash: none }
+    return auth.by_proof_lookup_with_id(
+      proof,
+      _ => :found(admin, Int(Role.lawyer)),
+      bearer => bearer.name(),
+    )
   }
 
-  auth.by_hash(request.bearer(), hash => {
-    owner = Accounts.whole().find_by_token<TokenOwner>("token_hash", hash) else return :unknown
-    :found("{owner.id}", Int(owner.role))
-  })
+  auth.by_hash_with_id(request.bearer(), find_bearer, bearer => bearer.name())
+}
+
+fn find_bearer(take hash: [u8; 32]) -> auth.LookupResult<Bearer> {
+  owner = Accounts.whole().find_by_token<TokenOwner>("token_hash", hash) else return :unknown
+  :found(Bearer { account_id: owner.id, token_hash: hash }, Int(owner.role))
+}
+
+pub check User { pub account_id: Int, is_lawyer: Bool }
+
+pub User is verbs.Caller<Bearer> {
+  checks = ["token"]
+  fn admit(take by: MaybeStaff<Bearer>, _given: (), edit tx: Tx) -> User {
+    check_token(edit tx, by.caller.id)
+    User { account_id: by.caller.id.account_id, is_lawyer: by.staff is not none }
+  }
+}
+
+pub check Lawyer {}
+
+pub Lawyer is verbs.Caller<Bearer> {
+  checks = ["token"]
+  fn admit(take by: Staff<Bearer>, _given: (), edit tx: Tx) -> Lawyer {
+    check_token(edit tx, by.id)
+    Lawyer {}
+  }
+}
+
+// A token may have been revoked or replaced since `sign_in` found it. This runs in a write's own
+// transaction, so the write either comes before that or is refused.
+fn check_token(edit tx: Tx, bearer: Bearer) {
+  hash = bearer.token_hash else return
+  if tx.one<Int>("select id from {Accounts.rows()} where token_hash = {hash}") is none {
+    fail error.new(401, code: "token_ended")
+  }
 }
 
 // ## Tables
@@ -64,21 +105,17 @@ Notices is tables.OfParent {
   parent_column = "client_id"
 }
 
-pub fn accounts_for_staff(_lawyer: Staff<Text>) -> sql.Writable<Accounts, sql.Everyone> {
+pub fn accounts_for_staff(_lawyer: Lawyer) -> sql.Writable<Accounts, sql.Everyone> {
   Accounts.rows()
 }
 
-pub fn account_id(user: MaybeStaff<Text>) -> Int {
-  user.caller.id.to_int() else panic("sign_in names each caller by their account's number")
-}
-
 // A lawyer reaches every client, and a caseworker only their own.
-pub fn clients(user: MaybeStaff<Text>) -> sql.Writable<Clients, sql.Everyone> {
-  if user.staff is not none { return Clients.rows() }
-  Clients.rows().restrict_to("caseworker_id = {account_id(user)}")
+pub fn clients(user: User) -> sql.Writable<Clients, sql.Everyone> {
+  if user.is_lawyer { return Clients.rows() }
+  Clients.rows().restrict_to("caseworker_id = {user.account_id}")
 }
 
-pub fn all_clients(_lawyer: Staff<Text>) -> sql.Writable<Clients, sql.Everyone> { Clients.rows() }
+pub fn all_clients(_lawyer: Lawyer) -> sql.Writable<Clients, sql.Everyone> { Clients.rows() }
 
 // ## A client's file
 
@@ -88,11 +125,11 @@ pub data Client is Json, Row { id: Int, name: Text, caseworker_id: Int }
 pub type File { pub readonly client: Client }
 
 // Another caseworker's client gets 404, as if they didn't exist.
-pub fn open_file(edit tx: Tx, user: MaybeStaff<Text>, id: Int) -> File {
+pub fn open_file(edit tx: Tx, user: User, id: Int) -> File {
   File { client: error.found(tx.find<Client>(clients(user), id)) }
 }
 
-pub fn open_any_file(edit tx: Tx, lawyer: Staff<Text>, id: Int) -> File {
+pub fn open_any_file(edit tx: Tx, lawyer: Lawyer, id: Int) -> File {
   File { client: error.found(tx.find<Client>(all_clients(lawyer), id)) }
 }
 

@@ -3,13 +3,13 @@ import json { Json }
 import sql { Row }
 import server/auth
 import server/db { Page, Tx }
-import server/http { Created, Staff }
+import server/http { Created }
 import server/row
 import server/verbs { Verbs }
-import ./access { Role }
+import ./access { Bearer, Lawyer, Role }
 import ./fields { Added, Label, Paging }
 
-pub fn add_routes(edit router: http.Router<Text>) {
+pub fn add_routes(edit router: http.Router<Bearer>) {
   router.change("POST /accounts", add_account)
   router.read("GET /accounts", list_accounts)
 
@@ -20,29 +20,29 @@ pub fn add_routes(edit router: http.Router<Text>) {
 
 data NewAccount is Json { name: Label, role: Role }
 
-fn add_account(staff: Staff<Text>, edit tx: Tx, new: NewAccount) -> Created<Added> {
+fn add_account(lawyer: Lawyer, edit tx: Tx, new: NewAccount) -> Created<Added> {
   Created(row.required(tx.execute_one<Added>("""
-    insert into {access.accounts_for_staff(staff)} (name, role) values ({new.name}, {new.role})
+    insert into {access.accounts_for_staff(lawyer)} (name, role) values ({new.name}, {new.role})
     returning *
     """)))
 }
 
 data Account is Json, Row { id: Int, name: Text, role: Role }
 
-fn list_accounts(staff: Staff<Text>, paging: Paging) -> Page<Account> {
-  db.page<Account>(access.accounts_for_staff(staff), "id", paging.page())
+fn list_accounts(lawyer: Lawyer, paging: Paging) -> Page<Account> {
+  db.page<Account>(access.accounts_for_staff(lawyer), "id", paging.page())
 }
 
 // The account's last token stops working. `must_change` fails with 404 if no row matches.
-fn replace_token(staff: Staff<Text>, edit tx: Tx, id: Int) -> http.Response {
+fn replace_token(lawyer: Lawyer, edit tx: Tx, id: Int) -> http.Response {
   token = auth.new_token()
   tx.must_change(
-    "update {access.accounts_for_staff(staff)} set token_hash = {token.hash} where id = {id}"
+    "update {access.accounts_for_staff(lawyer)} set token_hash = {token.hash} where id = {id}"
   )
   http.json_with_token(201, "token", token)
 }
 
 // For someone who has left. The account stays, since the records that they entered name it.
-fn revoke_token(staff: Staff<Text>, edit tx: Tx, id: Int) {
-  tx.must_change("update {access.accounts_for_staff(staff)} set token_hash = null where id = {id}")
+fn revoke_token(lawyer: Lawyer, edit tx: Tx, id: Int) {
+  tx.must_change("update {access.accounts_for_staff(lawyer)} set token_hash = null where id = {id}")
 }

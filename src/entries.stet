@@ -3,17 +3,17 @@
 import error
 import time { Date }
 import server/db { Page, Tx }
-import server/http { Created, MaybeStaff }
+import server/http { Created }
 import server/row
 import server/verbs { Verbs }
-import ./access
+import ./access { Bearer, User }
 import ./award { Award, NewAward }
 import ./calendar
 import ./fields { Added, Paging }
 import ./notice { NewNotice, Notice }
 import ./papers
 
-pub fn add_routes(edit router: http.Router<Text>) {
+pub fn add_routes(edit router: http.Router<Bearer>) {
   router.change("POST /clients/:id/awards", add_award)
   router.query("GET /clients/:id/awards", list_awards)
   router.change("POST /clients/:id/awards/:award_id/void", void_award)
@@ -38,7 +38,7 @@ fn check_date(date: Date) {
 
 const max_awards = 100  // for each client
 
-fn add_award(user: MaybeStaff<Text>, edit tx: Tx, id: Int, new: NewAward) -> Created<Added> {
+fn add_award(user: User, edit tx: Tx, id: Int, new: NewAward) -> Created<Added> {
   file = access.open_file(edit tx, user, id)
   check_date(new.decided_on)
   this_month = today().year_month()
@@ -54,24 +54,24 @@ fn add_award(user: MaybeStaff<Text>, edit tx: Tx, id: Int, new: NewAward) -> Cre
     fail error.conflict("This client has too many awards.", code: "too_many_awards")
   }
 
-  Created(papers.change(edit tx, file, access.account_id(user), :add_award(new)))
+  Created(papers.change(edit tx, file, user.account_id, :add_award(new)))
 }
 
-fn list_awards(user: MaybeStaff<Text>, edit tx: Tx, id: Int, paging: Paging) -> Page<Award> {
+fn list_awards(user: User, edit tx: Tx, id: Int, paging: Paging) -> Page<Award> {
   file = access.open_file(edit tx, user, id)
   tx.page<Award>(access.awards(file), "id", paging.page())
 }
 
-fn void_award(user: MaybeStaff<Text>, edit tx: Tx, id: Int, award_id: Int) {
+fn void_award(user: User, edit tx: Tx, id: Int, award_id: Int) {
   file = access.open_file(edit tx, user, id)
-  _ = papers.change(edit tx, file, access.account_id(user), :void_award(award_id))
+  _ = papers.change(edit tx, file, user.account_id, :void_award(award_id))
 }
 
 // ## Notices
 
 const max_notices = 2000  // for each client
 
-fn add_notice(user: MaybeStaff<Text>, edit tx: Tx, id: Int, new: NewNotice) -> Created<Added> {
+fn add_notice(user: User, edit tx: Tx, id: Int, new: NewNotice) -> Created<Added> {
   file = access.open_file(edit tx, user, id)
   check_date(new.issued_on)
   error.check(
@@ -86,15 +86,15 @@ fn add_notice(user: MaybeStaff<Text>, edit tx: Tx, id: Int, new: NewNotice) -> C
     fail error.conflict("This client has too many notices.", code: "too_many_notices")
   }
 
-  Created(papers.change(edit tx, file, access.account_id(user), :add_notice(new)))
+  Created(papers.change(edit tx, file, user.account_id, :add_notice(new)))
 }
 
-fn list_notices(user: MaybeStaff<Text>, edit tx: Tx, id: Int, paging: Paging) -> Page<Notice> {
+fn list_notices(user: User, edit tx: Tx, id: Int, paging: Paging) -> Page<Notice> {
   file = access.open_file(edit tx, user, id)
   tx.page<Notice>(access.notices(file), "id", paging.page())
 }
 
-fn void_notice(user: MaybeStaff<Text>, edit tx: Tx, id: Int, notice_id: Int) {
+fn void_notice(user: User, edit tx: Tx, id: Int, notice_id: Int) {
   file = access.open_file(edit tx, user, id)
-  _ = papers.change(edit tx, file, access.account_id(user), :void_notice(notice_id))
+  _ = papers.change(edit tx, file, user.account_id, :void_notice(notice_id))
 }

@@ -8,7 +8,7 @@ import system
 import server/config
 import server/db { Db, Tx }
 import server/http
-import ./access { Role }
+import ./access { Bearer, Role }
 import ./accounts
 import ./clients
 import ./database
@@ -28,7 +28,7 @@ claim never uses Db.write except [
   clients.reassign,
 ]
 
-fn add_routes(edit router: http.Router<Text>) {
+fn add_routes(edit router: http.Router<Bearer>) {
   accounts.add_routes(edit router)
   clients.add_routes(edit router)
   entries.add_routes(edit router)

@@ -2,9 +2,9 @@
 import json { Json }
 import sql { Row }
 import server/db { Page }
-import server/http { MaybeStaff, Staff }
+import server/http
 import server/verbs { Verbs }
-import ./access
+import ./access { Bearer, Lawyer, User }
 import ./demand { Demand }
 import ./fields { Paging }
 import ./ledger { Ledger }
@@ -12,14 +12,14 @@ import ./money { Money }
 import ./papers
 import ./statement { Statement }
 
-pub fn add_routes(edit router: http.Router<Text>) {
+pub fn add_routes(edit router: http.Router<Bearer>) {
   router.read("GET /clients/:id/statement", show_statement)
   router.read("GET /clients/:id/demand", show_demand)
   router.read("GET /ranking", rank_clients)
 }
 
 // A long file takes a while to work out, so that's done once the database has been let go.
-fn show_statement(user: MaybeStaff<Text>, request: http.Request, id: Int) -> Statement {
+fn show_statement(user: User, request: http.Request, id: Int) -> Statement {
   (client, found) = db.snapshot(tx => {
     file = access.open_file(edit tx, user, id)
     (file.client, papers.read(edit tx, file))
@@ -28,7 +28,7 @@ fn show_statement(user: MaybeStaff<Text>, request: http.Request, id: Int) -> Sta
   request.compute(() => Statement(client, Ledger(found)))
 }
 
-fn show_demand(lawyer: Staff<Text>, request: http.Request, id: Int) -> Demand {
+fn show_demand(lawyer: Lawyer, request: http.Request, id: Int) -> Demand {
   (client, found) = db.snapshot(tx => {
     file = access.open_any_file(edit tx, lawyer, id)
     (file.client, papers.read(edit tx, file))
@@ -39,6 +39,6 @@ fn show_demand(lawyer: Staff<Text>, request: http.Request, id: Int) -> Demand {
 
 data RankedClient is Json, Row { id: Int, name: Text, caseworker_id: Int, outstanding: Money }
 
-fn rank_clients(lawyer: Staff<Text>, paging: Paging) -> Page<RankedClient> {
+fn rank_clients(lawyer: Lawyer, paging: Paging) -> Page<RankedClient> {
   db.page<RankedClient>(access.all_clients(lawyer), "outstanding desc, id desc", paging.page())
 }
