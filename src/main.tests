@@ -360,6 +360,20 @@ test "a lawyer's demand has an item for each group of months that share a paymen
   })
 }
 
+test "a demand lists a deduction that took all of a month's award" {
+  with_server(() => {
+    rosa = add_client(admin())
+    _ = enter_award(rosa, "2025-01/2025-02", "800")
+    _ = enter_notice(rosa, "N-1", "2025-01", "0", `[{"reason":"Old debt","amount":800}]`)
+
+    found = admin().get("{rosa}/demand")
+    expect found.json_at("total") == "800.00"
+    expect found.contains(
+      `{"notice_id":1,"reference":"N-1","months":"2025-01","amount":800.00,"deducted_for":"Old debt"}`
+    )
+  })
+}
+
 test "clients are ranked by what's outstanding, and the newer comes first in a tie" {
   with_server(() => {
     clients = ["Abe", "Bea", "Cal", "Dee"].map(name => add_client(admin(), name))
