@@ -47,6 +47,12 @@ spec fn are_separate(first: Item, second: Item) -> Bool {
   }) and every line in first.credits { not second.credits.has(line) }
 }
 
+spec fn lists(demand: Demand, line: Line) -> Bool {
+  any item in demand.items {
+    any listed in item.credits { shows(listed, line) }
+  }
+}
+
 pub fn Demand.new(client: Client, ledger: Ledger) -> Demand {
   spec due = ledger.arrears.due
   spec credits = ledger.arrears.credits
@@ -92,6 +98,12 @@ pub fn Demand.new(client: Client, ledger: Ledger) -> Demand {
         any item in result.items { months_of(item).has(month) }
       }
     }
+  }
+
+  // The lawyer is shown each deduction that withheld anything, whatever is left owed for its
+  // months.
+  claim every line in ledger.lines {
+    if line.deducted_for is not none and line.credit.cents > 0 { lists(result, line) }
   }
 
   linked = linked_months(ledger.arrears)
