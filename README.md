@@ -38,7 +38,7 @@ but together they're certainly 400.00 short. So the demand has two items, and co
 | `POST` or `GET /clients/:id/notices` | Caseworker | Enters a payment notice, or lists them |
 | `POST /clients/:id/awards/:award_id/void`, and the same for `notices` | Caseworker | Voids a mistake |
 | `GET /clients/:id/statement` | Caseworker | The totals, and each month's range and status |
-| `GET /clients/:id/demand` | Lawyer | Items that each have their months, awards, credits and amount |
+| `GET /clients/:id/demand` | Lawyer | Items that each have their months, awards, credits and amount, and then the `other_deductions`, which are in no item |
 | `GET /ranking` | Lawyer | Clients, with the most outstanding first |
 | `PUT /clients/:id/caseworker` | Lawyer | Reassigns a client, by `{"caseworker_id": 2}` |
 | `POST` or `GET /accounts` | Lawyer | Adds `{"name": "Ann", "role": "caseworker"}` or a `lawyer`, or lists them |
@@ -71,6 +71,7 @@ cent counts twice, and no month gets more than its award. It's *valid* if no oth
   that could count toward its months.
 - Each month that may be short is in an item. No month, payment or deduction is in two, and the items
   add up to the total.
+- A demand lists every deduction, in an item or among its `other_deductions`.
 - An entry or a voiding goes on to read the client's papers again, and to save their total for the
   ranking. The compiler refuses a write to the database from anywhere else, apart from five functions
   on accounts and clients that src/main.stet lists.
@@ -89,8 +90,8 @@ and an entry is never edited or deleted, other than by voiding it once.
 - That the saved total reaches the ranking, also through crashes and entries made at the same time, and
   that those five functions leave it alone. A row that another program adds isn't in the ranking until
   the client's next entry.
-- That a demand's items are as small as they can be and have no settled month, and a statement's
-  `months_without_award`.
+- That a demand's items are as small as they can be and have no settled month, that its
+  `other_deductions` repeat nothing, and a statement's `months_without_award`.
 - Reading months and amounts, and refusing an entry that can't be right.
 - That every route refuses a token that's revoked or replaced while the request is on its way.
 - Who may see and change what, and that no reply to a caseworker depends on what another's files say.

@@ -121,6 +121,16 @@ pub fn expect_demand(file: model.File, found: Demand) {
     expect groups.count(months => months.any(month => line.payment.covers(month))) <= 1
   }
 
+  // Each deduction that no item has is listed after them.
+  others = file.lines().filter(line => {
+    is_in_item = line.payment.cents > 0
+      and groups.any(months => months.any(month => line.payment.covers(month)))
+    line.is_deduction and not is_in_item
+  })
+
+  expect found.other_deductions.map(line => (line.notice_id, line.months, line.amount))
+    == others.map(line => (line.notice_id, span(line.payment), Money.units(line.payment.cents)))
+
   for at, item in found.items {
     months = groups[at]
     expect item.months == months.filter_map(month => month_owed(file, outcomes, month))

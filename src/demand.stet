@@ -10,7 +10,12 @@ import ./notice { Line }
 import ./shortfall { is_chosen, owed_in, shortfall, uncovered, usable }
 import ./statement { MonthOwed }
 
-pub data Demand is Json { client: Client, total: Money, items: List<Item> }
+pub data Demand is Json {
+  client: Client,
+  total: Money,
+  items: List<Item>,
+  other_deductions: List<CreditLine>,  // those in no item, which the lawyer may still dispute
+}
 
 // One month, or several that share a payment. `owed` is their awards less their credits, so it's
 // certain even if nobody can say which of the months is short.
@@ -48,7 +53,7 @@ spec fn are_separate(first: Item, second: Item) -> Bool {
 }
 
 spec fn lists(demand: Demand, line: Line) -> Bool {
-  any item in demand.items {
+  (any listed in demand.other_deductions { shows(listed, line) }) or any item in demand.items {
     any listed in item.credits { shows(listed, line) }
   }
 }
@@ -100,10 +105,9 @@ pub fn Demand.new(client: Client, ledger: Ledger) -> Demand {
     }
   }
 
-  // The lawyer is shown each deduction that withheld anything, whatever is left owed for its
-  // months.
+  // The lawyer is shown each deduction, whatever is left owed for its months.
   claim every line in ledger.lines {
-    if line.deducted_for is not none and line.credit.cents > 0 { lists(result, line) }
+    if line.deducted_for is not none { lists(result, line) }
   }
 
   linked = linked_months(ledger.arrears)
@@ -137,10 +141,35 @@ pub fn Demand.new(client: Client, ledger: Ledger) -> Demand {
     item.owed.units == linked[at].sum(month => owed(due, ledger.arrears.shares, month))
   }
 
+  prove every line in ledger.lines {
+    every at, months in linked {
+      if could_pay(line.credit, months) {
+        any listed in items[at].credits { shows(listed, line) }
+      }
+    }
+  } by {
+    credit_is_listed(ledger, items[at], months, line)
+  }
+
   proof groups.groups_add_up(ledger.arrears, linked)
 
   total = Money.units(ledger.arrears.outstanding)
-  Demand { client, total, items }
+  Demand { client, total, items, other_deductions: deductions_outside(ledger, linked) }
+}
+
+fn deductions_outside(ledger: Ledger, linked: [List<Month>]) -> List<CreditLine> {
+  claim every line in ledger.lines {
+    line.deducted_for is none
+      or (any months in linked { could_pay(line.credit, months) })
+      or any listed in result { shows(listed, line) }
+  }
+
+  ledger.lines
+    .filter(
+      line => line.deducted_for is not none
+        and not linked.any(months => counts_toward(line, months))
+    )
+    .map(line => CreditLine(line))
 }
 
 fn Item.new(ledger: Ledger, months: [Month]) -> Item {
@@ -252,6 +281,16 @@ proof fn usable_by_months(credits: [Credit], months: [Month], chosen: [Bool], at
     == if could_pay(credits[at], months) { credits[at].cents } else { 0 }
 
   prove every month in months { chosen[month] and is_chosen(chosen, month) }
+}
+
+proof fn credit_is_listed(ledger: Ledger, item: Item, months: [Month], line: Line) {
+  require lists_credits(ledger, item, months),
+    ledger.lines.has(line),
+    could_pay(line.credit, months)
+
+  claim any listed in item.credits { shows(listed, line) }
+
+  prove ledger.lines.filter(other => could_pay(other.credit, months)).has(line)
 }
 
 proof fn apart_items(ledger: Ledger, first: Item, firsts: [Month], second: Item, seconds: [Month]) {
