@@ -289,6 +289,19 @@ test "a notice is entered once, even by two people at once and however it's type
   })
 }
 
+test "a notice counts once, though its reference was typed one time and pasted another" {
+  with_server(() => {
+    rosa = add_client(admin())
+    _ = enter_award(rosa, "2025-01", "800")
+    _ = enter_notice(rosa, "Ref N-1", "2025-01", "400")
+
+    // It has a no-break space, a no-break hyphen and a space of no width.
+    pasted = notice_body("Ref\u{a0}N\u{2011}1\u{200b}", "2025-01", "400")
+    expect admin().post("{rosa}/notices", pasted).status() == 409
+    expect top_total(rosa) == "400.00"
+  })
+}
+
 test "a statement has the least and the most owed for each month" {
   with_server(() => {
     (ann, bo) = (add_caseworker("ann"), add_caseworker("bo"))
