@@ -3,6 +3,7 @@ import json
 import keys { FakeKeys }
 import sql
 import tasks
+import unicode
 import server/access_test { Customer }
 import server/db { Schema }
 import server/scenarios {
@@ -299,6 +300,45 @@ test "a notice counts once, though its reference was typed one time and pasted a
     pasted = notice_body("Ref\u{a0}N\u{2011}1\u{200b}", "2025-01", "400")
     expect admin().post("{rosa}/notices", pasted).status() == 409
     expect top_total(rosa) == "400.00"
+  })
+}
+
+// The characters at both ends of each of a Unicode property's ranges.
+fn samples_of(property: Str) -> List<Char> {
+  ends = unicode.property_ranges(property) else panic("Unicode has that property")
+  ends.filter_map(code => Char.of(u32(code)))
+}
+
+fn post_reference(client: Str, reference: Str) -> Int {
+  body = notice_body("?", "2025-01", "1").replace(`"?"`, json.quote(reference))
+  admin().post("{client}/notices", body).status()
+}
+
+test "references that read the same are one notice, whichever comes first, and others are two" {
+  set_time_limit(120s)
+  spellings = samples_of("White_Space").map(c => "file{c}{c}N-1")
+    + samples_of("Default_Ignorable_Code_Point").map(c => "{c} fi{c}le N-1")
+    + samples_of("Dash_Punctuation").map(c => "file N{c}1")
+    + ["file N\u{2212}1", "\u{fb01}le N-1", "FILE \u{ff2e}-\u{ff11}"]
+
+  with_server(() => {
+    rosa = add_client(admin())
+    for reference in ["file N-1", "file N1", "file N 1", "file N-11", "file N-1 a", "filé N-1"] {
+      expect post_reference(rosa, reference) == 201
+    }
+
+    for spelling in spellings {
+      sam = add_client(admin(), "Sam Okoro")
+      expect post_reference(rosa, spelling) == 409
+      expect post_reference(sam, spelling) == 201 and post_reference(sam, "file N-1") == 409
+    }
+  })
+}
+
+test "a notice is entered once by two people at once, who spell its reference differently" {
+  with_server(() => {
+    (rosa, spellings) = (add_client(admin()), ["N-1", "N\u{2011}1"])
+    expect tasks.map_index(2, i => post_reference(rosa, spellings[i])).sorted() == [201, 409]
   })
 }
 
