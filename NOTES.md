@@ -35,9 +35,10 @@ Each says what the program does until the owner decides.
 8. A token that's been revoked or replaced starts no more work, even for a request that's on its way.
 
 ## Other rules
-- Two notices for one client are the same if their references match, ignoring case and outer spaces.
+- Two notices for one client are the same if their references read the same. That ignores case, outer
+  and repeated spaces, the kind of space or dash, invisible characters, and forms such as ligatures.
   The second gets 409. So a letter that lists several payments is entered as several notices, with
-  references such as "N-7 a" and "N-7 b", and one payment entered under two references counts twice.
+  references such as "N-7 a" and "N-7 b".
 - An award's periods can't share a month. A monthly amount of 0 takes away an earlier award.
 - An award or a notice is dated from 1950 to today, which is the latest date that it is anywhere.
 - An entry is never edited or deleted. A voided one stays in its list, with who voided it and when. It

@@ -92,7 +92,8 @@ and an entry is never edited or deleted, other than by voiding it once.
   the client's next entry.
 - That a demand's items are as small as they can be and have no settled month, that its
   `other_deductions` repeat nothing, and a statement's `months_without_award`.
-- Reading months and amounts, and refusing an entry that can't be right.
+- Reading months and amounts, and refusing an entry that can't be right, or a notice whose reference
+  reads the same as another's but is spelled differently.
 - That every route refuses a token that's revoked or replaced while the request is on its way.
 - Who may see and change what, and that no reply to a caseworker depends on what another's files say.
   A new id does show how many clients, awards or notices the clinic has.

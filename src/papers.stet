@@ -57,18 +57,28 @@ fn write(edit tx: Tx, file: File, account_id: Int, wanted: Change) -> Added {
       update {awards} set voided_by = {account_id}, voided_at = now()
       where id = {id} and voided_at is null returning id
       """))
-    :add_notice(new) => tx.execute_one<Added>("""
-      insert into {notices} (reference, reference_key, issued_on, months, paid, deductions, entered_by)
-      values ({new.reference}, {unicode.name_key(new.reference)}, {new.issued_on}, {new.months},
-        {new.paid}, {json.AsText(new.deductions)}, {account_id})
-      on conflict (reference_key) where voided_at is null do nothing returning id
-      """)
+    :add_notice(new) => add_once(edit tx, file, account_id, new)
       else fail error.conflict("That notice has already been entered.", code: "duplicate_notice")
     :void_notice(id) => error.found(tx.execute_one<Added>("""
       update {notices} set voided_by = {account_id}, voided_at = now()
       where id = {id} and voided_at is null returning id
       """))
   }
+}
+
+// Returns none if the notice is on file. The stored key only ignores case and outer spaces, and an
+// entry can't be given a new one, so we compare the references themselves too.
+fn add_once(edit tx: Tx, file: File, account_id: Int, new: NewNotice) -> Added? {
+  (notices, wanted) = (access.writable_notices(file), notice.as_read(new.reference))
+  on_file = tx.all<Text>("select reference from {notices} where voided_at is null")
+  if on_file.any(reference => notice.as_read(reference) == wanted) { return none }
+
+  tx.execute_one<Added>("""
+    insert into {notices} (reference, reference_key, issued_on, months, paid, deductions, entered_by)
+    values ({new.reference}, {unicode.name_key(new.reference)}, {new.issued_on}, {new.months},
+      {new.paid}, {json.AsText(new.deductions)}, {account_id})
+    on conflict (reference_key) where voided_at is null do nothing returning id
+    """)
 }
 
 fn save_total(edit tx: Tx, file: File, cents: Int) {
