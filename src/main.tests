@@ -143,6 +143,14 @@ test "someone whose token is revoked is shut out" {
   })
 }
 
+test "the admin's token is a setting, so a lawyer can't revoke it or get another" {
+  with_server(() => {
+    lee = add_account("lee", "lawyer")
+    expect lee.delete("/accounts/1/token").status() == 409
+    expect lee.post("/accounts/1/token", "").status() == 409
+  })
+}
+
 test "a lawyer who's revoked can't get a new token by a request that was already on its way" {
   with_server(() => {
     lee = add_account("lee", "lawyer")
