@@ -151,6 +151,17 @@ test "the admin's token is a setting, so a lawyer can't revoke it or get another
   })
 }
 
+test "whoever a token is for, it stops working exactly when we say that it's revoked or replaced" {
+  (method, at) = (each("DELETE", "POST"), each(0..3))
+  with_server(() => {
+    users = [admin(), add_account("lee", "lawyer"), add_caseworker("ann")]
+    is_done = users[1].call(method, "/accounts/{at + 1}/token", "").status() < 300
+    for i, user in users {
+      expect user.get("/clients").status() == if is_done and i == at { 401 } else { 200 }
+    }
+  })
+}
+
 test "a lawyer who's revoked can't get a new token by a request that was already on its way" {
   with_server(() => {
     lee = add_account("lee", "lawyer")
