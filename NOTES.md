@@ -46,6 +46,7 @@ Each says what the program does until the owner decides.
 - A statement has only the months that an award names.
 - A demand's item is the smallest group of months that may be short and share no credit with the rest.
 - The ranking has every client, even if nothing is owed. In a tie, the newer client comes first.
+- Only ADMIN_TOKEN signs in as the admin, who is account 1. Revoking or replacing its token gets 409.
 - A client is assigned to whoever adds them. Another caseworker's client gets 404.
 - Months run from 1950 to 2099. An amount is 0 to 10,000,000.00, in whole cents, in one currency.
 - A client may have 100 awards of 240 periods each, and 2,000 notices of 12 deductions each, not

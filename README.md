@@ -42,7 +42,7 @@ but together they're certainly 400.00 short. So the demand has two items, and co
 | `GET /ranking` | Lawyer | Clients, with the most outstanding first |
 | `PUT /clients/:id/caseworker` | Lawyer | Reassigns a client, by `{"caseworker_id": 2}` |
 | `POST` or `GET /accounts` | Lawyer | Adds `{"name": "Ann", "role": "caseworker"}` or a `lawyer`, or lists them |
-| `POST` or `DELETE /accounts/:id/token` | Lawyer | Issues a new bearer token, or revokes it |
+| `POST` or `DELETE /accounts/:id/token` | Lawyer | Issues a new bearer token, or revokes it. For the admin, change ADMIN_TOKEN instead |
 | `GET /healthz` | Anyone | Says that the server is up |
 
 A lawyer can use a caseworker's routes on any client. `months` is one month or a span with both ends

@@ -21,7 +21,7 @@ pub Role is Json
 pub Role is Row
 
 // The first migration adds this account, which has a lawyer's role.
-const admin_id = 1
+pub const admin_id = 1
 
 // Whose token a request came with. The admin's is a setting. Every other is stored, as its hash.
 pub type Bearer { account_id: Int, token_hash: [u8; 32]? }

@@ -1,4 +1,5 @@
 // Supervising lawyers add accounts, and hand out their tokens.
+import error
 import json { Json }
 import sql { Row }
 import server/auth
@@ -33,16 +34,26 @@ fn list_accounts(lawyer: Lawyer, paging: Paging) -> Page<Account> {
   db.page<Account>(access.accounts_for_staff(lawyer), "id", paging.page())
 }
 
-// The account's last token stops working. `must_change` fails with 404 if no row matches.
+// The account's last token stops working.
 fn replace_token(lawyer: Lawyer, edit tx: Tx, id: Int) -> http.Response {
   token = auth.new_token()
-  tx.must_change(
-    "update {access.accounts_for_staff(lawyer)} set token_hash = {token.hash} where id = {id}"
-  )
+  save_token(edit tx, lawyer, id, token.hash)
   http.json_with_token(201, "token", token)
 }
 
 // For someone who has left. The account stays, since the records that they entered name it.
-fn revoke_token(lawyer: Lawyer, edit tx: Tx, id: Int) {
-  tx.must_change("update {access.accounts_for_staff(lawyer)} set token_hash = null where id = {id}")
+fn revoke_token(lawyer: Lawyer, edit tx: Tx, id: Int) { save_token(edit tx, lawyer, id, none) }
+
+// `must_change` fails with 404 if no row matches.
+fn save_token(edit tx: Tx, lawyer: Lawyer, id: Int, hash: [u8; 32]?) {
+  if id == access.admin_id {
+    fail error.conflict(
+      "To change the admin's token, restart with a new ADMIN_TOKEN.",
+      code: "admin_token",
+    )
+  }
+
+  tx.must_change(
+    "update {access.accounts_for_staff(lawyer)} set token_hash = {hash} where id = {id}"
+  )
 }

@@ -107,5 +107,15 @@ pub Migrations is db.Schema {
             old.paid, old.deductions, old.entered_by, old.entered_at)
         """,
     ),
+
+    // Only ADMIN_TOKEN signs in as the admin, so changing it shuts out everyone who could.
+    db.step(
+      "admin_has_no_stored_token",
+      """
+        update account set token_hash = null where id = 1;
+        alter table account add constraint admin_has_no_stored_token
+          check (id <> 1 or token_hash is null)
+        """,
+    ),
   ]
 }

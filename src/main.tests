@@ -151,6 +151,19 @@ test "the admin's token is a setting, so a lawyer can't revoke it or get another
   })
 }
 
+test "a token that an earlier build issued for the admin stops working, and the others go on" {
+  issued: [Sql] = [
+    "insert into account (name, role) values ('ann', 'caseworker')",
+    "update account set token_hash = sha256(convert_to('the token of ' || name, 'utf8'))",
+  ]
+
+  test_db.run(main, database.Migrations.steps[..12], inserts: issued, () => {
+    expect with_token("eve", "the token of admin").get("/clients").status() == 401
+    expect with_token("ann", "the token of ann").get("/clients").status() == 200
+    expect admin().get("/clients").status() == 200
+  })
+}
+
 test "whoever a token is for, it stops working exactly when we say that it's revoked or replaced" {
   (method, at) = (each("DELETE", "POST"), each(0..3))
   with_server(() => {
