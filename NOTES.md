@@ -7,21 +7,34 @@ Each says what the program does until the owner decides.
    gives no month more than its award, and places as much of the money as the notices allow. Without
    the second part, the most that could be owed would always be the whole award.
 2. **Does an overpayment offset other months?** No. Money that none of its notice's months has room
-   for is reported as `unapplied`, and doesn't lower the demand. An agency may argue otherwise.
+   for is reported as `unapplied`, and doesn't lower the demand, which doesn't mention it. An agency
+   may argue otherwise.
 3. **What does "allowing for stated deductions" mean?** A deduction that a notice states settles the
    award just as money paid does, so it's never demanded. The demand lists each one, so that the
    lawyer can dispute it. A deduction that names its own months counts only toward those.
 4. **Which award is the revision?** The one that was decided later, whichever was entered first. Of
-   two that were decided on one day, it's the one that was entered later.
+   two that were decided on one day, it's the one that was entered later. So if the earlier of those
+   is entered again, by mistake or to correct it, it undoes the revision, with no warning. We could
+   instead refuse a second award for the same day and month until the first is voided.
 5. **What if a notice covers a month that has no award?** Nothing is owed for that month, so the whole
    payment counts toward the notice's other months. That can only make the demand smaller, and the
-   statement names such months, since an award may be missing.
+   statement names such months, since an award may be missing. The demand and the ranking give no such
+   warning, though the whole of a client's arrears may be hidden that way. The demand could name them too.
 6. **What about an award that runs on into the future?** It's entered up to the current month, and
    extended by another award later. A month that hasn't begun is refused, since it isn't in arrears.
+   But a notice may cover such months, so an advance of 2,100 for three months at 800 makes the first
+   look settled until the others are awarded. We could instead accept awards for months to come.
 7. **Who may see a client?** Their caseworker, and every supervising lawyer.
 8. **May a caseworker know how busy the others are?** Clients, awards and notices are each numbered
    across the clinic. So the gaps in a caseworker's own ids show how many the others have added,
    though not for whom or what they say.
+9. **What about one payment under two references,** such as a letter and its reprint? It counts twice.
+   We could warn of a notice with another's date, months and amount, but two real ones may match too.
+10. **Should a lawyer who leaves lose the tokens that they issued?** Only their own is revoked. They saw
+    each one that they issued to others, and may have added accounts, and nothing here shows which.
+    So replace everyone's token then. We could instead record who issued each, and revoke those too.
+11. **May another program enter or void an award or a notice?** The database allows it, and the statement
+    shows it at once. The ranking keeps the old amount until that client's next entry here.
 
 ## Rules that must always hold
 1. A payment counts only toward the months that its notice covers.

@@ -58,7 +58,7 @@ cent counts twice, and no month gets more than its award. It's *valid* if no oth
 - Each month has the amount of the last award that names it, by date and then by entry, in whatever
   order they're read. So a revision replaces the months that it names and no others.
 - Each notice is credited once, with exactly its payment and its deductions, and only within its own
-  months. Nothing else is credited.
+  months. Nothing else is credited. A payment that's entered under two references is two notices.
 - The total outstanding is exactly what every valid division leaves.
 - No valid division leaves a month owed less than its `least_owed`, or more than its `most_owed`. One
   leaves exactly the least, and one exactly the most.
@@ -88,10 +88,10 @@ and an entry is never edited or deleted, other than by voiding it once.
   that the routes send the reports that were made of them. Drawn files with revisions, deductions and
   voided entries go through the server, and are compared with a model that tries every division.
 - That the saved total reaches the ranking, also through crashes and entries made at the same time, and
-  that those five functions leave it alone. A row that another program adds isn't in the ranking until
-  the client's next entry.
+  that those five functions leave it alone. What another program adds or voids isn't in the ranking
+  until the client's next entry.
 - That a demand's items are as small as they can be and have no settled month, that its
-  `other_deductions` repeat nothing, and a statement's `months_without_award`.
+  `other_deductions` have the rest once each and nothing else, and a statement's `months_without_award`.
 - Reading months and amounts, and refusing an entry that can't be right, or a notice whose reference
   reads the same as another's but is spelled differently.
 - That every route refuses a token that's revoked or replaced while the request is on its way.
