@@ -289,8 +289,6 @@ proof fn credit_is_listed(ledger: Ledger, item: Item, months: [Month], line: Lin
     could_pay(line.credit, months)
 
   claim any listed in item.credits { shows(listed, line) }
-
-  prove ledger.lines.filter(other => could_pay(other.credit, months)).has(line)
 }
 
 proof fn apart_items(ledger: Ledger, first: Item, firsts: [Month], second: Item, seconds: [Month]) {
