@@ -111,6 +111,14 @@ fn top_total(client: Str) -> Text {
   total
 }
 
+// The same client's months without an award, which all three reports have to agree on.
+fn top_months_without_award(client: Str) -> Text {
+  months = admin().get("{client}/statement").json_at("months_without_award")
+  expect admin().get("{client}/demand").json_at("months_without_award") == months
+  expect admin().get("/ranking").json_at("items.0.months_without_award") == months
+  months
+}
+
 test "only lawyers hand out tokens, and a new token ends the last one" {
   with_server(() => {
     (ann, lee) = (add_caseworker("ann"), add_account("lee", "lawyer"))
@@ -422,6 +430,50 @@ test "a statement points out money and months that match no award" {
     found = admin().get("{rosa}/statement")
     expect fields_at(found, "", ["unapplied", "outstanding"]) == "35.00 100.00"
     expect found.json_at("months_without_award") == `["2025-01/2025-02","2099-12"]`
+  })
+}
+
+test "the demand and the ranking warn of a missing award, for as long as it's missing" {
+  with_server(() => {
+    rosa = add_client(admin())
+    _ = enter_award(rosa, "2025-01/2025-03", "800")
+    notice_id = enter_notice(rosa, "N-1", "2025-01/2025-06", "2400")
+    expect top_total(rosa) == "0.00" and top_months_without_award(rosa) == `["2025-04/2025-06"]`
+    expect admin().get("{rosa}/demand").json_at("unapplied") == "0.00"
+
+    award_id = enter_award(rosa, "2025-04/2025-06", "800")
+    expect top_total(rosa) == "2400.00" and top_months_without_award(rosa) == "[]"
+
+    expect admin().post("{rosa}/awards/{award_id}/void", "").status() == 204
+    expect top_total(rosa) == "0.00" and top_months_without_award(rosa) == `["2025-04/2025-06"]`
+
+    expect admin().post("{rosa}/notices/{notice_id}/void", "").status() == 204
+    expect top_total(rosa) == "2400.00" and top_months_without_award(rosa) == "[]"
+  })
+}
+
+test "a month that's awarded 0 isn't missing its award" {
+  with_server(() => {
+    rosa = add_client(admin())
+    periods = `[{"months":"2025-02","monthly":800},{"months":"2025-04","monthly":0}]`
+    body = `{"reference":"A-1","decided_on":"2025-09-01","periods":` + periods + `}`
+    expect admin().post("{rosa}/awards", body).status() == 201
+    _ = enter_notice(rosa, "N-1", "2025-01/2025-06", "500")
+    expect top_total(rosa) == "300.00"
+    expect top_months_without_award(rosa) == `["2025-01","2025-03","2025-05/2025-06"]`
+  })
+}
+
+test "a demand shows an overpayment, which doesn't lower it" {
+  with_server(() => {
+    rosa = add_client(admin())
+    expect admin().get("{rosa}/demand").json_at("unapplied") == "0.00"
+    expect top_months_without_award(rosa) == "[]"
+
+    _ = enter_award(rosa, "2025-01/2025-02", "800")
+    _ = enter_notice(rosa, "N-1", "2025-01", "1000")
+    expect fields_at(admin().get("{rosa}/demand"), "", ["total", "unapplied"]) == "800.00 200.00"
+    expect top_months_without_award(rosa) == "[]"
   })
 }
 
