@@ -99,12 +99,8 @@ pub fn expect_statement(file: model.File, found: Statement) {
   expect found.deducted.units
     == lines.filter(line => line.is_deduction).sum(line => line.payment.cents)
   expect found.outstanding == found.awarded - (found.paid + found.deducted - found.unapplied)
-
-  for month in all_months {
-    is_listed = file.award_for(month) is none and lines.any(line => line.payment.covers(month))
-    expect found.months_without_award.count(months => months.covers(month))
-      == if is_listed { 1 } else { 0 }
-  }
+  expect found.months_without_award.map(months => (Int(months.first), Int(months.last)))
+    == file.months_without_award()
 }
 
 pub fn expect_demand(file: model.File, found: Demand) {

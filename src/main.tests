@@ -644,6 +644,22 @@ fn send_step(client: Str, file: model.File, step: model.Step) -> Reply {
   }
 }
 
+// The statement and the demand are the model's, and the lawyer is told all that the statement warns
+// of.
+fn expect_reports(id: Int, file: model.File) {
+  (stated, demanded) = (admin().get("/clients/{id}/statement"), admin().get("/clients/{id}/demand"))
+  compare.expect_statement(file, json.decode<Statement>(stated.body))
+  compare.expect_demand(file, json.decode<Demand>(demanded.body))
+  warnings = ["unapplied", "months_without_award"]
+  expect fields_at(demanded, "", warnings) == fields_at(stated, "", warnings)
+
+  ranking = admin().get("/ranking")
+  ids = List.filled_by(ranking.int_at("items.size"), at => ranking.int_at("items.{at}.id"))
+  place = ids.find(id) else panic("every client is ranked")
+  ranked = ["outstanding", "months_without_award"]
+  expect fields_at(ranking, "items.{place}.", ranked) == fields_at(stated, "", ranked)
+}
+
 test "after each entry and each voiding, the statement, the demand and the ranking are the model's" {
   set_time_limit(120s)
   steps = model.random_steps(each(0..20))
@@ -654,12 +670,79 @@ test "after each entry and each voiding, the statement, the demand and the ranki
       expect send_step(rosa, file, step).status()
         == if step is :award(_) | :notice(_) { 201 } else { 204 }
       file.apply(step)
-
-      found = json.decode<Statement>(admin().get("{rosa}/statement").body)
-      compare.expect_statement(file, found)
-      compare.expect_demand(file, json.decode<Demand>(admin().get("{rosa}/demand").body))
-      expect admin().get("/ranking").json_at("items.0.outstanding") == "{found.outstanding}"
+      expect_reports(1, file)
     }
+  })
+}
+
+// The migrations of the last build whose ranking had no months without an award.
+const before_warnings = 13
+
+// Saves a client's file as that build did.
+fn save_old_file(id: Int, file: model.File) {
+  with db.Pool = db.new_pool(), db.Db = test_db.of_scene() {
+    _ = db.execute("""
+      insert into client (id, name, caseworker_id, outstanding)
+      values ({id}, 'Rosa Diaz', 1, {Money.units(file.outcomes()[0].sum())})
+      """)
+
+    for decision in file.decisions {
+      _ = db.execute("""
+        insert into award (client_id, reference, decided_on, periods, entered_by, voided_at)
+        values ({id}, 'A', {compare.date(decision.day)}, {json.AsText(compare.periods(decision))}, 1,
+          case when {decision.is_voided} then now() end)
+        """)
+    }
+
+    for at, letter in file.letters {
+      reference = "N-{at + 1}"
+      _ = db.execute("""
+        insert into notice (client_id, reference, reference_key, issued_on, months, paid, deductions,
+          entered_by, voided_at)
+        values ({id}, {reference}, lower({reference}), '2026-06-01', {compare.span(letter.payment)},
+          {Money.units(letter.payment.cents)}, {json.AsText(compare.deductions(letter))}, 1,
+          case when {letter.is_voided} then now() end)
+        """)
+    }
+  }
+}
+
+test "the reports on files that an earlier build saved are the model's, with no new entry" {
+  set_time_limit(120s)
+  seed = each(0..20)
+  test_db.run(main, database.Migrations.steps[..before_warnings], autostart: false, () => {
+    file = model.random_file(seed)
+    save_old_file(1, file)
+    save_old_file(2, model.random_file(seed + 1))
+    start([])
+    expect becomes_true(1m, () => anonymous().get("/healthz").end is :status(200))
+    expect_reports(1, file)
+  })
+}
+
+test "an earlier build's file keeps its same-day revision, and gains its warning" {
+  saved: [Sql] = [
+    "insert into client (name, caseworker_id, outstanding) values ('Rosa', 1, 550), ('Sam', 1, 0)",
+    """
+      insert into award (client_id, reference, decided_on, periods, entered_by) values
+        (1, 'A', '2025-09-01', '[\{"months":"2025-01/2025-03","monthly":800.00}]', 1),
+        (1, 'B', '2025-09-01', '[\{"months":"2025-02","monthly":950.00}]', 1)
+      """,
+    """
+      insert into notice
+        (client_id, reference, reference_key, issued_on, months, paid, deductions, entered_by)
+      values (1, 'N-1', 'n-1', '2025-10-01', '2025-01/2025-04', 2000, '[]', 1),
+        (2, 'N-1', 'n-1', '2025-10-01', '2025-01/2099-12', 5, '[]', 1),
+        (2, 'N-2', 'n-2', '2025-10-01', '1950-01/2024-12', 0, '[]', 1)
+      """,
+  ]
+
+  test_db.run(main, database.Migrations.steps[..before_warnings], inserts: saved, () => {
+    rosa = "/clients/1"
+    expect fields_at(admin().get("{rosa}/statement"), "months.1.", ["month", "awarded"])
+      == "2025-02 950.00"
+    expect top_total(rosa) == "550.00" and top_months_without_award(rosa) == `["2025-04"]`
+    expect admin().get("/ranking").json_at("items.1.months_without_award") == `["1950-01/2099-12"]`
   })
 }
 

@@ -108,6 +108,18 @@ pub fn File.outcomes(self) -> List<List<Int>> {
   outcomes(@awards(), @lines().map(line => line.payment))
 }
 
+// The first and the last month of each run of those that a notice covers and no decision names.
+pub fn File.months_without_award(self) -> List<(Int, Int)> {
+  missing = List.filled_by(months, month => month).filter(month => {
+    @award_for(month) is none
+      and @letters.any(letter => not letter.is_voided and letter.payment.covers(month))
+  })
+
+  firsts = missing.filter(month => not missing.has(month - 1))
+  lasts = missing.filter(month => not missing.has(month + 1))
+  List.filled_by(firsts.size, at => (firsts[at], lasts[at]))
+}
+
 // There are only three days, so that decisions often tie and are often entered out of order.
 pub fn random_steps(seed: Int) -> List<Step> {
   var rng = random.new(u64(seed)), steps = List<Step>(), file = File {}
@@ -127,6 +139,13 @@ pub fn random_steps(seed: Int) -> List<Step> {
   }
 
   steps
+}
+
+pub fn random_file(seed: Int) -> File {
+  var file = File {}
+  for step in random_steps(seed) { file.apply(step) }
+
+  file
 }
 
 fn random_payment(edit rng: random.Rng, first: Int, last: Int) -> Payment {
