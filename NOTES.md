@@ -6,9 +6,6 @@ Each says what the program does until the owner decides.
 1. **What is a valid division?** The spec says only what a payment may *not* do. Here a division
    gives no month more than its award, and places as much of the money as the notices allow. Without
    the second part, the most that could be owed would always be the whole award.
-2. **Does an overpayment offset other months?** No. Money that none of its notice's months has room
-   for is reported as `unapplied`, and doesn't lower the demand, which doesn't mention it. An agency
-   may argue otherwise.
 3. **What does "allowing for stated deductions" mean?** A deduction that a notice states settles the
    award just as money paid does, so it's never demanded. The demand lists each one, so that the
    lawyer can dispute it. A deduction that names its own months counts only toward those.
@@ -16,14 +13,6 @@ Each says what the program does until the owner decides.
    two that were decided on one day, it's the one that was entered later. So if the earlier of those
    is entered again, by mistake or to correct it, it undoes the revision, with no warning. We could
    instead refuse a second award for the same day and month until the first is voided.
-5. **What if a notice covers a month that has no award?** Nothing is owed for that month, so the whole
-   payment counts toward the notice's other months. That can only make the demand smaller, and the
-   statement names such months, since an award may be missing. The demand and the ranking give no such
-   warning, though the whole of a client's arrears may be hidden that way. The demand could name them too.
-6. **What about an award that runs on into the future?** It's entered up to the current month, and
-   extended by another award later. A month that hasn't begun is refused, since it isn't in arrears.
-   But a notice may cover such months, so an advance of 2,100 for three months at 800 makes the first
-   look settled until the others are awarded. We could instead accept awards for months to come.
 7. **Who may see a client?** Their caseworker, and every supervising lawyer.
 8. **May a caseworker know how busy the others are?** Clients, awards and notices are each numbered
    across the clinic. So the gaps in a caseworker's own ids show how many the others have added,
@@ -43,11 +32,19 @@ Each says what the program does until the owner decides.
 4. A revised award replaces only the months that it names.
 5. We never demand money that the agency may already have paid or deducted, and we leave out none
    that it owes.
-6. The ranking shows the same amount for a client as their statement does.
+6. The ranking shows the same amount for a client as their statement does. The statement, the demand
+   and the ranking name the same months without an award.
 7. A client's file is seen and changed only by their caseworker and the supervising lawyers.
 8. A token that's been revoked or replaced starts no more work, even for a request that's on its way.
 
 ## Other rules
+- An overpayment doesn't offset other months. Money that none of its notice's months has room for is
+  `unapplied` in the statement and the demand, and doesn't lower the demand.
+- Nothing is owed for a month that has no award, so a notice that covers one counts wholly toward its
+  other months. Each report names it in `months_without_award`, even if the notice paid nothing. A
+  month that's awarded 0 has an award.
+- A notice may cover months to come, and an award may not. An award that runs on is entered up to the
+  current month, and extended by another later.
 - Two notices for one client are the same if their references read the same. That ignores case, outer
   and repeated spaces, the kind of space or dash, invisible characters, and forms such as ligatures.
   The second gets 409. So a letter that lists several payments is entered as several notices, with

@@ -29,6 +29,9 @@ ADMIN_TOKEN in another shell:
 April is `certainly_underpaid`, by 150.00. January to March are each `uncertain`, at 0.00 to 400.00,
 but together they're certainly 400.00 short. So the demand has two items, and comes to 550.00.
 
+To upgrade, stop every copy of the old build first. One from before the ranking had
+`months_without_award` doesn't keep that up to date, and won't start once the database has it.
+
 ## Routes
 
 | Route | Who | What it does |
@@ -48,6 +51,12 @@ but together they're certainly 400.00 short. So the demand has two items, and co
 A lawyer can use a caseworker's routes on any client. `months` is one month or a span with both ends
 included. A notice's `paid` is what reached the client, and a deduction may have `months` of its own
 within the notice's. A list takes `limit`, and `after` with the last page's `next`.
+
+The statement, the demand and each client in the ranking have `months_without_award`, such as
+`["2025-04/2025-06"]`. A notice covers those months and no award names them, so its money went to other
+months. **Unless that list is `[]`, an award may be missing, and the client may be owed more than is
+shown,** even at 0.00. The statement and the demand also have `unapplied`, the money that none of its
+notice's months had room for, which the agency may call an overpayment.
 
 ## What's proved, and what's tested
 
@@ -72,9 +81,11 @@ cent counts twice, and no month gets more than its award. It's *valid* if no oth
 - Each month that may be short is in an item. No month, payment or deduction is in two, and the items
   add up to the total.
 - A demand lists every deduction, in an item or among its `other_deductions`.
-- An entry or a voiding goes on to read the client's papers again, and to save their total for the
-  ranking. The compiler refuses a write to the database from anywhere else, apart from five functions
-  on accounts and clients that src/main.stet lists.
+- `months_without_award` has just the months that a notice covers and no award names, in order and in
+  the fewest spans. A demand has the same list as the statement, and the same `unapplied`.
+- An entry or a voiding goes on to read the client's papers again, and to save their total and that
+  list for the ranking. The compiler refuses a write to the database from anywhere else, apart from
+  five functions on accounts and clients that src/main.stet lists.
 
 **Where the proofs stop.** They don't see what a SQL statement does, or how JSON is read and written.
 They're about the reports that are returned, and don't rule out a request that fails or runs out of time.
@@ -87,11 +98,13 @@ and an entry is never edited or deleted, other than by voiding it once.
 - That the papers which are read are the client's entries, each once and without the voided ones, and
   that the routes send the reports that were made of them. Drawn files with revisions, deductions and
   voided entries go through the server, and are compared with a model that tries every division.
-- That the saved total reaches the ranking, also through crashes and entries made at the same time, and
-  that those five functions leave it alone. What another program adds or voids isn't in the ranking
-  until the client's next entry.
-- That a demand's items are as small as they can be and have no settled month, that its
-  `other_deductions` have the rest once each and nothing else, and a statement's `months_without_award`.
+- That the saved total and list reach the ranking, also through crashes and entries made at the same
+  time, and that those five functions leave them alone. What another program adds or voids isn't in
+  the ranking until the client's next entry.
+- That an upgrade gives the ranking that list for the files that are already there. A migration works
+  it out in SQL, and is compared with the model on drawn files.
+- That a demand's items are as small as they can be and have no settled month, and that its
+  `other_deductions` have the rest once each and nothing else.
 - Reading months and amounts, and refusing an entry that can't be right, or a notice whose reference
   reads the same as another's but is spelled differently.
 - That every route refuses a token that's revoked or replaced while the request is on its way.

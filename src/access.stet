@@ -137,7 +137,7 @@ pub fn awards(file: File) -> sql.Rows<Awards> { writable_awards(file).read_only(
 
 pub fn notices(file: File) -> sql.Rows<Notices> { writable_notices(file).read_only() }
 
-// package.stet keeps these three for src/papers, which saves the client's total after each write.
+// package.stet keeps these three for src/papers, which saves the client's summary after each write.
 pub fn writable_awards(file: File) -> sql.Writable<Awards> {
   Awards.under(Clients.rows().as_parents()).writable().under_parent(file.client.id)
 }

@@ -47,3 +47,35 @@ pub Span is FromText {
     if first <= last { Span { first, last } } else { none }
   }
 }
+
+// ## Lists of spans
+
+pub spec fn is_in(spans: [Span], month: Int) -> Bool {
+  any span in spans { span.first <= month <= span.last }
+}
+
+// They're in order, and no two could be joined.
+pub spec fn are_runs(spans: [Span]) -> Bool {
+  every at in 1..spans.size { spans[at - 1].last + 1 < spans[at].first }
+}
+
+// Joins the chosen months into spans.
+pub fn runs(chosen: [Bool]) -> List<Span> {
+  require chosen.size == month_count
+
+  claim are_runs(result)
+  claim every month, is_chosen in chosen { is_in(result, month) == is_chosen }
+
+  var spans = List<Span>()
+  for month in 0..month_count {
+    if not chosen[month] { continue }
+
+    if edit spans.last() is some(span) and span.last == month - 1 {
+      span.last = month
+    } else {
+      spans.push(Span { first: month, last: month })
+    }
+  }
+
+  spans
+}

@@ -117,5 +117,34 @@ pub Migrations is db.Schema {
           check (id <> 1 or token_hash is null)
         """,
     ),
+
+    // Files that are already here get the months that their notices cover, less those that their
+    // awards name. An older build would leave these stale, so it mustn't start.
+    db.step(
+      "rank_with_months_without_award",
+      """
+        alter table client add months_without_award text[] not null default '\{}';
+        with spans as (
+          select client_id, months, false as is_award from notice where voided_at is null
+          union
+          select client_id, period ->> 'months', true
+          from award, jsonb_array_elements(periods) period where voided_at is null
+        ), ranges as (
+          select client_id, is_award, tsrange((left(months, 7) || '-01')::timestamp,
+            (right(months, 7) || '-01')::timestamp + interval '1 month') as span
+          from spans
+        ), missing as (
+          select client_id, coalesce(range_agg(span) filter (where not is_award), '\{}')
+            - coalesce(range_agg(span) filter (where is_award), '\{}') as runs
+          from ranges group by client_id
+        )
+        update client set months_without_award = array(
+          select case when first = last then first else first || '/' || last end
+          from unnest(runs) run, to_char(lower(run), 'YYYY-MM') first,
+            to_char(upper(run) - interval '1 month', 'YYYY-MM') last
+          order by run)
+        from missing where client_id = client.id
+        """,
+    ).block_rollback(),
   ]
 }

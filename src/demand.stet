@@ -8,13 +8,15 @@ import ./ledger { Ledger }
 import ./money { Cents, Money }
 import ./notice { Line }
 import ./shortfall { is_chosen, owed_in, shortfall, uncovered, usable }
-import ./statement { MonthOwed }
+import ./statement { MonthOwed, Statement }
 
 pub data Demand is Json {
   client: Client,
   total: Money,
   items: List<Item>,
   other_deductions: List<CreditLine>,  // those in no item, which the lawyer may still dispute
+  unapplied: Money,
+  months_without_award: List<Span>,
 }
 
 // One month, or several that share a payment. `owed` is their awards less their credits, so it's
@@ -110,6 +112,10 @@ pub fn Demand.new(client: Client, ledger: Ledger) -> Demand {
     if line.deducted_for is not none { lists(result, line) }
   }
 
+  // The lawyer is given the statement's warnings.
+  claim result.unapplied == Statement(client, ledger).unapplied
+  claim result.months_without_award == Statement(client, ledger).months_without_award
+
   linked = linked_months(ledger.arrears)
   items = linked.map(months => Item(ledger, months))
   prove every at, item in items {
@@ -153,8 +159,14 @@ pub fn Demand.new(client: Client, ledger: Ledger) -> Demand {
 
   proof groups.groups_add_up(ledger.arrears, linked)
 
-  total = Money.units(ledger.arrears.outstanding)
-  Demand { client, total, items, other_deductions: deductions_outside(ledger, linked) }
+  Demand {
+    client,
+    total: Money.units(ledger.arrears.outstanding),
+    items,
+    other_deductions: deductions_outside(ledger, linked),
+    unapplied: Money.units(ledger.arrears.unapplied()),
+    months_without_award: ledger.months_without_award,
+  }
 }
 
 fn deductions_outside(ledger: Ledger, linked: [List<Month>]) -> List<CreditLine> {

@@ -1,6 +1,7 @@
 // A client's awards and notices, set against each other.
 import ./arrears { Arrears }
 import ./award { Award }
+import ./calendar { Span, month_count }
 import ./money { Cents }
 import ./notice { Line, Notice }
 import ./revisions { Grant }
@@ -11,9 +12,15 @@ pub type Ledger {
   pub readonly in_force: List<Grant?>,  // for each month
   pub readonly lines: List<Line>,
   pub readonly arrears: Arrears,
+  pub readonly months_without_award: List<Span>,  // They may mean that an award is missing.
 }
   claim @arrears.due == @in_force.map(grant => grant?.cents else 0)
   claim @arrears.credits == @lines.map(line => line.credit)
+
+spec fn lacks_award(papers: Papers, month: Int) -> Bool {
+  (any paper in papers.notices { paper.months.first <= month <= paper.months.last })
+    and every paper in papers.awards { not award.names(paper, month) }
+}
 
 pub fn Ledger.new(papers: Papers) -> Ledger {
   // Each month has the amount of the last award that names it.
@@ -24,9 +31,20 @@ pub fn Ledger.new(papers: Papers) -> Ledger {
   claim result.arrears.credits.sum(credit => credit.cents)
     == papers.notices.sum(paper => notice.stated_total(paper))
 
+  // A month is without an award if a notice covers it and no award names it, whatever the amounts.
+  claim calendar.are_runs(result.months_without_award)
+  claim every month in 0..month_count {
+    calendar.is_in(result.months_without_award, month) == lacks_award(papers, month)
+  }
+
   in_force = award.in_force(papers.awards)
   lines = papers.notices.flat_map(paper => paper.lines())
   proof notice.lines_add_up(papers.notices)
   due: List<Cents> = in_force.map(grant => grant?.cents else 0)
-  Ledger { in_force, lines, arrears: Arrears(due, lines.map(line => line.credit)) }
+  months_without_award = calendar.runs(List.filled_by(month_count, month => {
+    in_force[month] is none and papers.notices.any(paper => paper.months.covers(month))
+  }))
+
+  arrears = Arrears(due, lines.map(line => line.credit))
+  Ledger { in_force, lines, arrears, months_without_award }
 }

@@ -18,7 +18,7 @@ import ./reports
 
 // Only these write to the database, so a new route can't leave the ranking behind unnoticed. One
 // that changes an award or a notice goes through `papers.change`. List any other here, once you've
-// seen that it leaves those, and each client's `outstanding`, alone.
+// seen that it leaves those, and each client's `outstanding` and `months_without_award`, alone.
 claim never uses Db.write except [
   papers.change,
   accounts.add_account,

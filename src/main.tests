@@ -546,16 +546,31 @@ test "the ranking keeps up with entries that are made at the same time" {
   })
 }
 
+test "the ranking's warning keeps up with entries that are made at the same time" {
+  with_server(() => {
+    rosa = add_client(admin())
+    _ = tasks.map_index(6, i => {
+      if i == 0 {
+        enter_award(rosa, "2025-03", "800")
+      } else {
+        enter_notice(rosa, "N-{i}", "2025-0{i}", "100")
+      }
+    })
+
+    expect top_months_without_award(rosa) == `["2025-01/2025-02","2025-04/2025-05"]`
+  })
+}
+
 test "a payment that's sent again counts once, whatever failed the first time" {
   set_time_limit(5m)
   with_server(() => {
     rosa = add_client(admin())
     _ = enter_award(rosa, "2025-01", "800")
     (user, body) =
-      (admin().with_header("idempotency-key", "k"), notice_body("N-1", "2025-01", "300"))
+      (admin().with_header("idempotency-key", "k"), notice_body("N-1", "2025-01/2025-02", "300"))
     _ = simulate(() => user.post("{rosa}/notices", body))
     expect user.post("{rosa}/notices", body).status() == 201
-    expect top_total(rosa) == "500.00"
+    expect top_total(rosa) == "500.00" and top_months_without_award(rosa) == `["2025-02"]`
   })
 }
 

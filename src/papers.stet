@@ -1,5 +1,5 @@
-// Reads and changes a client's stored awards and notices. The ranking reads each client's total
-// from their row, so every change ends by saving it again.
+// Reads and changes a client's stored awards and notices. The ranking reads each client's total and
+// months without an award from their row, so every change ends by saving those again.
 import error
 import json
 import unicode
@@ -7,6 +7,7 @@ import server/db { Tx }
 import server/row
 import ./access { File }
 import ./award { Award, NewAward }
+import ./calendar { Span }
 import ./fields { Added }
 import ./ledger { Ledger, Papers }
 import ./money { Money }
@@ -27,21 +28,24 @@ pub type Change = add_award(NewAward) | void_award(Int) | add_notice(NewNotice) 
 pub fn change(edit tx: Tx, file: File, account_id: Int, wanted: Change) -> Added {
   claim if succeeds { write(_, file, account_id, wanted) returned _ }
 
-  // Each write is followed by saving a total, which is that of the papers as they're read after it.
+  // Each write is followed by saving a summary of the papers as they're read after it.
   claim if succeeds {
     after write(_, _, _, _) returned _ { read(_, file) returned _ }
   }
 
   claim if succeeds {
-    after read(_, _) returned _ { save_total(_, file, _) returned _ }
+    after read(_, _) returned _ { save_summary(_, file, _, _) returned _ }
   }
 
-  claim before save_total(_, _, cents) {
-    last read(_, file) returned found and cents == Ledger(found).arrears.outstanding
+  claim before save_summary(_, _, cents, months) {
+    last read(_, file) returned found
+      and cents == Ledger(found).arrears.outstanding
+      and months == Ledger(found).months_without_award
   }
 
   entry = write(edit tx, file, account_id, wanted)
-  save_total(edit tx, file, Ledger(read(edit tx, file)).arrears.outstanding)
+  ledger = Ledger(read(edit tx, file))
+  save_summary(edit tx, file, ledger.arrears.outstanding, ledger.months_without_award)
   entry
 }
 
@@ -81,6 +85,9 @@ fn add_once(edit tx: Tx, file: File, account_id: Int, new: NewNotice) -> Added? 
     """)
 }
 
-fn save_total(edit tx: Tx, file: File, cents: Int) {
-  tx.must_change("update {access.client_row(file)} set outstanding = {Money.units(cents)}")
+fn save_summary(edit tx: Tx, file: File, cents: Int, months_without_award: [Span]) {
+  tx.must_change("""
+    update {access.client_row(file)}
+    set outstanding = {Money.units(cents)}, months_without_award = {months_without_award}::text[]
+    """)
 }

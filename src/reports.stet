@@ -5,6 +5,7 @@ import server/db { Page }
 import server/http
 import server/verbs { Verbs }
 import ./access { Bearer, Lawyer, User }
+import ./calendar { Span }
 import ./demand { Demand }
 import ./fields { Paging }
 import ./ledger { Ledger }
@@ -37,7 +38,13 @@ fn show_demand(lawyer: Lawyer, request: http.Request, id: Int) -> Demand {
   request.compute(() => Demand(client, Ledger(found)))
 }
 
-data RankedClient is Json, Row { id: Int, name: Text, caseworker_id: Int, outstanding: Money }
+data RankedClient is Json, Row {
+  id: Int,
+  name: Text,
+  caseworker_id: Int,
+  outstanding: Money,
+  months_without_award: List<Span>,
+}
 
 fn rank_clients(lawyer: Lawyer, paging: Paging) -> Page<RankedClient> {
   db.page<RankedClient>(access.all_clients(lawyer), "outstanding desc, id desc", paging.page())

@@ -44,6 +44,7 @@ pub fn Statement.new(client: Client, ledger: Ledger) -> Statement {
     == ledger.lines.filter(line => line.deducted_for is not none).sum(line => line.credit.cents)
   claim result.outstanding.units
     == result.awarded.units - (result.paid.units + result.deducted.units - result.unapplied.units)
+  claim result.months_without_award == ledger.months_without_award
 
   arrears = ledger.arrears
   paid = ledger.lines.sum(line => if line.deducted_for is none { line.credit.cents } else { 0 })
@@ -62,7 +63,7 @@ pub fn Statement.new(client: Client, ledger: Ledger) -> Statement {
     unapplied: Money.units(arrears.unapplied()),
     outstanding: Money.units(arrears.outstanding),
     months: awarded_months.map(month => MonthOwed(ledger, month)),
-    months_without_award: months_without_award(ledger),
+    months_without_award: ledger.months_without_award,
   }
 }
 
@@ -115,21 +116,4 @@ pub fn MonthOwed.new(ledger: Ledger, month: Month) -> MonthOwed {
     most_owed: Money.units(most),
     status: if least > 0 { :certainly_underpaid } else if most > 0 { :uncertain } else { :settled },
   }
-}
-
-// The months that a notice covers and no award names. They may mean that an award is missing.
-fn months_without_award(ledger: Ledger) -> List<Span> {
-  var spans = List<Span>()
-  for month in 0..month_count {
-    if ledger.in_force[month] is not none { continue }
-    if not ledger.arrears.credits.any(credit => credit.months.covers(month)) { continue }
-
-    if edit spans.last() is some(span) and span.last == month - 1 {
-      span.last = month
-    } else {
-      spans.push(Span { first: month, last: month })
-    }
-  }
-
-  spans
 }

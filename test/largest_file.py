@@ -1,5 +1,5 @@
 #!/usr/bin/env python3
-"""Fills one client's file to its quotas through the built server, and reads it back."""
+"""Fills one client's file to its quotas through the built server, and reads it back. Then fills the ranking."""
 import csv
 import io
 import json
@@ -13,6 +13,7 @@ from served import expect, server
 MONTHS = 900  # 1950-01 to 2024-12
 AWARDS, PERIODS, NOTICES, DEDUCTIONS = 100, 240, 2000, 12
 MONTHLY = 10_000_000
+PAGE = 100
 
 
 def timed(status, method, path, body=None):
@@ -86,5 +87,23 @@ def check():
     expect(201, "POST", f"{client}/awards", award())
 
 
+def check_ranking():
+    """A notice for every other month gives each client on a page the longest list that there can be."""
+    months = [f"{year}-{month:02}" for year in range(1950, 2100) for month in range(1, 13, 2)]
+    notices = [
+        {"reference": month, "issued_on": "2025-02-01", "months": month, "paid": 1, "deductions": []}
+        for month in months
+    ]
+    ids = [expect(201, "POST", "/clients", {"name": "Sam Okoro"})["id"] for _ in range(PAGE)]
+    owners = [{"client_id": client_id, "entered_by": 1} for client_id in ids]
+    copy_rows("notice", [row | owner | {"reference_key": row["reference"]} for owner in owners for row in notices[1:]])
+    for client_id in ids:
+        expect(201, "POST", f"/clients/{client_id}/notices", notices[0])
+
+    ranked = timed(200, "GET", "/ranking")["items"]
+    assert [row["months_without_award"] for row in ranked] == [[]] + [months] * (PAGE - 1)
+
+
 with server():
     check()
+    check_ranking()
