@@ -420,6 +420,30 @@ test "a revision stands even if the decision that it revised is entered after it
   })
 }
 
+fn expect_same_day_award(reply: Reply, award_id: Int) {
+  expect reply.status() == 409 and reply.text_at("code") == "same_day_award"
+  expect reply.text_at("error").starts_with("Award {award_id} ")
+}
+
+test "entering an award again doesn't undo its revision" {
+  with_server(() => {
+    (rosa, sam) = (add_client(admin()), add_client(admin(), "Sam Okoro"))
+    first = award_body("2025-01/2025-03", "800", decided_on: "2025-09-01")
+    revision = award_body("2025-02", "950", decided_on: "2025-09-01").replace("A-1", "B-1")
+    id = admin().post("{rosa}/awards", first).int_at("id")
+    expect_same_day_award(admin().post("{rosa}/awards", revision), id)
+    expect admin().get("{rosa}/awards").int_at("items.size") == 1 and top_total(rosa) == "2400.00"
+
+    expect admin().post("{rosa}/awards", revision.replace("09-01", "09-02")).status() == 201
+    expect_same_day_award(admin().post("{rosa}/awards", first), id)
+    expect top_total(rosa) == "2550.00"
+
+    expect admin().post("{rosa}/awards/{id}/void", "").status() == 204
+    expect admin().post("{rosa}/awards", first).status() == 201 and top_total(rosa) == "2550.00"
+    expect admin().post("{sam}/awards", first).status() == 201
+  })
+}
+
 test "a statement points out money and months that match no award" {
   with_server(() => {
     rosa = add_client(admin())
