@@ -444,6 +444,43 @@ test "entering an award again doesn't undo its revision" {
   })
 }
 
+test "of two awards that share a date and a month, one is accepted, even if they arrive at once" {
+  with_server(() => {
+    rosa = add_client(admin())
+    bodies = ["2025-01/2025-03", "2025-03/2025-05"].map(months => award_body(months, "800"))
+    replies = tasks
+      .map_index(2, i => admin().post("{rosa}/awards", bodies[i]))
+      .sorted_by(reply => reply.status())
+    expect replies[0].status() == 201
+    expect_same_day_award(replies[1], replies[0].int_at("id"))
+    expect top_total(rosa) == "2400.00"
+  })
+}
+
+test "awards of one day may name different months, and a refusal names the first that's in the way" {
+  with_server(() => {
+    rosa = add_client(admin())
+    ids = ["2025-01", "2025-04", "2025-03", "2025-02"].map(month => enter_award(rosa, month, "0"))
+    periods = `[{"months":"2025-02","monthly":1},{"months":"2025-03/2025-09","monthly":0}]`
+    body = `{"reference":"B-1","decided_on":"2026-05-10","periods":` + periods + `}`
+    expect_same_day_award(admin().post("{rosa}/awards", body), ids[1])
+
+    // Any other refusal comes first.
+    expect admin().post("{rosa}/awards", body.replace("2025-09", "2027-04")).text_at("code")
+      == "future_month"
+    expect add_caseworker("ann").post("{rosa}/awards", body).status() == 404
+  })
+}
+
+test "an award that's sent again with its idempotency key isn't refused for clashing with itself" {
+  with_server(() => {
+    (rosa, user) = (add_client(admin()), admin().with_header("idempotency-key", "k"))
+    for _ in 0..2 {
+      expect user.post("{rosa}/awards", award_body("2025-01", "800")).int_at("id") == 1
+    }
+  })
+}
+
 test "a statement points out money and months that match no award" {
   with_server(() => {
     rosa = add_client(admin())
@@ -706,9 +743,15 @@ test "after each entry and each voiding, the statement, the demand and the ranki
     rosa = add_client(admin())
     var file = model.File {}
     for step in steps {
-      expect send_step(rosa, file, step).status()
-        == if step is :award(_) | :notice(_) { 201 } else { 204 }
-      file.apply(step)
+      reply = send_step(rosa, file, step)
+      if file.refused_for(step) is some(award_id) {
+        expect_same_day_award(reply, award_id)
+      } else {
+        expect reply.status() == if step is :award(_) | :notice(_) { 201 } else { 204 }
+        file.apply(step)
+      }
+
+      expect admin().get("{rosa}/awards").int_at("items.size") == file.decisions.size
       expect_reports(1, file)
     }
   })
@@ -746,16 +789,30 @@ fn save_old_file(id: Int, file: model.File) {
   }
 }
 
-test "the reports on files that an earlier build saved are the model's, with no new entry" {
-  set_time_limit(120s)
-  seed = each(0..20)
+// Starts the server on two drawn files that the earlier build saved. The scene is given client 1's.
+fn with_old_files(seed: Int, scene: fn(model.File)) {
   test_db.run(main, database.Migrations.steps[..before_warnings], autostart: false, () => {
     file = model.random_file(seed)
     save_old_file(1, file)
     save_old_file(2, model.random_file(seed + 1))
     start([])
     expect becomes_true(1m, () => anonymous().get("/healthz").end is :status(200))
-    expect_reports(1, file)
+    scene(file)
+  })
+}
+
+test "the reports on files that an earlier build saved are the model's, with no new entry" {
+  set_time_limit(120s)
+  with_old_files(each(0..20), file => expect_reports(1, file))
+}
+
+test "whichever of a file's awards is entered again by mistake, its reports stay as they were" {
+  set_time_limit(120s)
+  with_old_files(each(0..20), file => {
+    for decision in file.decisions.filter(decision => not decision.is_voided) {
+      _ = send_step("/clients/1", file, :award(decision))
+      expect_reports(1, file)
+    }
   })
 }
 

@@ -71,6 +71,21 @@ pub fn File.apply(edit self, step: Step) {
   }
 }
 
+fn Decision.names(self, month: Int) -> Bool { @periods.any(period => period.covers(month)) }
+
+// An award is refused for the first unvoided one of its day that names any of the same months.
+pub fn File.refused_for(self, step: Step) -> Int? {
+  :award(new) = step else return none
+  for at, decision in @decisions {
+    if decision.is_voided or decision.day != new.day { continue }
+    for month in 0..months {
+      if decision.names(month) and new.names(month) { return at + 1 }
+    }
+  }
+
+  none
+}
+
 // The id and the amount of the last decision on this month.
 pub fn File.award_for(self, month: Int) -> (Int, Int)? {
   var found: (Int, Int)? = none, latest_day = 0
@@ -120,8 +135,9 @@ pub fn File.months_without_award(self) -> List<(Int, Int)> {
   List.filled_by(firsts.size, at => (firsts[at], lasts[at]))
 }
 
-// There are only three days, so that decisions often tie and are often entered out of order.
-pub fn random_steps(seed: Int) -> List<Step> {
+// There are only three days, so that decisions often tie and are often entered out of order. The
+// steps include those that are refused, which get no id. An earlier build accepted every tie.
+pub fn random_steps(seed: Int, accepts_ties: Bool = false) -> List<Step> {
   var rng = random.new(u64(seed)), steps = List<Step>(), file = File {}
   for _ in 0..10 {
     step: Step = match rng.below(8) {
@@ -134,16 +150,17 @@ pub fn random_steps(seed: Int) -> List<Step> {
 
     // Nothing is voided twice.
     if step is :void_award(_) | :void_notice(_) and steps.has(step) { continue }
-    file.apply(step)
+    if accepts_ties or file.refused_for(step) is none { file.apply(step) }
     steps.push(step)
   }
 
   steps
 }
 
+// It may have awards of one day that share a month.
 pub fn random_file(seed: Int) -> File {
   var file = File {}
-  for step in random_steps(seed) { file.apply(step) }
+  for step in random_steps(seed, accepts_ties: true) { file.apply(step) }
 
   file
 }
