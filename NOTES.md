@@ -9,10 +9,6 @@ Each says what the program does until the owner decides.
 3. **What does "allowing for stated deductions" mean?** A deduction that a notice states settles the
    award just as money paid does, so it's never demanded. The demand lists each one, so that the
    lawyer can dispute it. A deduction that names its own months counts only toward those.
-4. **Which award is the revision?** The one that was decided later, whichever was entered first. Of
-   two that were decided on one day, it's the one that was entered later. So if the earlier of those
-   is entered again, by mistake or to correct it, it undoes the revision, with no warning. We could
-   instead refuse a second award for the same day and month until the first is voided.
 7. **Who may see a client?** Their caseworker, and every supervising lawyer.
 8. **May a caseworker know how busy the others are?** Clients, awards and notices are each numbered
    across the clinic. So the gaps in a caseworker's own ids show how many the others have added,
@@ -36,6 +32,8 @@ Each says what the program does until the owner decides.
    and the ranking name the same months without an award.
 7. A client's file is seen and changed only by their caseworker and the supervising lawyers.
 8. A token that's been revoked or replaced starts no more work, even for a request that's on its way.
+9. No award is accepted that shares its date and a month with another of the client's unvoided awards,
+   even if both arrive at once.
 
 ## Other rules
 - An overpayment doesn't offset other months. Money that none of its notice's months has room for is
@@ -49,6 +47,9 @@ Each says what the program does until the owner decides.
   and repeated spaces, the kind of space or dash, invisible characters, and forms such as ligatures.
   The second gets 409. So a letter that lists several payments is entered as several notices, with
   references such as "N-7 a" and "N-7 b".
+- Of two awards that name a month, the one that was decided later counts, whichever was entered first.
+  If a file already has two of one day, the one that was entered later counts.
+- `same_day_award` comes after every other refusal, and gives the lowest id if several awards clash.
 - An award's periods can't share a month. A monthly amount of 0 takes away an earlier award.
 - An award or a notice is dated from 1950 to today, which is the latest date that it is anywhere.
 - An entry is never edited or deleted. A voided one stays in its list, with who voided it and when. It

@@ -58,6 +58,11 @@ months. **Unless that list is `[]`, an award may be missing, and the client may 
 shown,** even at 0.00. The statement and the demand also have `unapplied`, the money that none of its
 notice's months had room for, which the agency may call an overpayment.
 
+An award gets 409 `same_day_award` if one of the client's unvoided awards has the same `decided_on` and
+names any of the same months, whatever their references and amounts. The message gives that award's id.
+**To enter a real same-day revision,** void the first award, enter it again without the revised months
+(if it has any others), and enter the revision.
+
 ## What's proved, and what's tested
 
 A *division* shares out the payments and deductions so that each counts only toward its own months, no
@@ -66,6 +71,8 @@ cent counts twice, and no month gets more than its award. It's *valid* if no oth
 **Proved,** for any awards and notices, from the papers as they're read to the report that's made of them:
 - Each month has the amount of the last award that names it, by date and then by entry, in whatever
   order they're read. So a revision replaces the months that it names and no others.
+- An award is added only after a check that finds, among the awards that it's given, the first with the
+  same date and a month in common, and finds nothing if there's none. Reading those is only tested.
 - Each notice is credited once, with exactly its payment and its deductions, and only within its own
   months. Nothing else is credited. A payment that's entered under two references is two notices.
 - The total outstanding is exactly what every valid division leaves.
@@ -107,6 +114,8 @@ and an entry is never edited or deleted, other than by voiding it once.
   `other_deductions` have the rest once each and nothing else.
 - Reading months and amounts, and refusing an entry that can't be right, or a notice whose reference
   reads the same as another's but is spelled differently.
+- That a new award is checked against all of the client's unvoided awards of its day, even one that
+  arrives at the same time, and that entering an award again changes no report.
 - That every route refuses a token that's revoked or replaced while the request is on its way.
 - Who may see and change what, and that no reply to a caseworker depends on what another's files say.
   A new id does show how many clients, awards or notices the clinic has.

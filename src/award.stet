@@ -99,6 +99,45 @@ fn grants(awards: [Award]) -> List<Grant> {
   found
 }
 
+// ## Which awards may be added
+
+// Their dates can't say which of the two revises the other.
+spec fn clashes(award: Award, new: NewAward) -> Bool {
+  award.decided_on == new.decided_on and any month in 0..month_count {
+    names(award, month)
+      and any period in new.periods { period.months.first <= month <= period.months.last }
+  }
+}
+
+// Returns the lowest id of the awards that share their date and a month with the new one.
+pub fn first_clash(awards: [Award], new: NewAward) -> Int? {
+  claim every award in awards {
+    if clashes(award, new) { result is some(id) and id <= award.id }
+  }
+
+  claim if result is some(id) {
+    any award in awards { award.id == id and clashes(award, new) }
+  }
+
+  awards.filter(award => award.clashes_with(new)).map(award => award.id).min()
+}
+
+fn Award.clashes_with(self, new: NewAward) -> Bool {
+  claim result == clashes(self, new)
+
+  // Spans that overlap share the later of their first months.
+  prove every period in @periods.value {
+    every other in new.periods {
+      if other.months.overlaps(period.months) {
+        names(self, max(period.months.first, other.months.first))
+      }
+    }
+  }
+
+  @decided_on == new.decided_on
+    and @periods.value.any(period => new.periods.any(other => other.months.overlaps(period.months)))
+}
+
 // ## The proof
 
 // What the award's first `count` periods make of a month.

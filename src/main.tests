@@ -444,6 +444,19 @@ test "entering an award again doesn't undo its revision" {
   })
 }
 
+test "a real same-day revision can be entered as README.md says" {
+  with_server(() => {
+    rosa = add_client(admin())
+    id = enter_award(rosa, "2025-01/2025-03", "800")
+    expect admin().post("{rosa}/awards/{id}/void", "").status() == 204
+    periods = `[{"months":"2025-01","monthly":800},{"months":"2025-03","monthly":800}]`
+    body = `{"reference":"A-1","decided_on":"2026-05-10","periods":` + periods + `}`
+    expect admin().post("{rosa}/awards", body).status() == 201
+    _ = enter_award(rosa, "2025-02", "950")
+    expect top_total(rosa) == "2550.00"
+  })
+}
+
 test "of two awards that share a date and a month, one is accepted, even if they arrive at once" {
   with_server(() => {
     rosa = add_client(admin())
@@ -658,7 +671,7 @@ test "voiding a revision brings back the award that it replaced" {
   with_server(() => {
     (rosa, sam) = (add_client(admin()), add_client(admin(), "Sam Okoro"))
     _ = enter_award(rosa, "2025-01/2025-02", "800")
-    id = enter_award(rosa, "2025-02", "8500")
+    id = enter_award(rosa, "2025-02", "8500", decided_on: "2026-05-20")
     expect admin().post("{sam}/awards/{id}/void", "").status() == 404
     expect top_total(rosa) == "9300.00"
 
@@ -847,7 +860,8 @@ fn set_up_caseworker(name: Str) -> Customer {
   client = add_client(user, "{name}'s client")
   _ = add_client(user, "{name}'s other client")
   for number in 1..=2 {
-    _ = user.post("{client}/awards", award_body("2025-01/2025-06", "800").replace("A-1", name))
+    body = award_body("2025-01/2025-06", "800", decided_on: "2026-05-1{number}")
+    _ = user.post("{client}/awards", body.replace("A-1", "{name} {number}"))
     _ = user.post("{client}/notices", notice_body("{name} {number}", "2025-01/2025-02", "100"))
   }
 

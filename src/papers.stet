@@ -52,11 +52,7 @@ pub fn change(edit tx: Tx, file: File, account_id: Int, wanted: Change) -> Added
 fn write(edit tx: Tx, file: File, account_id: Int, wanted: Change) -> Added {
   (awards, notices) = (access.writable_awards(file), access.writable_notices(file))
   match wanted {
-    :add_award(new) => row.required(tx.execute_one<Added>("""
-      insert into {awards} (reference, decided_on, periods, entered_by)
-      values ({new.reference}, {new.decided_on}, {json.AsText(new.periods)}, {account_id})
-      returning id
-      """))
+    :add_award(new) => add_award(edit tx, file, account_id, new)
     :void_award(id) => error.found(tx.execute_one<Added>("""
       update {awards} set voided_by = {account_id}, voided_at = now()
       where id = {id} and voided_at is null returning id
@@ -68,6 +64,27 @@ fn write(edit tx: Tx, file: File, account_id: Int, wanted: Change) -> Added {
       where id = {id} and voided_at is null returning id
       """))
   }
+}
+
+fn add_award(edit tx: Tx, file: File, account_id: Int, new: NewAward) -> Added {
+  claim if succeeds { award.first_clash(_, new) returned none }
+
+  awards = access.writable_awards(file)
+  same_day = tx.all<Award>(
+    "select * from {awards} where voided_at is null and decided_on = {new.decided_on}"
+  )
+  if award.first_clash(same_day, new) is some(id) {
+    fail error.conflict(
+      "Award {id} was decided on the same day, and names one or more of these months.",
+      code: "same_day_award",
+    )
+  }
+
+  row.required(tx.execute_one<Added>("""
+    insert into {awards} (reference, decided_on, periods, entered_by)
+    values ({new.reference}, {new.decided_on}, {json.AsText(new.periods)}, {account_id})
+    returning id
+    """))
 }
 
 // Returns none if the notice is on file. The stored key only ignores case and outer spaces, and an

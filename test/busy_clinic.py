@@ -1,5 +1,5 @@
 #!/usr/bin/env python3
-"""Enters every notice twice, many at a time, and checks the totals after a restart."""
+"""Enters every award and notice more than once, many at a time, and checks the totals after a restart."""
 from concurrent.futures import ThreadPoolExecutor
 from decimal import Decimal
 
@@ -18,7 +18,9 @@ def enter(entry):
 with server():
     clients = [expect(201, "POST", "/clients", {"name": f"Client {at}"})["id"] for at in range(CLIENTS)]
     for client in clients:
-        expect(201, "POST", f"/clients/{client}/awards", AWARD)
+        with ThreadPoolExecutor(16) as pool:
+            replies = list(pool.map(lambda _: call("POST", f"/clients/{client}/awards", AWARD), range(16)))
+        assert sorted(status for status, _ in replies) == [201] + [409] * 15, replies
 
     entries = [(client, number) for client in clients for number in range(NOTICES) for _ in range(2)]
     with ThreadPoolExecutor(16) as pool:

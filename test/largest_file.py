@@ -27,10 +27,10 @@ def span(first, last):
     return "/".join(f"{1950 + month // 12}-{month % 12 + 1:02}" for month in (first, last))
 
 
-def award():
+def award(decided_on="2025-01-01"):
     starts = [MONTHS * at // PERIODS for at in range(PERIODS + 1)]
     periods = [{"months": span(a, b - 1), "monthly": MONTHLY} for a, b in zip(starts, starts[1:])]
-    return {"reference": "A", "decided_on": "2025-01-01", "periods": periods}
+    return {"reference": "A", "decided_on": decided_on, "periods": periods}
 
 
 # Every line has its own span, and together they leave every month in doubt.
@@ -65,7 +65,7 @@ def check():
     copy_rows("award", [award() | owner] * (AWARDS - 1))
     copy_rows("notice", [notice(number) | owner | {"reference_key": number} for number in range(NOTICES - 1)])
 
-    timed(201, "POST", f"{client}/awards", award())
+    timed(201, "POST", f"{client}/awards", award("2025-01-02"))
     timed(201, "POST", f"{client}/notices", notice(NOTICES - 1))
     assert "too_many_awards" in str(expect(409, "POST", f"{client}/awards", award()))
     assert "too_many_notices" in str(expect(409, "POST", f"{client}/notices", notice(NOTICES)))
@@ -84,7 +84,8 @@ def check():
     timed(204, "POST", f"{client}/notices/1/void")
     timed(204, "POST", f"{client}/awards/1/void")
     expect(201, "POST", f"{client}/notices", notice(NOTICES))
-    expect(201, "POST", f"{client}/awards", award())
+    assert timed(409, "POST", f"{client}/awards", award())["code"] == "same_day_award"
+    expect(201, "POST", f"{client}/awards", award("2025-01-03"))
 
 
 def check_ranking():
