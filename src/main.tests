@@ -318,6 +318,13 @@ test "a notice that can't be right is refused" {
   })
 }
 
+test "a client's name with a NUL in it gets a 400 that names the field" {
+  with_server(() => {
+    reply = admin().post("/clients", `{"name":"a\u0000b"}`)
+    expect reply.status() == 400 and reply.text_at("field") == "name"
+  })
+}
+
 test "a notice is entered once, even by two people at once and however it's typed" {
   with_server(() => {
     users = [add_caseworker("ann"), admin()]
