@@ -325,6 +325,44 @@ test "a client's name with a NUL in it gets a 400 that names the field" {
   })
 }
 
+// Each text that a caller may enter, as its route, its field and a body with "?" in its place.
+fn text_fields(client: Str) -> List<(Text, Text, Text)> {
+  (notices, fee, marked) =
+    ("{client}/notices", `{"reason":"Fee","amount":1}`, `{"reason":"?","amount":1}`)
+  [
+    ("/accounts", "name", `{"name":"?","role":"caseworker"}`),
+    ("/clients", "name", `{"name":"?"}`),
+    ("{client}/awards", "reference", award_body("2025-01", "800").replace("A-1", "?")),
+    (notices, "reference", notice_body("?", "2025-01", "1")),
+    (notices, "deductions[0].reason", notice_body("N-1", "2025-01", "1", "[{marked}]")),
+    (notices, "deductions[1].reason", notice_body("N-2", "2025-01", "1", "[{fee},{marked}]")),
+  ]
+}
+
+test "any text is saved as it's sent, or refused by its field if it has a NUL, with no database error" {
+  set_time_limit(120s)
+  c = each(samples_of("Control") + ['\u{1}', '\n', '\\', '\u{fffe}', '\u{10ffff}'])
+  with_server(() => {
+    since = scenarios.checkpoint()
+    for text in ["{c}a", "a{c}u0000", "a{c}"] {
+      for (path, field, body) in text_fields(add_client(admin())) {
+        listed = admin().get(path).body
+        reply = admin().post(path, body.replace(`"?"`, json.quote(text)))
+        if Int(c) == 0 {
+          expect reply.status() == 400 and reply.text_at("field") == field
+          expect admin().get(path).body == listed
+        } else {
+          expect reply.status() == 201
+          expect admin().get(path).body.count(json.quote(text))
+            == listed.count(json.quote(text)) + 1
+        }
+      }
+    }
+
+    expect not since.was_logged("postgres") and not since.was_logged("database")
+  })
+}
+
 test "a notice is entered once, even by two people at once and however it's typed" {
   with_server(() => {
     users = [add_caseworker("ann"), admin()]
