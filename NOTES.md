@@ -61,4 +61,5 @@ Each says what the program does until the owner decides.
 - A client is assigned to whoever adds them. Another caseworker's client gets 404.
 - Months run from 1950 to 2099. An amount is 0 to 10,000,000.00, in whole cents, in one currency.
 - A client may have 100 awards of 240 periods each, and 2,000 notices of 12 deductions each, not
-  counting voided ones. A name, a reference or a reason has up to 200 characters.
+  counting voided ones. A name, a reference or a reason has up to 200 characters, and no NUL. Any
+  other gets a 400 that names its `field`.

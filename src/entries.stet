@@ -75,7 +75,7 @@ fn add_notice(user: User, edit tx: Tx, id: Int, new: NewNotice) -> Created<Added
   file = access.open_file(edit tx, user, id)
   check_date(new.issued_on)
   error.check(
-    notice.are_within(new.deductions, new.months),
+    notice.are_within(new.deductions_to_save(), new.months),
     "A deduction names a month that its notice doesn't cover.",
     code: "deduction_outside_notice",
   )

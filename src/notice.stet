@@ -9,13 +9,15 @@ import ./fields { Label }
 import ./money { Amount }
 
 // Money that the notice says was withheld. With no months of its own, it's for all of the notice's.
-pub data Deduction is Json { reason: Label, amount: Amount, months: Span? = none }
+pub data Deduction is Json { reason: Text, amount: Amount, months: Span? = none }
 
 pub fn are_within(deductions: [Deduction], months: Span) -> Bool {
   deductions.all(deduction => months.contains(deduction.months else months))
 }
 
-pub type Deductions = List<Deduction> where it.size <= 12, "can't be more than 12"
+pub data NewDeduction is Json { reason: Label, amount: Amount, months: Span? = none }
+
+pub type Deductions = List<NewDeduction> where it.size <= 12, "can't be more than 12"
 
 pub data NewNotice is Json {
   reference: Label,
@@ -23,6 +25,10 @@ pub data NewNotice is Json {
   months: Span,
   paid: Amount,
   deductions: Deductions = [],
+}
+
+pub fn NewNotice.deductions_to_save(self) -> List<Deduction> {
+  @deductions.map(new => Deduction { reason: new.reason, amount: new.amount, months: new.months })
 }
 
 // References that read the same give the same text. One that's pasted from a letter may differ from

@@ -97,7 +97,7 @@ fn add_once(edit tx: Tx, file: File, account_id: Int, new: NewNotice) -> Added? 
   tx.execute_one<Added>("""
     insert into {notices} (reference, reference_key, issued_on, months, paid, deductions, entered_by)
     values ({new.reference}, {unicode.name_key(new.reference)}, {new.issued_on}, {new.months},
-      {new.paid}, {json.AsText(new.deductions)}, {account_id})
+      {new.paid}, {json.AsText(new.deductions_to_save())}, {account_id})
     on conflict (reference_key) where voided_at is null do nothing returning id
     """)
 }
