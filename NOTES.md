@@ -1,25 +1,7 @@
 # Notes
 
 ## Open questions about the spec
-Each says what the program does until the owner decides.
-
-1. **What is a valid division?** The spec says only what a payment may *not* do. Here a division
-   gives no month more than its award, and places as much of the money as the notices allow. Without
-   the second part, the most that could be owed would always be the whole award.
-3. **What does "allowing for stated deductions" mean?** A deduction that a notice states settles the
-   award just as money paid does, so it's never demanded. The demand lists each one, so that the
-   lawyer can dispute it. A deduction that names its own months counts only toward those.
-7. **Who may see a client?** Their caseworker, and every supervising lawyer.
-8. **May a caseworker know how busy the others are?** Clients, awards and notices are each numbered
-   across the clinic. So the gaps in a caseworker's own ids show how many the others have added,
-   though not for whom or what they say.
-9. **What about one payment under two references,** such as a letter and its reprint? It counts twice.
-   We could warn of a notice with another's date, months and amount, but two real ones may match too.
-10. **Should a lawyer who leaves lose the tokens that they issued?** Only their own is revoked. They saw
-    each one that they issued to others, and may have added accounts, and nothing here shows which.
-    So replace everyone's token then. We could instead record who issued each, and revoke those too.
-11. **May another program enter or void an award or a notice?** The database allows it, and the statement
-    shows it at once. The ranking keeps the old amount until that client's next entry here.
+None.
 
 ## Rules that must always hold
 1. A payment counts only toward the months that its notice covers.
@@ -36,6 +18,10 @@ Each says what the program does until the owner decides.
    even if both arrive at once.
 
 ## Other rules
+- A valid division gives no month more than its award, and places as much of the money as the notices
+  allow.
+- A stated deduction settles the award just as money paid does, so it's never demanded. The demand
+  lists each one, so that the lawyer can dispute it. One that names its own months counts only toward those.
 - An overpayment doesn't offset other months. Money that none of its notice's months has room for is
   `unapplied` in the statement and the demand, and doesn't lower the demand.
 - Nothing is owed for a month that has no award, so a notice that covers one counts wholly toward its
@@ -47,6 +33,7 @@ Each says what the program does until the owner decides.
   and repeated spaces, the kind of space or dash, invisible characters, and forms such as ligatures.
   The second gets 409. So a letter that lists several payments is entered as several notices, with
   references such as "N-7 a" and "N-7 b".
+- Two references are two notices, even if their dates, months and amounts match.
 - Of two awards that name a month, the one that was decided later counts, whichever was entered first.
   If a file already has two of one day, the one that was entered later counts.
 - `same_day_award` comes after every other refusal, and gives the lowest id if several awards clash.
@@ -58,8 +45,13 @@ Each says what the program does until the owner decides.
 - A demand's item is the smallest group of months that may be short and share no credit with the rest.
 - The ranking has every client, even if nothing is owed. In a tie, the newer client comes first.
 - Only ADMIN_TOKEN signs in as the admin, who is account 1. Revoking or replacing its token gets 409.
+- Revoking ends that account's token alone. When a lawyer leaves, the clinic looks over the accounts
+  and replaces every token.
 - A client is assigned to whoever adds them. Another caseworker's client gets 404.
+- Clients, awards and notices are each numbered across the clinic. So a caseworker may learn how many
+  the others have added, though not for whom or what they say.
+- Only this service may write to its database.
 - Months run from 1950 to 2099. An amount is 0 to 10,000,000.00, in whole cents, in one currency.
 - A client may have 100 awards of 240 periods each, and 2,000 notices of 12 deductions each, not
-  counting voided ones. A name, a reference or a reason has up to 200 characters, and no NUL. Any
-  other gets a 400 that names its `field`.
+  counting voided ones.
+- A name, a reference or a reason has up to 200 characters and no NUL, or gets a 400 that names its `field`.

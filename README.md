@@ -63,6 +63,16 @@ names any of the same months, whatever their references and amounts. The message
 **To enter a real same-day revision,** void the first award, enter it again without the revised months
 (if it has any others), and enter the revision.
 
+## Limits
+
+- **Two references are two notices.** One payment that's entered under both, such as a letter and its
+  reprint, counts twice and lowers the demand, with no warning. Void one of them.
+- **Revoking ends that account's token alone.** Accounts that a lawyer added, and tokens that they
+  issued to others, keep working. So when a lawyer leaves, look over `GET /accounts` and replace every
+  token, including ADMIN_TOKEN.
+- **Only this service may write to its database.** Nothing stops another program from adding or voiding
+  an entry. But that skips the service's checks, and leaves the ranking stale until the client's next entry.
+
 ## What's proved, and what's tested
 
 A *division* shares out the payments and deductions so that each counts only toward its own months, no
@@ -106,13 +116,12 @@ and an entry is never edited or deleted, other than by voiding it once.
   that the routes send the reports that were made of them. Drawn files with revisions, deductions and
   voided entries go through the server, and are compared with a model that tries every division.
 - That the saved total and list reach the ranking, also through crashes and entries made at the same
-  time, and that those five functions leave them alone. What another program adds or voids isn't in
-  the ranking until the client's next entry.
+  time, and that those five functions leave them alone.
 - That an upgrade gives the ranking that list for the files that are already there. A migration works
   it out in SQL, and is compared with the model on drawn files.
 - That a demand's items are as small as they can be and have no settled month, and that its
   `other_deductions` have the rest once each and nothing else.
-- Reading months and amounts, and refusing an entry that can't be right, or a notice whose reference
+- Reading months, amounts and text, and refusing an entry that can't be right, or a notice whose reference
   reads the same as another's but is spelled differently.
 - That a new award is checked against all of the client's unvoided awards of its day, even one that
   arrives at the same time, and that entering an award again changes no report.
