@@ -311,8 +311,4 @@ proof fn apart_items(ledger: Ledger, first: Item, firsts: [Month], second: Item,
   }
 
   claim are_separate(first, second)
-
-  prove every line in ledger.lines {
-    not (could_pay(line.credit, firsts) and could_pay(line.credit, seconds))
-  }
 }

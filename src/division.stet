@@ -108,7 +108,6 @@ pub fn divide(due: Dues, credits: [Credit]) -> Division {
       invariant every share in shares { end(credits, share.credit) <= months.last }
 
       month = open.first_from(months.first)
-      prove is_blocked(credits, shares, still_owed, credit, min(month, months.last + 1))
       if month > months.last { break }
 
       cents = min(unspent[credit], still_owed[month])

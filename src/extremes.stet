@@ -134,7 +134,6 @@ pub proof fn most_is_reached(
   award_changed(due, credits, cut.shares, cut.may_be_short, month, due[month] - most)
   award_changed(due, credits, cut.shares, cut.may_be_short, month, 0)
   leaves_the_shortfall(due, credits, all.shares, cut.may_be_short)
-  leaves_the_shortfall(others_due, credits, others.shares, cut.may_be_short)
 
   best.best_is_valid(due, credits, all)
   apart_in_total(due, credits, cut.shares, others.may_be_short, month)
