@@ -53,9 +53,9 @@ included. A notice's `paid` is what reached the client, and a deduction may have
 within the notice's. A list takes `limit`, and `after` with the last page's `next`.
 
 The statement, the demand and each client in the ranking have `months_without_award`, such as
-`["2025-04/2025-06"]`. A notice covers those months and no award names them, so its money went to other
-months. **Unless that list is `[]`, an award may be missing, and the client may be owed more than is
-shown,** even at 0.00. The statement and the demand also have `unapplied`, the money that none of its
+`["2025-04/2025-06"]`. A notice covers those months and no award names them, so none of its money counts
+toward them. **Unless that list is `[]`, an award may be missing, and the client may be owed more than
+is shown,** even at 0.00. The statement and the demand also have `unapplied`, the money that none of its
 notice's months had room for, which the agency may call an overpayment.
 
 An award gets 409 `same_day_award` if one of the client's unvoided awards has the same `decided_on` and
@@ -81,8 +81,8 @@ cent counts twice, and no month gets more than its award. It's *valid* if no oth
 **Proved,** for any awards and notices, from the papers as they're read to the report that's made of them:
 - Each month has the amount of the last award that names it, by date and then by entry, in whatever
   order they're read. So a revision replaces the months that it names and no others.
-- An award is added only after a check that finds, among the awards that it's given, the first with the
-  same date and a month in common, and finds nothing if there's none. Reading those is only tested.
+- The same-day check finds the lowest id of the awards that share their date and a month with a new
+  one, and nothing if none does. That the route then refuses it is only tested.
 - Each notice is credited once, with exactly its payment and its deductions, and only within its own
   months. Nothing else is credited. A payment that's entered under two references is two notices.
 - The total outstanding is exactly what every valid division leaves.
