@@ -8,20 +8,32 @@ None.
 2. No cent counts twice: not in two months, and not because a notice was entered twice.
 3. A month is called certainly underpaid only if no valid division of the payments could cover it.
 4. A revised award replaces only the months that it names.
-5. We never demand money that the agency may already have paid or deducted, and we leave out none
-   that it owes.
+5. We never demand money that the agency may already have paid, and we leave out none that it owes. A
+   deducted cent is never demanded until it's conceded, and never credited while that concession stands.
 6. The ranking shows the same amount for a client as their statement does. The statement, the demand
    and the ranking name the same months without an award.
 7. A client's file is seen and changed only by their caseworker and the supervising lawyers.
 8. A token that's been revoked or replaced starts no more work, even for a request that's on its way.
 9. No award is accepted that shares its date and a month with another of the client's unvoided awards,
    even if both arrive at once.
+10. A deduction's open and conceded amounts never add up to more than the deduction, even when requests
+    arrive at once.
+11. `at_stake` is the same in all three reports, and is exactly what conceding every open dispute in full
+    would add to the demand.
+12. A notice that has an unvoided dispute is never voided, even if both requests arrive at once.
 
 ## Other rules
 - A valid division gives no month more than its award, and places as much of the money as the notices
   allow.
-- A stated deduction settles the award just as money paid does, so it's never demanded. The demand
-  lists each one, so that the lawyer can dispute it. One that names its own months counts only toward those.
+- A stated deduction settles the award just as money paid does, less what's been conceded of it. The
+  demand lists each one, even at 0.00. One that names its own months counts only toward those.
+- Only a lawyer raises, decides or voids a dispute. An open one changes no amount but `at_stake`. Once
+  it's decided, the part that wasn't conceded may be disputed again.
+- A new dispute's refusals come in this order: 404 (also for a negative `deduction`), `over_disputed`,
+  `too_many_disputes`. An outcome's are 404, `impossible_date`, `over_conceded`, `already_decided`. A
+  field that can't be read, such as an amount over the limit, gets its 400 before any of them.
+- An outcome's date changes no amount, and may be earlier than its notice's. A wrong outcome is mended
+  by voiding its dispute, and entering both again.
 - An overpayment doesn't offset other months. Money that none of its notice's months has room for is
   `unapplied` in the statement and the demand, and doesn't lower the demand.
 - Nothing is owed for a month that has no award, so a notice that covers one counts wholly toward its
@@ -38,20 +50,22 @@ None.
   If a file already has two of one day, the one that was entered later counts.
 - `same_day_award` comes after every other refusal, and gives the lowest id if several awards clash.
 - An award's periods can't share a month. A monthly amount of 0 takes away an earlier award.
-- An award or a notice is dated from 1950 to today, which is the latest date that it is anywhere.
+- An award, a notice or an outcome is dated from 1950 to today, which is the latest date that it is anywhere.
 - An entry is never edited or deleted. A voided one stays in its list, with who voided it and when. It
   counts for nothing, its reference is free again, and voiding it again gets 404.
 - A statement has only the months that an award names.
 - A demand's item is the smallest group of months that may be short and share no credit with the rest.
-- The ranking has every client, even if nothing is owed. In a tie, the newer client comes first.
+- The ranking has every client, even if nothing is owed. In a tie, the newer client comes first. A
+  page's `next` gets 400 under the other `order`.
 - Only ADMIN_TOKEN signs in as the admin, who is account 1. Revoking or replacing its token gets 409.
 - Revoking ends that account's token alone. When a lawyer leaves, the clinic looks over the accounts
   and replaces every token.
 - A client is assigned to whoever adds them. Another caseworker's client gets 404.
-- Clients, awards and notices are each numbered across the clinic. So a caseworker may learn how many
-  the others have added, though not for whom or what they say.
+- Clients, awards, notices and disputes are each numbered across the clinic. So a caseworker may learn
+  how many the others have added, though not for whom or what they say.
 - Only this service may write to its database.
 - Months run from 1950 to 2099. An amount is 0 to 10,000,000.00, in whole cents, in one currency.
-- A client may have 100 awards of 240 periods each, and 2,000 notices of 12 deductions each, not
-  counting voided ones.
-- A name, a reference or a reason has up to 200 characters and no NUL, or gets a 400 that names its `field`.
+- A client may have 100 awards of 240 periods each, 2,000 notices of 12 deductions each, and 200
+  disputes, open or decided, not counting voided ones.
+- A name, a reference, a reason or a dispute's grounds has up to 200 characters and no NUL, or gets a
+  400 that names its `field`.
