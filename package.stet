@@ -12,5 +12,5 @@ limits src/main.stet
   // The library's callers don't notice a token that ends during a request. Take one of src/access's.
   nobody may use http.SignedIn.admit, http.MaybeStaff.admit, http.Staff.admit
 
-  // So no route can change an award or a notice and leave the ranking behind.
-  only src/papers may use src/access.writable_awards, src/access.writable_notices, src/access.client_row
+  // So no route can change an award, a notice or a dispute and leave the ranking behind.
+  only src/papers may use src/access.writable_awards, src/access.writable_notices, src/access.writable_disputes, src/access.client_row

@@ -62,13 +62,13 @@ pub User is verbs.Caller<Bearer> {
   }
 }
 
-pub check Lawyer {}
+pub check Lawyer { pub account_id: Int }
 
 pub Lawyer is verbs.Caller<Bearer> {
   checks = ["token"]
   fn admit(take by: Staff<Bearer>, _given: (), edit tx: Tx) -> Lawyer {
     check_token(edit tx, by.id)
-    Lawyer {}
+    Lawyer { account_id: by.id.account_id }
   }
 }
 
@@ -105,6 +105,15 @@ Notices is tables.OfParent {
   parent_column = "client_id"
 }
 
+pub type Disputes {}
+
+Disputes is tables.OfParent {
+  Parent = Clients
+  name = "dispute"
+  parent_column = "client_id"
+  mentions = ["notice_id"]  // It's always the same client's notice.
+}
+
 pub fn accounts_for_staff(_lawyer: Lawyer) -> sql.Writable<Accounts, sql.Everyone> {
   Accounts.rows()
 }
@@ -137,13 +146,19 @@ pub fn awards(file: File) -> sql.Rows<Awards> { writable_awards(file).read_only(
 
 pub fn notices(file: File) -> sql.Rows<Notices> { writable_notices(file).read_only() }
 
-// package.stet keeps these three for src/papers, which saves the client's summary after each write.
+pub fn disputes(file: File) -> sql.Rows<Disputes> { writable_disputes(file).read_only() }
+
+// package.stet keeps these four for src/papers, which saves the client's summary after each write.
 pub fn writable_awards(file: File) -> sql.Writable<Awards> {
   Awards.under(Clients.rows().as_parents()).writable().under_parent(file.client.id)
 }
 
 pub fn writable_notices(file: File) -> sql.Writable<Notices> {
   Notices.under(Clients.rows().as_parents()).writable().under_parent(file.client.id)
+}
+
+pub fn writable_disputes(file: File) -> sql.Writable<Disputes> {
+  Disputes.under(Clients.rows().as_parents()).writable().under_parent(file.client.id)
 }
 
 pub fn client_row(file: File) -> sql.Writable<Clients, sql.Everyone> {

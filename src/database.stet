@@ -146,5 +146,28 @@ pub Migrations is db.Schema {
         from missing where client_id = client.id
         """,
     ).block_rollback(),
+
+    // The key that a dispute refers to does the old index's job too. An older build would void a
+    // disputed notice, so it mustn't start.
+    db.step(
+      "create_dispute",
+      """
+        alter table notice add unique (client_id, id);
+        drop index notice_by_client;
+        create table dispute (
+          id bigserial primary key,
+          client_id bigint not null references client,
+          notice_id bigint not null,
+          deduction integer not null check (deduction >= 0),
+          amount numeric(10, 2) not null check (amount > 0),
+          grounds text not null,
+          entered_by bigint not null references account,
+          entered_at timestamptz not null default now(),
+          voided_by bigint references account,
+          voided_at timestamptz,
+          foreign key (client_id, notice_id) references notice (client_id, id));
+        create index dispute_by_client on dispute (client_id, id)
+        """,
+    ).block_rollback(),
   ]
 }

@@ -1,4 +1,4 @@
-// The routes by which a caseworker keeps a client's file. An entry is never edited or deleted. A
+// The routes by which the clinic keeps a client's file. An entry is never edited or deleted. A
 // mistake is voided and entered again, so the file still shows what an earlier demand was based on.
 import error
 import time { Date }
@@ -6,9 +6,10 @@ import server/db { Page, Tx }
 import server/http { Created }
 import server/row
 import server/verbs { Verbs }
-import ./access { Bearer, User }
+import ./access { Bearer, Lawyer, User }
 import ./award { Award, NewAward }
 import ./calendar
+import ./dispute { Dispute, NewDispute }
 import ./fields { Added, Paging }
 import ./notice { NewNotice, Notice }
 import ./papers
@@ -20,6 +21,8 @@ pub fn add_routes(edit router: http.Router<Bearer>) {
   router.change("POST /clients/:id/notices", add_notice)
   router.query("GET /clients/:id/notices", list_notices)
   router.change("POST /clients/:id/notices/:notice_id/void", void_notice)
+  router.change("POST /clients/:id/disputes", add_dispute)
+  router.query("GET /clients/:id/disputes", list_disputes)
 }
 
 // The latest date that it is anywhere, since the clinic's time zone isn't known.
@@ -97,4 +100,16 @@ fn list_notices(user: User, edit tx: Tx, id: Int, paging: Paging) -> Page<Notice
 fn void_notice(user: User, edit tx: Tx, id: Int, notice_id: Int) {
   file = access.open_file(edit tx, user, id)
   _ = papers.change(edit tx, file, user.account_id, :void_notice(notice_id))
+}
+
+// ## Disputes
+
+fn add_dispute(lawyer: Lawyer, edit tx: Tx, id: Int, new: NewDispute) -> Created<Added> {
+  file = access.open_any_file(edit tx, lawyer, id)
+  Created(papers.change(edit tx, file, lawyer.account_id, :add_dispute(new)))
+}
+
+fn list_disputes(user: User, edit tx: Tx, id: Int, paging: Paging) -> Page<Dispute> {
+  file = access.open_file(edit tx, user, id)
+  tx.page<Dispute>(access.disputes(file), "id", paging.page())
 }

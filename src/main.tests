@@ -329,6 +329,7 @@ test "a client's name with a NUL in it gets a 400 that names the field" {
 fn text_fields(client: Str) -> List<(Text, Text, Text)> {
   (notices, fee, marked) =
     ("{client}/notices", `{"reason":"Fee","amount":1}`, `{"reason":"?","amount":1}`)
+  notice_id = enter_notice(client, "N-0", "2025-01", "1", "[{fee}]")
   [
     ("/accounts", "name", `{"name":"?","role":"caseworker"}`),
     ("/clients", "name", `{"name":"?"}`),
@@ -336,6 +337,7 @@ fn text_fields(client: Str) -> List<(Text, Text, Text)> {
     (notices, "reference", notice_body("?", "2025-01", "1")),
     (notices, "deductions[0].reason", notice_body("N-1", "2025-01", "1", "[{marked}]")),
     (notices, "deductions[1].reason", notice_body("N-2", "2025-01", "1", "[{fee},{marked}]")),
+    ("{client}/disputes", "grounds", dispute_body(notice_id, 0, "1", "?")),
   ]
 }
 
@@ -725,6 +727,111 @@ test "voiding a revision brings back the award that it replaced" {
   })
 }
 
+const usual_deductions: Str =
+  `[{"reason":"Old overpayment","amount":600},{"reason":"Fee","amount":200}]`
+
+// It has 400.00 outstanding. Returns the client's path and the notice's id.
+fn add_usual_file(user: TestClient, name: Str = "Rosa Diaz") -> (Text, Int) {
+  client = add_client(user, name)
+  _ = enter_award(client, "2025-01/2025-03", "800", decided_on: "2025-09-01")
+  notice_id = enter_notice(client, "N-1", "2025-01/2025-03", "1200", usual_deductions)
+  (client, notice_id)
+}
+
+fn dispute_body(
+  notice_id: Int,
+  deduction: Int,
+  amount: Str,
+  grounds: Str = "Waived in 2024",
+) -> Text {
+  """
+    \{"notice_id":{notice_id},"deduction":{deduction},"amount":{amount},"grounds":{json.quote(grounds)}}
+    """
+}
+
+fn post_dispute(client: Str, notice_id: Int, deduction: Int, amount: Str) -> Reply {
+  admin().post("{client}/disputes", dispute_body(notice_id, deduction, amount))
+}
+
+// Returns the dispute's path.
+fn enter_dispute(client: Str, notice_id: Int, deduction: Int, amount: Str) -> Text {
+  reply = post_dispute(client, notice_id, deduction, amount)
+  expect reply.status() == 201
+  "{client}/disputes/{reply.int_at("id")}"
+}
+
+fn refusal(reply: Reply) -> Text { "{reply.status()} {reply.text_at("code")}" }
+
+test "only a lawyer raises a dispute, and the client's caseworker may list it" {
+  with_server(() => {
+    (ann, bo, lee) = (add_caseworker("ann"), add_caseworker("bo"), add_account("lee", "lawyer"))
+    (rosa, notice_id) = add_usual_file(ann)
+    expect ann.post("{rosa}/disputes", dispute_body(notice_id, 1, "200")).status() == 403
+    expect lee.post("{rosa}/disputes", dispute_body(notice_id, 1, "200")).status() == 201
+    _ = enter_dispute(rosa, notice_id, 0, "0.01")
+
+    first = ann.get("{rosa}/disputes?limit=1")
+    second = ann.get("{rosa}/disputes?after={first.text_at("next")}")
+    names = ["id", "notice_id", "deduction", "amount", "grounds", "entered_by"]
+    expect fields_at(first, "items.0.", names) == "1 1 1 200.00 Waived in 2024 4"
+    expect fields_at(second, "items.0.", names) == "2 1 0 0.01 Waived in 2024 1"
+    expect first.text_at("items.0.entered_at").starts_with("2027-03-01T")
+    expect not first.contains("voided") and not first.contains("outcome")
+    expect ann.get("{add_client(ann, "Sam Okoro")}/disputes").int_at("items.size") == 0
+    expect bo.get("{rosa}/disputes").status() == 404
+  })
+}
+
+test "a dispute needs an amount, grounds, and a deduction of this client's unvoided notice" {
+  with_server(() => {
+    (rosa, notice_id) = add_usual_file(admin())
+    (_, other_id) = add_usual_file(admin(), "Sam Okoro")
+    for deduction in [2, -1, 1 << 32, Int.max_value()] {
+      expect post_dispute(rosa, notice_id, deduction, "1").status() == 404
+    }
+
+    expect post_dispute(rosa, other_id, 0, "1").status() == 404
+    for (amount, grounds, field) in [
+      ("0", "Waived", "amount"),
+      ("-1", "Waived", "amount"),
+      ("0.001", "Waived", "amount"),
+      ("1", "", "grounds"),
+      ("1", "a\0b", "grounds"),
+    ] {
+      reply = admin().post("{rosa}/disputes", dispute_body(notice_id, 0, amount, grounds))
+      expect reply.status() == 400 and reply.text_at("field") == field
+    }
+
+    expect admin().post("{rosa}/notices/{notice_id}/void", "").status() == 204
+    expect post_dispute(rosa, notice_id, 0, "1").status() == 404
+    expect admin().get("{rosa}/disputes").int_at("items.size") == 0
+  })
+}
+
+test "of two disputes that together exceed their deduction, one is accepted, even if they arrive at once" {
+  with_server(() => {
+    (rosa, notice_id) = add_usual_file(admin())
+    replies = tasks
+      .map_index(2, _ => post_dispute(rosa, notice_id, 0, "400"))
+      .sorted_by(reply => reply.status())
+    expect replies[0].status() == 201 and refusal(replies[1]) == "409 over_disputed"
+  })
+}
+
+test "each deduction of each notice may be disputed in full, and no further" {
+  with_server(() => {
+    (rosa, first) = add_usual_file(admin())
+    for notice_id in [first, enter_notice(rosa, "N-2", "2025-01", "0", usual_deductions)] {
+      for deduction, amount in ["600", "200"] {
+        expect refusal(post_dispute(rosa, notice_id, deduction, "{amount}.01"))
+          == "409 over_disputed"
+        _ = enter_dispute(rosa, notice_id, deduction, amount)
+        expect refusal(post_dispute(rosa, notice_id, deduction, "0.01")) == "409 over_disputed"
+      }
+    }
+  })
+}
+
 fn is_refused(statement: sql.Statement) -> Bool {
   with db.Pool = db.new_pool(), db.Db = test_db.of_scene() {
     _ = db.execute(statement) catch _ { return true }
@@ -907,17 +1014,30 @@ fn set_up_caseworker(name: Str) -> Customer {
   for number in 1..=2 {
     body = award_body("2025-01/2025-06", "800", decided_on: "2026-05-1{number}")
     _ = user.post("{client}/awards", body.replace("A-1", "{name} {number}"))
-    _ = user.post("{client}/notices", notice_body("{name} {number}", "2025-01/2025-02", "100"))
+    letter = notice_body("{name} {number}", "2025-01/2025-02", "100", usual_deductions)
+    notice_id = user.post("{client}/notices", letter).int_at("id")
+    if number == 2 {
+      for deduction in 0..2 {
+        _ = admin()
+          .post("{client}/disputes", dispute_body(notice_id, deduction, "100", "{name}'s grounds"))
+      }
+    }
   }
 
-  for list in ["/clients", "{client}/awards", "{client}/notices"] {
+  for list in ["/clients", "{client}/awards", "{client}/notices", "{client}/disputes"] {
     _ = user.get("{list}?after={user.get("{list}?limit=1").text_at("next")}")
   }
 
   Customer {
     people: [user],
     staff: [admin()],
-    staff_only: ["/accounts/*", "/ranking", "/clients/:id/demand", "/clients/:id/caseworker"],
+    staff_only: [
+      "/accounts/*",
+      "/ranking",
+      "/clients/:id/demand",
+      "/clients/:id/caseworker",
+      "POST /clients/:id/disputes/*",
+    ],
   }
 }
 

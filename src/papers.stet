@@ -1,5 +1,5 @@
-// Reads and changes a client's stored awards and notices. The ranking reads each client's total and
-// months without an award from their row, so every change ends by saving those again.
+// Reads and changes a client's stored awards, notices and disputes. The ranking reads a summary of
+// them from the client's row, so every change ends by saving that again.
 import error
 import json
 import unicode
@@ -8,6 +8,7 @@ import server/row
 import ./access { File }
 import ./award { Award, NewAward }
 import ./calendar { Span }
+import ./dispute { Dispute, NewDispute }
 import ./fields { Added }
 import ./ledger { Ledger, Papers }
 import ./money { Money }
@@ -22,9 +23,18 @@ pub fn read(edit tx: Tx, file: File) -> Papers {
   }
 }
 
-pub type Change = add_award(NewAward) | void_award(Int) | add_notice(NewNotice) | void_notice(Int)
+fn read_disputes(edit tx: Tx, file: File) -> List<Dispute> {
+  tx.all<Dispute>("select * from {access.disputes(file)} where voided_at is null order by id")
+}
 
-// The only way to write an award or a notice. Returns the entry that it added or voided.
+pub type Change =
+  | add_award(NewAward)
+  | void_award(Int)
+  | add_notice(NewNotice)
+  | void_notice(Int)
+  | add_dispute(NewDispute)
+
+// The only way to write an award, a notice or a dispute. Returns the entry that it wrote.
 pub fn change(edit tx: Tx, file: File, account_id: Int, wanted: Change) -> Added {
   claim if succeeds { write(_, file, account_id, wanted) returned _ }
 
@@ -63,6 +73,7 @@ fn write(edit tx: Tx, file: File, account_id: Int, wanted: Change) -> Added {
       update {notices} set voided_by = {account_id}, voided_at = now()
       where id = {id} and voided_at is null returning id
       """))
+    :add_dispute(new) => add_dispute(edit tx, file, account_id, new)
   }
 }
 
@@ -100,6 +111,36 @@ fn add_once(edit tx: Tx, file: File, account_id: Int, new: NewNotice) -> Added? 
       {new.paid}, {json.AsText(new.deductions_to_save())}, {account_id})
     on conflict (reference_key) where voided_at is null do nothing returning id
     """)
+}
+
+const max_disputes = 200  // for each client
+
+fn add_dispute(edit tx: Tx, file: File, account_id: Int, new: NewDispute) -> Added {
+  claim if succeeds { dispute.has_room(_, _, new) returned true }
+
+  paper = error.found(
+    tx.one<Notice>(
+      "select * from {access.notices(file)} where id = {new.notice_id} and voided_at is null"
+    )
+  )
+  deducted = error.found(paper.deductions.value.get(new.deduction)?.amount)
+  on_file = read_disputes(edit tx, file)
+  if not dispute.has_room(deducted, on_file, new) {
+    fail error.conflict(
+      "That's more than is left to dispute of the deduction.",
+      code: "over_disputed",
+    )
+  }
+
+  if on_file.size >= max_disputes {
+    fail error.conflict("This client has too many disputes.", code: "too_many_disputes")
+  }
+
+  row.required(tx.execute_one<Added>("""
+    insert into {access.writable_disputes(file)} (notice_id, deduction, amount, grounds, entered_by)
+    values ({new.notice_id}, {new.deduction}, {new.amount}, {new.grounds}, {account_id})
+    returning id
+    """))
 }
 
 fn save_summary(edit tx: Tx, file: File, cents: Int, months_without_award: [Span]) {
