@@ -23,6 +23,7 @@ pub fn add_routes(edit router: http.Router<Bearer>) {
   router.change("POST /clients/:id/notices/:notice_id/void", void_notice)
   router.change("POST /clients/:id/disputes", add_dispute)
   router.query("GET /clients/:id/disputes", list_disputes)
+  router.change("POST /clients/:id/disputes/:dispute_id/void", void_dispute)
 }
 
 // The latest date that it is anywhere, since the clinic's time zone isn't known.
@@ -112,4 +113,9 @@ fn add_dispute(lawyer: Lawyer, edit tx: Tx, id: Int, new: NewDispute) -> Created
 fn list_disputes(user: User, edit tx: Tx, id: Int, paging: Paging) -> Page<Dispute> {
   file = access.open_file(edit tx, user, id)
   tx.page<Dispute>(access.disputes(file), "id", paging.page())
+}
+
+fn void_dispute(lawyer: Lawyer, edit tx: Tx, id: Int, dispute_id: Int) {
+  file = access.open_any_file(edit tx, lawyer, id)
+  _ = papers.change(edit tx, file, lawyer.account_id, :void_dispute(dispute_id))
 }

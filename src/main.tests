@@ -832,6 +832,57 @@ test "each deduction of each notice may be disputed in full, and no further" {
   })
 }
 
+test "a voided dispute stays on file, and frees its deduction and its notice" {
+  with_server(() => {
+    (ann, lee) = (add_caseworker("ann"), add_account("lee", "lawyer"))
+    (rosa, notice_id) = add_usual_file(ann)
+    (sam, disputed) = (add_client(ann, "Sam Okoro"), enter_dispute(rosa, notice_id, 0, "600"))
+    expect refusal(ann.post("{rosa}/notices/{notice_id}/void", "")) == "409 notice_disputed"
+    expect ann.post("{sam}/notices/{notice_id}/void", "").status() == 404
+    other_id = enter_notice(rosa, "N-2", "2025-01", "1")
+    expect ann.post("{rosa}/notices/{other_id}/void", "").status() == 204
+
+    expect ann.post("{disputed}/void", "").status() == 403
+    expect lee.post("{sam}/disputes/1/void", "").status() == 404
+    expect lee.post("{disputed}/void", "").status() == 204
+    expect lee.post("{disputed}/void", "").status() == 404
+    listed = ann.get("{rosa}/disputes")
+    expect listed.int_at("items.0.voided_by") == 3 and listed.contains("voided_at")
+
+    expect lee.post("{enter_dispute(rosa, notice_id, 0, "600")}/void", "").status() == 204
+    expect ann.post("{rosa}/notices/{notice_id}/void", "").status() == 204
+  })
+}
+
+test "of a dispute and the voiding of its notice, exactly one succeeds, even if they arrive at once" {
+  raiser = each(0, 1)
+  with_server(() => {
+    (rosa, notice_id) = add_usual_file(admin())
+    statuses = tasks.map_index(2, i => {
+      if i == raiser { return post_dispute(rosa, notice_id, 0, "400").status() }
+      admin().post("{rosa}/notices/{notice_id}/void", "").status()
+    })
+
+    expect (statuses[raiser], statuses[1 - raiser]) is (201, 409) | (404, 204)
+  })
+}
+
+test "a client may have 200 unvoided disputes, and any other refusal comes first" {
+  set_time_limit(120s)
+  with_server(() => {
+    (rosa, notice_id) = add_usual_file(admin())
+    disputed = List.filled_by(200, _ => enter_dispute(rosa, notice_id, 0, "1"))
+    expect refusal(post_dispute(rosa, notice_id, 1, "1")) == "409 too_many_disputes"
+    expect refusal(post_dispute(rosa, notice_id, 0, "400.01")) == "409 over_disputed"
+    expect post_dispute(rosa, notice_id, 2, "1").status() == 404
+
+    (sam, other_id) = add_usual_file(admin(), "Sam Okoro")
+    _ = enter_dispute(sam, other_id, 0, "1")
+    expect admin().post("{disputed[0]}/void", "").status() == 204
+    _ = enter_dispute(rosa, notice_id, 1, "1")
+  })
+}
+
 fn is_refused(statement: sql.Statement) -> Bool {
   with db.Pool = db.new_pool(), db.Db = test_db.of_scene() {
     _ = db.execute(statement) catch _ { return true }

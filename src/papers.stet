@@ -33,6 +33,7 @@ pub type Change =
   | add_notice(NewNotice)
   | void_notice(Int)
   | add_dispute(NewDispute)
+  | void_dispute(Int)
 
 // The only way to write an award, a notice or a dispute. Returns the entry that it wrote.
 pub fn change(edit tx: Tx, file: File, account_id: Int, wanted: Change) -> Added {
@@ -60,7 +61,7 @@ pub fn change(edit tx: Tx, file: File, account_id: Int, wanted: Change) -> Added
 }
 
 fn write(edit tx: Tx, file: File, account_id: Int, wanted: Change) -> Added {
-  (awards, notices) = (access.writable_awards(file), access.writable_notices(file))
+  (awards, disputes) = (access.writable_awards(file), access.writable_disputes(file))
   match wanted {
     :add_award(new) => add_award(edit tx, file, account_id, new)
     :void_award(id) => error.found(tx.execute_one<Added>("""
@@ -69,11 +70,12 @@ fn write(edit tx: Tx, file: File, account_id: Int, wanted: Change) -> Added {
       """))
     :add_notice(new) => add_once(edit tx, file, account_id, new)
       else fail error.conflict("That notice has already been entered.", code: "duplicate_notice")
-    :void_notice(id) => error.found(tx.execute_one<Added>("""
-      update {notices} set voided_by = {account_id}, voided_at = now()
+    :void_notice(id) => void_notice(edit tx, file, account_id, id)
+    :add_dispute(new) => add_dispute(edit tx, file, account_id, new)
+    :void_dispute(id) => error.found(tx.execute_one<Added>("""
+      update {disputes} set voided_by = {account_id}, voided_at = now()
       where id = {id} and voided_at is null returning id
       """))
-    :add_dispute(new) => add_dispute(edit tx, file, account_id, new)
   }
 }
 
@@ -111,6 +113,18 @@ fn add_once(edit tx: Tx, file: File, account_id: Int, new: NewNotice) -> Added? 
       {new.paid}, {json.AsText(new.deductions_to_save())}, {account_id})
     on conflict (reference_key) where voided_at is null do nothing returning id
     """)
+}
+
+// A corrected notice has a new id, so its disputes and their concessions wouldn't follow it.
+fn void_notice(edit tx: Tx, file: File, account_id: Int, id: Int) -> Added {
+  if read_disputes(edit tx, file).any(found => found.notice_id == id) {
+    fail error.conflict("Void that notice's disputes first.", code: "notice_disputed")
+  }
+
+  error.found(tx.execute_one<Added>("""
+    update {access.writable_notices(file)} set voided_by = {account_id}, voided_at = now()
+    where id = {id} and voided_at is null returning id
+    """))
 }
 
 const max_disputes = 200  // for each client
