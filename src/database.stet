@@ -169,5 +169,28 @@ pub Migrations is db.Schema {
         create index dispute_by_client on dispute (client_id, id)
         """,
     ).block_rollback(),
+    db.step(
+      "decide_disputes",
+      """
+        alter table dispute add outcome jsonb,
+          add check ((outcome ->> 'conceded')::numeric between 0 and amount)
+        """,
+    ),
+
+    // An unvoided dispute may get its first outcome, or be voided with the outcome that it has.
+    db_rules.on_delete("dispute_is_kept", "dispute", "false"),
+    db_rules.on_update(
+      "dispute_is_only_decided_or_voided",
+      "dispute",
+      """
+        old.voided_at is null and (new.voided_at is null) = (new.voided_by is null)
+          and (new.id, new.client_id, new.notice_id, new.deduction, new.amount, new.grounds,
+            new.entered_by, new.entered_at)
+          = (old.id, old.client_id, old.notice_id, old.deduction, old.amount, old.grounds,
+            old.entered_by, old.entered_at)
+          and case when new.voided_at is null then old.outcome is null and new.outcome is not null
+            else new.outcome is not distinct from old.outcome end
+        """,
+    ),
   ]
 }

@@ -9,7 +9,7 @@ import server/verbs { Verbs }
 import ./access { Bearer, Lawyer, User }
 import ./award { Award, NewAward }
 import ./calendar
-import ./dispute { Dispute, NewDispute }
+import ./dispute { Dispute, NewDispute, NewOutcome }
 import ./fields { Added, Paging }
 import ./notice { NewNotice, Notice }
 import ./papers
@@ -23,6 +23,7 @@ pub fn add_routes(edit router: http.Router<Bearer>) {
   router.change("POST /clients/:id/notices/:notice_id/void", void_notice)
   router.change("POST /clients/:id/disputes", add_dispute)
   router.query("GET /clients/:id/disputes", list_disputes)
+  router.change("POST /clients/:id/disputes/:dispute_id/outcome", decide_dispute)
   router.change("POST /clients/:id/disputes/:dispute_id/void", void_dispute)
 }
 
@@ -113,6 +114,22 @@ fn add_dispute(lawyer: Lawyer, edit tx: Tx, id: Int, new: NewDispute) -> Created
 fn list_disputes(user: User, edit tx: Tx, id: Int, paging: Paging) -> Page<Dispute> {
   file = access.open_file(edit tx, user, id)
   tx.page<Dispute>(access.disputes(file), "id", paging.page())
+}
+
+fn decide_dispute(lawyer: Lawyer, edit tx: Tx, id: Int, dispute_id: Int, new: NewOutcome) {
+  file = access.open_any_file(edit tx, lawyer, id)
+  found = error.found(
+    tx.one<Dispute>(
+      "select * from {access.disputes(file)} where id = {dispute_id} and voided_at is null"
+    )
+  )
+  check_date(new.decided_on)
+  error.check(new.conceded <= found.amount, "That's more than was disputed.", code: "over_conceded")
+  if found.outcome is not none {
+    fail error.conflict("That dispute has already been decided.", code: "already_decided")
+  }
+
+  _ = papers.change(edit tx, file, lawyer.account_id, :decide_dispute(dispute_id, new))
 }
 
 fn void_dispute(lawyer: Lawyer, edit tx: Tx, id: Int, dispute_id: Int) {

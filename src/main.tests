@@ -883,6 +883,85 @@ test "a client may have 200 unvoided disputes, and any other refusal comes first
   })
 }
 
+fn outcome_body(conceded: Str, decided_on: Str = "2025-12-01") -> Text {
+  `{"decided_on":"` + decided_on + `","conceded":` + conceded + `}`
+}
+
+fn post_outcome(disputed: Str, conceded: Str, decided_on: Str = "2025-12-01") -> Reply {
+  admin().post("{disputed}/outcome", outcome_body(conceded, decided_on))
+}
+
+test "only a lawyer decides a dispute, under its own client, and the list shows who did" {
+  with_server(() => {
+    (ann, lee) = (add_caseworker("ann"), add_account("lee", "lawyer"))
+    (rosa, notice_id) = add_usual_file(ann)
+    (sam, disputed) = (add_client(ann, "Sam Okoro"), enter_dispute(rosa, notice_id, 1, "200"))
+    expect ann.post("{disputed}/outcome", outcome_body("50")).status() == 403
+    expect lee.post("{sam}/disputes/1/outcome", outcome_body("50")).status() == 404
+
+    scenarios.move_clock(day)
+    expect lee.post("{disputed}/outcome", outcome_body("50")).status() == 204
+    listed = ann.get("{rosa}/disputes")
+    expect fields_at(listed, "items.0.outcome.", ["decided_on", "conceded", "entered_by"])
+      == "2025-12-01 50.00 3"
+    expect listed.text_at("items.0.outcome.entered_at").starts_with("2027-03-02T")
+    expect listed.int_at("items.0.entered_by") == 1
+    expect listed.text_at("items.0.entered_at").starts_with("2027-03-01T")
+  })
+}
+
+test "a dispute is decided once, for no more than its amount, and is voided with its outcome" {
+  with_server(() => {
+    (rosa, notice_id) = add_usual_file(admin())
+    disputed = enter_dispute(rosa, notice_id, 0, "600")
+    void_notice = "{rosa}/notices/{notice_id}/void"
+    expect refusal(admin().post(void_notice, "")) == "409 notice_disputed"
+    expect refusal(post_outcome(disputed, "600.01")) == "400 over_conceded"
+    expect refusal(post_outcome(disputed, "600", "2099-01-01")) == "400 impossible_date"
+    expect refusal(post_outcome(disputed, "600.01", "1949-12-31")) == "400 impossible_date"
+    expect post_outcome(disputed, "-0.01").text_at("field") == "conceded"
+
+    expect post_outcome(disputed, "600").status() == 204
+    expect refusal(post_outcome(disputed, "600")) == "409 already_decided"
+    expect refusal(post_outcome(disputed, "600.01")) == "400 over_conceded"
+    expect refusal(admin().post(void_notice, "")) == "409 notice_disputed"
+
+    expect admin().post("{disputed}/void", "").status() == 204
+    expect fields_at(admin().get("{rosa}/disputes"), "items.0.", ["outcome.conceded", "voided_by"])
+      == "600.00 1"
+    expect admin().post("{disputed}/void", "").status() == 404
+    expect post_outcome(disputed, "600").status() == 404
+    expect post_outcome(disputed, "600.01", "2099-01-01").status() == 404
+
+    expect admin().post(void_notice, "").status() == 204 and top_total(rosa) == "2400.00"
+    expect post_dispute(rosa, notice_id, 0, "600").status() == 404
+  })
+}
+
+test "the part of a deduction that was lost may be disputed again" {
+  with_server(() => {
+    (rosa, notice_id) = add_usual_file(admin())
+    first = enter_dispute(rosa, notice_id, 0, "400")
+    expect refusal(post_dispute(rosa, notice_id, 0, "200.01")) == "409 over_disputed"
+    _ = enter_dispute(rosa, notice_id, 0, "200")
+
+    expect post_outcome(first, "100").status() == 204
+    expect refusal(post_dispute(rosa, notice_id, 0, "300.01")) == "409 over_disputed"
+    _ = enter_dispute(rosa, notice_id, 0, "300")
+  })
+}
+
+test "of two outcomes that arrive at once, one is accepted" {
+  with_server(() => {
+    (rosa, notice_id) = add_usual_file(admin())
+    (disputed, amounts) = (enter_dispute(rosa, notice_id, 0, "400"), ["100.00", "300.00"])
+    replies = tasks.map_index(2, i => post_outcome(disputed, amounts[i]))
+    accepted = replies.find_where(reply => reply.status() == 204) else panic("one is accepted")
+    expect refusal(replies[1 - accepted]) == "409 already_decided"
+    expect admin().get("{rosa}/disputes").json_at("items.0.outcome.conceded") == amounts[accepted]
+  })
+}
+
 fn is_refused(statement: sql.Statement) -> Bool {
   with db.Pool = db.new_pool(), db.Db = test_db.of_scene() {
     _ = db.execute(statement) catch _ { return true }
@@ -908,6 +987,29 @@ test "the database lets an entry be voided once, and never edited or deleted" {
     expect not is_refused("update notice set voided_at = now(), voided_by = 1")
     expect is_refused("update award set voided_at = null, voided_by = null")
     expect is_refused("update notice set voided_at = now()")
+  })
+}
+
+test "the database lets a dispute be decided once and voided once, and never edited or deleted" {
+  with_server(() => {
+    (rosa, notice_id) = add_usual_file(admin())
+    _ = enter_dispute(rosa, notice_id, 0, "400")
+    expect post_outcome(enter_dispute(rosa, notice_id, 1, "200"), "100").status() == 204
+    _ = enter_dispute(rosa, notice_id, 0, "200")
+
+    expect is_refused("delete from dispute")
+    expect is_refused("update dispute set amount = 300 where id = 1")
+    (too_much, less) = (`{"conceded":400.01}`, `{"conceded":1}`)
+    expect is_refused("update dispute set outcome = {too_much}::jsonb where id = 1")
+    expect is_refused("update dispute set outcome = {less}::jsonb where id = 2")
+    expect is_refused("update dispute set voided_at = now(), voided_by = 1, outcome = null")
+    expect is_refused("update dispute set voided_at = now(), voided_by = 1, grounds = 'Other'")
+    expect is_refused("update dispute set voided_at = now()")
+
+    expect not is_refused("update dispute set outcome = {less}::jsonb where id = 3")
+    expect not is_refused("update dispute set voided_at = now(), voided_by = 1")
+    expect is_refused("update dispute set voided_at = null, voided_by = null")
+    expect is_refused("update dispute set outcome = {less}::jsonb where id = 1")
   })
 }
 

@@ -8,7 +8,7 @@ import server/row
 import ./access { File }
 import ./award { Award, NewAward }
 import ./calendar { Span }
-import ./dispute { Dispute, NewDispute }
+import ./dispute { Dispute, NewDispute, NewOutcome, Outcome }
 import ./fields { Added }
 import ./ledger { Ledger, Papers }
 import ./money { Money }
@@ -33,6 +33,7 @@ pub type Change =
   | add_notice(NewNotice)
   | void_notice(Int)
   | add_dispute(NewDispute)
+  | decide_dispute(id: Int, outcome: NewOutcome)
   | void_dispute(Int)
 
 // The only way to write an award, a notice or a dispute. Returns the entry that it wrote.
@@ -72,6 +73,7 @@ fn write(edit tx: Tx, file: File, account_id: Int, wanted: Change) -> Added {
       else fail error.conflict("That notice has already been entered.", code: "duplicate_notice")
     :void_notice(id) => void_notice(edit tx, file, account_id, id)
     :add_dispute(new) => add_dispute(edit tx, file, account_id, new)
+    :decide_dispute(id, new) => decide_dispute(edit tx, file, account_id, id, new)
     :void_dispute(id) => error.found(tx.execute_one<Added>("""
       update {disputes} set voided_by = {account_id}, voided_at = now()
       where id = {id} and voided_at is null returning id
@@ -154,6 +156,20 @@ fn add_dispute(edit tx: Tx, file: File, account_id: Int, new: NewDispute) -> Add
     insert into {access.writable_disputes(file)} (notice_id, deduction, amount, grounds, entered_by)
     values ({new.notice_id}, {new.deduction}, {new.amount}, {new.grounds}, {account_id})
     returning id
+    """))
+}
+
+fn decide_dispute(edit tx: Tx, file: File, account_id: Int, id: Int, new: NewOutcome) -> Added {
+  outcome = Outcome {
+    decided_on: new.decided_on,
+    conceded: new.conceded,
+    entered_by: account_id,
+    entered_at: Clock.now(),
+  }
+
+  row.required(tx.execute_one<Added>("""
+    update {access.writable_disputes(file)} set outcome = {json.AsText(outcome)}
+    where id = {id} returning id
     """))
 }
 
