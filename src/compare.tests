@@ -35,7 +35,7 @@ pub fn deductions(letter: model.Letter) -> List<Deduction> {
 
 // Leaves out the voided entries, as the database does.
 pub fn papers(file: model.File) -> Papers {
-  var found = Papers { awards: [], notices: [] }
+  var found = Papers { awards: [], notices: [], disputes: [] }
   for at, decision in file.decisions {
     if decision.is_voided { continue }
     found.awards.push(Award {

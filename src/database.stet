@@ -148,7 +148,7 @@ pub Migrations is db.Schema {
     ).block_rollback(),
 
     // The key that a dispute refers to does the old index's job too. An older build would void a
-    // disputed notice, so it mustn't start.
+    // disputed notice and credit what's conceded, so it mustn't start.
     db.step(
       "create_dispute",
       """

@@ -15,6 +15,7 @@ pub data Demand is Json {
   total: Money,
   items: List<Item>,
   other_deductions: List<CreditLine>,  // those in no item, which the lawyer may still dispute
+  conceded: Money,
   unapplied: Money,
   months_without_award: List<Span>,
 }
@@ -116,6 +117,9 @@ pub fn Demand.new(client: Client, ledger: Ledger) -> Demand {
   claim result.unapplied == Statement(client, ledger).unapplied
   claim result.months_without_award == Statement(client, ledger).months_without_award
 
+  // It agrees with the statement on what the disputes are worth.
+  claim result.conceded == Statement(client, ledger).conceded
+
   linked = linked_months(ledger.arrears)
   items = linked.map(months => Item(ledger, months))
   prove every at, item in items {
@@ -164,6 +168,7 @@ pub fn Demand.new(client: Client, ledger: Ledger) -> Demand {
     total: Money.units(ledger.arrears.outstanding),
     items,
     other_deductions: deductions_outside(ledger, linked),
+    conceded: Money.units(ledger.conceded),
     unapplied: Money.units(ledger.arrears.unapplied()),
     months_without_award: ledger.months_without_award,
   }

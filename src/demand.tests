@@ -32,7 +32,7 @@ fn demand_for(awards: [Int], payments: [model.Payment]) -> Demand {
   })
 
   client = Client { id: 1, name: "Rosa Diaz", caseworker_id: 1 }
-  Demand(client, Ledger(Papers { awards: [granted], notices }))
+  Demand(client, Ledger(Papers { awards: [granted], notices, disputes: [] }))
 }
 
 test "each item is owed under every valid division, and no month or payment is in two" {

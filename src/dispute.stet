@@ -4,6 +4,7 @@ import sql { Row }
 import time { Date }
 import ./fields { Label }
 import ./money { Amount }
+import ./notice { Concession }
 
 pub type DisputedAmount = Amount where it > 0, "must be above 0"
 
@@ -42,4 +43,25 @@ pub fn has_room(deducted: Amount, disputes: [Dispute], new: NewDispute) -> Bool 
   })
 
   taken + new.amount.units <= deducted.units
+}
+
+// ## What's conceded
+
+// Only an outcome concedes anything, and only of its dispute's deduction.
+pub spec fn conceded_so_far(disputes: [Dispute]) -> [Concession] {
+  disputes.map(dispute => Concession {
+    notice_id: dispute.notice_id,
+    deduction: dispute.deduction,
+    cents: if dispute.outcome is some(outcome) { outcome.value.conceded.units } else { 0 },
+  })
+}
+
+pub fn concessions(disputes: [Dispute]) -> List<Concession> {
+  claim result == conceded_so_far(disputes)
+
+  disputes.map(dispute => dispute.concession(dispute.outcome?.value.conceded else 0))
+}
+
+fn Dispute.concession(self, amount: Amount) -> Concession {
+  Concession { notice_id: @notice_id, deduction: @deduction, cents: amount.units }
 }

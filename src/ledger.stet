@@ -1,17 +1,19 @@
-// A client's awards and notices, set against each other.
+// A client's awards, notices and disputes, set against each other.
 import ./arrears { Arrears }
 import ./award { Award }
 import ./calendar { Span, month_count }
+import ./dispute { Dispute }
 import ./money { Cents }
 import ./notice { Line, Notice }
 import ./revisions { Grant }
 
-pub data Papers { awards: List<Award>, notices: List<Notice> }
+pub data Papers { awards: List<Award>, notices: List<Notice>, disputes: List<Dispute> }
 
 pub type Ledger {
   pub readonly in_force: List<Grant?>,  // for each month
   pub readonly lines: List<Line>,
   pub readonly arrears: Arrears,
+  pub readonly conceded: Int,
   pub readonly months_without_award: List<Span>,  // They may mean that an award is missing.
 }
   claim @arrears.due == @in_force.map(grant => grant?.cents else 0)
@@ -23,13 +25,16 @@ spec fn lacks_award(papers: Papers, month: Int) -> Bool {
 }
 
 pub fn Ledger.new(papers: Papers) -> Ledger {
+  spec so_far = dispute.conceded_so_far(papers.disputes)
+
   // Each month has the amount of the last award that names it.
   claim every month, found in result.in_force { award.is_in_force(papers.awards, month, found) }
 
-  // Each payment and each deduction is credited once, and nothing else is.
-  claim result.lines == papers.notices.flat_map(paper => notice.stated_lines(paper))
+  // Each payment and each deduction is credited once, less what's conceded, and nothing else is.
+  claim result.lines == papers.notices.flat_map(paper => notice.stated_lines(paper, so_far))
   claim result.arrears.credits.sum(credit => credit.cents)
-    == papers.notices.sum(paper => notice.stated_total(paper))
+    == papers.notices.sum(paper => notice.stated_total(paper, so_far))
+  claim result.conceded == so_far.sum(part => part.cents)
 
   // A month is without an award if a notice covers it and no award names it, whatever the amounts.
   claim calendar.are_runs(result.months_without_award)
@@ -38,13 +43,15 @@ pub fn Ledger.new(papers: Papers) -> Ledger {
   }
 
   in_force = award.in_force(papers.awards)
-  lines = papers.notices.flat_map(paper => paper.lines())
-  proof notice.lines_add_up(papers.notices)
+  concessions = dispute.concessions(papers.disputes)
+  lines = papers.notices.flat_map(paper => paper.lines(concessions))
+  proof notice.lines_add_up(papers.notices, concessions)
   due: List<Cents> = in_force.map(grant => grant?.cents else 0)
   months_without_award = calendar.runs(List.filled_by(month_count, month => {
     in_force[month] is none and papers.notices.any(paper => paper.months.covers(month))
   }))
 
   arrears = Arrears(due, lines.map(line => line.credit))
-  Ledger { in_force, lines, arrears, months_without_award }
+  conceded = concessions.sum(part => part.cents)
+  Ledger { in_force, lines, arrears, conceded, months_without_award }
 }

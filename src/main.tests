@@ -119,6 +119,13 @@ fn top_months_without_award(client: Str) -> Text {
   months
 }
 
+// The statement and the demand have to agree on it.
+fn total_conceded(client: Str) -> Text {
+  conceded = admin().get("{client}/statement").json_at("conceded")
+  expect admin().get("{client}/demand").json_at("conceded") == conceded
+  conceded
+}
+
 test "only lawyers hand out tokens, and a new token ends the last one" {
   with_server(() => {
     (ann, lee) = (add_caseworker("ann"), add_account("lee", "lawyer"))
@@ -921,12 +928,12 @@ test "a dispute is decided once, for no more than its amount, and is voided with
     expect refusal(post_outcome(disputed, "600.01", "1949-12-31")) == "400 impossible_date"
     expect post_outcome(disputed, "-0.01").text_at("field") == "conceded"
 
-    expect post_outcome(disputed, "600").status() == 204
+    expect post_outcome(disputed, "600").status() == 204 and top_total(rosa) == "1000.00"
     expect refusal(post_outcome(disputed, "600")) == "409 already_decided"
     expect refusal(post_outcome(disputed, "600.01")) == "400 over_conceded"
     expect refusal(admin().post(void_notice, "")) == "409 notice_disputed"
 
-    expect admin().post("{disputed}/void", "").status() == 204
+    expect admin().post("{disputed}/void", "").status() == 204 and top_total(rosa) == "400.00"
     expect fields_at(admin().get("{rosa}/disputes"), "items.0.", ["outcome.conceded", "voided_by"])
       == "600.00 1"
     expect admin().post("{disputed}/void", "").status() == 404
@@ -959,6 +966,55 @@ test "of two outcomes that arrive at once, one is accepted" {
     accepted = replies.find_where(reply => reply.status() == 204) else panic("one is accepted")
     expect refusal(replies[1 - accepted]) == "409 already_decided"
     expect admin().get("{rosa}/disputes").json_at("items.0.outcome.conceded") == amounts[accepted]
+    expect total_conceded(rosa) == amounts[accepted]
+  })
+}
+
+test "a deduction is owed again once it's conceded, until a notice refunds it" {
+  with_server(() => {
+    (rosa, notice_id) = add_usual_file(admin())
+    months = admin().get("{rosa}/statement").json_at("months")
+    items = admin().get("{rosa}/demand").json_at("items")
+    disputed = enter_dispute(rosa, notice_id, 0, "600")
+    expect top_total(rosa) == "400.00" and total_conceded(rosa) == "0.00"
+    expect admin().get("{rosa}/statement").json_at("months") == months
+    expect admin().get("{rosa}/demand").json_at("items") == items
+
+    expect post_outcome(disputed, "450").status() == 204
+    expect top_total(rosa) == "850.00" and total_conceded(rosa) == "450.00"
+    (stated, demanded) = (admin().get("{rosa}/statement"), admin().get("{rosa}/demand"))
+    expect stated.json_at("deducted") == "350.00"
+    expect month_lines(stated)
+      == [1, 2, 3].map(month => "2025-0{month} 800.00 0.00 800.00 uncertain")
+    expect demanded.int_at("items.size") == 1
+    expect fields_at(demanded, "items.0.credits.", ["size", "0.amount", "1.amount", "2.amount"])
+      == "3 1200.00 150.00 200.00"
+    expect admin().get("{rosa}/notices").json_at("items.0.deductions.0.amount") == "600.00"
+
+    _ = enter_notice(rosa, "N-2", "2025-01/2025-03", "450")
+    expect top_total(rosa) == "400.00" and total_conceded(rosa) == "450.00"
+  })
+}
+
+test "a deduction that's conceded in full is in no item, and is still listed" {
+  with_server(() => {
+    rosa = add_client(admin())
+    _ = enter_award(rosa, "2025-01/2025-03", "800")
+    deductions = `[{"reason":"Old debt","amount":800,"months":"2025-02"}]`
+    notice_id = enter_notice(rosa, "N-1", "2025-01/2025-03", "500", deductions)
+    disputed = enter_dispute(rosa, notice_id, 0, "800")
+    expect top_total(rosa) == "1100.00"
+    expect admin().get("{rosa}/statement").text_at("months.1.status") == "settled"
+
+    expect post_outcome(disputed, "800").status() == 204 and top_total(rosa) == "1900.00"
+    expect month_lines(admin().get("{rosa}/statement"))
+      == [1, 2, 3].map(month => "2025-0{month} 800.00 300.00 800.00 certainly_underpaid")
+    demanded = admin().get("{rosa}/demand")
+    expect demanded.int_at("items.size") == 1
+    expect fields_at(demanded, "items.0.", ["months.size", "credits.size", "credits.0.amount"])
+      == "3 1 500.00"
+    expect demanded.json_at("other_deductions")
+      == `[{"notice_id":1,"reference":"N-1","months":"2025-02","amount":0.00,"deducted_for":"Old debt"}]`
   })
 }
 

@@ -6,7 +6,7 @@ import unicode
 import ./calendar { Span }
 import ./division { Credit }
 import ./fields { Label }
-import ./money { Amount }
+import ./money { Amount, Cents }
 
 // Money that the notice says was withheld. With no months of its own, it's for all of the notice's.
 pub data Deduction is Json { reason: Text, amount: Amount, months: Span? = none }
@@ -60,8 +60,32 @@ pub data Notice is Json, Row {
 // A notice's payment, or one of its deductions with the reason given.
 pub data Line { notice_id: Int, reference: Text, deducted_for: Text?, credit: Credit }
 
-// The payment, for the notice's months, and then each deduction, for its own if it names any.
-pub spec fn stated_lines(notice: Notice) -> [Line] {
+// A part of one deduction that the agency gives up, so that it's owed again.
+pub data Concession { notice_id: Int, deduction: Int, cents: Cents }
+
+pub spec fn given_up(concessions: [Concession], notice_id: Int, deduction: Int) -> Int {
+  concessions.sum(part => if part.notice_id == notice_id and part.deduction == deduction {
+    part.cents
+  } else {
+    0
+  })
+}
+
+// No deduction has more conceded than its amount.
+pub spec fn can_concede(notice: Notice, concessions: [Concession]) -> Bool {
+  every at, deduction in notice.deductions.value {
+    given_up(concessions, notice.id, at) <= deduction.amount.units
+  }
+}
+
+spec fn still_deducted(notice: Notice, concessions: [Concession], at: Int) -> Int {
+  deduction = notice.deductions.value.get(at) else return 0
+  max(deduction.amount.units - given_up(concessions, notice.id, at), 0)
+}
+
+// The payment, for the notice's months, and then what's left of each deduction, for its own months
+// if it names any.
+pub spec fn stated_lines(notice: Notice, concessions: [Concession]) -> [Line] {
   payment = Line {
     notice_id: notice.id,
     reference: notice.reference,
@@ -69,40 +93,54 @@ pub spec fn stated_lines(notice: Notice) -> [Line] {
     credit: Credit { months: notice.months, cents: notice.paid.units },
   }
 
-  [payment] + notice.deductions.value.map(deduction => Line {
+  deductions = notice.deductions.value
+  [payment] + range_list(0, deductions.size).map(at => Line {
     ..payment,
-    deducted_for: deduction.reason,
-    credit: Credit { months: deduction.months else notice.months, cents: deduction.amount.units },
+    deducted_for: deductions[at].reason,
+    credit: Credit {
+      months: deductions[at].months else notice.months,
+      cents: still_deducted(notice, concessions, at),
+    },
   })
 }
 
-pub spec fn stated_total(notice: Notice) -> Int {
-  notice.paid.units + notice.deductions.value.sum(deduction => deduction.amount.units)
+pub spec fn stated_total(notice: Notice, concessions: [Concession]) -> Int {
+  notice.paid.units
+    + range_list(0, notice.deductions.value.size).sum(at => still_deducted(notice, concessions, at))
 }
 
-pub fn Notice.lines(self) -> List<Line> {
-  claim result == stated_lines(self)
-  claim result.sum(line => line.credit.cents) == stated_total(self)
+// Panics if more of a deduction is conceded than was deducted.
+pub fn Notice.lines(self, concessions: [Concession]) -> List<Line> {
+  claim can_concede(self, concessions)
+  claim result == stated_lines(self, concessions)
+  claim result.sum(line => line.credit.cents) == stated_total(self, concessions)
   claim every line in result {
     @months.first <= line.credit.months.first and line.credit.months.last <= @months.last
   }
 
-  var lines: List<Line> = [@line(none, @months, @paid)]
-  for deduction in @deductions.value {
-    lines.push(@line(deduction.reason, deduction.months else @months, deduction.amount))
+  var lines: List<Line> = [@line(none, @months, @paid.units)]
+  for at, deduction in @deductions.value {
+    conceded = concessions.sum(part => if part.notice_id == @id and part.deduction == at {
+      part.cents
+    } else {
+      0
+    })
+
+    cents =
+      Cents.of(deduction.amount.units - conceded) else panic("a deduction's disputes fit within it")
+    lines.push(@line(deduction.reason, deduction.months else @months, cents))
   }
 
   lines
 }
 
-fn Notice.line(self, take deducted_for: Text?, months: Span, amount: Amount) -> Line {
-  credit = Credit { months, cents: amount.units }
-  Line { notice_id: @id, reference: @reference, deducted_for, credit }
+fn Notice.line(self, take deducted_for: Text?, months: Span, cents: Cents) -> Line {
+  Line { notice_id: @id, reference: @reference, deducted_for, credit: Credit { months, cents } }
 }
 
-pub proof fn lines_add_up(notices: [Notice]) {
-  claim notices.flat_map(notice => stated_lines(notice)).sum(line => line.credit.cents)
-    == notices.sum(notice => stated_total(notice))
+pub proof fn lines_add_up(notices: [Notice], concessions: [Concession]) {
+  claim notices.flat_map(notice => stated_lines(notice, concessions)).sum(line => line.credit.cents)
+    == notices.sum(notice => stated_total(notice, concessions))
 
-  if notices.last() is some(last) { lines_add_up(notices[..notices.size - 1]) }
+  if notices.last() is some(last) { lines_add_up(notices[..notices.size - 1], concessions) }
 }

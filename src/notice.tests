@@ -15,7 +15,7 @@ test "a deduction counts toward its own months, or else toward the notice's" {
     entered_at: Moment.epoch(),
   }
 
-  lines = notice.lines()
+  lines = notice.lines([])
   expect lines.map(line => line.credit)
     == [credit(3, 5, 150_000), credit(3, 5, 20_025), credit(4, 4, 5000)]
   expect lines.map(line => line.deducted_for else "") == ["", "Fee", "Premium"]

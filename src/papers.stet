@@ -20,6 +20,7 @@ pub fn read(edit tx: Tx, file: File) -> Papers {
     notices: tx.all<Notice>(
       "select * from {access.notices(file)} where voided_at is null order by id"
     ),
+    disputes: read_disputes(edit tx, file),
   }
 }
 

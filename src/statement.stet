@@ -11,7 +11,8 @@ pub data Statement is Json {
   client: Client,
   awarded: Money,
   paid: Money,
-  deducted: Money,
+  deducted: Money,  // less what's conceded
+  conceded: Money,
   unapplied: Money,
   outstanding: Money,
   months: List<MonthOwed>,
@@ -44,6 +45,7 @@ pub fn Statement.new(client: Client, ledger: Ledger) -> Statement {
     == ledger.lines.filter(line => line.deducted_for is not none).sum(line => line.credit.cents)
   claim result.outstanding.units
     == result.awarded.units - (result.paid.units + result.deducted.units - result.unapplied.units)
+  claim result.conceded.units == ledger.conceded
   claim result.months_without_award == ledger.months_without_award
 
   arrears = ledger.arrears
@@ -60,6 +62,7 @@ pub fn Statement.new(client: Client, ledger: Ledger) -> Statement {
     awarded: Money.units(arrears.due.sum()),
     paid: Money.units(paid),
     deducted: Money.units(arrears.credits.sum(credit => credit.cents) - paid),
+    conceded: Money.units(ledger.conceded),
     unapplied: Money.units(arrears.unapplied()),
     outstanding: Money.units(arrears.outstanding),
     months: awarded_months.map(month => MonthOwed(ledger, month)),
