@@ -192,5 +192,9 @@ pub Migrations is db.Schema {
             else new.outcome is not distinct from old.outcome end
         """,
     ),
+    db.step(
+      "rank_with_at_stake",
+      "alter table client add at_stake numeric(15, 2) not null default 0 check (at_stake >= 0)",
+    ),
   ]
 }

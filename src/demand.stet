@@ -16,6 +16,7 @@ pub data Demand is Json {
   items: List<Item>,
   other_deductions: List<CreditLine>,  // those in no item, which the lawyer may still dispute
   conceded: Money,
+  at_stake: Money,
   unapplied: Money,
   months_without_award: List<Span>,
 }
@@ -119,6 +120,7 @@ pub fn Demand.new(client: Client, ledger: Ledger) -> Demand {
 
   // It agrees with the statement on what the disputes are worth.
   claim result.conceded == Statement(client, ledger).conceded
+  claim result.at_stake == Statement(client, ledger).at_stake
 
   linked = linked_months(ledger.arrears)
   items = linked.map(months => Item(ledger, months))
@@ -169,6 +171,7 @@ pub fn Demand.new(client: Client, ledger: Ledger) -> Demand {
     items,
     other_deductions: deductions_outside(ledger, linked),
     conceded: Money.units(ledger.conceded),
+    at_stake: Money.units(ledger.at_stake),
     unapplied: Money.units(ledger.arrears.unapplied()),
     months_without_award: ledger.months_without_award,
   }

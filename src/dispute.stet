@@ -62,6 +62,11 @@ pub fn concessions(disputes: [Dispute]) -> List<Concession> {
   disputes.map(dispute => dispute.concession(dispute.outcome?.value.conceded else 0))
 }
 
+// As if every open dispute were conceded in full.
+pub fn concessions_if_won(disputes: [Dispute]) -> List<Concession> {
+  disputes.map(dispute => dispute.concession(dispute.most_won()))
+}
+
 fn Dispute.concession(self, amount: Amount) -> Concession {
   Concession { notice_id: @notice_id, deduction: @deduction, cents: amount.units }
 }

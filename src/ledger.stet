@@ -14,6 +14,7 @@ pub type Ledger {
   pub readonly lines: List<Line>,
   pub readonly arrears: Arrears,
   pub readonly conceded: Int,
+  pub readonly at_stake: Int,  // what winning every open dispute would add to the arrears
   pub readonly months_without_award: List<Span>,  // They may mean that an award is missing.
 }
   claim @arrears.due == @in_force.map(grant => grant?.cents else 0)
@@ -53,5 +54,10 @@ pub fn Ledger.new(papers: Papers) -> Ledger {
 
   arrears = Arrears(due, lines.map(line => line.credit))
   conceded = concessions.sum(part => part.cents)
-  Ledger { in_force, lines, arrears, conceded, months_without_award }
+
+  // Unapplied money may fill the gap that a concession leaves, so it all has to be divided again.
+  won = dispute.concessions_if_won(papers.disputes)
+  credits_if_won = papers.notices.flat_map(paper => paper.lines(won)).map(line => line.credit)
+  at_stake = Arrears(due, credits_if_won).outstanding - arrears.outstanding
+  Ledger { in_force, lines, arrears, conceded, at_stake, months_without_award }
 }

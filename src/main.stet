@@ -17,8 +17,8 @@ import ./papers
 import ./reports
 
 // Only these write to the database, so a new route can't leave the ranking behind unnoticed. One
-// that changes an award or a notice goes through `papers.change`. List any other here, once you've
-// seen that it leaves those, and each client's `outstanding` and `months_without_award`, alone.
+// that changes an award, a notice or a dispute goes through `papers.change`. List any other here,
+// once you've seen that it leaves those alone, and the columns that `papers.save_summary` sets.
 claim never uses Db.write except [
   papers.change,
   accounts.add_account,

@@ -119,6 +119,14 @@ fn top_months_without_award(client: Str) -> Text {
   months
 }
 
+// The same client's total and what's at stake, which all three reports have to agree on.
+fn top_stakes(client: Str) -> Text {
+  at_stake = admin().get("/ranking").json_at("items.0.at_stake")
+  expect admin().get("{client}/statement").json_at("at_stake") == at_stake
+  expect admin().get("{client}/demand").json_at("at_stake") == at_stake
+  "{top_total(client)} {at_stake}"
+}
+
 // The statement and the demand have to agree on it.
 fn total_conceded(client: Str) -> Text {
   conceded = admin().get("{client}/statement").json_at("conceded")
@@ -775,6 +783,7 @@ test "only a lawyer raises a dispute, and the client's caseworker may list it" {
     (rosa, notice_id) = add_usual_file(ann)
     expect ann.post("{rosa}/disputes", dispute_body(notice_id, 1, "200")).status() == 403
     expect lee.post("{rosa}/disputes", dispute_body(notice_id, 1, "200")).status() == 201
+    expect ann.get("{rosa}/statement").json_at("at_stake") == "200.00"
     _ = enter_dispute(rosa, notice_id, 0, "0.01")
 
     first = ann.get("{rosa}/disputes?limit=1")
@@ -822,6 +831,7 @@ test "of two disputes that together exceed their deduction, one is accepted, eve
       .map_index(2, _ => post_dispute(rosa, notice_id, 0, "400"))
       .sorted_by(reply => reply.status())
     expect replies[0].status() == 201 and refusal(replies[1]) == "409 over_disputed"
+    expect top_stakes(rosa) == "400.00 400.00"
   })
 }
 
@@ -955,6 +965,11 @@ test "the part of a deduction that was lost may be disputed again" {
     expect post_outcome(first, "100").status() == 204
     expect refusal(post_dispute(rosa, notice_id, 0, "300.01")) == "409 over_disputed"
     _ = enter_dispute(rosa, notice_id, 0, "300")
+    expect top_stakes(rosa) == "500.00 500.00"
+
+    expect admin().post("{first}/void", "").status() == 204
+    expect top_stakes(rosa) == "400.00 500.00" and total_conceded(rosa) == "0.00"
+    expect admin().get("{rosa}/disputes").int_at("items.size") == 3
   })
 }
 
@@ -976,12 +991,12 @@ test "a deduction is owed again once it's conceded, until a notice refunds it" {
     months = admin().get("{rosa}/statement").json_at("months")
     items = admin().get("{rosa}/demand").json_at("items")
     disputed = enter_dispute(rosa, notice_id, 0, "600")
-    expect top_total(rosa) == "400.00" and total_conceded(rosa) == "0.00"
+    expect top_stakes(rosa) == "400.00 600.00" and total_conceded(rosa) == "0.00"
     expect admin().get("{rosa}/statement").json_at("months") == months
     expect admin().get("{rosa}/demand").json_at("items") == items
 
     expect post_outcome(disputed, "450").status() == 204
-    expect top_total(rosa) == "850.00" and total_conceded(rosa) == "450.00"
+    expect top_stakes(rosa) == "850.00 0.00" and total_conceded(rosa) == "450.00"
     (stated, demanded) = (admin().get("{rosa}/statement"), admin().get("{rosa}/demand"))
     expect stated.json_at("deducted") == "350.00"
     expect month_lines(stated)
@@ -1003,7 +1018,7 @@ test "a deduction that's conceded in full is in no item, and is still listed" {
     deductions = `[{"reason":"Old debt","amount":800,"months":"2025-02"}]`
     notice_id = enter_notice(rosa, "N-1", "2025-01/2025-03", "500", deductions)
     disputed = enter_dispute(rosa, notice_id, 0, "800")
-    expect top_total(rosa) == "1100.00"
+    expect top_stakes(rosa) == "1100.00 800.00"
     expect admin().get("{rosa}/statement").text_at("months.1.status") == "settled"
 
     expect post_outcome(disputed, "800").status() == 204 and top_total(rosa) == "1900.00"
@@ -1015,6 +1030,28 @@ test "a deduction that's conceded in full is in no item, and is still listed" {
       == "3 1 500.00"
     expect demanded.json_at("other_deductions")
       == `[{"notice_id":1,"reference":"N-1","months":"2025-02","amount":0.00,"deducted_for":"Old debt"}]`
+  })
+}
+
+test "less is at stake than is disputed, if unapplied money would fill the gap" {
+  with_server(() => {
+    rosa = add_client(admin())
+    _ = enter_award(rosa, "2025-01/2025-02", "800", decided_on: "2025-09-01")
+    deductions = `[{"reason":"Old debt","amount":300},{"reason":"Fee","amount":200}]`
+    notice_id = enter_notice(rosa, "N-1", "2025-01", "700", deductions)
+    _ = enter_dispute(rosa, notice_id, 0, "300")
+    expect top_stakes(rosa) == "800.00 0.00"
+    _ = enter_dispute(rosa, notice_id, 1, "200")
+    expect top_stakes(rosa) == "800.00 100.00"
+    revision = enter_award(rosa, "2025-01", "1100", decided_on: "2025-09-02")
+    expect top_stakes(rosa) == "800.00 400.00"
+    payment = enter_notice(rosa, "N-2", "2025-01", "250")
+    expect top_stakes(rosa) == "800.00 150.00"
+
+    expect admin().post("{rosa}/notices/{payment}/void", "").status() == 204
+    expect top_stakes(rosa) == "800.00 400.00"
+    expect admin().post("{rosa}/awards/{revision}/void", "").status() == 204
+    expect top_stakes(rosa) == "800.00 100.00"
   })
 }
 
@@ -1212,6 +1249,7 @@ test "an earlier build's file keeps its same-day revision, and gains its warning
     expect fields_at(admin().get("{rosa}/statement"), "months.1.", ["month", "awarded"])
       == "2025-02 950.00"
     expect top_total(rosa) == "550.00" and top_months_without_award(rosa) == `["2025-04"]`
+    expect top_stakes(rosa) == "550.00 0.00" and total_conceded(rosa) == "0.00"
     expect admin().get("/ranking").json_at("items.1.months_without_award") == `["1950-01/2099-12"]`
   })
 }

@@ -47,18 +47,25 @@ pub fn change(edit tx: Tx, file: File, account_id: Int, wanted: Change) -> Added
   }
 
   claim if succeeds {
-    after read(_, _) returned _ { save_summary(_, file, _, _) returned _ }
+    after read(_, _) returned _ { save_summary(_, file, _, _, _) returned _ }
   }
 
-  claim before save_summary(_, _, cents, months) {
+  claim before save_summary(_, _, cents, at_stake, months) {
     last read(_, file) returned found
       and cents == Ledger(found).arrears.outstanding
+      and at_stake == Ledger(found).at_stake
       and months == Ledger(found).months_without_award
   }
 
   entry = write(edit tx, file, account_id, wanted)
   ledger = Ledger(read(edit tx, file))
-  save_summary(edit tx, file, ledger.arrears.outstanding, ledger.months_without_award)
+  save_summary(
+    edit tx,
+    file,
+    ledger.arrears.outstanding,
+    ledger.at_stake,
+    ledger.months_without_award,
+  )
   entry
 }
 
@@ -174,9 +181,10 @@ fn decide_dispute(edit tx: Tx, file: File, account_id: Int, id: Int, new: NewOut
     """))
 }
 
-fn save_summary(edit tx: Tx, file: File, cents: Int, months_without_award: [Span]) {
+fn save_summary(edit tx: Tx, file: File, cents: Int, at_stake: Int, months_without_award: [Span]) {
   tx.must_change("""
     update {access.client_row(file)}
-    set outstanding = {Money.units(cents)}, months_without_award = {months_without_award}::text[]
+    set outstanding = {Money.units(cents)}, at_stake = {Money.units(at_stake)},
+      months_without_award = {months_without_award}::text[]
     """)
 }

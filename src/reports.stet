@@ -43,6 +43,7 @@ data RankedClient is Json, Row {
   name: Text,
   caseworker_id: Int,
   outstanding: Money,
+  at_stake: Money,
   months_without_award: List<Span>,
 }
 

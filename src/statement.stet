@@ -15,6 +15,7 @@ pub data Statement is Json {
   conceded: Money,
   unapplied: Money,
   outstanding: Money,
+  at_stake: Money,
   months: List<MonthOwed>,
   months_without_award: List<Span>,
 }
@@ -45,7 +46,7 @@ pub fn Statement.new(client: Client, ledger: Ledger) -> Statement {
     == ledger.lines.filter(line => line.deducted_for is not none).sum(line => line.credit.cents)
   claim result.outstanding.units
     == result.awarded.units - (result.paid.units + result.deducted.units - result.unapplied.units)
-  claim result.conceded.units == ledger.conceded
+  claim result.conceded.units == ledger.conceded and result.at_stake.units == ledger.at_stake
   claim result.months_without_award == ledger.months_without_award
 
   arrears = ledger.arrears
@@ -65,6 +66,7 @@ pub fn Statement.new(client: Client, ledger: Ledger) -> Statement {
     conceded: Money.units(ledger.conceded),
     unapplied: Money.units(arrears.unapplied()),
     outstanding: Money.units(arrears.outstanding),
+    at_stake: Money.units(ledger.at_stake),
     months: awarded_months.map(month => MonthOwed(ledger, month)),
     months_without_award: ledger.months_without_award,
   }
