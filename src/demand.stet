@@ -2,6 +2,7 @@
 import json { Json }
 import ./access { Client }
 import ./calendar { Month, Span, month_count }
+import ./dispute { DisputeLine }
 import ./division { Credit, Share, is_allowed, is_valid, owed }
 import ./groups { are_apart, is_ascending, linked_months }
 import ./ledger { Ledger }
@@ -15,6 +16,7 @@ pub data Demand is Json {
   total: Money,
   items: List<Item>,
   other_deductions: List<CreditLine>,  // those in no item, which the lawyer may still dispute
+  disputes: List<DisputeLine>,
   conceded: Money,
   at_stake: Money,
   unapplied: Money,
@@ -118,7 +120,8 @@ pub fn Demand.new(client: Client, ledger: Ledger) -> Demand {
   claim result.unapplied == Statement(client, ledger).unapplied
   claim result.months_without_award == Statement(client, ledger).months_without_award
 
-  // It agrees with the statement on what the disputes are worth.
+  // It lists the disputes, and agrees with the statement on what they're worth.
+  claim result.disputes == ledger.disputes
   claim result.conceded == Statement(client, ledger).conceded
   claim result.at_stake == Statement(client, ledger).at_stake
 
@@ -170,6 +173,7 @@ pub fn Demand.new(client: Client, ledger: Ledger) -> Demand {
     total: Money.units(ledger.arrears.outstanding),
     items,
     other_deductions: deductions_outside(ledger, linked),
+    disputes: ledger.disputes,
     conceded: Money.units(ledger.conceded),
     at_stake: Money.units(ledger.at_stake),
     unapplied: Money.units(ledger.arrears.unapplied()),

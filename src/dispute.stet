@@ -1,10 +1,12 @@
 // A challenge to one of a notice's deductions, as a lawyer enters it.
+import format
 import json { Json }
 import sql { Row }
 import time { Date }
+import ./calendar { Span }
 import ./fields { Label }
 import ./money { Amount }
-import ./notice { Concession }
+import ./notice { Concession, Notice }
 
 pub type DisputedAmount = Amount where it > 0, "must be above 0"
 
@@ -69,4 +71,38 @@ pub fn concessions_if_won(disputes: [Dispute]) -> List<Concession> {
 
 fn Dispute.concession(self, amount: Amount) -> Concession {
   Concession { notice_id: @notice_id, deduction: @deduction, cents: amount.units }
+}
+
+// ## In a demand
+
+// A dispute, with its deduction described as a credit is.
+pub data DisputeLine is Json {
+  dispute: format.Flat<Dispute>,
+  reference: Text,
+  months: Span,
+  deducted_for: Text,
+}
+
+pub spec fn shows(line: DisputeLine, dispute: Dispute, notices: [Notice]) -> Bool {
+  line.dispute.value == dispute and any paper in notices {
+    paper.id == dispute.notice_id
+      and paper.deductions.value.get(dispute.deduction) is some(deduction)
+      and line.reference == paper.reference
+      and line.months == (deduction.months else paper.months)
+      and line.deducted_for == deduction.reason
+  }
+}
+
+pub fn DisputeLine.new(dispute: Dispute, notices: [Notice]) -> DisputeLine {
+  claim shows(result, dispute, notices)
+
+  paper = notices.first_where(other => other.id == dispute.notice_id)
+    else panic("a disputed notice can't be voided")
+  deduction = paper.deductions.value[dispute.deduction]
+  DisputeLine {
+    dispute: format.Flat(dispute),
+    reference: paper.reference,
+    months: deduction.months else paper.months,
+    deducted_for: deduction.reason,
+  }
 }

@@ -2,7 +2,7 @@
 import ./arrears { Arrears }
 import ./award { Award }
 import ./calendar { Span, month_count }
-import ./dispute { Dispute }
+import ./dispute { Dispute, DisputeLine }
 import ./money { Cents }
 import ./notice { Line, Notice }
 import ./revisions { Grant }
@@ -13,6 +13,7 @@ pub type Ledger {
   pub readonly in_force: List<Grant?>,  // for each month
   pub readonly lines: List<Line>,
   pub readonly arrears: Arrears,
+  pub readonly disputes: List<DisputeLine>,
   pub readonly conceded: Int,
   pub readonly at_stake: Int,  // what winning every open dispute would add to the arrears
   pub readonly months_without_award: List<Span>,  // They may mean that an award is missing.
@@ -37,6 +38,12 @@ pub fn Ledger.new(papers: Papers) -> Ledger {
     == papers.notices.sum(paper => notice.stated_total(paper, so_far))
   claim result.conceded == so_far.sum(part => part.cents)
 
+  // Each dispute is shown once, with its own deduction.
+  claim result.disputes.size == papers.disputes.size
+  claim every at, line in result.disputes {
+    dispute.shows(line, papers.disputes[at], papers.notices)
+  }
+
   // A month is without an award if a notice covers it and no award names it, whatever the amounts.
   claim calendar.are_runs(result.months_without_award)
   claim every month in 0..month_count {
@@ -53,11 +60,12 @@ pub fn Ledger.new(papers: Papers) -> Ledger {
   }))
 
   arrears = Arrears(due, lines.map(line => line.credit))
+  disputes = papers.disputes.map(paper => DisputeLine(paper, papers.notices))
   conceded = concessions.sum(part => part.cents)
 
   // Unapplied money may fill the gap that a concession leaves, so it all has to be divided again.
   won = dispute.concessions_if_won(papers.disputes)
   credits_if_won = papers.notices.flat_map(paper => paper.lines(won)).map(line => line.credit)
   at_stake = Arrears(due, credits_if_won).outstanding - arrears.outstanding
-  Ledger { in_force, lines, arrears, conceded, at_stake, months_without_award }
+  Ledger { in_force, lines, arrears, disputes, conceded, at_stake, months_without_award }
 }

@@ -970,6 +970,7 @@ test "the part of a deduction that was lost may be disputed again" {
     expect admin().post("{first}/void", "").status() == 204
     expect top_stakes(rosa) == "400.00 500.00" and total_conceded(rosa) == "0.00"
     expect admin().get("{rosa}/disputes").int_at("items.size") == 3
+    expect fields_at(admin().get("{rosa}/demand"), "disputes.", ["size", "0.id", "1.id"]) == "2 2 3"
   })
 }
 
@@ -985,6 +986,13 @@ test "of two outcomes that arrive at once, one is accepted" {
   })
 }
 
+// The demand shows it as the list does, and then with these fields.
+fn expect_only_dispute(client: Str, more_fields: Str) {
+  listed = admin().get("{client}/disputes").json_at("items.0")
+  expect admin().get("{client}/demand").json_at("disputes")
+    == "[{listed[..listed.size - 1]},{more_fields}}]"
+}
+
 test "a deduction is owed again once it's conceded, until a notice refunds it" {
   with_server(() => {
     (rosa, notice_id) = add_usual_file(admin())
@@ -994,11 +1002,17 @@ test "a deduction is owed again once it's conceded, until a notice refunds it" {
     expect top_stakes(rosa) == "400.00 600.00" and total_conceded(rosa) == "0.00"
     expect admin().get("{rosa}/statement").json_at("months") == months
     expect admin().get("{rosa}/demand").json_at("items") == items
+    expect_only_dispute(
+      rosa,
+      `"reference":"N-1","months":"2025-01/2025-03","deducted_for":"Old overpayment"`,
+    )
+    expect not admin().get("{rosa}/demand").contains("outcome")
 
     expect post_outcome(disputed, "450").status() == 204
     expect top_stakes(rosa) == "850.00 0.00" and total_conceded(rosa) == "450.00"
     (stated, demanded) = (admin().get("{rosa}/statement"), admin().get("{rosa}/demand"))
     expect stated.json_at("deducted") == "350.00"
+    expect demanded.json_at("disputes.0.outcome.conceded") == "450.00"
     expect month_lines(stated)
       == [1, 2, 3].map(month => "2025-0{month} 800.00 0.00 800.00 uncertain")
     expect demanded.int_at("items.size") == 1
@@ -1020,8 +1034,11 @@ test "a deduction that's conceded in full is in no item, and is still listed" {
     disputed = enter_dispute(rosa, notice_id, 0, "800")
     expect top_stakes(rosa) == "1100.00 800.00"
     expect admin().get("{rosa}/statement").text_at("months.1.status") == "settled"
+    described = `"reference":"N-1","months":"2025-02","deducted_for":"Old debt"`
+    expect_only_dispute(rosa, described)
 
     expect post_outcome(disputed, "800").status() == 204 and top_total(rosa) == "1900.00"
+    expect_only_dispute(rosa, described)
     expect month_lines(admin().get("{rosa}/statement"))
       == [1, 2, 3].map(month => "2025-0{month} 800.00 300.00 800.00 certainly_underpaid")
     demanded = admin().get("{rosa}/demand")
