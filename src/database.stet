@@ -196,5 +196,13 @@ pub Migrations is db.Schema {
       "rank_with_at_stake",
       "alter table client add at_stake numeric(15, 2) not null default 0 check (at_stake >= 0)",
     ),
+    db.step(
+      "rank_with_disputes",
+      """
+        alter table client add with_disputes numeric(15, 2) not null
+          generated always as (outstanding + at_stake) stored;
+        create index client_with_disputes on client (with_disputes, id)
+        """,
+    ),
   ]
 }

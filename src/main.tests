@@ -1072,6 +1072,46 @@ test "less is at stake than is disputed, if unapplied money would fill the gap" 
   })
 }
 
+// The names in this order, which have to be the same if they're read one to a page.
+fn ranked_names(order: Str) -> Text {
+  whole = admin().get("/ranking?{order}")
+  names = List.filled_by(whole.int_at("items.size"), at => whole.text_at("items.{at}.name"))
+  var after = ""
+  for at, name in names {
+    page = admin().get("/ranking?limit=1&after={after}&{order}")
+    expect page.int_at("items.size") == 1 and page.text_at("items.0.name") == name
+    if at + 1 < names.size { after = page.text_at("next") }
+  }
+
+  names.join(" ")
+}
+
+test "clients may be ranked by what's outstanding plus what's at stake" {
+  with_server(() => {
+    (client, notice_id) = add_usual_file(admin(), "P")
+    disputed = enter_dispute(client, notice_id, 0, "600")
+    _ = enter_award(add_client(admin(), "Q"), "2025-01", "700")
+    _ = enter_award(add_client(admin(), "R"), "2025-01", "1000")
+    expect ranked_names("") == "R Q P" and ranked_names("order=outstanding") == "R Q P"
+    expect ranked_names("order=with_disputes") == "R P Q"
+
+    expect post_outcome(disputed, "0").status() == 204
+    expect ranked_names("") == "R Q P" and ranked_names("order=with_disputes") == "R Q P"
+    expect admin().get("/ranking").json_at("items.2")
+      == `{"id":1,"name":"P","caseworker_id":1,"outstanding":400.00,"at_stake":0.00,"months_without_award":[]}`
+
+    next = admin().get("/ranking?limit=1").text_at("next")
+    for query in [
+      "order=name",
+      "order=",
+      "order=With_Disputes",
+      "order=with_disputes&after={next}",
+    ] {
+      expect admin().get("/ranking?{query}").status() == 400
+    }
+  })
+}
+
 fn is_refused(statement: sql.Statement) -> Bool {
   with db.Pool = db.new_pool(), db.Db = test_db.of_scene() {
     _ = db.execute(statement) catch _ { return true }
@@ -1267,6 +1307,7 @@ test "an earlier build's file keeps its same-day revision, and gains its warning
       == "2025-02 950.00"
     expect top_total(rosa) == "550.00" and top_months_without_award(rosa) == `["2025-04"]`
     expect top_stakes(rosa) == "550.00 0.00" and total_conceded(rosa) == "0.00"
+    expect ranked_names("order=with_disputes") == "Rosa Sam"
     expect admin().get("/ranking").json_at("items.1.months_without_award") == `["1950-01/2099-12"]`
   })
 }

@@ -38,15 +38,26 @@ fn show_demand(lawyer: Lawyer, request: http.Request, id: Int) -> Demand {
   request.compute(() => Demand(client, Ledger(found)))
 }
 
-data RankedClient is Json, Row {
+data RankedClient is Row {
   id: Int,
   name: Text,
   caseworker_id: Int,
   outstanding: Money,
   at_stake: Money,
+  with_disputes: Money = 0,  // the sum of those two, which is only read to page by
   months_without_award: List<Span>,
 }
 
-fn rank_clients(lawyer: Lawyer, paging: Paging) -> Page<RankedClient> {
-  db.page<RankedClient>(access.all_clients(lawyer), "outstanding desc, id desc", paging.page())
+RankedClient is Json { skip with_disputes }
+
+type Order = outstanding | with_disputes
+data Ranking is http.Query { order: Order = :outstanding }
+
+fn rank_clients(lawyer: Lawyer, ranking: Ranking, paging: Paging) -> Page<RankedClient> {
+  order: sql.Order<RankedClient> = match ranking.order {
+    :outstanding => "outstanding desc, id desc"
+    :with_disputes => "with_disputes desc, id desc"
+  }
+
+  db.page<RankedClient>(access.all_clients(lawyer), order, paging.page())
 }
