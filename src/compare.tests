@@ -4,6 +4,7 @@ import time { Date, YearMonth }
 import ./award { Award, Period }
 import ./calendar { Span }
 import ./demand { Demand }
+import ./dispute { Dispute, Outcome }
 import ./ledger { Papers }
 import ./model
 import ./money { Money }
@@ -62,6 +63,25 @@ pub fn papers(file: model.File) -> Papers {
     })
   }
 
+  for at, challenge in file.challenges {
+    if challenge.is_voided { continue }
+    found.disputes.push(Dispute {
+      id: at + 1,
+      notice_id: challenge.notice_id,
+      deduction: challenge.deduction,
+      amount: Money.units(challenge.cents),
+      grounds: "Waived",
+      entered_by: 1,
+      entered_at: Moment.epoch(),
+      outcome: challenge.conceded.map(cents => json.AsText(Outcome {
+        decided_on: date(1),
+        conceded: Money.units(cents),
+        entered_by: 1,
+        entered_at: Moment.epoch(),
+      })),
+    })
+  }
+
   found
 }
 
@@ -93,6 +113,7 @@ pub fn expect_statement(file: model.File, found: Statement) {
   (outcomes, lines) = (file.outcomes(), file.lines())
   expect found.months == all_months.filter_map(month => month_owed(file, outcomes, month))
   expect found.outstanding.units == outcomes[0].sum()
+  expect found.conceded.units == file.conceded() and found.at_stake.units == file.at_stake()
   expect found.awarded.units == file.awards().sum()
   expect found.paid.units
     == lines.filter(line => not line.is_deduction).sum(line => line.payment.cents)
@@ -106,6 +127,22 @@ pub fn expect_statement(file: model.File, found: Statement) {
 pub fn expect_demand(file: model.File, found: Demand) {
   (outcomes, lines) = (file.outcomes(), file.lines().filter(line => line.payment.cents > 0))
   expect found.total.units == outcomes[0].sum()
+  expect found.conceded.units == file.conceded() and found.at_stake.units == file.at_stake()
+
+  expect found.disputes.size == file.standing().size
+  for at, challenge in file.standing() {
+    (line, shown) = (found.disputes[at], found.disputes[at].dispute.value)
+    expect challenge == model.Challenge {
+      notice_id: shown.notice_id,
+      deduction: shown.deduction,
+      cents: shown.amount.units,
+      conceded: shown.outcome?.value.conceded.units,
+    }
+
+    expect line.reference == "N-{challenge.notice_id}"
+    expect line.months
+      == span(file.letters[challenge.notice_id - 1].deductions[challenge.deduction])
+  }
 
   // Each month that may be short is in one item, and no other month is in any.
   groups = found.items.map(item => item.months.map(entry => Int(entry.month.month) - 1))

@@ -1185,6 +1185,9 @@ fn send_step(client: Str, file: model.File, step: model.Step) -> Reply {
     )
     :void_award(id) => admin().post("{client}/awards/{id}/void", "")
     :void_notice(id) => admin().post("{client}/notices/{id}/void", "")
+    :dispute(new) => post_dispute(client, new.notice_id, new.deduction, "{Money.units(new.cents)}")
+    :outcome(id, conceded) => post_outcome("{client}/disputes/{id}", "{Money.units(conceded)}")
+    :void_dispute(id) => admin().post("{client}/disputes/{id}/void", "")
   }
 }
 
@@ -1200,7 +1203,7 @@ fn expect_reports(id: Int, file: model.File) {
   ranking = admin().get("/ranking")
   ids = List.filled_by(ranking.int_at("items.size"), at => ranking.int_at("items.{at}.id"))
   place = ids.find(id) else panic("every client is ranked")
-  ranked = ["outstanding", "months_without_award"]
+  ranked = ["outstanding", "at_stake", "months_without_award"]
   expect fields_at(ranking, "items.{place}.", ranked) == fields_at(stated, "", ranked)
 }
 
@@ -1220,6 +1223,27 @@ test "after each entry and each voiding, the statement, the demand and the ranki
       }
 
       expect admin().get("{rosa}/awards").int_at("items.size") == file.decisions.size
+      expect_reports(1, file)
+    }
+  })
+}
+
+test "after each step of a file's disputes, the reply and the three reports are the model's" {
+  set_time_limit(120s)
+  seed = each(0..20)
+  with_server(() => {
+    rosa = add_client(admin())
+    var file = model.File {}
+    for step in model.random_steps(seed) {
+      _ = send_step(rosa, file, step)
+      if file.accepts(step) { file.apply(step) }
+    }
+
+    for step in model.random_disputes(seed, file) {
+      reply = send_step(rosa, file, step)
+      answer = if reply.status() is 400 | 409 { refusal(reply) } else { "{reply.status()}" }
+      expect answer == file.answer(step)
+      if file.accepts(step) { file.apply(step) }
       expect_reports(1, file)
     }
   })

@@ -58,9 +58,29 @@ pub data Decision { day: Int, periods: List<Payment>, is_voided: Bool = false }
 // A deduction that has the payment's months is entered with no months of its own.
 pub data Letter { payment: Payment, deductions: List<Payment>, is_voided: Bool = false }
 
-pub data File { decisions: List<Decision> = [], letters: List<Letter> = [] }
+// A dispute, which is open until `conceded` is known.
+pub data Challenge {
+  notice_id: Int,
+  deduction: Int,
+  cents: Int,
+  conceded: Int? = none,
+  is_voided: Bool = false,
+}
 
-pub type Step = award(Decision) | notice(Letter) | void_award(Int) | void_notice(Int)
+pub data File {
+  decisions: List<Decision> = [],
+  letters: List<Letter> = [],
+  challenges: List<Challenge> = [],
+}
+
+pub type Step =
+  | award(Decision)
+  | notice(Letter)
+  | void_award(Int)
+  | void_notice(Int)
+  | dispute(Challenge)
+  | outcome(id: Int, conceded: Int)
+  | void_dispute(Int)
 
 pub fn File.apply(edit self, step: Step) {
   match step {
@@ -68,6 +88,9 @@ pub fn File.apply(edit self, step: Step) {
     :notice(letter) => @letters.push(letter)
     :void_award(id) => @decisions[id - 1].is_voided = true
     :void_notice(id) => @letters[id - 1].is_voided = true
+    :dispute(challenge) => @challenges.push(challenge)
+    :outcome(id, conceded) => @challenges[id - 1].conceded = conceded
+    :void_dispute(id) => @challenges[id - 1].is_voided = true
   }
 }
 
@@ -84,6 +107,55 @@ pub fn File.refused_for(self, step: Step) -> Int? {
   }
 
   none
+}
+
+// The status that a step gets, and the code if it's a 400 or a 409.
+pub fn File.answer(self, step: Step) -> Text {
+  match step {
+    :award(_) => if @refused_for(step) is none { "201" } else { "409 same_day_award" }
+    :notice(_) => "201"
+    :void_award(id) => if @decisions[id - 1].is_voided { "404" } else { "204" }
+    :void_notice(id) if @letters[id - 1].is_voided => "404"
+    :void_notice(id) if @standing().any(other => other.notice_id == id) => "409 notice_disputed"
+    :void_notice(_) => "204"
+    :dispute(new) => {
+      letter = @letters[new.notice_id - 1]
+      if letter.is_voided or new.deduction >= letter.deductions.size { return "404" }
+      taken = @against(new.notice_id, new.deduction).sum(other => other.conceded else other.cents)
+      if taken + new.cents > letter.deductions[new.deduction].cents {
+        "409 over_disputed"
+      } else {
+        "201"
+      }
+    }
+    :outcome(id, _) | :void_dispute(id) if @challenges[id - 1].is_voided => "404"
+    :outcome(id, conceded) if conceded > @challenges[id - 1].cents => "400 over_conceded"
+    :outcome(id, _) if @challenges[id - 1].conceded is not none => "409 already_decided"
+    :outcome(_, _) | :void_dispute(_) => "204"
+  }
+}
+
+pub fn File.accepts(self, step: Step) -> Bool { @answer(step).starts_with("2") }
+
+pub fn File.standing(self) -> List<Challenge> {
+  @challenges.filter(challenge => not challenge.is_voided)
+}
+
+fn File.against(self, notice_id: Int, deduction: Int) -> List<Challenge> {
+  @standing().filter(other => other.notice_id == notice_id and other.deduction == deduction)
+}
+
+pub fn File.conceded(self) -> Int { @standing().sum(challenge => challenge.conceded else 0) }
+
+// Concedes every open dispute in full, and sees how much more is owed.
+pub fn File.at_stake(self) -> Int {
+  var won = copy self
+  for at, challenge in @challenges {
+    step: Step = :outcome(at + 1, challenge.cents)
+    if won.accepts(step) { won.apply(step) }
+  }
+
+  won.outcomes()[0].sum() - @outcomes()[0].sum()
 }
 
 // The id and the amount of the last decision on this month.
@@ -111,7 +183,9 @@ pub fn File.lines(self) -> List<Line> {
   for at, letter in @letters {
     if letter.is_voided { continue }
     lines.push(Line { notice_id: at + 1, is_deduction: false, payment: letter.payment })
-    for payment in letter.deductions {
+    for place, stated in letter.deductions {
+      conceded = @against(at + 1, place).sum(challenge => challenge.conceded else 0)
+      payment = Payment { ..stated, cents: stated.cents - conceded }
       lines.push(Line { notice_id: at + 1, is_deduction: true, payment })
     }
   }
@@ -163,6 +237,35 @@ pub fn random_file(seed: Int) -> File {
   for step in random_steps(seed, accepts_ties: true) { file.apply(step) }
 
   file
+}
+
+// Goes on from a file with steps that are mostly about disputes, including some that are refused.
+pub fn random_disputes(seed: Int, start: File) -> List<Step> {
+  var rng = random.new(u64(seed + 1000)), steps = List<Step>(), file = copy start
+  for _ in 0..24 {
+    (awards, notices, disputes) = (file.decisions.size, file.letters.size, file.challenges.size)
+    step: Step = match rng.below(15) {
+      0..=5 if notices > 0 => :dispute(random_challenge(edit rng, file))
+      6..=8 if disputes > 0 => :outcome(1 + rng.below(disputes), rng.below(3))
+      9 if disputes > 0 => :void_dispute(1 + rng.below(disputes))
+      10 if notices > 0 => :void_notice(1 + rng.below(notices))
+      11 if awards > 0 => :void_award(1 + rng.below(awards))
+      12 | 13 => :award(Decision { day: 1 + rng.below(6), periods: random_periods(edit rng) })
+      14 => :notice(random_letter(edit rng))
+      else => continue
+    }
+
+    if file.accepts(step) { file.apply(step) }
+    steps.push(step)
+  }
+
+  steps
+}
+
+fn random_challenge(edit rng: random.Rng, file: File) -> Challenge {
+  at = rng.below(file.letters.size)
+  deduction = rng.below(max(file.letters[at].deductions.size, 1))
+  Challenge { notice_id: at + 1, deduction, cents: 1 + rng.below(2) }
 }
 
 fn random_payment(edit rng: random.Rng, first: Int, last: Int) -> Payment {

@@ -12,3 +12,27 @@ test "the reports on a file with revisions and deductions are the model's" {
     compare.expect_demand(file, Demand(client, worked_out))
   }
 }
+
+test "so are the reports on a file with disputes" {
+  set_time_limit(120s)
+  client = Client { id: 1, name: "Rosa Diaz", caseworker_id: 1 }
+  var with_both = 0, partly_filled = 0
+  for seed in 0..500 {
+    var file = model.random_file(seed)
+    for step in model.random_disputes(seed, file) {
+      if file.accepts(step) { file.apply(step) }
+    }
+
+    worked_out = Ledger(compare.papers(file))
+    compare.expect_statement(file, Statement(client, worked_out))
+    compare.expect_demand(file, Demand(client, worked_out))
+
+    open = file.standing().filter(other => other.conceded is none).sum(other => other.cents)
+    expect 0 <= worked_out.at_stake <= open
+    if worked_out.at_stake > 0 and worked_out.conceded > 0 { with_both += 1 }
+    if 0 < worked_out.at_stake < open { partly_filled += 1 }
+  }
+
+  // The drawn files reach the cases that matter.
+  expect with_both >= 10 and partly_filled >= 10
+}
