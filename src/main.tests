@@ -1112,6 +1112,18 @@ test "clients may be ranked by what's outstanding plus what's at stake" {
   })
 }
 
+test "a concession that's sent again counts once, whatever failed the first time" {
+  set_time_limit(5m)
+  with_server(() => {
+    (rosa, notice_id) = add_usual_file(admin())
+    path = "{enter_dispute(rosa, notice_id, 0, "600")}/outcome"
+    user = admin().with_header("idempotency-key", "k")
+    _ = simulate(() => user.post(path, outcome_body("450")))
+    expect user.post(path, outcome_body("450")).status() == 204
+    expect top_stakes(rosa) == "850.00 0.00"
+  })
+}
+
 fn is_refused(statement: sql.Statement) -> Bool {
   with db.Pool = db.new_pool(), db.Db = test_db.of_scene() {
     _ = db.execute(statement) catch _ { return true }
@@ -1336,6 +1348,13 @@ test "an earlier build's file keeps its same-day revision, and gains its warning
   })
 }
 
+// The first is left open, and the second is decided.
+fn add_two_disputes(client: Str, notice_id: Int, grounds: Str) {
+  body = dispute_body(notice_id, 0, "100", grounds)
+  ids = List.filled_by(2, _ => admin().post("{client}/disputes", body).int_at("id"))
+  expect post_outcome("{client}/disputes/{ids[1]}", "50").status() == 204
+}
+
 fn set_up_caseworker(name: Str) -> Customer {
   user = add_caseworker(name)
   client = add_client(user, "{name}'s client")
@@ -1345,12 +1364,9 @@ fn set_up_caseworker(name: Str) -> Customer {
     _ = user.post("{client}/awards", body.replace("A-1", "{name} {number}"))
     letter = notice_body("{name} {number}", "2025-01/2025-02", "100", usual_deductions)
     notice_id = user.post("{client}/notices", letter).int_at("id")
-    if number == 2 {
-      for deduction in 0..2 {
-        _ = admin()
-          .post("{client}/disputes", dispute_body(notice_id, deduction, "100", "{name}'s grounds"))
-      }
-    }
+
+    // The first notice has no dispute, so that it can be voided.
+    if number == 2 { add_two_disputes(client, notice_id, "{name}'s grounds") }
   }
 
   for list in ["/clients", "{client}/awards", "{client}/notices", "{client}/disputes"] {
@@ -1367,13 +1383,14 @@ fn set_up_caseworker(name: Str) -> Customer {
       "/clients/:id/caseworker",
       "POST /clients/:id/disputes/*",
     ],
+    never_changes: [([user], "select * from dispute")],
   }
 }
 
 // This finds each route by itself, including any that's added later.
 test "each route keeps caseworkers' clients apart" {
   set_time_limit(10m)
-  access_test.run(with_server, set_up_caseworker)
+  access_test.run(with_server, set_up_caseworker, read_rows: test_db.rows)
 }
 
 // Returns Ann, Bo and the path of Ann's client. Bo has a client too, with an award and a notice.
@@ -1388,7 +1405,10 @@ fn set_up_colleagues() -> (TestClient, TestClient, Text) {
 fn add_secrets(user: TestClient, client: Str, name: Str, reference: Str, amount: Str) -> Reply {
   _ = add_client(user, name)
   expect user.post("{client}/awards", award_body("2025-01/2025-06", amount)).status() == 201
-  user.post("{client}/notices", notice_body(reference, "2025-01/2025-02", amount))
+  body = notice_body(reference, "2025-01/2025-02", amount, usual_deductions)
+  reply = user.post("{client}/notices", body)
+  add_two_disputes(client, reply.int_at("id"), grounds: name)
+  reply
 }
 
 test "nothing that a caseworker is sent depends on what another's files say" {

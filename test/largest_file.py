@@ -11,7 +11,7 @@ import time
 from served import expect, server
 
 MONTHS = 900  # 1950-01 to 2024-12
-AWARDS, PERIODS, NOTICES, DEDUCTIONS = 100, 240, 2000, 12
+AWARDS, PERIODS, NOTICES, DEDUCTIONS, DISPUTES = 100, 240, 2000, 12, 200
 MONTHLY = 10_000_000
 PAGE = 100
 
@@ -59,6 +59,28 @@ def copy_rows(table, rows):
     subprocess.run(["psql", os.environ["DATABASE_URL"], "-c", command], input=text.getvalue(), text=True, check=True)
 
 
+def check_disputes(client, owner, owed):
+    """Disputes the last deduction of each of the last notices, and wins one."""
+    disputes = [
+        {"notice_id": NOTICES - at, "deduction": DEDUCTIONS - 1, "amount": 300_000, "grounds": "x" * 200}
+        for at in range(DISPUTES + 1)
+    ]
+    copy_rows("dispute", [row | owner for row in disputes[2:]])
+    last = timed(201, "POST", f"{client}/disputes", disputes[0])["id"]
+    assert expect(409, "POST", f"{client}/disputes", disputes[1])["code"] == "too_many_disputes"
+    timed(204, "POST", f"{client}/disputes/{last}/outcome", {"decided_on": "2025-12-01", "conceded": 300_000})
+
+    amounts = (owed + 300_000, (DISPUTES - 1) * 300_000)
+    statement = timed(200, "GET", f"{client}/statement")
+    assert (statement["outstanding"], statement["at_stake"]) == amounts
+    demand = timed(200, "GET", f"{client}/demand")
+    assert (demand["total"], demand["at_stake"]) == amounts and len(demand["disputes"]) == DISPUTES
+    ranked = timed(200, "GET", "/ranking?order=with_disputes")["items"][0]
+    assert (ranked["outstanding"], ranked["at_stake"]) == amounts
+    timed(200, "GET", f"{client}/disputes?limit=100")
+    timed(204, "POST", f"{client}/disputes/{last}/void")
+
+
 def check():
     client_id = expect(201, "POST", "/clients", {"name": "Rosa Diaz"})["id"]
     client, owner = f"/clients/{client_id}", {"client_id": client_id, "entered_by": 1}
@@ -79,6 +101,7 @@ def check():
     assert timed(200, "GET", "/ranking")["items"][0]["outstanding"] == owed
     timed(200, "GET", f"{client}/notices?limit=100")
     timed(200, "GET", f"{client}/awards?limit=100")
+    check_disputes(client, owner, owed)
 
     # What's voided no longer counts toward a quota.
     timed(204, "POST", f"{client}/notices/1/void")
