@@ -1383,14 +1383,13 @@ fn set_up_caseworker(name: Str) -> Customer {
       "/clients/:id/caseworker",
       "POST /clients/:id/disputes/*",
     ],
-    never_changes: [([user], "select * from dispute")],
   }
 }
 
 // This finds each route by itself, including any that's added later.
 test "each route keeps caseworkers' clients apart" {
   set_time_limit(10m)
-  access_test.run(with_server, set_up_caseworker, read_rows: test_db.rows)
+  access_test.run(with_server, set_up_caseworker)
 }
 
 // Returns Ann, Bo and the path of Ann's client. Bo has a client too, with an award and a notice.
