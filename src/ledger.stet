@@ -3,8 +3,9 @@ import ./arrears { Arrears }
 import ./award { Award }
 import ./calendar { Span, month_count }
 import ./dispute { Dispute, DisputeLine }
+import ./division { Dues }
 import ./money { Cents }
-import ./notice { Line, Notice }
+import ./notice { Concession, Line, Notice }
 import ./revisions { Grant }
 
 pub data Papers { awards: List<Award>, notices: List<Notice>, disputes: List<Dispute> }
@@ -65,7 +66,16 @@ pub fn Ledger.new(papers: Papers) -> Ledger {
 
   // Unapplied money may fill the gap that a concession leaves, so it all has to be divided again.
   won = dispute.concessions_if_won(papers.disputes)
-  credits_if_won = papers.notices.flat_map(paper => paper.lines(won)).map(line => line.credit)
-  at_stake = Arrears(due, credits_if_won).outstanding - arrears.outstanding
+  at_stake = if won == concessions {
+    0
+  } else {
+    outstanding_with(due, papers.notices, won) - arrears.outstanding
+  }
+
   Ledger { in_force, lines, arrears, disputes, conceded, at_stake, months_without_award }
+}
+
+fn outstanding_with(due: Dues, notices: [Notice], concessions: [Concession]) -> Int {
+  lines = notices.flat_map(paper => paper.lines(concessions))
+  Arrears(due, lines.map(line => line.credit)).outstanding
 }
