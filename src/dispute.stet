@@ -37,8 +37,17 @@ pub data Dispute is Json, Row {
 // What it has won, or may still win. No other dispute can have that part of the deduction.
 fn Dispute.most_won(self) -> Amount { @outcome?.value.conceded else @amount }
 
+// A deduction's open amounts, plus what's been conceded of it.
+pub spec fn open_and_conceded(disputes: [Dispute], notice_id: Int, deduction: Int) -> Int {
+  notice.given_up(conceded_if_won(disputes), notice_id, deduction)
+}
+
 // Whether the other disputes leave enough of the deduction for the new one.
 pub fn has_room(deducted: Amount, disputes: [Dispute], new: NewDispute) -> Bool {
+  claim result
+    == (open_and_conceded(disputes, new.notice_id, new.deduction) + new.amount.units
+      <= deducted.units)
+
   taken = disputes.sum(other => {
     is_same = other.notice_id == new.notice_id and other.deduction == new.deduction
     if is_same { other.most_won().units } else { 0 }
@@ -65,7 +74,21 @@ pub fn concessions(disputes: [Dispute]) -> List<Concession> {
 }
 
 // As if every open dispute were conceded in full.
+pub spec fn conceded_if_won(disputes: [Dispute]) -> [Concession] {
+  disputes.map(dispute => Concession {
+    notice_id: dispute.notice_id,
+    deduction: dispute.deduction,
+    cents: if dispute.outcome is some(outcome) {
+      outcome.value.conceded.units
+    } else {
+      dispute.amount.units
+    },
+  })
+}
+
 pub fn concessions_if_won(disputes: [Dispute]) -> List<Concession> {
+  claim result == conceded_if_won(disputes)
+
   disputes.map(dispute => dispute.concession(dispute.most_won()))
 }
 

@@ -3,7 +3,7 @@ import ./arrears { Arrears }
 import ./award { Award }
 import ./calendar { Span, month_count }
 import ./dispute { Dispute, DisputeLine }
-import ./division { Dues }
+import ./division { Credit, Dues, Share, is_valid, total_owed }
 import ./money { Cents }
 import ./notice { Concession, Line, Notice }
 import ./revisions { Grant }
@@ -27,17 +27,46 @@ spec fn lacks_award(papers: Papers, month: Int) -> Bool {
     and every paper in papers.awards { not award.names(paper, month) }
 }
 
+spec fn lines_with(notices: [Notice], concessions: [Concession]) -> [Line] {
+  notices.flat_map(paper => notice.stated_lines(paper, concessions))
+}
+
+spec fn credits_with(notices: [Notice], concessions: [Concession]) -> [Credit] {
+  lines_with(notices, concessions).map(line => line.credit)
+}
+
+// Every valid division leaves this much.
+spec fn is_left_owed(due: [Cents], credits: [Credit], cents: Int) -> Bool {
+  every shares: List<Share> {
+    if is_valid(due, credits, shares) { total_owed(due, shares) == cents }
+  }
+}
+
 pub fn Ledger.new(papers: Papers) -> Ledger {
   spec so_far = dispute.conceded_so_far(papers.disputes)
+  spec if_won = dispute.conceded_if_won(papers.disputes)
 
   // Each month has the amount of the last award that names it.
   claim every month, found in result.in_force { award.is_in_force(papers.awards, month, found) }
+  claim result.in_force == award.in_force(papers.awards)
 
   // Each payment and each deduction is credited once, less what's conceded, and nothing else is.
-  claim result.lines == papers.notices.flat_map(paper => notice.stated_lines(paper, so_far))
+  claim result.lines == lines_with(papers.notices, so_far)
   claim result.arrears.credits.sum(credit => credit.cents)
     == papers.notices.sum(paper => notice.stated_total(paper, so_far))
   claim result.conceded == so_far.sum(part => part.cents)
+
+  // There's no ledger of papers in which a deduction is over-disputed, so no change can save them.
+  claim every paper in papers.notices {
+    notice.can_concede(paper, so_far) and notice.can_concede(paper, if_won)
+  }
+
+  // What's at stake is how much more would be owed if every open dispute were won.
+  claim is_left_owed(
+    result.arrears.due,
+    credits_with(papers.notices, if_won),
+    result.arrears.outstanding + result.at_stake,
+  )
 
   // Each dispute is shown once, with its own deduction.
   claim result.disputes.size == papers.disputes.size
@@ -76,6 +105,64 @@ pub fn Ledger.new(papers: Papers) -> Ledger {
 }
 
 fn outstanding_with(due: Dues, notices: [Notice], concessions: [Concession]) -> Int {
+  claim every paper in notices { notice.can_concede(paper, concessions) }
+  claim is_left_owed(due, credits_with(notices, concessions), result)
+
   lines = notices.flat_map(paper => paper.lines(concessions))
-  Arrears(due, lines.map(line => line.credit)).outstanding
+  arrears = Arrears(due, lines.map(line => line.credit))
+  arrears.outstanding
+}
+
+// ## What a dispute does to the money
+
+// If it was open, it's now conceded in full. Nothing else about it has changed.
+spec fn is_won(before: Dispute, after: Dispute) -> Bool {
+  if before.outcome is not none { return after == before }
+  after == Dispute { ..before, outcome: after.outcome }
+    and after.outcome?.value.conceded == before.amount
+}
+
+// Conceding every open dispute in full adds exactly what was at stake.
+pub proof fn winning_adds_the_stake(before: Papers, after: Papers) {
+  require after.awards == before.awards, after.notices == before.notices
+  require after.disputes.size == before.disputes.size
+  require every at, paper in before.disputes { is_won(paper, after.disputes[at]) }
+
+  claim if Ledger(before) returns was and Ledger(after) returns now {
+    now.arrears.outstanding == was.arrears.outstanding + was.at_stake
+  }
+
+  if_won = dispute.conceded_if_won(before.disputes)
+  prove dispute.conceded_so_far(after.disputes) == if_won
+  if Ledger(before) returns was and Ledger(after) returns now {
+    prove now.arrears.due == was.arrears.due
+    prove now.arrears.credits == credits_with(before.notices, if_won)
+    prove is_valid(was.arrears.due, credits_with(before.notices, if_won), now.arrears.shares)
+  }
+}
+
+// Merely raising a dispute makes no deducted cent owed.
+pub proof fn raising_changes_no_amount(before: Papers, after: Papers, raised: Dispute) {
+  require after.awards == before.awards, after.notices == before.notices
+  require after.disputes == before.disputes + [raised], raised.outcome is none
+
+  claim if Ledger(before) returns was and Ledger(after) returns now {
+    now.lines == was.lines
+      and now.conceded == was.conceded
+      and now.arrears.outstanding == was.arrears.outstanding
+  }
+
+  (earlier, later) =
+    (dispute.conceded_so_far(before.disputes), dispute.conceded_so_far(after.disputes))
+  nothing = Concession { notice_id: raised.notice_id, deduction: raised.deduction, cents: 0 }
+  prove later == earlier + [nothing]
+  notice.conceding_nothing(before.notices, earlier, nothing)
+  prove lines_with(after.notices, later) == lines_with(before.notices, earlier)
+  if Ledger(before) returns was and Ledger(after) returns now {
+    prove was.lines == lines_with(before.notices, earlier)
+    prove now.lines == lines_with(after.notices, later)
+    prove now.lines == was.lines
+    prove now.arrears.due == was.arrears.due
+    prove now.arrears.credits == was.arrears.credits
+  }
 }

@@ -144,3 +144,19 @@ pub proof fn lines_add_up(notices: [Notice], concessions: [Concession]) {
 
   if notices.last() is some(last) { lines_add_up(notices[..notices.size - 1], concessions) }
 }
+
+pub proof fn conceding_nothing(notices: [Notice], concessions: [Concession], nothing: Concession) {
+  require nothing.cents == 0
+
+  claim notices.flat_map(notice => stated_lines(notice, concessions + [nothing]))
+    == notices.flat_map(notice => stated_lines(notice, concessions))
+
+  if notices.last() is some(last) {
+    conceding_nothing(notices[..notices.size - 1], concessions, nothing)
+    prove every at: Int {
+      given_up(concessions + [nothing], last.id, at) == given_up(concessions, last.id, at)
+    }
+
+    prove stated_lines(last, concessions + [nothing]) == stated_lines(last, concessions)
+  }
+}
