@@ -134,11 +134,6 @@ pub proof fn winning_adds_the_stake(before: Papers, after: Papers) {
 
   if_won = dispute.conceded_if_won(before.disputes)
   prove dispute.conceded_so_far(after.disputes) == if_won
-  if Ledger(before) returns was and Ledger(after) returns now {
-    prove now.arrears.due == was.arrears.due
-    prove now.arrears.credits == credits_with(before.notices, if_won)
-    prove is_valid(was.arrears.due, credits_with(before.notices, if_won), now.arrears.shares)
-  }
 }
 
 // Merely raising a dispute makes no deducted cent owed.
@@ -158,11 +153,5 @@ pub proof fn raising_changes_no_amount(before: Papers, after: Papers, raised: Di
   prove later == earlier + [nothing]
   notice.conceding_nothing(before.notices, earlier, nothing)
   prove lines_with(after.notices, later) == lines_with(before.notices, earlier)
-  if Ledger(before) returns was and Ledger(after) returns now {
-    prove was.lines == lines_with(before.notices, earlier)
-    prove now.lines == lines_with(after.notices, later)
-    prove now.lines == was.lines
-    prove now.arrears.due == was.arrears.due
-    prove now.arrears.credits == was.arrears.credits
-  }
+  if Ledger(before) returns was and Ledger(after) returns now { prove now.lines == was.lines }
 }

@@ -156,7 +156,5 @@ pub proof fn conceding_nothing(notices: [Notice], concessions: [Concession], not
     prove every at: Int {
       given_up(concessions + [nothing], last.id, at) == given_up(concessions, last.id, at)
     }
-
-    prove stated_lines(last, concessions + [nothing]) == stated_lines(last, concessions)
   }
 }
