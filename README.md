@@ -2,7 +2,8 @@
 
 An HTTP service for a legal clinic, on Postgres. Caseworkers enter a client's appeal awards and the
 agency's payment notices. It works out the least and the most that could still be owed for each month,
-and gives a supervising lawyer an itemized demand and a ranking of clients.
+and gives a supervising lawyer an itemized demand and a ranking of clients. A lawyer can dispute a
+deduction, and collect what the agency concedes.
 NOTES.md says how it reads the spec where that's silent.
 
 ## Running it
@@ -29,8 +30,8 @@ ADMIN_TOKEN in another shell:
 April is `certainly_underpaid`, by 150.00. January to March are each `uncertain`, at 0.00 to 400.00,
 but together they're certainly 400.00 short. So the demand has two items, and comes to 550.00.
 
-To upgrade, stop every copy of the old build first. One from before the ranking had
-`months_without_award` doesn't keep that up to date, and won't start once the database has it.
+To upgrade, stop every copy of the old build first. One from before disputes would credit conceded money
+and leave the ranking stale, so it won't start once the database has been upgraded.
 
 ## Routes
 
@@ -40,9 +41,13 @@ To upgrade, stop every copy of the old build first. One from before the ranking 
 | `POST` or `GET /clients/:id/awards` | Caseworker | Enters an award or a revision, or lists them |
 | `POST` or `GET /clients/:id/notices` | Caseworker | Enters a payment notice, or lists them |
 | `POST /clients/:id/awards/:award_id/void`, and the same for `notices` | Caseworker | Voids a mistake |
+| `POST /clients/:id/disputes` | Lawyer | Disputes some or all of a deduction |
+| `POST /clients/:id/disputes/:dispute_id/outcome` | Lawyer | Records what the agency conceded, which may be 0 |
+| `POST /clients/:id/disputes/:dispute_id/void` | Lawyer | Voids a dispute and any outcome |
+| `GET /clients/:id/disputes` | Caseworker | Lists the disputes, oldest first |
 | `GET /clients/:id/statement` | Caseworker | The totals, and each month's range and status |
-| `GET /clients/:id/demand` | Lawyer | Items that each have their months, awards, credits and amount, and then the `other_deductions`, which are in no item |
-| `GET /ranking` | Lawyer | Clients, with the most outstanding first |
+| `GET /clients/:id/demand` | Lawyer | Items that each have their months, awards, credits and amount, and then the `other_deductions`, which are in no item, and the unvoided `disputes` |
+| `GET /ranking` | Lawyer | Clients, with the most outstanding first. `order=with_disputes` ranks by `outstanding` plus `at_stake` |
 | `PUT /clients/:id/caseworker` | Lawyer | Reassigns a client, by `{"caseworker_id": 2}` |
 | `POST` or `GET /accounts` | Lawyer | Adds `{"name": "Ann", "role": "caseworker"}` or a `lawyer`, or lists them |
 | `POST` or `DELETE /accounts/:id/token` | Lawyer | Issues a new bearer token, or revokes it. For the admin, change ADMIN_TOKEN instead |
@@ -63,6 +68,36 @@ names any of the same months, whatever their references and amounts. The message
 **To enter a real same-day revision,** void the first award, enter it again without the revised months
 (if it has any others), and enter the revision.
 
+## A dispute, through to its refund
+
+To go on with the example, dispute the fee. `deduction` is its place in the notice, from 0.
+
+    api /clients/1/disputes --json '{"notice_id": 1, "deduction": 0, "amount": 200,
+      "grounds": "Waived in 2024"}'
+    api /ranking    # 550.00 is still outstanding, and 200.00 is at stake
+    api /clients/1/disputes/1/outcome --json '{"decided_on": "2025-12-01", "conceded": 150}'
+    api /ranking    # 700.00 is outstanding, and 0.00 is at stake
+    api /clients/1/notices --json '{"reference": "N-3", "issued_on": "2025-12-15",
+      "months": "2025-01/2025-03", "paid": 150}'
+    api /ranking    # The refund brings it back to 550.00
+
+Conceded money is owed again until a notice pays it: every report is worked out as if the deduction had
+been that much smaller. The statement and the demand have the total as `conceded`, which a refund doesn't
+lower. All three reports have `at_stake`, which is how much more would be outstanding if every open
+dispute were conceded in full. It's less than their amounts if unapplied money would fill the gap.
+
+**A refund counts twice unless its concession is recorded too,** once as the deduction and once as the
+payment, and that lowers the demand with no warning. So if the agency refunds a deduction unasked, still
+enter a dispute and its outcome. If you void a refunded dispute to mend it, enter both again.
+
+| Refusal | When |
+|-|-|
+| 409 `over_disputed` | The deduction's open and conceded amounts would exceed it. A part that was lost may be disputed again |
+| 409 `too_many_disputes` | The client already has 200 unvoided ones |
+| 400 `over_conceded` | An outcome concedes more than its dispute's amount |
+| 409 `already_decided` | The dispute has an outcome. To mend that, void the dispute and enter both again |
+| 409 `notice_disputed` | The notice to be voided has an unvoided dispute. Void that first, and enter it again for the corrected notice |
+
 ## Limits
 
 - **Two references are two notices.** One payment that's entered under both, such as a letter and its
@@ -78,20 +113,28 @@ names any of the same months, whatever their references and amounts. The message
 A *division* shares out the payments and deductions so that each counts only toward its own months, no
 cent counts twice, and no month gets more than its award. It's *valid* if no other leaves less owed.
 
-**Proved,** for any awards and notices, from the papers as they're read to the report that's made of them:
+**Proved,** for any awards, notices and disputes, from the papers as they're read to the report that's made of them:
 - Each month has the amount of the last award that names it, by date and then by entry, in whatever
   order they're read. So a revision replaces the months that it names and no others.
 - The same-day check finds the lowest id of the awards that share their date and a month with a new
   one, and nothing if none does. That the route then refuses it is only tested.
-- Each notice is credited once, with exactly its payment and its deductions, and only within its own
-  months. Nothing else is credited. A payment that's entered under two references is two notices.
+- Each notice is credited once, with exactly its payment and its deductions, each less what's been
+  conceded of it, and only within its own months. Nothing else is credited. A payment that's entered
+  under two references is two notices.
+- Raising a dispute changes no credit, and neither `conceded` nor the total outstanding.
+- Conceding every open dispute in full adds exactly `at_stake` to the total. `conceded` is the sum of
+  the outcomes. The statement and the demand agree on both.
+- A demand lists each dispute once, with its notice's reference and its deduction's months and reason.
+- The check on a new dispute passes just if it fits in the amount that it's given, beside that
+  deduction's open and conceded amounts. Finding the deduction and its disputes is only tested.
 - The total outstanding is exactly what every valid division leaves.
 - No valid division leaves a month owed less than its `least_owed`, or more than its `most_owed`. One
   leaves exactly the least, and one exactly the most.
 - A month is called certainly underpaid if no division could cover it, and only then. It's called
   settled if every valid one covers it, and only then.
 - A statement has every month that an award names, once and in order. Its `awarded`, `paid` and
-  `deducted` are those of the papers, and `unapplied` is what they and `outstanding` leave over.
+  `deducted` are those of the papers, the last less what's conceded, and `unapplied` is what they and
+  `outstanding` leave over.
 - Every division leaves the months of a demand's item short by at least its amount, and every valid one
   by exactly that. The amount is the item's awards less the credits that it lists, which are all those
   that could count toward its months.
@@ -100,22 +143,26 @@ cent counts twice, and no month gets more than its award. It's *valid* if no oth
 - A demand lists every deduction, in an item or among its `other_deductions`.
 - `months_without_award` has just the months that a notice covers and no award names, in order and in
   the fewest spans. A demand has the same list as the statement, and the same `unapplied`.
-- An entry or a voiding goes on to read the client's papers again, and to save their total and that
-  list for the ranking. The compiler refuses a write to the database from anywhere else, apart from
-  five functions on accounts and clients that src/main.stet lists.
+- An entry, an outcome or a voiding goes on to read the client's papers again, and to save their total,
+  `at_stake` and that list for the ranking. The compiler refuses a write to the database from anywhere
+  else, apart from five functions on accounts and clients that src/main.stet lists.
 
 **Where the proofs stop.** They don't see what a SQL statement does, or how JSON is read and written.
 They're about the reports that are returned, and don't rule out a request that fails or runs out of time.
 They trust a few claims that Stet's library makes of itself, such as those on sorting.
 
 **Checked at run time,** by the database: a client has no two notices in force with the same reference,
-and an entry is never edited or deleted, other than by voiding it once.
+no outcome concedes more than was disputed, and an entry is never edited or deleted, other than by
+voiding it once or deciding a dispute once. On every change and every statement or demand, the service
+checks that no deduction's open and conceded amounts exceed it, and that no disputed notice is voided.
 
 **Only tested:**
 - That the papers which are read are the client's entries, each once and without the voided ones, and
-  that the routes send the reports that were made of them. Drawn files with revisions, deductions and
-  voided entries go through the server, and are compared with a model that tries every division.
-- That the saved total and list reach the ranking, also through crashes and entries made at the same
+  that the routes send the reports that were made of them. Drawn files with revisions, deductions, disputes
+  and voided entries go through the server, and are compared with a model that tries every division.
+- Which disputes, outcomes and voidings are refused, and with what, even when they arrive at once.
+- That `at_stake` is from 0 to the sum of the open amounts, and the ranking's two orders.
+- That the saved amounts and list reach the ranking, also through crashes and entries made at the same
   time, and that those five functions leave them alone.
 - That an upgrade gives the ranking that list for the files that are already there. A migration works
   it out in SQL, and is compared with the model on drawn files.
