@@ -10,6 +10,7 @@ None.
 4. A revised award replaces only the months that it names.
 5. We never demand money that the agency may already have paid, and we leave out none that it owes. A
    deducted cent is never demanded until it's conceded, and never credited while that concession stands.
+   So a demand for some months is the least that any valid division leaves owed for them together.
 6. The ranking shows the same amount for a client as their statement does. The statement, the demand
    and the ranking name the same months without an award.
 7. A client's file is seen and changed only by their caseworker and the supervising lawyers.
@@ -19,8 +20,10 @@ None.
 10. A deduction's open and conceded amounts never add up to more than the deduction, even when requests
     arrive at once.
 11. `at_stake` is the same in all three reports, and is exactly what conceding every open dispute in full
-    would add to the demand.
+    would add to the whole demand.
 12. A notice that has an unvoided dispute is never voided, even if both requests arrive at once.
+13. A demand for some months has no other month in its items, and they add up to its total.
+14. A demand for months that take in every awarded one has the same items and total as the whole demand.
 
 ## Other rules
 - A valid division gives no month more than its award, and places as much of the money as the notices
@@ -55,6 +58,9 @@ None.
   counts for nothing, its reference is free again, and voiding it again gets 404.
 - A statement has only the months that an award names.
 - A demand's item is the smallest group of months that may be short and share no credit with the rest.
+  In a demand for some months, that's those that may be short even if they're paid before all others.
+- A demand's `months` is read after the caller's role is checked, and before the client is looked up.
+  So its 400 comes after a 403, and before a 404.
 - The ranking has every client, even if nothing is owed. In a tie, the newer client comes first. A
   page's `next` gets 400 under the other `order`.
 - Only ADMIN_TOKEN signs in as the admin, who is account 1. Revoking or replacing its token gets 409.
