@@ -1,6 +1,6 @@
 // What a client is still owed: in all, and at least and at most for each month.
 import ./best { Best, is_best }
-import ./calendar { Month }
+import ./calendar { Month, Span, month_count }
 import ./division { Credit, Dues, Share, can_leave, is_allowed, is_valid, owed, total_owed }
 import ./extremes
 import ./money { Cents }
@@ -92,6 +92,15 @@ pub fn Arrears.most_owed(self, month: Month) -> Int {
     others,
   )
   @outstanding - others.outstanding
+}
+
+// The arrears if these months are served first, which is as if no other had an award. A credit that
+// also covers other months may all have gone to these, so it counts in full.
+pub fn Arrears.within(self, months: Span) -> Arrears {
+  due: List<Cents> =
+    List.filled_by(month_count, month => if months.covers(month) { @due[month] } else { 0 })
+  if due == @due { return self }  // There's no need to divide it again.
+  Arrears(due, @credits)
 }
 
 // The money that none of its months had room for.

@@ -27,6 +27,19 @@ test "an overpayment is unapplied, and offsets no other month" {
   expect ranges(arrears, 2) == [(0, 0), (100, 100)]
 }
 
+test "a credit counts in full toward some of its months, since it may all have gone to them" {
+  arrears = Arrears(dues([800, 800, 800]), [credit(0, 2, 1000)])
+  expect arrears.within(Span { first: 0, last: 0 }).outstanding == 0
+  expect arrears.within(Span { first: 0, last: 1 }).outstanding == 600
+  expect arrears.within(Span { first: 1, last: 2 }).outstanding == 600
+  expect arrears.within(Span { first: 0, last: 2 }).outstanding == 1400
+}
+
+test "a credit that's more than its asked months need offsets no other asked month" {
+  arrears = Arrears(dues([800, 800, 800]), [credit(0, 1, 1500)])
+  expect arrears.within(Span { first: 1, last: 2 }).outstanding == 800
+}
+
 fn expect_same_as_model(awards: [Int], payments: [model.Payment]) {
   outcomes = model.outcomes(awards, payments)
   credits = payments.map(payment => credit(payment.first(), payment.last(), payment.cents))
@@ -38,6 +51,18 @@ fn expect_same_as_model(awards: [Int], payments: [model.Payment]) {
     expect arrears.least_owed(month) == left.min()
     expect arrears.most_owed(month) == left.max()
     expect arrears.may_be_short[month] == left.any(cents => cents > 0)
+  }
+
+  for first in 0..model.months {
+    for last in first..model.months {
+      asked = List.filled_by(last - first + 1, at => first + at)
+      (kindest, found) = (model.kindest_to(outcomes, asked), arrears.within(Span { first, last }))
+      expect found.outstanding == asked.sum(month => kindest[0][month])
+      for month in 0..model.months {
+        expect found.may_be_short[month]
+          == (asked.has(month) and kindest.any(left => left[month] > 0))
+      }
+    }
   }
 }
 

@@ -36,6 +36,13 @@ pub fn outcomes(awards: [Int], payments: [Payment]) -> List<List<Int>> {
   found.keys().filter(left => left.sum() == least)
 }
 
+// The outcomes that leave the least for these months together. The agency may have meant any of
+// them, so no more can be demanded for those months.
+pub fn kindest_to(outcomes: [List<Int>], asked: [Int]) -> List<List<Int>> {
+  least = outcomes.map(left => asked.sum(month => left[month])).min()
+  outcomes.filter(left => asked.sum(month => left[month]) == least)
+}
+
 // Generated values lean toward the ends of their ranges, so these come from a seed.
 pub fn random_case(seed: Int) -> (List<Int>, List<Payment>) {
   var rng = random.new(u64(seed))
