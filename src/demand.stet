@@ -13,6 +13,7 @@ import ./statement { MonthOwed, Statement }
 
 pub data Demand is Json {
   client: Client,
+  months: Span? = none,  // those that were asked for, unless it's the whole demand
   total: Money,
   items: List<Item>,
   other_deductions: List<CreditLine>,  // those in no item, which the lawyer may still dispute
@@ -64,7 +65,8 @@ spec fn lists(demand: Demand, line: Line) -> Bool {
   }
 }
 
-pub fn Demand.new(client: Client, ledger: Ledger) -> Demand {
+// If `asked` is given, the total and the items are for those months alone.
+pub fn Demand.new(client: Client, ledger: Ledger, asked: Span? = none) -> Demand {
   spec due = ledger.arrears.due
   spec credits = ledger.arrears.credits
 
@@ -125,7 +127,8 @@ pub fn Demand.new(client: Client, ledger: Ledger) -> Demand {
   claim result.conceded == Statement(client, ledger).conceded
   claim result.at_stake == Statement(client, ledger).at_stake
 
-  linked = linked_months(ledger.arrears)
+  arrears = if asked is some(months) { ledger.arrears.within(months) } else { ledger.arrears }
+  linked = linked_months(arrears)
   items = linked.map(months => Item(ledger, months))
   prove every at, item in items {
     months_of(item) == linked[at] and lists_credits(ledger, item, linked[at])
@@ -170,7 +173,8 @@ pub fn Demand.new(client: Client, ledger: Ledger) -> Demand {
 
   Demand {
     client,
-    total: Money.units(ledger.arrears.outstanding),
+    months: asked,
+    total: Money.units(arrears.outstanding),
     items,
     other_deductions: deductions_outside(ledger, linked),
     disputes: ledger.disputes,

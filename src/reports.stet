@@ -29,13 +29,17 @@ fn show_statement(user: User, request: http.Request, id: Int) -> Statement {
   request.compute(() => Statement(client, Ledger(found)))
 }
 
-fn show_demand(lawyer: Lawyer, request: http.Request, id: Int) -> Demand {
+// An empty `months` is refused, and isn't taken for the whole file.
+data Asked { months: Span? }
+Asked is http.Query { null_is_none = false }
+
+fn show_demand(lawyer: Lawyer, request: http.Request, id: Int, asked: Asked) -> Demand {
   (client, found) = db.snapshot(tx => {
     file = access.open_any_file(edit tx, lawyer, id)
     (file.client, papers.read(edit tx, file))
   })
 
-  request.compute(() => Demand(client, Ledger(found)))
+  request.compute(() => Demand(client, Ledger(found), asked.months))
 }
 
 data RankedClient is Row {
