@@ -124,9 +124,18 @@ pub fn expect_statement(file: model.File, found: Statement) {
     == file.months_without_award()
 }
 
-pub fn expect_demand(file: model.File, found: Demand) {
+pub fn all_spans() -> List<Span> {
+  all_months.flat_map(first => all_months[first..].map(last => Span { first, last }))
+}
+
+pub fn expect_demand(file: model.File, found: Demand, asked: Span? = none) {
   (outcomes, lines) = (file.outcomes(), file.lines().filter(line => line.payment.cents > 0))
-  expect found.total.units == outcomes[0].sum()
+
+  // For the whole demand, that's every month and every outcome.
+  wanted = all_months.filter(month => asked.map(span => span.first <= month <= span.last) else true)
+  kindest = model.kindest_to(outcomes, wanted)
+  expect found.months == asked and found.total.units == wanted.sum(month => kindest[0][month])
+  expect found.total == found.items.sum(item => item.owed)
   expect found.conceded.units == file.conceded() and found.at_stake.units == file.at_stake()
 
   expect found.disputes.size == file.standing().size
@@ -147,7 +156,7 @@ pub fn expect_demand(file: model.File, found: Demand) {
   // Each month that may be short is in one item, and no other month is in any.
   groups = found.items.map(item => item.months.map(entry => Int(entry.month.month) - 1))
   expect groups.flat_map(months => months)
-    == all_months.filter(month => outcomes.any(left => left[month] > 0))
+    == wanted.filter(month => kindest.any(left => left[month] > 0))
 
   // No payment or deduction is in two items.
   for line in lines {
@@ -169,7 +178,8 @@ pub fn expect_demand(file: model.File, found: Demand) {
     expect item.months == months.filter_map(month => month_owed(file, outcomes, month))
     expect item.awarded.units == months.sum(month => file.awards()[month])
     expect item.owed > 0 and item.owed == item.awarded - item.credits.sum(line => line.amount)
-    expect outcomes.all(left => months.sum(month => left[month]) == item.owed.units)
+    expect outcomes.all(left => months.sum(month => left[month]) >= item.owed.units)
+    expect kindest.all(left => months.sum(month => left[month]) == item.owed.units)
 
     usable = lines.filter(line => months.any(month => line.payment.covers(month)))
     expect item.credits.map(

@@ -1416,6 +1416,10 @@ test "after each step of a file's disputes, the reply and the three reports are 
       if file.accepts(step) { file.apply(step) }
       expect_reports(1, file)
     }
+
+    for asked in compare.all_spans() {
+      compare.expect_demand(file, json.decode<Demand>(demand_for(rosa, "{asked}").body), asked)
+    }
   })
 }
 

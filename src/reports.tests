@@ -36,3 +36,35 @@ test "so are the reports on a file with disputes" {
   // The drawn files reach the cases that matter.
   expect with_both >= 10 and partly_filled >= 10
 }
+
+test "a demand for any span of months is the model's, with the whole demand's background" {
+  set_time_limit(120s)
+  client = Client { id: 1, name: "Rosa Diaz", caseworker_id: 1 }
+  var split_items = 0
+  for seed in 0..200 {
+    var file = model.random_file(seed)
+    for step in model.random_disputes(seed, file) {
+      if file.accepts(step) { file.apply(step) }
+    }
+
+    worked_out = Ledger(compare.papers(file))
+    whole = Demand(client, worked_out)
+    for asked in compare.all_spans() {
+      found = Demand(client, worked_out, asked)
+      compare.expect_demand(file, found, asked)
+      expect found.unapplied == whole.unapplied
+      expect found.months_without_award == whole.months_without_award
+
+      if List
+          .filled_by(model.months, month => month)
+          .all(month => asked.covers(month) or file.award_for(month) is none) {
+        expect found == Demand { ..whole, months: asked }
+      }
+
+      split_items += found.items.count(item => not whole.items.has(item))
+    }
+  }
+
+  // The drawn spans often cut through an item of the whole demand, and still have some of it owed.
+  expect split_items >= 100
+}

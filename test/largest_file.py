@@ -81,6 +81,23 @@ def check_disputes(client, owner, owed):
     timed(204, "POST", f"{client}/disputes/{last}/void")
 
 
+def check_some_months(client, whole):
+    """Every credit covers more than the first and last months, so leaving those out takes off their awards."""
+    months = span(1, MONTHS - 2)
+    demand = timed(200, "GET", f"{client}/demand?months={months}")
+    assert demand["months"] == months and demand["total"] == whole["total"] - 2 * MONTHLY
+    assert sum(item["owed"] for item in demand["items"]) == demand["total"]
+    shown = [[month for item in reply["items"] for month in item["months"]] for reply in (demand, whole)]
+    assert shown[0] == shown[1][1:-1]
+
+    # Each payment covers this month, and together they could have paid it.
+    demand = timed(200, "GET", f"{client}/demand?months={span(450, 450)}")
+    assert (demand["total"], demand["items"], len(demand["other_deductions"])) == (0, [], NOTICES * DEDUCTIONS)
+
+    months = "1950-01/2099-12"
+    assert timed(200, "GET", f"{client}/demand?months={months}") == whole | {"months": months}
+
+
 def check():
     client_id = expect(201, "POST", "/clients", {"name": "Rosa Diaz"})["id"]
     client, owner = f"/clients/{client_id}", {"client_id": client_id, "entered_by": 1}
@@ -98,6 +115,7 @@ def check():
     demand = timed(200, "GET", f"{client}/demand")
     assert sum(item["owed"] for item in demand["items"]) == owed
     assert sum(len(item["credits"]) for item in demand["items"]) == NOTICES * (1 + DEDUCTIONS)
+    check_some_months(client, demand)
     assert timed(200, "GET", "/ranking")["items"][0]["outstanding"] == owed
     timed(200, "GET", f"{client}/notices?limit=100")
     timed(200, "GET", f"{client}/awards?limit=100")
