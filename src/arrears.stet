@@ -1,7 +1,9 @@
 // What a client is still owed: in all, and at least and at most for each month.
 import ./best { Best, is_best }
 import ./calendar { Month, Span, month_count }
-import ./division { Credit, Dues, Share, can_leave, is_allowed, is_valid, owed, total_owed }
+import ./division {
+  Credit, Dues, Share, can_leave, is_allowed, is_cut_to, is_least_owed, is_valid, owed, total_owed,
+}
 import ./extremes
 import ./money { Cents }
 import ./shortfall { is_chosen, no_division_does_better, owed_in, shortfall, uncovered }
@@ -97,6 +99,17 @@ pub fn Arrears.most_owed(self, month: Month) -> Int {
 // The arrears if these months are served first, which is as if no other had an award. A credit that
 // also covers other months may all have gone to these, so it counts in full.
 pub fn Arrears.within(self, months: Span) -> Arrears {
+  claim is_cut_to(@due, result.due, months) and result.credits == @credits
+  claim is_least_owed(@due, @credits, months, result.outstanding) by {
+    extremes.span_is_least(@due, @credits, @shares, months, result.due, Best {
+      shares: result.shares,
+      outstanding: result.outstanding,
+      may_be_short: result.may_be_short,
+    })
+  }
+
+  claim if is_cut_to(@due, @due, months) { result == self }
+
   due: List<Cents> =
     List.filled_by(month_count, month => if months.covers(month) { @due[month] } else { 0 })
   if due == @due { return self }  // There's no need to divide it again.

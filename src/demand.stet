@@ -1,9 +1,10 @@
 // What to ask the agency for, in items that each stand alone.
 import json { Json }
 import ./access { Client }
+import ./arrears { Arrears }
 import ./calendar { Month, Span, month_count }
 import ./dispute { DisputeLine }
-import ./division { Credit, Share, is_allowed, is_valid, owed }
+import ./division { Credit, Dues, Share, is_allowed, is_cut_to, is_least_owed, is_valid, owed }
 import ./groups { are_apart, is_ascending, linked_months }
 import ./ledger { Ledger }
 import ./money { Cents, Money }
@@ -65,15 +66,36 @@ spec fn lists(demand: Demand, line: Line) -> Bool {
   }
 }
 
+// The awards that a demand is for.
+spec fn asked_of(due: [Cents], asked: Span?) -> [Cents] {
+  months = asked else return due
+  range_list(0, due.size)
+    .map(month => if months.first <= month <= months.last { due[month] } else { 0 })
+}
+
 // If `asked` is given, the total and the items are for those months alone.
 pub fn Demand.new(client: Client, ledger: Ledger, asked: Span? = none) -> Demand {
   spec due = ledger.arrears.due
+  spec asked_due = asked_of(due, asked)
   spec credits = ledger.arrears.credits
 
-  claim result.client == client and result.total.units == ledger.arrears.outstanding
+  claim result.client == client and result.months == asked
+  claim if asked is none { result.total.units == ledger.arrears.outstanding }
   claim result.items.sum(item => item.owed.units) == result.total.units
 
-  // Every division leaves an item's months at least as short as we demand, and a valid one exactly.
+  // For some months, we demand nothing that the agency may have paid, and leave out nothing that it
+  // certainly owes.
+  claim if asked is some(months) { is_least_owed(due, credits, months, result.total.units) }
+
+  // No item has any other month.
+  claim if asked is some(months) {
+    every item in result.items {
+      every month in months_of(item) { months.first <= month <= months.last }
+    }
+  }
+
+  // Every division leaves an item's months at least as short as we demand. A valid one among the
+  // months that were asked for leaves exactly that.
   claim every item in result.items {
     every shares: List<Share> {
       if is_allowed(due, credits, shares) { left_owed(due, shares, item) >= item.owed.units }
@@ -82,7 +104,7 @@ pub fn Demand.new(client: Client, ledger: Ledger, asked: Span? = none) -> Demand
 
   claim every item in result.items {
     every shares: List<Share> {
-      if is_valid(due, credits, shares) { left_owed(due, shares, item) == item.owed.units }
+      if is_valid(asked_due, credits, shares) { left_owed(due, shares, item) == item.owed.units }
     }
   }
 
@@ -104,10 +126,10 @@ pub fn Demand.new(client: Client, ledger: Ledger, asked: Span? = none) -> Demand
 
   claim every item in result.items { is_ascending(months_of(item)) }
 
-  // Each month that a valid division leaves short is in an item.
+  // Each month that was asked for, and that such a division leaves short, is in an item.
   claim every shares: List<Share> {
     every month in 0..month_count {
-      if is_valid(due, credits, shares) and owed(due, shares, month) > 0 {
+      if is_valid(asked_due, credits, shares) and owed(asked_due, shares, month) > 0 {
         any item in result.items { months_of(item).has(month) }
       }
     }
@@ -128,7 +150,12 @@ pub fn Demand.new(client: Client, ledger: Ledger, asked: Span? = none) -> Demand
   claim result.at_stake == Statement(client, ledger).at_stake
 
   arrears = if asked is some(months) { ledger.arrears.within(months) } else { ledger.arrears }
+  prove arrears.due == asked_due and arrears.credits == credits
   linked = linked_months(arrears)
+  prove every months in linked {
+    every month in months { 0 < arrears.due[month] == due[month] }
+  }
+
   items = linked.map(months => Item(ledger, months))
   prove every at, item in items {
     months_of(item) == linked[at] and lists_credits(ledger, item, linked[at])
@@ -141,22 +168,23 @@ pub fn Demand.new(client: Client, ledger: Ledger, asked: Span? = none) -> Demand
   }
 
   prove every month in 0..month_count {
-    if ledger.arrears.may_be_short[month] {
+    if arrears.may_be_short[month] {
       any item in items { months_of(item).has(month) }
     }
   }
 
   prove every at, item in items {
     every shares: List<Share> {
-      if is_valid(due, credits, shares) { left_owed(due, shares, item) == item.owed.units }
+      if is_valid(asked_due, credits, shares) { left_owed(due, shares, item) == item.owed.units }
     }
   } by {
-    groups.group_is_exact(ledger.arrears, linked, at, choice_of(linked[at]), shares)
-    groups.sum_of_choice(linked[at], choice_of(linked[at]), month => owed(due, shares, month))
+    group_is_owed(due, arrears, linked, at, shares)
   }
 
   prove every at, item in items {
-    item.owed.units == linked[at].sum(month => owed(due, ledger.arrears.shares, month))
+    item.owed.units == linked[at].sum(month => owed(arrears.due, arrears.shares, month))
+  } by {
+    group_is_owed(due, arrears, linked, at, arrears.shares)
   }
 
   prove every line in ledger.lines {
@@ -169,7 +197,7 @@ pub fn Demand.new(client: Client, ledger: Ledger, asked: Span? = none) -> Demand
     credit_is_listed(ledger, items[at], months, line)
   }
 
-  proof groups.groups_add_up(ledger.arrears, linked)
+  proof groups.groups_add_up(arrears, linked)
 
   Demand {
     client,
@@ -183,6 +211,19 @@ pub fn Demand.new(client: Client, ledger: Ledger, asked: Span? = none) -> Demand
     unapplied: Money.units(ledger.arrears.unapplied()),
     months_without_award: ledger.months_without_award,
   }
+}
+
+// Months that take in every awarded one get the whole demand.
+pub proof fn all_awarded_months(client: Client, ledger: Ledger, asked: Span) {
+  require every month, grant in ledger.in_force {
+    if grant is not none { asked.first <= month <= asked.last }
+  }
+
+  claim if Demand(client, ledger, asked) returns part and Demand(client, ledger) returns whole {
+    part.items == whole.items and part.total == whole.total
+  }
+
+  prove is_cut_to(ledger.arrears.due, ledger.arrears.due, asked)
 }
 
 fn deductions_outside(ledger: Ledger, linked: [List<Month>]) -> List<CreditLine> {
@@ -280,6 +321,29 @@ spec fn choice_of(months: [Month]) -> [Bool] {
   claim groups.is_choice_of(months, result)
 
   range_list(0, month_count).map(month => any other in months { other == month })
+}
+
+// `arrears` may lack some of the awards in `due`, but none of the group's.
+proof fn group_is_owed(
+  due: Dues,
+  arrears: Arrears,
+  linked: [List<Month>],
+  at: Int,
+  shares: [Share],
+) {
+  require groups.is_grouping(arrears, month_count, linked), 0 <= at < linked.size
+  require every month in linked[at] { arrears.due[month] == due[month] }
+  require is_valid(arrears.due, arrears.credits, shares)
+
+  spec short = uncovered(due, arrears.credits, choice_of(linked[at]))
+
+  claim linked[at].sum(month => owed(due, shares, month)) == short
+  claim linked[at].sum(month => owed(arrears.due, shares, month)) == short
+
+  chosen = choice_of(linked[at])
+  groups.group_is_exact(arrears, linked, at, chosen, shares)
+  groups.sum_of_choice(linked[at], chosen, month => owed(arrears.due, shares, month))
+  prove uncovered(arrears.due, arrears.credits, chosen) == short
 }
 
 proof fn awards_less_credits(ledger: Ledger, months: [Month], chosen: [Bool]) {

@@ -62,6 +62,28 @@ pub spec fn can_leave(due: [Cents], credits: [Credit], month: Int, cents: Int) -
   }
 }
 
+pub spec fn owed_during(due: [Cents], shares: [Share], months: Span) -> Int {
+  range_list(0, due.size)
+    .sum(month => if months.first <= month <= months.last { owed(due, shares, month) } else { 0 })
+}
+
+// No division leaves less owed for these months together, and a valid one leaves exactly this.
+pub spec fn is_least_owed(due: [Cents], credits: [Credit], months: Span, cents: Int) -> Bool {
+  (every other: Candidate {
+    if is_allowed(due, credits, other.shares) { owed_during(due, other.shares, months) >= cents }
+  })
+    and any found: Candidate {
+      is_valid(due, credits, found.shares) and owed_during(due, found.shares, months) == cents
+    }
+}
+
+// The second has the first's awards for these months, and none for any other.
+pub spec fn is_cut_to(due: [Cents], cut: [Cents], months: Span) -> Bool {
+  cut.size == due.size and every month, cents in cut {
+    cents == if months.first <= month <= months.last { due[month] } else { 0 }
+  }
+}
+
 // ## Dividing
 
 pub data Division { shares: List<Share>, still_owed: List<Cents> }

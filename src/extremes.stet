@@ -1,9 +1,10 @@
 // Proofs that some valid division leaves a month owed the least that we show, and another the most.
+// Likewise, one leaves a span of months just what we demand for it.
 import ./best { Best, is_best }
-import ./calendar { month_count }
+import ./calendar { Span, month_count }
 import ./division {
-  Candidate, Credit, Dues, Share, can_leave, is_allowed, is_valid, owed, received, spent,
-  total_owed,
+  Candidate, Credit, Dues, Share, can_leave, is_allowed, is_cut_to, is_least_owed, is_valid, owed,
+  owed_during, received, spent, total_owed,
 }
 import ./money { Cents }
 import ./shortfall { is_chosen, no_division_does_better, owed_in, reaches, uncovered }
@@ -176,7 +177,97 @@ proof fn leaves_the_shortfall(due: Dues, credits: [Credit], shares: [Share], cho
   no_division_does_better(due, credits, shares, chosen)
 }
 
-// ## Both
+// ## The least for a span
+// Take a valid division of the span's awards alone. Then move cents in a valid division of the
+// whole file, until it gives each month at least as much.
+
+pub proof fn span_is_least(
+  due: Dues,
+  credits: [Credit],
+  shares: [Share],
+  months: Span,
+  cut: Dues,
+  alone: Best,
+) {
+  require is_valid(due, credits, shares), is_cut_to(due, cut, months), is_best(cut, credits, alone)
+  require credits.size <= division.max_credits
+
+  claim is_least_owed(due, credits, months, alone.outstanding)
+
+  prove uncovered(due, credits, alone.may_be_short) == alone.outstanding
+  prove every other: Candidate {
+    if is_allowed(due, credits, other.shares) {
+      owed_during(due, other.shares, months) >= alone.outstanding
+    }
+  } by {
+    no_division_does_better(due, credits, other.shares, alone.may_be_short)
+    prove owed_in(due, other.shares, alone.may_be_short) <= owed_during(due, other.shares, months)
+  }
+
+  prove owed_during(due, alone.shares, months) == alone.outstanding
+
+  can_match(due, credits, months, shares, alone.shares, [], alone.outstanding)
+}
+
+// `free + common` is the valid division, and `wanted + common` is the one to match. Each turn takes
+// a cent that's wanted for a month with room, and makes it common to both.
+proof fn can_match(
+  due: Dues,
+  credits: [Credit],
+  months: Span,
+  free: [Share],
+  wanted: [Share],
+  common: [Share],
+  cents: Int,
+) {
+  require is_valid(due, credits, free + common), is_allowed(due, credits, wanted + common)
+  require owed_during(due, wanted + common, months) == cents, credits.size <= division.max_credits
+  decreases wanted.sum(share => share.cents)
+
+  claim any found: Candidate {
+    is_valid(due, credits, found.shares) and owed_during(due, found.shares, months) <= cents
+  }
+
+  if wanted.find_where(share => share.cents > 0 and owed(due, free + common, share.month) > 0)
+      is some(at) {
+    next = wanted[at]
+    cent = Share { ..next, cents: 1 }
+    fewer = wanted.with_item_at(at, Share { ..next, cents: next.cents - 1 })
+    prove fewer + common
+      == (wanted + common).with_item_at(at, Share { ..next, cents: next.cents - 1 })
+    one_cent_less(due, credits, wanted + common, at)
+    one_cent_more(due, credits, fewer + common, next.credit, next.month)
+    prove fewer + common + [cent] == fewer + (common + [cent])
+
+    if free.find_where(share => share.cents > 0 and share.credit == next.credit) is some(place) {
+      from = free[place]
+      rest = free.with_item_at(place, Share { ..from, cents: from.cents - 1 })
+      prove rest + common
+        == (free + common).with_item_at(place, Share { ..from, cents: from.cents - 1 })
+      one_cent_less(due, credits, free + common, place)
+      one_cent_more(due, credits, rest + common, next.credit, next.month)
+      prove rest + common + [cent] == rest + (common + [cent])
+      can_match(due, credits, months, rest, fewer, common + [cent], cents)
+    } else {
+      // No cent can be moved, so one is unspent.
+      prove spent(free, next.credit) == 0
+      one_cent_more(due, credits, free + common, next.credit, next.month)
+      prove free + common + [cent] == free + (common + [cent])
+      can_match(due, credits, months, free, fewer, common + [cent], cents)
+    }
+  } else {
+    prove every month in 0..month_count {
+      owed(due, free + common, month) <= owed(due, wanted + common, month)
+    } by {
+      prove received(free, month) >= 0
+      prove if owed(due, free + common, month) > 0 { received(wanted, month) == 0 }
+    }
+
+    prove owed_during(due, free + common, months) <= cents
+  }
+}
+
+// ## Shared steps
 
 pub spec fn is_only(chosen: [Bool], month: Int) -> Bool {
   0 <= month < month_count
