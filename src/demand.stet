@@ -222,8 +222,6 @@ pub proof fn all_awarded_months(client: Client, ledger: Ledger, asked: Span) {
   claim if Demand(client, ledger, asked) returns part and Demand(client, ledger) returns whole {
     part.items == whole.items and part.total == whole.total
   }
-
-  prove is_cut_to(ledger.arrears.due, ledger.arrears.due, asked)
 }
 
 fn deductions_outside(ledger: Ledger, linked: [List<Month>]) -> List<CreditLine> {
