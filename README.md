@@ -46,7 +46,7 @@ and leave the ranking stale, so it won't start once the database has been upgrad
 | `POST /clients/:id/disputes/:dispute_id/void` | Lawyer | Voids a dispute and any outcome |
 | `GET /clients/:id/disputes` | Caseworker | Lists the disputes, oldest first |
 | `GET /clients/:id/statement` | Caseworker | The totals, and each month's range and status |
-| `GET /clients/:id/demand` | Lawyer | Items that each have their months, awards, credits and amount, and then the `other_deductions`, which are in no item, and the unvoided `disputes` |
+| `GET /clients/:id/demand` | Lawyer | Items that each have their months, awards, credits and amount, and then the `other_deductions`, which are in no item, and the unvoided `disputes`. `months=2025-04/2025-06` demands only those months |
 | `GET /ranking` | Lawyer | Clients, with the most outstanding first. `order=with_disputes` ranks by `outstanding` plus `at_stake` |
 | `PUT /clients/:id/caseworker` | Lawyer | Reassigns a client, by `{"caseworker_id": 2}` |
 | `POST` or `GET /accounts` | Lawyer | Adds `{"name": "Ann", "role": "caseworker"}` or a `lawyer`, or lists them |
@@ -67,6 +67,24 @@ An award gets 409 `same_day_award` if one of the client's unvoided awards has th
 names any of the same months, whatever their references and amounts. The message gives that award's id.
 **To enter a real same-day revision,** void the first award, enter it again without the revised months
 (if it has any others), and enter the revision.
+
+## A demand for some months
+
+To write about one period, give its `months`, as for a notice. With the example's file:
+
+    api '/clients/1/demand?months=2025-04'           # 150.00, in one item
+    api '/clients/1/demand?months=2025-01/2025-03'   # 400.00, in one item
+    api '/clients/1/demand?months=2025-01/2025-02'   # 0.00, since the 400.00 may all be March's
+
+The reply has the `months` that were asked for, and its `total` and `items` are for those alone.
+`other_deductions` has every deduction that's in none of its items. `disputes`, `conceded`, `at_stake`,
+`unapplied` and `months_without_award` stay those of the whole file. A `months` that's empty or can't be
+read gets a 400.
+
+A payment or a deduction that also covers other months counts toward the ones that you ask for first, since
+the agency may have meant it for them. **So demands that split a notice's months may add up to less than
+the whole demand,** and 0.00 doesn't mean that those months are settled. To lose nothing, ask for all the
+months of an item of the whole demand together.
 
 ## A dispute, through to its refund
 
@@ -135,11 +153,14 @@ cent counts twice, and no month gets more than its award. It's *valid* if no oth
 - A statement has every month that an award names, once and in order. Its `awarded`, `paid` and
   `deducted` are those of the papers, the last less what's conceded, and `unapplied` is what they and
   `outstanding` leave over.
-- Every division leaves the months of a demand's item short by at least its amount, and every valid one
-  by exactly that. The amount is the item's awards less the credits that it lists, which are all those
-  that could count toward its months.
-- Each month that may be short is in an item. No month, payment or deduction is in two, and the items
-  add up to the total.
+- Every division leaves the months of a demand's item short by at least its amount. In the whole demand,
+  every valid one leaves exactly that. The amount is the item's awards less the credits that it lists,
+  which are all those that could count toward its months. Each month is shown as the statement shows it.
+- Each month that may be short is in an item of the whole demand. In any demand, no month, payment or
+  deduction is in two items, and the items add up to the total.
+- No division leaves less owed for some months than their demand's total, and a valid one leaves exactly
+  that. Its items have no other month. If the months take in every awarded one, it has the whole demand's
+  items and total.
 - A demand lists every deduction, in an item or among its `other_deductions`.
 - `months_without_award` has just the months that a notice covers and no award names, in order and in
   the fewest spans. A demand has the same list as the statement, and the same `unapplied`.
@@ -166,6 +187,8 @@ checks that no deduction's open and conceded amounts exceed it, and that no disp
   time, and that those five functions leave them alone.
 - That an upgrade gives the ranking that list for the files that are already there. A migration works
   it out in SQL, and is compared with the model on drawn files.
+- That the route passes on a demand's `months`, and refuses any that it can't read. The demand for each
+  span of a drawn file is compared with the model.
 - That a demand's items are as small as they can be and have no settled month, and that its
   `other_deductions` have the rest once each and nothing else.
 - Reading months, amounts and text, and refusing an entry that can't be right, or a notice whose reference
