@@ -131,46 +131,58 @@ enter a dispute and its outcome. If you void a refunded dispute to mend it, ente
 A *division* shares out the payments and deductions so that each counts only toward its own months, no
 cent counts twice, and no month gets more than its award. It's *valid* if no other leaves less owed.
 
-**Proved,** for any awards, notices and disputes, from the papers as they're read to the report that's made of them:
-- Each month has the amount of the last award that names it, by date and then by entry, in whatever
-  order they're read. So a revision replaces the months that it names and no others.
+These are **proved** for any awards, notices and disputes, from the entries as they're read to the report.
+
+*Awards and notices*
+- Each month has the amount of the last award that names it, by date and then by order of entry. So a
+  revision replaces the months that it names and no others.
 - The same-day check finds the lowest id of the awards that share their date and a month with a new
   one, and nothing if none does. That the route then refuses it is only tested.
-- Each notice is credited once, with exactly its payment and its deductions, each less what's been
-  conceded of it, and only within its own months. Nothing else is credited. A payment that's entered
-  under two references is two notices.
-- Raising a dispute changes no credit, and neither `conceded` nor the total outstanding.
-- Conceding every open dispute in full adds exactly `at_stake` to the total. `conceded` is the sum of
-  the outcomes. The statement and the demand agree on both.
-- A demand lists each dispute once, with its notice's reference and its deduction's months and reason.
-- The check on a new dispute passes just if it fits in the amount that it's given, beside that
-  deduction's open and conceded amounts. Finding the deduction and its disputes is only tested.
+- Each notice's payment and deductions are credited once, and only within its months. A deduction is
+  credited less what's been conceded of it. Nothing else is credited.
+
+*The statement*
 - The total outstanding is exactly what every valid division leaves.
-- No valid division leaves a month owed less than its `least_owed`, or more than its `most_owed`. One
-  leaves exactly the least, and one exactly the most.
+- A month's `least_owed` and `most_owed` are exactly the least and the most that a valid division can
+  leave it owed.
 - A month is called certainly underpaid if no division could cover it, and only then. It's called
   settled if every valid one covers it, and only then.
-- A statement has every month that an award names, once and in order. Its `awarded`, `paid` and
-  `deducted` are those of the papers, the last less what's conceded, and `unapplied` is what they and
-  `outstanding` leave over.
-- Every division leaves the months of a demand's item short by at least its amount. In the whole demand,
-  every valid one leaves exactly that. The amount is the item's awards less the credits that it lists,
-  which are all those that could count toward its months. Each month is shown as the statement shows it.
-- Each month that may be short is in an item of the whole demand. In any demand, no month, payment or
-  deduction is in two items, and the items add up to the total.
-- No division leaves less owed for some months than their demand's total, and a valid one leaves exactly
-  that. Its items have no other month. If the months take in every awarded one, it has the whole demand's
-  items and total.
-- A demand lists every deduction, in an item or among its `other_deductions`.
+- It has every month that an award names, once and in order. `awarded`, `paid` and `deducted` add up the
+  entries, with concessions taken off `deducted`. `unapplied` is the credited money that no month received.
 - `months_without_award` has just the months that a notice covers and no award names, in order and in
-  the fewest spans. A demand has the same list as the statement, and the same `unapplied`.
-- An entry, an outcome or a voiding goes on to read the client's papers again, and to save their total,
-  `at_stake` and that list for the ranking. The compiler refuses a write to the database from anywhere
-  else, apart from five functions on accounts and clients that src/main.stet lists.
+  the fewest spans.
 
-**Where the proofs stop.** They don't see what a SQL statement does, or how JSON is read and written.
-They're about the reports that are returned, and don't rule out a request that fails or runs out of time.
-They trust a few claims that Stet's library makes of itself, such as those on sorting.
+*The demand*
+- The whole demand's total is the total outstanding, and each month that may be short is in an item.
+- An item's amount is its awards less the credits that it lists, which are all those that could count
+  toward its months. Every division leaves those months at least that short. In the whole demand, every
+  valid one leaves them exactly that short.
+- The items add up to the total. Within one demand, no month, payment or deduction is in two items. But
+  two demands for different months may each credit the same payment in full.
+- A demand for some months has no other month in its items. Its total is the least that a valid division
+  can leave owed for them. If they take in every awarded month, it has the whole demand's items and total.
+- Every deduction is listed, in an item or in `other_deductions`. Each dispute is listed once, with its
+  notice's reference and its deduction's months and reason.
+- It agrees with the statement on each month that it shows, and on `conceded`, `at_stake`, `unapplied` and
+  `months_without_award`.
+
+*Disputes*
+- Raising a dispute changes no credit, and neither `conceded` nor the total outstanding.
+- `conceded` is the sum of what the outcomes concede.
+- Conceding every open dispute in full adds exactly `at_stake` to the whole demand. It may add less, or
+  nothing, to a demand for some months.
+- The check on a new dispute passes only when it fits in the deduction, beside what's already open or
+  conceded, and always passes then. Finding the deduction and its disputes is only tested.
+
+*The ranking*
+- Every entry, outcome or voiding works out the client's total, `at_stake` and `months_without_award` again,
+  and passes them on to be saved for the ranking. That they reach it is only tested.
+- No other route can write to the database, apart from five on accounts and clients, which src/main.stet lists.
+
+**Where the proofs stop.** They take the entries as they're given, and can't tell that two are the same. So
+a payment that's entered as two notices, or a concession that's entered under two disputes, counts twice.
+They don't see what a SQL statement does, or how JSON is read and written. They don't rule out a request that
+fails or runs out of time. They trust a few claims that Stet's library makes of itself, such as those on sorting.
 
 **Checked at run time,** by the database: a client has no two notices in force with the same reference,
 no outcome concedes more than was disputed, and an entry is never edited or deleted, other than by
