@@ -195,10 +195,10 @@ checks that no deduction's open and conceded amounts exceed it, and that no disp
   and voided entries go through the server, and are compared with a model that tries every division.
 - Which disputes, outcomes and voidings are refused, and with what, even when they arrive at once.
 - That `at_stake` is from 0 to the sum of the open amounts, and the ranking's two orders.
-- That the saved amounts and list reach the ranking, also through crashes and entries made at the same
-  time, and that those five functions leave them alone.
-- That an upgrade gives the ranking that list for the files that are already there. A migration works
-  it out in SQL, and is compared with the model on drawn files.
+- That each client's amounts and `months_without_award` reach the ranking, also through crashes and entries
+  made at the same time, and that the five routes on accounts and clients leave them alone.
+- That an upgrade gives the ranking `months_without_award` for the files that are already there. A migration
+  works it out in SQL, and is compared with the model on drawn files.
 - That the route passes on a demand's `months`, and refuses any that it can't read. The demand for each
   span of a drawn file is compared with the model.
 - That a demand's items are as small as they can be and have no settled month, and that its
