@@ -444,6 +444,75 @@ test "a notice is entered once by two people at once, who spell its reference di
   })
 }
 
+// Nothing is paid yet, so it has 2,400.00 outstanding.
+fn add_awarded_client() -> Text {
+  client = add_client(admin())
+  _ = enter_award(client, "2025-01/2025-03", "800", decided_on: "2025-09-01")
+  client
+}
+
+fn post_payment(client: Str, reference: Str, paid: Str) -> Reply {
+  body = notice_body("?", "2025-01/2025-03", paid).replace(`"?"`, json.quote(reference))
+  admin().post("{client}/notices", body)
+}
+
+fn expect_duplicate_notice(reply: Reply, notice_id: Int) {
+  expect reply.status() == 409 and reply.text_at("code") == "duplicate_notice"
+  expect reply.text_at("error").starts_with("Notice {notice_id} ")
+  expect reply.text_at("error").contains("add a letter")
+}
+
+test "a notice counts once, whatever comes with its reference's letters and digits" {
+  with_server(() => {
+    rosa = add_awarded_client()
+    id = post_payment(rosa, "N-1", "1000").int_at("id")
+    for pasted in [
+      "N-1\u{1f}",
+      "N-1\u{7f}",
+      "N-1\u{fff9}",
+      "N-1\u{2800}",
+      "N-1\u{fffc}",
+      "N-1\u{3164}",
+      "N-1\u{fe0f}",
+      "N\u{ad}1",
+      "N\u{2043}1",
+      "N - 1",
+      "n1",
+    ] {
+      expect_duplicate_notice(post_payment(rosa, pasted, "1000"), id)
+    }
+
+    expect top_total(rosa) == "1400.00"
+
+    expect admin().post("{rosa}/notices/{id}/void", "").status() == 204
+    expect post_payment(rosa, "N - 1", "1000").status() == 201
+    expect admin().get("{rosa}/notices").text_at("items.1.reference") == "N - 1"
+  })
+}
+
+test "a letter or an accent makes another notice, and punctuation doesn't" {
+  with_server(() => {
+    rosa = add_awarded_client()
+    for (reference, status) in [
+      ("O'Neil 1", 201),
+      ("O\u{2019}Neil 1", 409),
+      ("1-23", 201),
+      ("12-3", 409),
+      ("12-3 b", 201),
+      ("A-1", 201),
+      ("\u{410}-1", 201),  // That's a Cyrillic A.
+      ("\u{c1}-1", 201),
+      ("A\u{301}-1", 409),
+      ("\u{915}\u{93f}-1", 201),  // These two differ in a Hindi vowel sign.
+      ("\u{915}\u{940}-1", 201),
+    ] {
+      expect (reference, post_payment(rosa, reference, "100").status()) == (reference, status)
+    }
+
+    expect top_total(rosa) == "1600.00"
+  })
+}
+
 test "a statement has the least and the most owed for each month" {
   with_server(() => {
     (ann, bo) = (add_caseworker("ann"), add_caseworker("bo"))
