@@ -13,6 +13,7 @@ import ./fields { Added }
 import ./ledger { Ledger, Papers }
 import ./money { Money }
 import ./notice { NewNotice, Notice }
+import ./spelling
 
 pub fn read(edit tx: Tx, file: File) -> Papers {
   Papers {
@@ -113,9 +114,9 @@ fn add_award(edit tx: Tx, file: File, account_id: Int, new: NewAward) -> Added {
 // Returns none if the notice is on file. The stored key only ignores case and outer spaces, and an
 // entry can't be given a new one, so we compare the references themselves too.
 fn add_once(edit tx: Tx, file: File, account_id: Int, new: NewNotice) -> Added? {
-  (notices, wanted) = (access.writable_notices(file), notice.as_read(new.reference))
+  (notices, wanted) = (access.writable_notices(file), spelling.as_read(new.reference))
   on_file = tx.all<Text>("select reference from {notices} where voided_at is null")
-  if on_file.any(reference => notice.as_read(reference) == wanted) { return none }
+  if on_file.any(reference => spelling.as_read(reference) == wanted) { return none }
 
   tx.execute_one<Added>("""
     insert into {notices} (reference, reference_key, issued_on, months, paid, deductions, entered_by)
