@@ -24,6 +24,8 @@ None.
 12. A notice that has an unvoided dispute is never voided, even if both requests arrive at once.
 13. A demand for some months has no other month in its items, and they add up to its total.
 14. A demand for months that take in every awarded one has the same items and total as the whole demand.
+15. No notice is accepted whose reference reads the same as that of one of the client's unvoided notices,
+    even if both arrive at once.
 
 ## Other rules
 - A valid division gives no month more than its award, and places as much of the money as the notices
@@ -44,10 +46,11 @@ None.
   month that's awarded 0 has an award.
 - A notice may cover months to come, and an award may not. An award that runs on is entered up to the
   current month, and extended by another later.
-- Two notices for one client are the same if their references read the same. That ignores case, outer
-  and repeated spaces, the kind of space or dash, invisible characters, and forms such as ligatures.
-  The second gets 409. So a letter that lists several payments is entered as several notices, with
-  references such as "N-7 a" and "N-7 b".
+- Letters and digits are what Unicode calls letters and numbers. A symbol that's a form of some, such as №
+  or ½, counts as those. An accent counts only on a letter or a digit, and a ring or a keycap around one
+  doesn't count. Case follows Unicode's default rules, so Turkish ı and I are different letters.
+- A letter that lists several payments is entered as several notices, with references such as "N-7 a"
+  and "N-7 b".
 - Two references are two notices, even if their dates, months and amounts match.
 - Of two awards that name a month, the one that was decided later counts, whichever was entered first.
   If a file already has two of one day, the one that was entered later counts.

@@ -68,6 +68,11 @@ names any of the same months, whatever their references and amounts. The message
 **To enter a real same-day revision,** void the first award, enter it again without the revised months
 (if it has any others), and enter the revision.
 
+A notice gets 409 `duplicate_notice` if its reference reads the same as that of one of the client's unvoided
+notices. Only its visible letters and digits count, in any script and with their accents, and case and forms
+such as ligatures are ignored. So "N-1", "N - 1" and "n1" are one notice. The message gives that notice's id,
+or the lowest if there are several. **If it really is another notice,** add a letter, as in "N-1 b".
+
 ## A demand for some months
 
 To write about one period, give its `months`, as for a notice. With the example's file:
@@ -120,6 +125,8 @@ enter a dispute and its outcome. If you void a refunded dispute to mend it, ente
 
 - **Two references are two notices.** One payment that's entered under both, such as a letter and its
   reprint, counts twice and lowers the demand, with no warning. Void one of them.
+- **A reference is only its letters and digits.** "1-23" and "12-3" clash, so add a letter to the second.
+  Different letters that look alike, such as a Latin A and a Cyrillic А, don't clash, and make two notices.
 - **Revoking ends that account's token alone.** Accounts that a lawyer added, and tokens that they
   issued to others, keep working. So when a lawyer leaves, look over `GET /accounts` and replace every
   token, including ADMIN_TOKEN.

@@ -421,11 +421,11 @@ test "references that read the same are one notice, whichever comes first, and o
   spellings = samples_of("White_Space").map(c => "file{c}{c}N-1")
     + samples_of("Default_Ignorable_Code_Point").map(c => "{c} fi{c}le N-1")
     + samples_of("Dash_Punctuation").map(c => "file N{c}1")
-    + ["file N\u{2212}1", "\u{fb01}le N-1", "FILE \u{ff2e}-\u{ff11}"]
+    + ["file N\u{2212}1", "\u{fb01}le N-1", "FILE \u{ff2e}-\u{ff11}", "file N1", "file N 1"]
 
   with_server(() => {
     rosa = add_client(admin())
-    for reference in ["file N-1", "file N1", "file N 1", "file N-11", "file N-1 a", "filé N-1"] {
+    for reference in ["file N-1", "file N-11", "file N-1 a", "filé N-1"] {
       expect post_reference(rosa, reference) == 201
     }
 
@@ -438,9 +438,22 @@ test "references that read the same are one notice, whichever comes first, and o
 }
 
 test "a notice is entered once by two people at once, who spell its reference differently" {
+  other = each("n-1", "N\u{2011}1", "N - 1\u{1f}")
   with_server(() => {
-    (rosa, spellings) = (add_client(admin()), ["N-1", "N\u{2011}1"])
-    expect tasks.map_index(2, i => post_reference(rosa, spellings[i])).sorted() == [201, 409]
+    (rosa, spellings) = (add_client(admin()), ["N-1", other])
+    replies = tasks
+      .map_index(2, i => post_payment(rosa, spellings[i], "1"))
+      .sorted_by(reply => reply.status())
+    expect replies[0].status() == 201
+    expect_duplicate_notice(replies[1], replies[0].int_at("id"))
+  })
+}
+
+test "a reference that only the database's key would refuse gets the same refusal" {
+  with_server(() => {
+    rosa = add_client(admin())
+    id = post_payment(rosa, "\u{1fb3}\u{ff9e}", "1").int_at("id")
+    expect_duplicate_notice(post_payment(rosa, "\u{3b1}\u{3b9}\u{ff9e}", "1"), id)
   })
 }
 

@@ -2,10 +2,12 @@
 import json { Json }
 import sql { Row }
 import time { Date }
+import unicode
 import ./calendar { Span }
 import ./division { Credit }
 import ./fields { Label }
 import ./money { Amount, Cents }
+import ./spelling
 
 // Money that the notice says was withheld. With no months of its own, it's for all of the notice's.
 pub data Deduction is Json { reason: Text, amount: Amount, months: Span? = none }
@@ -28,6 +30,34 @@ pub data NewNotice is Json {
 
 pub fn NewNotice.deductions_to_save(self) -> List<Deduction> {
   @deductions.map(new => Deduction { reason: new.reason, amount: new.amount, months: new.months })
+}
+
+// What a new notice is compared with. The database allows each `reference_key` once, but that only
+// ignores case and outer spaces, and an entry can't be given a new one.
+pub data Filed is Row { id: Int, reference: Text, reference_key: Text }
+
+// Returns the lowest id of the notices that have the new one's reference.
+pub fn first_repeated(on_file: [Filed], new: NewNotice) -> Int? {
+  claim every paper in on_file {
+    if spelling.as_read(paper.reference) == spelling.as_read(new.reference) {
+      result is some(id) and id <= paper.id
+    }
+  }
+
+  claim if result is some(id) {
+    any paper in on_file {
+      paper.id == id
+        and (spelling.as_read(paper.reference) == spelling.as_read(new.reference)
+          or paper.reference_key == unicode.name_key(new.reference))
+    }
+  }
+
+  // In rare cases, such as a Greek iota subscript before another mark, only the keys match.
+  (wanted, key) = (spelling.as_read(new.reference), unicode.name_key(new.reference))
+  on_file
+    .filter(paper => paper.reference_key == key or spelling.as_read(paper.reference) == wanted)
+    .map(paper => paper.id)
+    .min()
 }
 
 pub data Notice is Json, Row {

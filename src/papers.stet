@@ -13,7 +13,6 @@ import ./fields { Added }
 import ./ledger { Ledger, Papers }
 import ./money { Money }
 import ./notice { NewNotice, Notice }
-import ./spelling
 
 pub fn read(edit tx: Tx, file: File) -> Papers {
   Papers {
@@ -78,8 +77,7 @@ fn write(edit tx: Tx, file: File, account_id: Int, wanted: Change) -> Added {
       update {awards} set voided_by = {account_id}, voided_at = now()
       where id = {id} and voided_at is null returning id
       """))
-    :add_notice(new) => add_once(edit tx, file, account_id, new)
-      else fail error.conflict("That notice has already been entered.", code: "duplicate_notice")
+    :add_notice(new) => add_notice(edit tx, file, account_id, new)
     :void_notice(id) => void_notice(edit tx, file, account_id, id)
     :add_dispute(new) => add_dispute(edit tx, file, account_id, new)
     :decide_dispute(id, new) => decide_dispute(edit tx, file, account_id, id, new)
@@ -111,19 +109,28 @@ fn add_award(edit tx: Tx, file: File, account_id: Int, new: NewAward) -> Added {
     """))
 }
 
-// Returns none if the notice is on file. The stored key only ignores case and outer spaces, and an
-// entry can't be given a new one, so we compare the references themselves too.
-fn add_once(edit tx: Tx, file: File, account_id: Int, new: NewNotice) -> Added? {
-  (notices, wanted) = (access.writable_notices(file), spelling.as_read(new.reference))
-  on_file = tx.all<Text>("select reference from {notices} where voided_at is null")
-  if on_file.any(reference => spelling.as_read(reference) == wanted) { return none }
+fn add_notice(edit tx: Tx, file: File, account_id: Int, new: NewNotice) -> Added {
+  claim if succeeds { notice.first_repeated(_, new) returned none }
 
-  tx.execute_one<Added>("""
+  notices = access.writable_notices(file)
+  on_file = tx.all<notice.Filed>(
+    "select id, reference, reference_key from {notices} where voided_at is null"
+  )
+  if notice.first_repeated(on_file, new) is some(id) {
+    fail error.conflict(
+      "Notice {id} reads the same. If this really is another notice, add a letter to its reference.",
+      code: "duplicate_notice",
+    )
+  }
+
+  // A conflict can only be with a notice that's arriving at once, and then Postgres has us run
+  // again.
+  row.required(tx.execute_one<Added>("""
     insert into {notices} (reference, reference_key, issued_on, months, paid, deductions, entered_by)
     values ({new.reference}, {unicode.name_key(new.reference)}, {new.issued_on}, {new.months},
       {new.paid}, {json.AsText(new.deductions_to_save())}, {account_id})
     on conflict (reference_key) where voided_at is null do nothing returning id
-    """)
+    """))
 }
 
 // A corrected notice has a new id, so its disputes and their concessions wouldn't follow it.
