@@ -835,19 +835,22 @@ fn add_usual_file(user: TestClient, name: Str = "Rosa Diaz") -> (Text, Int) {
   (client, notice_id)
 }
 
-fn dispute_body(
-  notice_id: Int,
-  deduction: Int,
-  amount: Str,
-  grounds: Str = "Waived in 2024",
-) -> Text {
+const usual_grounds: Str = "Waived in 2024"
+
+fn dispute_body(notice_id: Int, deduction: Int, amount: Str, grounds: Str = usual_grounds) -> Text {
   """
     \{"notice_id":{notice_id},"deduction":{deduction},"amount":{amount},"grounds":{json.quote(grounds)}}
     """
 }
 
-fn post_dispute(client: Str, notice_id: Int, deduction: Int, amount: Str) -> Reply {
-  admin().post("{client}/disputes", dispute_body(notice_id, deduction, amount))
+fn post_dispute(
+  client: Str,
+  notice_id: Int,
+  deduction: Int,
+  amount: Str,
+  grounds: Str = usual_grounds,
+) -> Reply {
+  admin().post("{client}/disputes", dispute_body(notice_id, deduction, amount, grounds))
 }
 
 // Returns the dispute's path.
@@ -1065,6 +1068,50 @@ test "of two outcomes that arrive at once, one is accepted" {
     expect refusal(replies[1 - accepted]) == "409 already_decided"
     expect admin().get("{rosa}/disputes").json_at("items.0.outcome.conceded") == amounts[accepted]
     expect total_conceded(rosa) == amounts[accepted]
+  })
+}
+
+fn expect_duplicate_dispute(reply: Reply, dispute_id: Int) {
+  expect reply.status() == 409 and reply.text_at("code") == "duplicate_dispute"
+  expect reply.text_at("error").starts_with("Dispute {dispute_id} ")
+}
+
+test "a concession that's entered twice is demanded once" {
+  with_server(() => {
+    rosa = add_awarded_client()
+    fee = `[{"reason":"Fee","amount":200}]`
+    notice_id = enter_notice(rosa, "N-1", "2025-01/2025-03", "1800", fee)
+    id = post_dispute(rosa, notice_id, 0, "100", "Waived").int_at("id")
+    expect_duplicate_dispute(post_dispute(rosa, notice_id, 0, "100", "Waived"), id)
+    expect top_stakes(rosa) == "400.00 100.00"
+
+    expect post_outcome("{rosa}/disputes/{id}", "100").status() == 204
+    expect_duplicate_dispute(post_dispute(rosa, notice_id, 0, "100", "waived."), id)
+    expect top_stakes(rosa) == "500.00 0.00"
+
+    expect post_dispute(rosa, notice_id, 0, "100", "Waived, second half").status() == 201
+    expect top_stakes(rosa) == "500.00 100.00"
+    expect refusal(post_dispute(rosa, notice_id, 0, "100", "Waived")) == "409 over_disputed"
+  })
+}
+
+test "a dispute is entered once, even by two people at once, until it's lost or voided" {
+  with_server(() => {
+    rosa = add_awarded_client()
+    fees = `[{"reason":"Fee","amount":200},{"reason":"Fee","amount":200}]`
+    notice_id = enter_notice(rosa, "N-1", "2025-01/2025-03", "1600", fees)
+    replies = tasks
+      .map_index(2, _ => post_dispute(rosa, notice_id, 0, "100"))
+      .sorted_by(reply => reply.status())
+    expect replies[0].status() == 201
+    expect_duplicate_dispute(replies[1], replies[0].int_at("id"))
+
+    expect post_outcome("{rosa}/disputes/{replies[0].int_at("id")}", "0").status() == 204
+    expect admin().post("{enter_dispute(rosa, notice_id, 0, "100")}/void", "").status() == 204
+    _ = enter_dispute(rosa, notice_id, 0, "100")
+    _ = enter_dispute(rosa, notice_id, 0, "50")
+    _ = enter_dispute(rosa, notice_id, 1, "100")
+    expect top_stakes(rosa) == "400.00 250.00"
   })
 }
 
