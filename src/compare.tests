@@ -70,7 +70,7 @@ pub fn papers(file: model.File) -> Papers {
       notice_id: challenge.notice_id,
       deduction: challenge.deduction,
       amount: Money.units(challenge.cents),
-      grounds: "Waived",
+      grounds: challenge.grounds,
       entered_by: 1,
       entered_at: Moment.epoch(),
       outcome: challenge.conceded.map(cents => json.AsText(Outcome {
@@ -145,6 +145,7 @@ pub fn expect_demand(file: model.File, found: Demand, asked: Span? = none) {
       notice_id: shown.notice_id,
       deduction: shown.deduction,
       cents: shown.amount.units,
+      grounds: shown.grounds,
       conceded: shown.outcome?.value.conceded.units,
     }
 

@@ -1484,7 +1484,8 @@ fn send_step(client: Str, file: model.File, step: model.Step) -> Reply {
     )
     :void_award(id) => admin().post("{client}/awards/{id}/void", "")
     :void_notice(id) => admin().post("{client}/notices/{id}/void", "")
-    :dispute(new) => post_dispute(client, new.notice_id, new.deduction, "{Money.units(new.cents)}")
+    :dispute(new) =>
+      post_dispute(client, new.notice_id, new.deduction, "{Money.units(new.cents)}", new.grounds)
     :outcome(id, conceded) => post_outcome("{client}/disputes/{id}", "{Money.units(conceded)}")
     :void_dispute(id) => admin().post("{client}/disputes/{id}/void", "")
   }
@@ -1542,9 +1543,20 @@ test "after each step of a file's disputes, the reply and the three reports are 
       reply = send_step(rosa, file, step)
       answer = if reply.status() is 400 | 409 { refusal(reply) } else { "{reply.status()}" }
       expect answer == file.answer(step)
+      if step is :dispute(new) and answer == "409 duplicate_dispute" {
+        expect_duplicate_dispute(reply, file.repeated_by(new) else panic("the model refused it"))
+      }
+
       if file.accepts(step) { file.apply(step) }
       expect_reports(1, file)
     }
+
+    // Whichever of those that may win or have won is entered again by mistake, no report changes.
+    for challenge in file.standing().filter(challenge => challenge.conceded != 0) {
+      expect send_step(rosa, file, :dispute(challenge)).status() == 409
+    }
+
+    expect_reports(1, file)
 
     for asked in compare.all_spans() {
       compare.expect_demand(file, json.decode<Demand>(demand_for(rosa, "{asked}").body), asked)

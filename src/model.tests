@@ -70,6 +70,7 @@ pub data Challenge {
   notice_id: Int,
   deduction: Int,
   cents: Int,
+  grounds: Text,
   conceded: Int? = none,
   is_voided: Bool = false,
 }
@@ -116,6 +117,21 @@ pub fn File.refused_for(self, step: Step) -> Int? {
   none
 }
 
+// The first unvoided dispute of that deduction with the same amount and grounds, unless it was
+// lost.
+pub fn File.repeated_by(self, new: Challenge) -> Int? {
+  for at, other in @challenges {
+    if other.is_voided or other.conceded == 0 { continue }
+    if other.notice_id != new.notice_id or other.deduction != new.deduction { continue }
+    if other.cents == new.cents and letters(other.grounds) == letters(new.grounds) { return at + 1 }
+  }
+
+  none
+}
+
+// The drawn grounds are in ASCII, and have no digits.
+fn letters(text: Str) -> List<u8> { text.lower_ascii().bytes.filter(c => c.is_letter()) }
+
 // The status that a step gets, and the code if it's a 400 or a 409.
 pub fn File.answer(self, step: Step) -> Text {
   match step {
@@ -131,6 +147,8 @@ pub fn File.answer(self, step: Step) -> Text {
       taken = @against(new.notice_id, new.deduction).sum(other => other.conceded else other.cents)
       if taken + new.cents > letter.deductions[new.deduction].cents {
         "409 over_disputed"
+      } else if @repeated_by(new) is not none {
+        "409 duplicate_dispute"
       } else {
         "201"
       }
@@ -272,7 +290,8 @@ pub fn random_disputes(seed: Int, start: File) -> List<Step> {
 fn random_challenge(edit rng: random.Rng, file: File) -> Challenge {
   at = rng.below(file.letters.size)
   deduction = rng.below(max(file.letters[at].deductions.size, 1))
-  Challenge { notice_id: at + 1, deduction, cents: 1 + rng.below(2) }
+  grounds = ["Waived", " waived.", "Not waived"][rng.below(3)]
+  Challenge { notice_id: at + 1, deduction, cents: 1 + rng.below(2), grounds }
 }
 
 fn random_payment(edit rng: random.Rng, first: Int, last: Int) -> Payment {
