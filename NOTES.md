@@ -26,6 +26,8 @@ None.
 14. A demand for months that take in every awarded one has the same items and total as the whole demand.
 15. No notice is accepted whose reference reads the same as that of one of the client's unvoided notices,
     even if both arrive at once.
+16. No dispute is accepted that has the deduction, amount and grounds of an unvoided one that's open or
+    won more than 0, even if both arrive at once.
 
 ## Other rules
 - A valid division gives no month more than its award, and places as much of the money as the notices
@@ -35,8 +37,9 @@ None.
 - Only a lawyer raises, decides or voids a dispute. An open one changes no amount but `at_stake`. Once
   it's decided, the part that wasn't conceded may be disputed again.
 - A new dispute's refusals come in this order: 404 (also for a negative `deduction`), `over_disputed`,
-  `too_many_disputes`. An outcome's are 404, `impossible_date`, `over_conceded`, `already_decided`. A
-  field that can't be read, such as an amount over the limit, gets its 400 before any of them.
+  `too_many_disputes`, `duplicate_dispute`. An outcome's are 404, `impossible_date`, `over_conceded`,
+  `already_decided`. A field that can't be read, such as an amount over the limit, gets its 400 before
+  any of them.
 - An outcome's date changes no amount, and may be earlier than its notice's. A wrong outcome is mended
   by voiding its dispute, and entering both again.
 - An overpayment doesn't offset other months. Money that none of its notice's months has room for is

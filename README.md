@@ -117,9 +117,24 @@ enter a dispute and its outcome. If you void a refunded dispute to mend it, ente
 |-|-|
 | 409 `over_disputed` | The deduction's open and conceded amounts would exceed it. A part that was lost may be disputed again |
 | 409 `too_many_disputes` | The client already has 200 unvoided ones |
+| 409 `duplicate_dispute` | An unvoided dispute of that deduction has the same amount and grounds, and is open or won more than 0. Grounds are compared as references are. The message gives that dispute's id, or the lowest if there are several |
 | 400 `over_conceded` | An outcome concedes more than its dispute's amount |
 | 409 `already_decided` | The dispute has an outcome. To mend that, void the dispute and enter both again |
 | 409 `notice_disputed` | The notice to be voided has an unvoided dispute. Void that first, and enter it again for the corrected notice |
+
+## Retrying an entry
+
+An entry that gets no reply, or a 5xx, may have been saved all the same. To retry safely, make up an
+`Idempotency-Key` for each entry, and send it with the first try and with every retry:
+
+    key=$(openssl rand -hex 16)
+    api /clients --json '{"name": "Sam Okoro"}' -H "Idempotency-Key: $key"
+    api /clients --json '{"name": "Sam Okoro"}' -H "Idempotency-Key: $key"   # the same id
+
+For a day, the same request from the same account gets the first reply, and isn't carried out again. A
+different one under that key gets 409 `key_reused`. A request that was refused is simply tried again.
+**Use a new key for whatever you mean to be done anew,** such as entering again what you've voided, or
+assigning a client back to an earlier caseworker.
 
 ## Limits
 
@@ -127,6 +142,8 @@ enter a dispute and its outcome. If you void a refunded dispute to mend it, ente
   reprint, counts twice and lowers the demand, with no warning. Void one of them.
 - **A reference is only its letters and digits.** "1-23" and "12-3" clash, so add a letter to the second.
   Different letters that look alike, such as a Latin A and a Cyrillic А, don't clash, and make two notices.
+- **Reworded grounds make another dispute.** 100 on "Waived" and 100 on "Fee waived" are both accepted, if
+  the deduction has room. One concession that's recorded under both is demanded twice. Void one of them.
 - **Revoking ends that account's token alone.** Accounts that a lawyer added, and tokens that they
   issued to others, keep working. So when a lawyer leaves, look over `GET /accounts` and replace every
   token, including ADMIN_TOKEN.

@@ -7,6 +7,7 @@ import ./calendar { Span }
 import ./fields { Label }
 import ./money { Amount }
 import ./notice { Concession, Notice }
+import ./spelling
 
 pub type DisputedAmount = Amount where it > 0, "must be above 0"
 
@@ -54,6 +55,43 @@ pub fn has_room(deducted: Amount, disputes: [Dispute], new: NewDispute) -> Bool 
   })
 
   taken + new.amount.units <= deducted.units
+}
+
+// Returns the lowest id of the disputes that the new one repeats. One that was lost may be raised
+// again, since it concedes nothing that could be demanded twice.
+pub fn first_repeated(disputes: [Dispute], new: NewDispute) -> Int? {
+  claim every other in disputes {
+    if is_in_force_for(other, new)
+        and spelling.as_read(other.grounds) == spelling.as_read(new.grounds) {
+      result is some(id) and id <= other.id
+    }
+  }
+
+  claim if result is some(id) {
+    any other in disputes {
+      other.id == id
+        and is_in_force_for(other, new)
+        and spelling.as_read(other.grounds) == spelling.as_read(new.grounds)
+    }
+  }
+
+  grounds = spelling.as_read(new.grounds)
+  disputes
+    .filter(other => {
+      (other.notice_id, other.deduction, other.amount) == (new.notice_id, new.deduction, new.amount)
+        and other.most_won() > 0
+        and spelling.as_read(other.grounds) == grounds
+    })
+    .map(other => other.id)
+    .min()
+}
+
+// It's for the same amount of the same deduction, and is open or won more than 0.
+spec fn is_in_force_for(dispute: Dispute, new: NewDispute) -> Bool {
+  dispute.notice_id == new.notice_id
+    and dispute.deduction == new.deduction
+    and dispute.amount.units == new.amount.units
+    and if dispute.outcome is some(outcome) { outcome.value.conceded.units > 0 } else { true }
 }
 
 // ## What's conceded

@@ -854,8 +854,14 @@ fn post_dispute(
 }
 
 // Returns the dispute's path.
-fn enter_dispute(client: Str, notice_id: Int, deduction: Int, amount: Str) -> Text {
-  reply = post_dispute(client, notice_id, deduction, amount)
+fn enter_dispute(
+  client: Str,
+  notice_id: Int,
+  deduction: Int,
+  amount: Str,
+  grounds: Str = usual_grounds,
+) -> Text {
+  reply = post_dispute(client, notice_id, deduction, amount, grounds)
   expect reply.status() == 201
   "{client}/disputes/{reply.int_at("id")}"
 }
@@ -973,7 +979,8 @@ test "a client may have 200 unvoided disputes, and any other refusal comes first
   set_time_limit(120s)
   with_server(() => {
     (rosa, notice_id) = add_usual_file(admin())
-    disputed = List.filled_by(200, _ => enter_dispute(rosa, notice_id, 0, "1"))
+    disputed = List.filled_by(200, at => enter_dispute(rosa, notice_id, 0, "1", "Part {at}"))
+    expect refusal(post_dispute(rosa, notice_id, 0, "1", "Part 0")) == "409 too_many_disputes"
     expect refusal(post_dispute(rosa, notice_id, 1, "1")) == "409 too_many_disputes"
     expect refusal(post_dispute(rosa, notice_id, 0, "400.01")) == "409 over_disputed"
     expect post_dispute(rosa, notice_id, 2, "1").status() == 404
@@ -1250,6 +1257,20 @@ test "a concession that's sent again counts once, whatever failed the first time
     _ = simulate(() => user.post(path, outcome_body("450")))
     expect user.post(path, outcome_body("450")).status() == 204
     expect top_stakes(rosa) == "850.00 0.00"
+  })
+}
+
+test "a dispute that's retried with its idempotency key gets the first reply, as README.md says" {
+  with_server(() => {
+    (rosa, notice_id) = add_usual_file(admin())
+    (user, path) = (admin().with_header("idempotency-key", "k"), "{rosa}/disputes")
+    expect refusal(user.post(path, dispute_body(notice_id, 0, "601"))) == "409 over_disputed"
+    for _ in 0..2 {
+      expect user.post(path, dispute_body(notice_id, 0, "100")).int_at("id") == 1
+    }
+
+    expect refusal(user.post(path, dispute_body(notice_id, 0, "50"))) == "409 key_reused"
+    expect top_stakes(rosa) == "400.00 100.00"
   })
 }
 
@@ -1653,8 +1674,9 @@ test "an earlier build's file keeps its same-day revision, and gains its warning
 
 // The first is left open, and the second is decided.
 fn add_two_disputes(client: Str, notice_id: Int, grounds: Str) {
-  body = dispute_body(notice_id, 0, "100", grounds)
-  ids = List.filled_by(2, _ => admin().post("{client}/disputes", body).int_at("id"))
+  ids = ["100", "99"].map(
+    amount => post_dispute(client, notice_id, 0, amount, grounds).int_at("id")
+  )
   expect post_outcome("{client}/disputes/{ids[1]}", "50").status() == 204
 }
 

@@ -149,6 +149,7 @@ const max_disputes = 200  // for each client
 
 fn add_dispute(edit tx: Tx, file: File, account_id: Int, new: NewDispute) -> Added {
   claim if succeeds { dispute.has_room(_, _, new) returned true }
+  claim if succeeds { dispute.first_repeated(_, new) returned none }
 
   paper = error.found(
     tx.one<Notice>(
@@ -166,6 +167,13 @@ fn add_dispute(edit tx: Tx, file: File, account_id: Int, new: NewDispute) -> Add
 
   if on_file.size >= max_disputes {
     fail error.conflict("This client has too many disputes.", code: "too_many_disputes")
+  }
+
+  if dispute.first_repeated(on_file, new) is some(id) {
+    fail error.conflict(
+      "Dispute {id} is for the same amount of that deduction, on the same grounds.",
+      code: "duplicate_dispute",
+    )
   }
 
   row.required(tx.execute_one<Added>("""

@@ -15,9 +15,9 @@ def enter(entry):
     return call("POST", f"/clients/{client}/notices", notice)[0]
 
 
-def at_once(path, body):
+def at_once(path, *bodies):
     with ThreadPoolExecutor(16) as pool:
-        return list(pool.map(lambda _: call("POST", path, body), range(16)))
+        return list(pool.map(lambda at: call("POST", path, bodies[at % len(bodies)]), range(16)))
 
 
 def dispute(client):
@@ -25,9 +25,11 @@ def dispute(client):
     notice = {"reference": "D", "issued_on": "2025-02-01", "months": "2024-01/2024-12", "paid": 0}
     notice["deductions"] = [{"reason": "Fee", "amount": 600}]
     notice_id = expect(201, "POST", f"/clients/{client}/notices", notice)["id"]
-    path, body = f"/clients/{client}/disputes", {"notice_id": notice_id, "deduction": 0, "grounds": "Waived"}
-    replies = at_once(path, body | {"amount": 200})
-    assert sorted(status for status, _ in replies) == [201] * 3 + [409] * 13, replies
+    path, body = f"/clients/{client}/disputes", {"notice_id": notice_id, "deduction": 0, "amount": 200}
+    repeats = at_once(path, body | {"grounds": "Waived"}, body | {"grounds": "waived."})
+    assert sorted(reply.get("code", "") for _, reply in repeats) == [""] + ["duplicate_dispute"] * 15, repeats
+    replies = repeats + at_once(path, *[body | {"grounds": f"Part {at}"} for at in range(16)])
+    assert sorted(status for status, _ in replies) == [201] * 3 + [409] * 29, replies
     for dispute_id in [reply["id"] for status, reply in replies if status == 201][:2]:
         outcomes = at_once(f"{path}/{dispute_id}/outcome", {"decided_on": "2025-12-01", "conceded": 45})
         assert sorted(status for status, _ in outcomes) == [204] + [409] * 15, outcomes
