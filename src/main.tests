@@ -1368,6 +1368,42 @@ test "a demand that splits a notice's months asks for nothing that the notice ma
   })
 }
 
+test "a demand for some months lists the whole demand's items that it splits" {
+  with_server(() => {
+    rosa = add_client(admin())
+    _ = enter_award(rosa, "2025-01/2025-07", "800", decided_on: "2025-09-01")
+    _ = enter_notice(rosa, "N-1", "2025-01/2025-04", "1000")
+    _ = enter_notice(rosa, "N-2", "2025-05/2025-06", "1000")
+    whole = admin().get("{rosa}/demand")
+    expect whole.json_at("total") == "3600.00" and not whole.contains("split_items")
+
+    first = `{"months":"2025-01/2025-04","owed":2200.00}`
+    second = `{"months":"2025-05/2025-06","owed":600.00}`
+    for (months, shown) in [
+      ("2025-01", "0.00 [{first}]"),
+      ("2025-03/2025-07", "2000.00 [{first}]"),
+      ("2025-04/2025-05", "0.00 [{first},{second}]"),
+      ("2025-01/2025-04", "2200.00 []"),
+      ("2025-07", "800.00 []"),
+      ("2030-01", "0.00 []"),
+    ] {
+      found = demand_for(rosa, months)
+      expect "{found.json_at("total")} {found.json_at("split_items")}" == shown
+    }
+  })
+}
+
+test "an item isn't split by a settled month that lies between its months" {
+  with_server(() => {
+    rosa = add_awarded_client()
+    _ = enter_notice(rosa, "N-1", "2025-01/2025-03", "1000")
+    _ = enter_notice(rosa, "N-2", "2025-02", "800")
+    expect demand_for(rosa, "2025-02").json_at("split_items") == "[]"
+    expect demand_for(rosa, "2025-02/2025-03").json_at("split_items")
+      == `[{"months":"2025-01/2025-03","owed":600.00}]`
+  })
+}
+
 test "a demand for some months follows revisions and voidings" {
   with_server(() => {
     rosa = add_six_months(admin())
