@@ -3,7 +3,7 @@ import json
 import time { Date, YearMonth }
 import ./award { Award, Period }
 import ./calendar { Span }
-import ./demand { Demand }
+import ./demand { Demand, SplitItem }
 import ./dispute { Dispute, Outcome }
 import ./ledger { Papers }
 import ./model
@@ -128,6 +128,18 @@ pub fn all_spans() -> List<Span> {
   all_months.flat_map(first => all_months[first..].map(last => Span { first, last }))
 }
 
+// The demand warns of each item that it splits. If there's none, it gives up nothing.
+fn expect_split_items(file: model.File, found: Demand, wanted: [Int]) {
+  touched = file.items().filter(((months, _)) => months.any(month => wanted.has(month)))
+  split = touched.filter(((months, _)) => months.any(month => not wanted.has(month)))
+  expect found.split_items == split.map(((months, cents)) => SplitItem {
+    months: Span { first: months[0], last: months[months.size - 1] },
+    owed: Money.units(cents),
+  })
+
+  if split.is_empty() { expect found.total.units == touched.sum(((_, cents)) => cents) }
+}
+
 pub fn expect_demand(file: model.File, found: Demand, asked: Span? = none) {
   (outcomes, lines) = (file.outcomes(), file.lines().filter(line => line.payment.cents > 0))
 
@@ -136,6 +148,7 @@ pub fn expect_demand(file: model.File, found: Demand, asked: Span? = none) {
   kindest = model.kindest_to(outcomes, wanted)
   expect found.months == asked and found.total.units == wanted.sum(month => kindest[0][month])
   expect found.total == found.items.sum(item => item.owed)
+  if asked is none { expect found.split_items is none } else { expect_split_items(file, found, wanted) }
   expect found.conceded.units == file.conceded() and found.at_stake.units == file.at_stake()
 
   expect found.disputes.size == file.standing().size

@@ -17,6 +17,7 @@ pub data Demand is Json {
   months: Span? = none,  // those that were asked for, unless it's the whole demand
   total: Money,
   items: List<Item>,
+  split_items: List<SplitItem>? = none,  // only in a demand for some months
   other_deductions: List<CreditLine>,  // those in no item, which the lawyer may still dispute
   disputes: List<DisputeLine>,
   conceded: Money,
@@ -33,6 +34,10 @@ pub data Item is Json {
   credits: List<CreditLine>,
   owed: Money,
 }
+
+// An item of the whole demand that has months both inside and outside those that were asked for.
+// Demands for its parts may add up to less than it's owed.
+pub data SplitItem is Json { months: Span, owed: Money }
 
 pub data CreditLine is Json {
   notice_id: Int,
@@ -221,6 +226,20 @@ pub proof fn all_awarded_months(client: Client, ledger: Ledger, asked: Span) {
 
   claim if Demand(client, ledger, asked) returns part and Demand(client, ledger) returns whole {
     part.items == whole.items and part.total == whole.total
+  }
+}
+
+spec fn lies_in(item: Item, asked: Span) -> Bool {
+  every month in months_of(item) { asked.first <= month <= asked.last }
+}
+
+// A demand that has no `split_items` to warn of gives up nothing: it asks for all that the whole
+// demand does for those months.
+pub proof fn nothing_is_given_up(client: Client, ledger: Ledger, asked: Span) {
+  claim if Demand(client, ledger, asked) returns part and Demand(client, ledger) returns whole {
+    (part.split_items is some(listed) and listed.size > 0)
+      or part.total.units
+        == whole.items.sum(item => if lies_in(item, asked) { item.owed.units } else { 0 })
   }
 }
 

@@ -222,6 +222,25 @@ pub fn File.outcomes(self) -> List<List<Int>> {
   outcomes(@awards(), @lines().map(line => line.payment))
 }
 
+// The months of each of the whole demand's items, and what's owed for them. A month that may be
+// short is in the same item as the one before if a payment or a deduction could count toward both.
+pub fn File.items(self) -> List<(List<Int>, Int)> {
+  (found, payments) = (@outcomes(), @lines().map(line => line.payment).filter(paid => paid.cents > 0))
+  var groups = List<List<Int>>()
+  for month in 0..months {
+    if found.all(left => left[month] == 0) { continue }
+
+    if edit groups.last() is some(group)
+        and payments.any(paid => paid.covers(month) and group.any(other => paid.covers(other))) {
+      group.push(month)
+    } else {
+      groups.push([month])
+    }
+  }
+
+  groups.map(group => (copy group, group.sum(month => found[0][month])))
+}
+
 // The first and the last month of each run of those that a notice covers and no decision names.
 pub fn File.months_without_award(self) -> List<(Int, Int)> {
   missing = List.filled_by(months, month => month).filter(month => {
