@@ -28,6 +28,7 @@ None.
     even if both arrive at once.
 16. No dispute is accepted that has the deduction, amount and grounds of an unvoided one that's open or
     won more than 0, even if both arrive at once.
+17. If a demand's `split_items` is `[]`, its total is the sum of the whole demand's items that lie in its months.
 
 ## Other rules
 - A valid division gives no month more than its award, and places as much of the money as the notices
@@ -65,6 +66,7 @@ None.
 - A statement has only the months that an award names.
 - A demand's item is the smallest group of months that may be short and share no credit with the rest.
   In a demand for some months, that's those that may be short even if they're paid before all others.
+- A settled month that lies between an item's months isn't one of them, so a demand for it alone splits nothing.
 - A demand's `months` is read after the caller's role is checked, and before the client is looked up.
   So its 400 comes after a 403, and before a 404.
 - The ranking has every client, even if nothing is owed. In a tie, the newer client comes first. A

@@ -88,8 +88,15 @@ read gets a 400.
 
 A payment or a deduction that also covers other months counts toward the ones that you ask for first, since
 the agency may have meant it for them. **So demands that split a notice's months may add up to less than
-the whole demand,** and 0.00 doesn't mean that those months are settled. To lose nothing, ask for all the
-months of an item of the whole demand together.
+the whole demand,** and 0.00 doesn't mean that those months are settled. `split_items` warns of that. The
+last reply above has:
+
+    "total": 0.00, "items": [], "split_items": [{"months": "2025-01/2025-03", "owed": 400.00}]
+
+It lists each item of the whole demand that has a month inside those that you asked for and a month outside
+them, earliest first, with the span from its first month to its last and its amount in the whole demand.
+To lose nothing, widen your months to take in those spans. If it's `[]`, the total is the sum of the whole
+demand's items that lie in your months. The whole demand has no such field.
 
 ## A dispute, through to its refund
 

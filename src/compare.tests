@@ -137,7 +137,9 @@ fn expect_split_items(file: model.File, found: Demand, wanted: [Int]) {
     owed: Money.units(cents),
   })
 
-  if split.is_empty() { expect found.total.units == touched.sum(((_, cents)) => cents) }
+  if split.is_empty() {
+    expect found.total.units == touched.sum(((_, cents)) => cents)
+  }
 }
 
 pub fn expect_demand(file: model.File, found: Demand, asked: Span? = none) {
@@ -148,7 +150,12 @@ pub fn expect_demand(file: model.File, found: Demand, asked: Span? = none) {
   kindest = model.kindest_to(outcomes, wanted)
   expect found.months == asked and found.total.units == wanted.sum(month => kindest[0][month])
   expect found.total == found.items.sum(item => item.owed)
-  if asked is none { expect found.split_items is none } else { expect_split_items(file, found, wanted) }
+  if asked is none {
+    expect found.split_items is none
+  } else {
+    expect_split_items(file, found, wanted)
+  }
+
   expect found.conceded.units == file.conceded() and found.at_stake.units == file.at_stake()
 
   expect found.disputes.size == file.standing().size

@@ -18,7 +18,7 @@ pub data Demand is Json {
   total: Money,
   items: List<Item>,
   split_items: List<SplitItem>? = none,  // only in a demand for some months
-  other_deductions: List<CreditLine>,  // those in no item, which the lawyer may still dispute
+  other_deductions: List<CreditLine>,    // those in no item, which the lawyer may still dispute
   disputes: List<DisputeLine>,
   conceded: Money,
   at_stake: Money,
@@ -209,6 +209,7 @@ pub fn Demand.new(client: Client, ledger: Ledger, asked: Span? = none) -> Demand
     months: asked,
     total: Money.units(arrears.outstanding),
     items,
+    split_items: asked.map(months => split_items(ledger.arrears, months)),
     other_deductions: deductions_outside(ledger, linked),
     disputes: ledger.disputes,
     conceded: Money.units(ledger.conceded),
@@ -241,6 +242,19 @@ pub proof fn nothing_is_given_up(client: Client, ledger: Ledger, asked: Span) {
       or part.total.units
         == whole.items.sum(item => if lies_in(item, asked) { item.owed.units } else { 0 })
   }
+}
+
+// This only groups the whole demand's months, since it's their ranges that make its items slow.
+fn split_items(whole: Arrears, asked: Span) -> List<SplitItem> {
+  linked_months(whole)
+    .filter(
+      months => months.any(month => asked.covers(month))
+        and months.any(month => not asked.covers(month))
+    )
+    .map(months => SplitItem {
+      months: Span { first: months[0], last: months[months.size - 1] },
+      owed: Money.units(shortfall(whole.due, whole.credits, choose(months))),
+    })
 }
 
 fn deductions_outside(ledger: Ledger, linked: [List<Month>]) -> List<CreditLine> {

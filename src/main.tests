@@ -1338,7 +1338,9 @@ test "a demand for every awarded month is the whole demand, and says which month
 
     for months in ["2025-01/2025-06", "1950-01/2099-12"] {
       expect demand_for(rosa, months).body
-        == whole.body.replace(`"total":`, `"months":"` + months + `","total":`)
+        == whole.body
+          .replace(`"total":`, `"months":"` + months + `","total":`)
+          .replace(`"other_deductions":`, `"split_items":[],"other_deductions":`)
     }
   })
 }

@@ -225,7 +225,8 @@ pub fn File.outcomes(self) -> List<List<Int>> {
 // The months of each of the whole demand's items, and what's owed for them. A month that may be
 // short is in the same item as the one before if a payment or a deduction could count toward both.
 pub fn File.items(self) -> List<(List<Int>, Int)> {
-  (found, payments) = (@outcomes(), @lines().map(line => line.payment).filter(paid => paid.cents > 0))
+  (found, payments) =
+    (@outcomes(), @lines().map(line => line.payment).filter(paid => paid.cents > 0))
   var groups = List<List<Int>>()
   for month in 0..months {
     if found.all(left => left[month] == 0) { continue }

@@ -58,7 +58,7 @@ test "a demand for any span of months is the model's, with the whole demand's ba
       if List
           .filled_by(model.months, month => month)
           .all(month => asked.covers(month) or file.award_for(month) is none) {
-        expect found == Demand { ..whole, months: asked }
+        expect found == Demand { ..whole, months: asked, split_items: some([]) }
       }
 
       split_items += found.items.count(item => not whole.items.has(item))

@@ -93,9 +93,10 @@ def check_some_months(client, whole):
     # Each payment covers this month, and together they could have paid it.
     demand = timed(200, "GET", f"{client}/demand?months={span(450, 450)}")
     assert (demand["total"], demand["items"], len(demand["other_deductions"])) == (0, [], NOTICES * DEDUCTIONS)
+    assert demand["split_items"] == [{"months": span(0, MONTHS - 1), "owed": whole["total"]}]
 
     months = "1950-01/2099-12"
-    assert timed(200, "GET", f"{client}/demand?months={months}") == whole | {"months": months}
+    assert timed(200, "GET", f"{client}/demand?months={months}") == whole | {"months": months, "split_items": []}
 
 
 def check():
