@@ -166,6 +166,19 @@ test "someone whose token is revoked is shut out" {
   })
 }
 
+test "a revocation is carried out, even with an earlier one's idempotency key" {
+  with_server(() => {
+    (first, revoker) = (add_caseworker("ann"), admin().with_header("idempotency-key", "k"))
+    expect revoker.delete("/accounts/2/token").status() == 204
+    expect first.get("/clients").status() == 401
+
+    second = with_token("ann", admin().post("/accounts/2/token", "").text_at("token"))
+    expect second.get("/clients").status() == 200
+    expect revoker.delete("/accounts/2/token").status() == 204
+    expect second.get("/clients").status() == 401
+  })
+}
+
 test "the admin's token is a setting, so a lawyer can't revoke it or get another" {
   with_server(() => {
     lee = add_account("lee", "lawyer")
