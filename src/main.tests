@@ -1,6 +1,7 @@
 // These tests run the real server beside an empty database, on a simulated network and clock.
 import json
 import keys { FakeKeys }
+import random
 import sql
 import tasks
 import unicode
@@ -207,6 +208,35 @@ test "whoever a token is for, it stops working exactly when we say that it's rev
     is_done = users[1].call(method, "/accounts/{at + 1}/token", "").status() < 300
     for i, user in users {
       expect user.get("/clients").status() == if is_done and i == at { 401 } else { 200 }
+    }
+  })
+}
+
+test "whatever keys they come with, an account's last issue or revocation says which token works" {
+  set_time_limit(120s)
+  var rng = random.new(u64(each(0..5)))
+  with_server(() => {
+    // One key has been used for another route, and the last two aren't fit to be keys.
+    keys = ["k", "k", "used", "", "k".repeat(2000)]
+    _ = add_client(admin().with_header("idempotency-key", "used"))
+    var issued = [add_caseworker("ann"), add_caseworker("bo")].map(user => List.filled(1, user))
+    var is_revoked = [false, false]
+    for _ in 0..20 {
+      (at, key) = (rng.below(2), keys[rng.below(keys.size)])
+      (lawyer, path) = (admin().with_header("idempotency-key", key), "/accounts/{at + 2}/token")
+      is_revoked[at] = rng.below(2) == 0
+      if is_revoked[at] {
+        expect lawyer.delete(path).status() == 204
+      } else {
+        issued[at].push(with_token("holder", lawyer.post(path, "").text_at("token")))
+      }
+
+      for account, holders in issued {
+        for i, holder in holders {
+          works = i == holders.size - 1 and not is_revoked[account]
+          expect holder.get("/clients").status() == if works { 200 } else { 401 }
+        }
+      }
     }
   })
 }
