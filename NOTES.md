@@ -1,7 +1,9 @@
 # Notes
 
 ## Open questions about the spec
-None.
+- Should reassigning a client ignore its `Idempotency-Key`, as revoking a token does? Today it doesn't: assign
+  a client to Ann, then to Bo, then to Ann with the first key, and that gets 204 while Bo keeps the file.
+  Ignoring the key would instead let a late retry undo a newer assignment.
 
 ## Rules that must always hold
 1. A payment counts only toward the months that its notice covers.
@@ -15,6 +17,7 @@ None.
    and the ranking name the same months without an award.
 7. A client's file is seen and changed only by their caseworker and the supervising lawyers.
 8. A token that's been revoked or replaced starts no more work, even for a request that's on its way.
+   A revocation is always carried out, whatever its `Idempotency-Key`.
 9. No award is accepted that shares its date and a month with another of the client's unvoided awards,
    even if both arrive at once.
 10. A deduction's open and conceded amounts never add up to more than the deduction, even when requests

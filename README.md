@@ -141,7 +141,8 @@ An entry that gets no reply, or a 5xx, may have been saved all the same. To retr
 For a day, the same request from the same account gets the first reply, and isn't carried out again. A
 different one under that key gets 409 `key_reused`. A request that was refused is simply tried again.
 **Use a new key for whatever you mean to be done anew,** such as entering again what you've voided, or
-assigning a client back to an earlier caseworker.
+assigning a client back to an earlier caseworker. Issuing or revoking a token ignores the key, and is
+carried out every time.
 
 ## Limits
 

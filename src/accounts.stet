@@ -16,7 +16,9 @@ pub fn add_routes(edit router: http.Router<Bearer>) {
 
   // A token is never stored, so a retry can't be sent the same one. It gets a new one.
   router.change("POST /accounts/:id/token", replace_token, key: :ignored)
-  router.change("DELETE /accounts/:id/token", revoke_token)
+
+  // Revoking twice does no harm, and the first reply would say nothing of a token issued since.
+  router.change("DELETE /accounts/:id/token", revoke_token, key: :ignored)
 }
 
 data NewAccount is Json { name: Label, role: Role }
