@@ -383,6 +383,18 @@ test "a client's name with a NUL in it gets a 400 that names the field" {
   })
 }
 
+test "a client's name needs a letter or a digit that can be seen" {
+  with_server(() => {
+    reply = admin().post("/clients", `{"name":"\u200b"}`)
+    expect reply.status() == 400 and reply.text_at("field") == "name"
+    for name in ["7", "\u{674e}"] {
+      expect admin().get(add_client(admin(), name)).text_at("name") == name
+    }
+
+    expect admin().get("/clients").int_at("items.size") == 2
+  })
+}
+
 // Each text that a caller may enter, as its route, its field and a body with "?" in its place.
 fn text_fields(client: Str) -> List<(Text, Text, Text)> {
   (notices, fee, marked) =
