@@ -435,6 +435,48 @@ test "any text is saved as it's sent, or refused by its field if it has a NUL, w
   })
 }
 
+test "any text without a visible letter or digit is refused by its field, and nothing is saved" {
+  set_time_limit(120s)
+  kinds = ["Cf", "Mn", "Me", "P", "S", "Z", "Co", "Cn", "Default_Ignorable_Code_Point"]
+  texts = [
+    "",
+    " ",
+    "-",
+    "\u{200b}",
+    "\u{1f}",
+    "\u{3164}",
+    "\u{2800}",
+    "\u{13441}",
+    "(?) \u{301}\u{feff}",
+  ] + kinds.map(kind => "{samples_of(kind)[0]}")
+
+  with_server(() => {
+    for (path, field, body) in text_fields(add_client(admin())) {
+      listed = admin().get(path).body
+      for text in texts {
+        reply = admin().post(path, body.replace(`"?"`, json.quote(text)))
+        expect (path, text, reply.status()) == (path, text, 400)
+        expect reply.text_at("field") == field and reply.contains("visible letter or digit")
+      }
+
+      expect admin().get(path).body == listed
+    }
+  })
+}
+
+test "one letter or digit in any script is enough for any text, which may have 200 characters" {
+  c = each('7', '\u{674e}', '\u{661}', '\u{915}')
+  with_server(() => {
+    text = "\u{200b}-{c}" + " ".repeat(197)
+    for (path, field, body) in text_fields(add_client(admin())) {
+      too_long = admin().post(path, body.replace(`"?"`, json.quote("{text}.")))
+      expect too_long.text_at("field") == field and too_long.contains("1 to 200 characters")
+      expect admin().post(path, body.replace(`"?"`, json.quote(text))).status() == 201
+      expect admin().get(path).body.contains(json.quote(text))
+    }
+  })
+}
+
 test "a notice is entered once, even by two people at once and however it's typed" {
   with_server(() => {
     users = [add_caseworker("ann"), admin()]
