@@ -85,4 +85,4 @@
 - A client may have 100 awards of 240 periods each, 2,000 notices of 12 deductions each, and 200
   disputes, open or decided, not counting voided ones.
 - A name, a reference, a reason or a dispute's grounds has up to 200 characters and no NUL, or gets a
-  400 that names its `field`.
+  400 that names its `field`. It's saved and shown as it was entered.

@@ -57,6 +57,9 @@ A lawyer can use a caseworker's routes on any client. `months` is one month or a
 included. A notice's `paid` is what reached the client, and a deduction may have `months` of its own
 within the notice's. A list takes `limit`, and `after` with the last page's `next`.
 
+A new name, reference, reason or dispute's grounds needs a visible letter or digit, in any script, or gets a
+400 that names its `field`.
+
 The statement, the demand and each client in the ranking have `months_without_award`, such as
 `["2025-04/2025-06"]`. A notice covers those months and no award names them, so none of its money counts
 toward them. **Unless that list is `[]`, an award may be missing, and the client may be owed more than

@@ -1,15 +1,18 @@
 // Small types that several routes read or reply with.
 import json { Json }
 import sql { Row }
-import unicode
 import server/owned
+import ./spelling
 
 // Postgres can't store a NUL, as text or in JSON.
 pub type StorableText = Text where not it.has('\0'), "can't have a NUL character"
 
-// A name, a reference or a reason.
-pub type Label = StorableText
-  where it.char_count() <= 200 and not unicode.trim(it).is_empty(), "must have 1 to 200 characters"
+pub type ShortText = StorableText where it.char_count() <= 200, "must have 1 to 200 characters"
+
+// A new name, reference, reason or grounds. A saved one is read as Text, since it may be from
+// before a rule here.
+pub type Label = ShortText
+  where not spelling.as_read(it).is_empty(), "must have a visible letter or digit"
 
 pub data Added is Json, Row { id: Int }
 
