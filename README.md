@@ -33,6 +33,10 @@ but together they're certainly 400.00 short. So the demand has two items, and co
 To upgrade, stop every copy of the old build first. One from before disputes would credit conceded money
 and leave the ranking stale, so it won't start once the database has been upgraded.
 
+**Whatever is already on file stays readable and counts as before,** even if it would now be refused. That
+includes a name that can't be seen, and two notices or two disputes that now count as the same. Nothing
+points those out, so void one of a pair if it was a mistake.
+
 ## Routes
 
 | Route | Who | What it does |

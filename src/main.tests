@@ -1807,6 +1807,66 @@ test "an earlier build's file keeps its same-day revision, and gains its warning
   })
 }
 
+// Two files as an earlier build saved them, with entries that would now be refused.
+const refused_now: [Sql] = [
+  "insert into account (name, role) values ('-', 'caseworker')",
+  """
+    insert into client (name, caseworker_id, outstanding, at_stake)
+    values (chr(8203), 1, 1200, 0), ('Sam', 2, 0, 200)
+    """,
+  """
+    insert into award (client_id, reference, decided_on, periods, entered_by)
+    select id, '-', '2025-09-01', '[\{"months":"2025-01/2025-03","monthly":800.00}]', 1 from client
+    """,
+  """
+    insert into notice
+      (client_id, reference, reference_key, issued_on, months, paid, deductions, entered_by)
+    select client_id, reference, lower(reference), '2025-10-01', '2025-01/2025-03', paid,
+      deductions::jsonb, 1
+    from (values (1, 'N-1', 1000, '[\{"reason":"Fee","amount":200.00}]'), (1, 'N - 1', 100, '[]'),
+      (1, '?', 100, '[]'), (2, 'N-1', 2000, '[\{"reason":"?","amount":400.00}]'))
+      as entered (client_id, reference, paid, deductions)
+    """,
+  """
+    insert into dispute (client_id, notice_id, deduction, amount, grounds, entered_by, outcome)
+    select 1, 1, 0, 100, 'Waived', 1,
+      '\{"decided_on":"2025-12-01","conceded":100.00,"entered_by":1,"entered_at":"2025-12-01T09:00:00Z"}'
+    from generate_series(1, 2)
+    """,
+  """
+    insert into dispute (client_id, notice_id, deduction, amount, grounds, entered_by)
+    values (2, 4, 0, 100, '?', 1), (2, 4, 0, 50, 'Waived', 1), (2, 4, 0, 50, 'waived.', 1)
+    """,
+]
+
+// One field of each item in a list.
+fn listed_values(path: Str, field: Str) -> List<Text> {
+  reply = admin().get(path)
+  List.filled_by(reply.int_at("items.size"), at => reply.text_at("items.{at}.{field}"))
+}
+
+test "what's on file is listed and counted as before, even if it would now be refused" {
+  test_db.run(main, database.Migrations.steps, inserts: refused_now, () => {
+    (rosa, sam) = ("/clients/1", "/clients/2")
+    expect listed_values("/accounts", "name") == ["admin", "-"]
+    expect listed_values("/clients", "name") == ["\u{200b}", "Sam"]
+    expect listed_values("{rosa}/awards", "reference") == ["-"]
+    expect listed_values("{rosa}/notices", "reference") == ["N-1", "N - 1", "?"]
+    expect listed_values("{rosa}/disputes", "grounds") == ["Waived", "Waived"]
+    expect top_stakes(rosa) == "1200.00 0.00" and total_conceded(rosa) == "200.00"
+
+    expect_duplicate_notice(post_payment(rosa, "n1", "100"), 1)
+    expect post_payment(rosa, "N-2", "100").status() == 201 and top_total(rosa) == "1100.00"
+
+    shown = ["at_stake", "disputes.0.grounds", "disputes.0.deducted_for"]
+    expect fields_at(admin().get("{sam}/demand"), "", shown) == "200.00 ? ?"
+    expect_duplicate_dispute(post_dispute(sam, 4, 0, "50", "WAIVED"), 4)
+    expect post_outcome("{sam}/disputes/5", "50").status() == 204
+    expect admin().post("{sam}/disputes/4/void", "").status() == 204
+    expect_duplicate_dispute(post_dispute(sam, 4, 0, "50", "WAIVED"), 5)
+  })
+}
+
 // The first is left open, and the second is decided.
 fn add_two_disputes(client: Str, notice_id: Int, grounds: Str) {
   ids = ["100", "99"].map(
