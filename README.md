@@ -177,6 +177,9 @@ These are **proved** for any awards, notices and disputes, from the entries as t
   revision replaces the months that it names and no others.
 - The same-day check finds the lowest id of the awards that share their date and a month with a new
   one, and nothing if none does. That the route then refuses it is only tested.
+- The check for a repeated notice finds one whenever a reference on file reads the same as the new one, and
+  none of those has a lower id. What it finds reads the same, or has the same key in the database. How a text
+  is read, and that the route then refuses the notice, are only tested.
 - Each notice's payment and deductions are credited once, and only within its months. A deduction is
   credited less what's been conceded of it. Nothing else is credited.
 
@@ -200,6 +203,9 @@ These are **proved** for any awards, notices and disputes, from the entries as t
   two demands for different months may each credit the same payment in full.
 - A demand for some months has no other month in its items. Its total is the least that a valid division
   can leave owed for them. If they take in every awarded month, it has the whole demand's items and total.
+- Its `split_items` has each item of the whole demand with months both inside and outside those asked for,
+  with its span and its amount, and no other. If there's none, its total is the sum of the whole demand's items
+  that lie in those months. That each is listed once, and earliest first, is only tested.
 - Every deduction is listed, in an item or in `other_deductions`. Each dispute is listed once, with its
   notice's reference and its deduction's months and reason.
 - It agrees with the statement on each month that it shows, and on `conceded`, `at_stake`, `unapplied` and
@@ -212,6 +218,8 @@ These are **proved** for any awards, notices and disputes, from the entries as t
   nothing, to a demand for some months.
 - The check on a new dispute passes only when it fits in the deduction, beside what's already open or
   conceded, and always passes then. Finding the deduction and its disputes is only tested.
+- The check for a repeated dispute finds the lowest id of those that are open or won, for the same amount of
+  the same deduction and on grounds that read the same, and nothing if there's none.
 
 *The ranking*
 - Every entry, outcome or voiding works out the client's total, `at_stake` and `months_without_award` again,
@@ -219,7 +227,7 @@ These are **proved** for any awards, notices and disputes, from the entries as t
 - No other route can write to the database, apart from five on accounts and clients, which src/main.stet lists.
 
 **Where the proofs stop.** They take the entries as they're given, and can't tell that two are the same. So
-a payment that's entered as two notices, or a concession that's entered under two disputes, counts twice.
+a payment that's entered under two references, or a concession that's entered on reworded grounds, counts twice.
 They don't see what a SQL statement does, or how JSON is read and written. They don't rule out a request that
 fails or runs out of time. They trust a few claims that Stet's library makes of itself, such as those on sorting.
 
@@ -242,11 +250,16 @@ checks that no deduction's open and conceded amounts exceed it, and that no disp
   span of a drawn file is compared with the model.
 - That a demand's items are as small as they can be and have no settled month, and that its
   `other_deductions` have the rest once each and nothing else.
-- Reading months, amounts and text, and refusing an entry that can't be right, or a notice whose reference
-  reads the same as another's but is spelled differently.
+- Reading months, amounts and text, and refusing an entry that can't be right, or a text with no visible
+  letter or digit.
+- Which texts read the same. That's tried on each character that Unicode assigns, apart from those for private
+  use, and on drawn spellings. A new notice is checked against all of the client's unvoided ones, even one that
+  arrives at the same time.
+- That what's on file is listed and counted as before, even if it would now be refused.
 - That a new award is checked against all of the client's unvoided awards of its day, even one that
   arrives at the same time, and that entering an award again changes no report.
-- That every route refuses a token that's revoked or replaced while the request is on its way.
+- That every route refuses a token that's revoked or replaced while the request is on its way, and that
+  revoking or replacing one is carried out whatever its idempotency key.
 - Who may see and change what, and that no reply to a caseworker depends on what another's files say.
   A new id does show how many clients, awards or notices the clinic has.
 

@@ -4,7 +4,9 @@ import ./access { Client }
 import ./arrears { Arrears }
 import ./calendar { Month, Span, month_count }
 import ./dispute { DisputeLine }
-import ./division { Credit, Dues, Share, is_allowed, is_cut_to, is_least_owed, is_valid, owed }
+import ./division {
+  Candidate, Credit, Dues, Share, is_allowed, is_cut_to, is_least_owed, is_valid, owed, owed_during,
+}
 import ./groups { are_apart, is_ascending, linked_months }
 import ./ledger { Ledger }
 import ./money { Cents, Money }
@@ -140,6 +142,16 @@ pub fn Demand.new(client: Client, ledger: Ledger, asked: Span? = none) -> Demand
     }
   }
 
+  // The whole demand has an item for each group, and one for some months lists those that it
+  // splits.
+  claim if asked is some(months) {
+    result.split_items is some(list)
+      and lists_splits(list, ledger.arrears, linked_months(ledger.arrears), months)
+  } else {
+    result.split_items is none
+      and are_items_of(result.items, ledger.arrears, linked_months(ledger.arrears))
+  }
+
   // The lawyer is shown each deduction, whatever is left owed for its months.
   claim every line in ledger.lines {
     if line.deducted_for is not none { lists(result, line) }
@@ -230,8 +242,36 @@ pub proof fn all_awarded_months(client: Client, ledger: Ledger, asked: Span) {
   }
 }
 
-spec fn lies_in(item: Item, asked: Span) -> Bool {
-  every month in months_of(item) { asked.first <= month <= asked.last }
+spec fn lie_in(months: [Int], asked: Span) -> Bool {
+  every month in months { asked.first <= month <= asked.last }
+}
+
+spec fn is_split(months: [Int], asked: Span) -> Bool {
+  (any month in months { asked.first <= month <= asked.last }) and not lie_in(months, asked)
+}
+
+spec fn is_span_of(span: Span, months: [Int]) -> Bool {
+  months.first() == span.first and months.last() == span.last
+}
+
+// It has the item's amount, and the span from its first month to its last.
+spec fn describes(listed: SplitItem, item: Item) -> Bool {
+  is_span_of(listed.months, months_of(item)) and listed.owed.units == item.owed.units
+}
+
+// A demand for some months lists each item of the whole demand that it splits, and no other.
+pub proof fn split_items_are_listed(client: Client, ledger: Ledger, asked: Span) {
+  claim if Demand(client, ledger, asked) returns part and Demand(client, ledger) returns whole {
+    part.split_items is some(list)
+      and (every item in whole.items {
+        if is_split(months_of(item), asked) {
+          any listed in list { describes(listed, item) }
+        }
+      })
+      and every listed in list {
+        any item in whole.items { is_split(months_of(item), asked) and describes(listed, item) }
+      }
+  }
 }
 
 // A demand that has no `split_items` to warn of gives up nothing: it asks for all that the whole
@@ -240,12 +280,26 @@ pub proof fn nothing_is_given_up(client: Client, ledger: Ledger, asked: Span) {
   claim if Demand(client, ledger, asked) returns part and Demand(client, ledger) returns whole {
     (part.split_items is some(listed) and listed.size > 0)
       or part.total.units
-        == whole.items.sum(item => if lies_in(item, asked) { item.owed.units } else { 0 })
+        == whole.items.sum(item => if lie_in(months_of(item), asked) { item.owed.units } else { 0 })
+  }
+
+  if Demand(client, ledger, asked) returns part
+      and Demand(client, ledger) returns whole
+      and linked_months(ledger.arrears) returns linked
+      and part.split_items is some(listed)
+      and listed.size == 0 {
+    prove groups.is_grouping(ledger.arrears, month_count, linked)
+    prove every months in linked { not is_split(months, asked) }
+    least_is_whole_groups(ledger.arrears, linked, asked, part.total.units)
+    prove whole.items.map(item => if lie_in(months_of(item), asked) { item.owed.units } else { 0 })
+      == linked.map(months => owed_if_in(ledger.arrears, months, asked))
   }
 }
 
 // This only groups the whole demand's months, since it's their ranges that make its items slow.
 fn split_items(whole: Arrears, asked: Span) -> List<SplitItem> {
+  claim lists_splits(result, whole, linked_months(whole), asked)
+
   linked_months(whole)
     .filter(
       months => months.any(month => asked.covers(month))
@@ -375,6 +429,89 @@ proof fn group_is_owed(
   groups.group_is_exact(arrears, linked, at, chosen, shares)
   groups.sum_of_choice(linked[at], chosen, month => owed(arrears.due, shares, month))
   prove uncovered(arrears.due, arrears.credits, chosen) == short
+}
+
+// These say of the groups of months what the claims above say of their items.
+spec fn group_owed(arrears: Arrears, months: [Month]) -> Int {
+  uncovered(arrears.due, arrears.credits, choice_of(months))
+}
+
+spec fn stands_for(listed: SplitItem, whole: Arrears, months: [Month]) -> Bool {
+  is_span_of(listed.months, months) and listed.owed.units == group_owed(whole, months)
+}
+
+spec fn are_items_of(items: [Item], whole: Arrears, linked: [List<Month>]) -> Bool {
+  items.size == linked.size and every at, item in items {
+    months_of(item) == linked[at] and item.owed.units == group_owed(whole, linked[at])
+  }
+}
+
+spec fn lists_splits(
+  list: [SplitItem],
+  whole: Arrears,
+  linked: [List<Month>],
+  asked: Span,
+) -> Bool {
+  (every months in linked {
+    if is_split(months, asked) {
+      any listed in list { stands_for(listed, whole, months) }
+    }
+  })
+    and every listed in list {
+      any months in linked {
+        is_split(months, asked) and stands_for(listed, whole, months)
+      }
+    }
+}
+
+spec fn owed_if_in(arrears: Arrears, months: [Month], asked: Span) -> Int {
+  if lie_in(months, asked) { group_owed(arrears, months) } else { 0 }
+}
+
+proof fn least_is_whole_groups(arrears: Arrears, linked: [List<Month>], asked: Span, cents: Int) {
+  require groups.is_grouping(arrears, month_count, linked)
+  require every months in linked { not is_split(months, asked) }
+  require is_least_owed(arrears.due, arrears.credits, asked, cents)
+
+  claim cents == linked.sum(months => owed_if_in(arrears, months, asked))
+
+  prove every found: Candidate {
+    if is_valid(arrears.due, arrears.credits, found.shares) {
+      owed_during(arrears.due, found.shares, asked)
+        == linked.sum(months => owed_if_in(arrears, months, asked))
+    }
+  } by {
+    if is_valid(arrears.due, arrears.credits, found.shares) {
+      whole_groups_are_owed(arrears, linked, asked, found.shares)
+    }
+  }
+}
+
+// If the asked months split no group, every valid division leaves them what their groups are owed.
+proof fn whole_groups_are_owed(
+  arrears: Arrears,
+  linked: [List<Month>],
+  asked: Span,
+  shares: [Share],
+) {
+  spec due = arrears.due
+
+  require groups.is_grouping(arrears, month_count, linked), is_valid(due, arrears.credits, shares)
+  require every months in linked { not is_split(months, asked) }
+
+  claim owed_during(due, shares, asked) == linked.sum(months => owed_if_in(arrears, months, asked))
+
+  groups.only_groups_are_short(arrears, linked, shares, asked)
+  prove every at, months in linked {
+    months.sum(month => if asked.first <= month <= asked.last {
+      owed(due, shares, month)
+    } else {
+      0
+    }) == owed_if_in(arrears, months, asked)
+  } by {
+    groups.group_is_exact(arrears, linked, at, choice_of(months), shares)
+    groups.sum_of_choice(months, choice_of(months), month => owed(due, shares, month))
+  }
 }
 
 proof fn awards_less_credits(ledger: Ledger, months: [Month], chosen: [Bool]) {

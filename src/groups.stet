@@ -3,8 +3,9 @@
 // short.
 import ./arrears { Arrears }
 import ./best { Best }
-import ./calendar { Month, month_count }
+import ./calendar { Month, Span, month_count }
 import ./division { Credit, Dues, Share, is_allowed, is_valid, owed, spent, total_owed }
+import ./extremes
 import ./shortfall {
   gets_all_it_can, is_chosen, no_division_does_better, owed_in, reaches, uncovered,
 }
@@ -237,5 +238,44 @@ pub proof fn groups_add_up(arrears: Arrears, groups: [List<Month>]) {
     range_list(0, month_count),
     month => is_chosen(arrears.may_be_short, month),
     month => owed(due, arrears.shares, month),
+  )
+}
+
+// All that a valid division leaves owed for some months is in the groups.
+pub proof fn only_groups_are_short(
+  arrears: Arrears,
+  groups: [List<Month>],
+  shares: [Share],
+  asked: Span,
+) {
+  spec due = arrears.due
+
+  require is_grouping(arrears, month_count, groups), is_valid(due, arrears.credits, shares)
+
+  claim total_owed(due, shares) == arrears.outstanding
+  claim division.owed_during(due, shares, asked)
+    == groups.sum(group => group.sum(month => if asked.first <= month <= asked.last {
+      owed(due, shares, month)
+    } else {
+      0
+    }))
+
+  no_division_does_better(due, arrears.credits, shares, arrears.may_be_short)
+  prove owed_in(due, shares, arrears.may_be_short) <= total_owed(due, shares)
+  prove every month in 0..month_count {
+    if not is_chosen(arrears.may_be_short, month) { owed(due, shares, month) == 0 }
+  } by {
+    extremes.apart_in_total(due, arrears.credits, shares, arrears.may_be_short, month)
+  }
+
+  sum_by_pieces(
+    groups.flat_map(group => group),
+    groups,
+    month => if asked.first <= month <= asked.last { owed(due, shares, month) } else { 0 },
+  )
+  filter_sum(
+    range_list(0, month_count),
+    month => is_chosen(arrears.may_be_short, month),
+    month => if asked.first <= month <= asked.last { owed(due, shares, month) } else { 0 },
   )
 }
