@@ -127,6 +127,8 @@ pub fn divide(due: Dues, credits: [Credit]) -> Division {
       invariant shares.size + open.open_count()
         <= turn + month_count + if unspent[credit] == 0 { 1 } else { 0 }
       invariant is_tallied(due, credits, shares, still_owed, unspent)
+
+      // So no month that this credit passes over was paid by one that could have gone later.
       invariant every share in shares { end(credits, share.credit) <= months.last }
 
       month = open.first_from(months.first)
