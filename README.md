@@ -58,8 +58,9 @@ points those out, so void one of a pair if it was a mistake.
 | `GET /healthz` | Anyone | Says that the server is up |
 
 A lawyer can use a caseworker's routes on any client. `months` is one month or a span with both ends
-included. A notice's `paid` is what reached the client, and a deduction may have `months` of its own
-within the notice's. A list takes `limit`, and `after` with the last page's `next`.
+included. A notice's `paid` is what reached the client. A deduction settles the award just as money paid
+does. It may have `months` of its own within the notice's, and then counts only toward those. A list takes
+`limit`, and `after` with the last page's `next`.
 
 A new name, reference, reason or dispute's grounds needs a visible letter or digit, in any script, or gets a
 400 that names its `field`.
@@ -68,7 +69,7 @@ The statement, the demand and each client in the ranking have `months_without_aw
 `["2025-04/2025-06"]`. A notice covers those months and no award names them, so none of its money counts
 toward them. **Unless that list is `[]`, an award may be missing, and the client may be owed more than
 is shown,** even at 0.00. The statement and the demand also have `unapplied`, the money that none of its
-notice's months had room for, which the agency may call an overpayment.
+notice's months had room for. The agency may call that an overpayment, but it doesn't lower the demand.
 
 An award gets 409 `same_day_award` if one of the client's unvoided awards has the same `decided_on` and
 names any of the same months, whatever their references and amounts. The message gives that award's id.
@@ -148,8 +149,8 @@ An entry that gets no reply, or a 5xx, may have been saved all the same. To retr
 For a day, the same request from the same account gets the first reply, and isn't carried out again. A
 different one under that key gets 409 `key_reused`. A request that was refused is simply tried again.
 **Use a new key for whatever you mean to be done anew,** such as entering again what you've voided, or
-assigning a client back to an earlier caseworker. Issuing or revoking a token ignores the key, and is
-carried out every time.
+assigning a client back to an earlier caseworker. Reassigning honors the key so that a late retry can't undo
+a newer assignment. Issuing or revoking a token ignores the key, and is carried out every time.
 
 ## Limits
 
@@ -162,6 +163,8 @@ carried out every time.
 - **Revoking ends that account's token alone.** Accounts that a lawyer added, and tokens that they
   issued to others, keep working. So when a lawyer leaves, look over `GET /accounts` and replace every
   token, including ADMIN_TOKEN.
+- **Ids are numbered across the clinic.** So a caseworker may learn how many clients, awards, notices and
+  disputes the others have, though not whose they are or what they say.
 - **Only this service may write to its database.** Nothing stops another program from adding or voiding
   an entry. But that skips the service's checks, and leaves the ranking stale until the client's next entry.
 
@@ -261,6 +264,6 @@ checks that no deduction's open and conceded amounts exceed it, and that no disp
 - That every route refuses a token that's revoked or replaced while the request is on its way, and that
   revoking or replacing one is carried out whatever its idempotency key.
 - Who may see and change what, and that no reply to a caseworker depends on what another's files say.
-  A new id does show how many clients, awards or notices the clinic has.
+  The exception is an id, as the limits above say.
 
 The largest file that the quotas allow takes about a second for a statement or a demand.

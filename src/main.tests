@@ -1944,7 +1944,7 @@ test "nothing that a caseworker is sent depends on what another's files say" {
   })
 }
 
-// Ids are numbered across the clinic, so a new one shows how many came before it (NOTES.md).
+// Ids are numbered across the clinic, so a new one shows how many came before it (README.md).
 const routes_that_number: [Str] = [
   "POST /clients",
   "POST /clients/:id/awards",
