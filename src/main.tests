@@ -49,24 +49,59 @@ fn add_client(user: TestClient, name: Str = "Rosa Diaz") -> Text {
   "/clients/{reply.int_at("id")}"
 }
 
-fn award_body(months: Str, monthly: Str, decided_on: Str = "2026-05-10") -> Text {
-  periods = `[{"months":"` + months + `","monthly":` + monthly + `}]`
-  `{"reference":"A-1","decided_on":"` + decided_on + `","periods":` + periods + `}`
+// Each period is its months and its monthly amount.
+fn periods_body(
+  periods: [(Str, Str)],
+  decided_on: Str = "2026-05-10",
+  reference: Str = "A-1",
+) -> Text {
+  listed = periods.map(((months, monthly)) => "\{\"months\":\"{months}\",\"monthly\":{monthly}}")
+  """
+    \{"reference":{json.quote(reference)},"decided_on":"{decided_on}","periods":[{listed.join(",")}]}
+    """
 }
 
-fn notice_body(reference: Str, months: Str, paid: Str, deductions: Str = "[]") -> Text {
-  amounts = `"paid":` + paid + `,"deductions":` + deductions
-  `{"reference":"`
-    + reference
-    + `","issued_on":"2026-06-01","months":"`
-    + months
-    + `",`
-    + amounts
-    + `}`
+// An award with one period.
+fn award_body(
+  months: Str,
+  monthly: Str,
+  decided_on: Str = "2026-05-10",
+  reference: Str = "A-1",
+) -> Text {
+  periods_body([(months, monthly)], decided_on, reference)
+}
+
+fn notice_body(
+  reference: Str,
+  months: Str,
+  paid: Str,
+  deductions: Str = "[]",
+  issued_on: Str = "2026-06-01",
+) -> Text {
+  """
+    \{"reference":{json.quote(reference)},"issued_on":"{issued_on}","months":"{months}",
+      "paid":{paid},"deductions":{deductions}}
+    """
+}
+
+// Expects that an entry was accepted, and returns its id.
+fn new_id(reply: Reply) -> Int {
+  expect reply.status() == 201
+  reply.int_at("id")
 }
 
 fn enter_award(client: Str, months: Str, monthly: Str, decided_on: Str = "2026-05-10") -> Int {
-  admin().post("{client}/awards", award_body(months, monthly, decided_on)).int_at("id")
+  new_id(admin().post("{client}/awards", award_body(months, monthly, decided_on)))
+}
+
+fn post_notice(
+  client: Str,
+  reference: Str,
+  months: Str,
+  paid: Str,
+  deductions: Str = "[]",
+) -> Reply {
+  admin().post("{client}/notices", notice_body(reference, months, paid, deductions))
 }
 
 fn enter_notice(
@@ -76,7 +111,7 @@ fn enter_notice(
   paid: Str,
   deductions: Str = "[]",
 ) -> Int {
-  admin().post("{client}/notices", notice_body(reference, months, paid, deductions)).int_at("id")
+  new_id(post_notice(client, reference, months, paid, deductions))
 }
 
 // The values of some fields of the object at `path`, with spaces between them.
@@ -318,7 +353,6 @@ test "an award is listed as it was entered, for that client alone" {
 test "an award that can't be right is refused" {
   with_server(() => {
     rosa = add_client(admin())
-    overlapping = `[{"months":"2025-01/2025-03","monthly":1},{"months":"2025-03","monthly":2}]`
     for body in [
       award_body("2025-06/2025-01", "800"),
       award_body("2025-01", "-0.01"),
@@ -327,8 +361,8 @@ test "an award that can't be right is refused" {
       award_body("2027-01/2027-04", "800"),
       award_body("2025-01", "800", decided_on: "2027-03-02"),
       award_body("2025-01", "800", decided_on: "0026-05-10"),
-      `{"reference":"A-1","decided_on":"2026-05-10","periods":[]}`,
-      `{"reference":"A-1","decided_on":"2026-05-10","periods":` + overlapping + `}`,
+      periods_body([]),
+      periods_body([("2025-01/2025-03", "1"), ("2025-03", "2")]),
     ] {
       expect admin().post("{rosa}/awards", body).status() == 400
     }
@@ -362,7 +396,7 @@ test "a notice that can't be right is refused" {
     for body in [
       notice_body("N-1", "2025-01", "-1"),
       notice_body(" ", "2025-01", "1"),
-      notice_body("N-1", "2025-01", "1").replace("2026-06-01", "2027-03-02"),
+      notice_body("N-1", "2025-01", "1", issued_on: "2027-03-02"),
       notice_body("N-1", "2025-01", "1", `[{"reason":"Fee","amount":-1}]`),
       notice_body(
         "N-1",
@@ -395,19 +429,24 @@ test "a client's name needs a letter or a digit that can be seen" {
   })
 }
 
-// Each text that a caller may enter, as its route, its field and a body with "?" in its place.
-fn text_fields(client: Str) -> List<(Text, Text, Text)> {
-  (notices, fee, marked) =
-    ("{client}/notices", `{"reason":"Fee","amount":1}`, `{"reason":"?","amount":1}`)
-  notice_id = enter_notice(client, "N-0", "2025-01", "1", "[{fee}]")
+// Returns the client's path and the notice's id.
+fn add_client_with_fee() -> (Text, Int) {
+  client = add_client(admin())
+  (client, enter_notice(client, "N-0", "2025-01", "1", `[{"reason":"Fee","amount":1}]`))
+}
+
+// Each text that a caller may enter, as its route, its field and a body that has `text` there.
+fn text_fields(client: Str, notice_id: Int, text: Str) -> List<(Text, Text, Text)> {
+  (notices, fee) = ("{client}/notices", `{"reason":"Fee","amount":1}`)
+  deduction = json.object().text("reason", text).put("amount", 1).finish()
   [
-    ("/accounts", "name", `{"name":"?","role":"caseworker"}`),
-    ("/clients", "name", `{"name":"?"}`),
-    ("{client}/awards", "reference", award_body("2025-01", "800").replace("A-1", "?")),
-    (notices, "reference", notice_body("?", "2025-01", "1")),
-    (notices, "deductions[0].reason", notice_body("N-1", "2025-01", "1", "[{marked}]")),
-    (notices, "deductions[1].reason", notice_body("N-2", "2025-01", "1", "[{fee},{marked}]")),
-    ("{client}/disputes", "grounds", dispute_body(notice_id, 0, "1", "?")),
+    ("/accounts", "name", json.object().text("name", text).text("role", "caseworker").finish()),
+    ("/clients", "name", json.object().text("name", text).finish()),
+    ("{client}/awards", "reference", award_body("2025-01", "800", reference: text)),
+    (notices, "reference", notice_body(text, "2025-01", "1")),
+    (notices, "deductions[0].reason", notice_body("N-1", "2025-01", "1", "[{deduction}]")),
+    (notices, "deductions[1].reason", notice_body("N-2", "2025-01", "1", "[{fee},{deduction}]")),
+    ("{client}/disputes", "grounds", dispute_body(notice_id, 0, "1", text)),
   ]
 }
 
@@ -417,9 +456,10 @@ test "any text is saved as it's sent, or refused by its field if it has a NUL, w
   with_server(() => {
     since = scenarios.checkpoint()
     for text in ["{c}a", "a{c}u0000", "a{c}"] {
-      for (path, field, body) in text_fields(add_client(admin())) {
+      (rosa, notice_id) = add_client_with_fee()
+      for (path, field, body) in text_fields(rosa, notice_id, text) {
         listed = admin().get(path).body
-        reply = admin().post(path, body.replace(`"?"`, json.quote(text)))
+        reply = admin().post(path, body)
         if Int(c) == 0 {
           expect reply.status() == 400 and reply.text_at("field") == field
           expect admin().get(path).body == listed
@@ -451,15 +491,15 @@ test "any text without a visible letter or digit is refused by its field, and no
   ] + kinds.map(kind => "{samples_of(kind)[0]}")
 
   with_server(() => {
-    for (path, field, body) in text_fields(add_client(admin())) {
-      listed = admin().get(path).body
-      for text in texts {
-        reply = admin().post(path, body.replace(`"?"`, json.quote(text)))
+    (rosa, notice_id) = add_client_with_fee()
+    for text in texts {
+      for (path, field, body) in text_fields(rosa, notice_id, text) {
+        listed = admin().get(path).body
+        reply = admin().post(path, body)
         expect (path, text, reply.status()) == (path, text, 400)
         expect reply.text_at("field") == field and reply.contains("visible letter or digit")
+        expect admin().get(path).body == listed
       }
-
-      expect admin().get(path).body == listed
     }
   })
 }
@@ -468,10 +508,14 @@ test "one letter or digit in any script is enough for any text, which may have 2
   c = each('7', '\u{674e}', '\u{661}', '\u{915}')
   with_server(() => {
     text = "\u{200b}-{c}" + " ".repeat(197)
-    for (path, field, body) in text_fields(add_client(admin())) {
-      too_long = admin().post(path, body.replace(`"?"`, json.quote("{text}.")))
+    (rosa, notice_id) = add_client_with_fee()
+    for (path, field, body) in text_fields(rosa, notice_id, "{text}.") {
+      too_long = admin().post(path, body)
       expect too_long.text_at("field") == field and too_long.contains("1 to 200 characters")
-      expect admin().post(path, body.replace(`"?"`, json.quote(text))).status() == 201
+    }
+
+    for (path, _, body) in text_fields(rosa, notice_id, text) {
+      expect admin().post(path, body).status() == 201
       expect admin().get(path).body.contains(json.quote(text))
     }
   })
@@ -484,7 +528,7 @@ test "a notice is entered once, even by two people at once and however it's type
     body = notice_body("N-1", "2025-01", "800")
     expect tasks.map_index(2, i => users[i].post("{rosa}/notices", body).status()).sorted()
       == [201, 409]
-    expect admin().post("{rosa}/notices", notice_body(" n-1 ", "2025-02", "5")).status() == 409
+    expect post_notice(rosa, " n-1 ", "2025-02", "5").status() == 409
     expect admin().post("{sam}/notices", body).status() == 201
   })
 }
@@ -496,8 +540,7 @@ test "a notice counts once, though its reference was typed one time and pasted a
     _ = enter_notice(rosa, "Ref N-1", "2025-01", "400")
 
     // It has a no-break space, a no-break hyphen and a space of no width.
-    pasted = notice_body("Ref\u{a0}N\u{2011}1\u{200b}", "2025-01", "400")
-    expect admin().post("{rosa}/notices", pasted).status() == 409
+    expect post_notice(rosa, "Ref\u{a0}N\u{2011}1\u{200b}", "2025-01", "400").status() == 409
     expect top_total(rosa) == "400.00"
   })
 }
@@ -506,11 +549,6 @@ test "a notice counts once, though its reference was typed one time and pasted a
 fn samples_of(property: Str) -> List<Char> {
   ends = unicode.property_ranges(property) else panic("Unicode has that property")
   ends.filter_map(code => Char.of(u32(code)))
-}
-
-fn post_reference(client: Str, reference: Str) -> Int {
-  body = notice_body("?", "2025-01", "1").replace(`"?"`, json.quote(reference))
-  admin().post("{client}/notices", body).status()
 }
 
 test "references that read the same are one notice, whichever comes first, and others are two" {
@@ -523,13 +561,14 @@ test "references that read the same are one notice, whichever comes first, and o
   with_server(() => {
     rosa = add_client(admin())
     for reference in ["file N-1", "file N-11", "file N-1 a", "filé N-1"] {
-      expect post_reference(rosa, reference) == 201
+      expect post_notice(rosa, reference, "2025-01", "1").status() == 201
     }
 
     for spelling in spellings {
       sam = add_client(admin(), "Sam Okoro")
-      expect post_reference(rosa, spelling) == 409
-      expect post_reference(sam, spelling) == 201 and post_reference(sam, "file N-1") == 409
+      expect post_notice(rosa, spelling, "2025-01", "1").status() == 409
+      expect post_notice(sam, spelling, "2025-01", "1").status() == 201
+      expect post_notice(sam, "file N-1", "2025-01", "1").status() == 409
     }
   })
 }
@@ -539,7 +578,7 @@ test "a notice is entered once by two people at once, who spell its reference di
   with_server(() => {
     (rosa, spellings) = (add_client(admin()), ["N-1", other])
     replies = tasks
-      .map_index(2, i => post_payment(rosa, spellings[i], "1"))
+      .map_index(2, i => post_notice(rosa, spellings[i], "2025-01/2025-03", "1"))
       .sorted_by(reply => reply.status())
     expect replies[0].status() == 201
     expect_duplicate_notice(replies[1], replies[0].int_at("id"))
@@ -549,8 +588,8 @@ test "a notice is entered once by two people at once, who spell its reference di
 test "a reference that only the database's key would refuse gets the same refusal" {
   with_server(() => {
     rosa = add_client(admin())
-    id = post_payment(rosa, "\u{1fb3}\u{ff9e}", "1").int_at("id")
-    expect_duplicate_notice(post_payment(rosa, "\u{3b1}\u{3b9}\u{ff9e}", "1"), id)
+    id = enter_notice(rosa, "\u{1fb3}\u{ff9e}", "2025-01/2025-03", "1")
+    expect_duplicate_notice(post_notice(rosa, "\u{3b1}\u{3b9}\u{ff9e}", "2025-01/2025-03", "1"), id)
   })
 }
 
@@ -559,11 +598,6 @@ fn add_awarded_client() -> Text {
   client = add_client(admin())
   _ = enter_award(client, "2025-01/2025-03", "800", decided_on: "2025-09-01")
   client
-}
-
-fn post_payment(client: Str, reference: Str, paid: Str) -> Reply {
-  body = notice_body("?", "2025-01/2025-03", paid).replace(`"?"`, json.quote(reference))
-  admin().post("{client}/notices", body)
 }
 
 fn expect_duplicate_notice(reply: Reply, notice_id: Int) {
@@ -575,7 +609,7 @@ fn expect_duplicate_notice(reply: Reply, notice_id: Int) {
 test "a notice counts once, whatever comes with its reference's letters and digits" {
   with_server(() => {
     rosa = add_awarded_client()
-    id = post_payment(rosa, "N-1", "1000").int_at("id")
+    id = enter_notice(rosa, "N-1", "2025-01/2025-03", "1000")
     for pasted in [
       "N-1\u{1f}",
       "N-1\u{7f}",
@@ -589,13 +623,13 @@ test "a notice counts once, whatever comes with its reference's letters and digi
       "N - 1",
       "n1",
     ] {
-      expect_duplicate_notice(post_payment(rosa, pasted, "1000"), id)
+      expect_duplicate_notice(post_notice(rosa, pasted, "2025-01/2025-03", "1000"), id)
     }
 
     expect top_total(rosa) == "1400.00"
 
     expect admin().post("{rosa}/notices/{id}/void", "").status() == 204
-    expect post_payment(rosa, "N - 1", "1000").status() == 201
+    expect post_notice(rosa, "N - 1", "2025-01/2025-03", "1000").status() == 201
     expect admin().get("{rosa}/notices").text_at("items.1.reference") == "N - 1"
   })
 }
@@ -616,7 +650,8 @@ test "a letter or an accent makes another notice, and punctuation doesn't" {
       ("\u{915}\u{93f}-1", 201),  // These two differ in a Hindi vowel sign.
       ("\u{915}\u{940}-1", 201),
     ] {
-      expect (reference, post_payment(rosa, reference, "100").status()) == (reference, status)
+      reply = post_notice(rosa, reference, "2025-01/2025-03", "100")
+      expect (reference, reply.status()) == (reference, status)
     }
 
     expect top_total(rosa) == "1600.00"
@@ -670,12 +705,13 @@ test "entering an award again doesn't undo its revision" {
   with_server(() => {
     (rosa, sam) = (add_client(admin()), add_client(admin(), "Sam Okoro"))
     first = award_body("2025-01/2025-03", "800", decided_on: "2025-09-01")
-    revision = award_body("2025-02", "950", decided_on: "2025-09-01").replace("A-1", "B-1")
+    revision = award_body("2025-02", "950", decided_on: "2025-09-01", reference: "B-1")
     id = admin().post("{rosa}/awards", first).int_at("id")
     expect_same_day_award(admin().post("{rosa}/awards", revision), id)
     expect admin().get("{rosa}/awards").int_at("items.size") == 1 and top_total(rosa) == "2400.00"
 
-    expect admin().post("{rosa}/awards", revision.replace("09-01", "09-02")).status() == 201
+    later = award_body("2025-02", "950", decided_on: "2025-09-02", reference: "B-1")
+    expect admin().post("{rosa}/awards", later).status() == 201
     expect_same_day_award(admin().post("{rosa}/awards", first), id)
     expect top_total(rosa) == "2550.00"
 
@@ -690,8 +726,7 @@ test "a real same-day revision can be entered as README.md says" {
     rosa = add_client(admin())
     id = enter_award(rosa, "2025-01/2025-03", "800")
     expect admin().post("{rosa}/awards/{id}/void", "").status() == 204
-    periods = `[{"months":"2025-01","monthly":800},{"months":"2025-03","monthly":800}]`
-    body = `{"reference":"A-1","decided_on":"2026-05-10","periods":` + periods + `}`
+    body = periods_body([("2025-01", "800"), ("2025-03", "800")])
     expect admin().post("{rosa}/awards", body).status() == 201
     _ = enter_award(rosa, "2025-02", "950")
     expect top_total(rosa) == "2550.00"
@@ -715,13 +750,12 @@ test "awards of one day may name different months, and a refusal names the first
   with_server(() => {
     rosa = add_client(admin())
     ids = ["2025-01", "2025-04", "2025-03", "2025-02"].map(month => enter_award(rosa, month, "0"))
-    periods = `[{"months":"2025-02","monthly":1},{"months":"2025-03/2025-09","monthly":0}]`
-    body = `{"reference":"B-1","decided_on":"2026-05-10","periods":` + periods + `}`
+    body = periods_body([("2025-02", "1"), ("2025-03/2025-09", "0")], reference: "B-1")
     expect_same_day_award(admin().post("{rosa}/awards", body), ids[1])
 
     // Any other refusal comes first.
-    expect admin().post("{rosa}/awards", body.replace("2025-09", "2027-04")).text_at("code")
-      == "future_month"
+    too_long = periods_body([("2025-02", "1"), ("2025-03/2027-04", "0")], reference: "B-1")
+    expect admin().post("{rosa}/awards", too_long).text_at("code") == "future_month"
     expect add_caseworker("ann").post("{rosa}/awards", body).status() == 404
   })
 }
@@ -770,8 +804,7 @@ test "the demand and the ranking warn of a missing award, for as long as it's mi
 test "a month that's awarded 0 isn't missing its award" {
   with_server(() => {
     rosa = add_client(admin())
-    periods = `[{"months":"2025-02","monthly":800},{"months":"2025-04","monthly":0}]`
-    body = `{"reference":"A-1","decided_on":"2025-09-01","periods":` + periods + `}`
+    body = periods_body([("2025-02", "800"), ("2025-04", "0")], decided_on: "2025-09-01")
     expect admin().post("{rosa}/awards", body).status() == 201
     _ = enter_notice(rosa, "N-1", "2025-01/2025-06", "500")
     expect top_total(rosa) == "300.00"
@@ -958,9 +991,7 @@ fn enter_dispute(
   amount: Str,
   grounds: Str = usual_grounds,
 ) -> Text {
-  reply = post_dispute(client, notice_id, deduction, amount, grounds)
-  expect reply.status() == 201
-  "{client}/disputes/{reply.int_at("id")}"
+  "{client}/disputes/{new_id(post_dispute(client, notice_id, deduction, amount, grounds))}"
 }
 
 fn refusal(reply: Reply) -> Text { "{reply.status()} {reply.text_at("code")}" }
@@ -1090,7 +1121,7 @@ test "a client may have 200 unvoided disputes, and any other refusal comes first
 }
 
 fn outcome_body(conceded: Str, decided_on: Str = "2025-12-01") -> Text {
-  `{"decided_on":"` + decided_on + `","conceded":` + conceded + `}`
+  "\{\"decided_on\":\"{decided_on}\",\"conceded\":{conceded}}"
 }
 
 fn post_outcome(disputed: Str, conceded: Str, decided_on: Str = "2025-12-01") -> Reply {
@@ -1629,14 +1660,12 @@ fn send_step(client: Str, file: model.File, step: model.Step) -> Reply {
         .put("periods", compare.periods(decision))
         .finish(),
     )
-    :notice(letter) => admin().post(
-      "{client}/notices",
-      notice_body(
-        "N-{file.letters.size + 1}",
-        "{compare.span(letter.payment)}",
-        "{Money.units(letter.payment.cents)}",
-        json.encode(compare.deductions(letter)),
-      ),
+    :notice(letter) => post_notice(
+      client,
+      "N-{file.letters.size + 1}",
+      "{compare.span(letter.payment)}",
+      "{Money.units(letter.payment.cents)}",
+      json.encode(compare.deductions(letter)),
     )
     :void_award(id) => admin().post("{client}/awards/{id}/void", "")
     :void_notice(id) => admin().post("{client}/notices/{id}/void", "")
@@ -1855,8 +1884,9 @@ test "what's on file is listed and counted as before, even if it would now be re
     expect listed_values("{rosa}/disputes", "grounds") == ["Waived", "Waived"]
     expect top_stakes(rosa) == "1200.00 0.00" and total_conceded(rosa) == "200.00"
 
-    expect_duplicate_notice(post_payment(rosa, "n1", "100"), 1)
-    expect post_payment(rosa, "N-2", "100").status() == 201 and top_total(rosa) == "1100.00"
+    expect_duplicate_notice(post_notice(rosa, "n1", "2025-01/2025-03", "100"), 1)
+    expect post_notice(rosa, "N-2", "2025-01/2025-03", "100").status() == 201
+    expect top_total(rosa) == "1100.00"
 
     shown = ["at_stake", "disputes.0.grounds", "disputes.0.deducted_for"]
     expect fields_at(admin().get("{sam}/demand"), "", shown) == "200.00 ? ?"
@@ -1880,8 +1910,13 @@ fn set_up_caseworker(name: Str) -> Customer {
   client = add_client(user, "{name}'s client")
   _ = add_client(user, "{name}'s other client")
   for number in 1..=2 {
-    body = award_body("2025-01/2025-06", "800", decided_on: "2026-05-1{number}")
-    _ = user.post("{client}/awards", body.replace("A-1", "{name} {number}"))
+    body = award_body(
+      "2025-01/2025-06",
+      "800",
+      decided_on: "2026-05-1{number}",
+      reference: "{name} {number}",
+    )
+    _ = user.post("{client}/awards", body)
     letter = notice_body("{name} {number}", "2025-01/2025-02", "100", usual_deductions)
     notice_id = user.post("{client}/notices", letter).int_at("id")
 
