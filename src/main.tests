@@ -90,6 +90,25 @@ fn new_id(reply: Reply) -> Int {
   reply.int_at("id")
 }
 
+// The refusals that name an entry which is already on file, and what each calls that entry.
+table Clash         | noun: Str {
+  same_day_award    | "Award"
+  duplicate_notice  | "Notice"
+  duplicate_dispute | "Dispute"
+}
+
+fn expect_clash(reply: Reply, clash: Clash, id: Int) {
+  expect refusal(reply) == "409 {clash.name}"
+  expect reply.text_at("error").starts_with("{clash.noun} {id} ")
+  expect clash != :duplicate_notice or reply.text_at("error").contains("add a letter")
+}
+
+// Sends entries 0 and 1 at once. Returns the id of one that was accepted, and the other's reply.
+fn race_entries(send: concurrent fn(Int) -> Reply) -> (Int, Reply) {
+  replies = tasks.map_index(2, i => send(i)).sorted_by(reply => reply.status())
+  (new_id(replies[0]), replies[1])
+}
+
 fn enter_award(client: Str, months: Str, monthly: Str, decided_on: Str = "2026-05-10") -> Int {
   new_id(admin().post("{client}/awards", award_body(months, monthly, decided_on)))
 }
@@ -526,8 +545,8 @@ test "a notice is entered once, even by two people at once and however it's type
     users = [add_caseworker("ann"), admin()]
     (rosa, sam) = (add_client(users[0]), add_client(users[0], "Sam Okoro"))
     body = notice_body("N-1", "2025-01", "800")
-    expect tasks.map_index(2, i => users[i].post("{rosa}/notices", body).status()).sorted()
-      == [201, 409]
+    (id, refused) = race_entries(i => users[i].post("{rosa}/notices", body))
+    expect_clash(refused, :duplicate_notice, id)
     expect post_notice(rosa, " n-1 ", "2025-02", "5").status() == 409
     expect admin().post("{sam}/notices", body).status() == 201
   })
@@ -577,11 +596,8 @@ test "a notice is entered once by two people at once, who spell its reference di
   other = each("n-1", "N\u{2011}1", "N - 1\u{1f}")
   with_server(() => {
     (rosa, spellings) = (add_client(admin()), ["N-1", other])
-    replies = tasks
-      .map_index(2, i => post_notice(rosa, spellings[i], "2025-01/2025-03", "1"))
-      .sorted_by(reply => reply.status())
-    expect replies[0].status() == 201
-    expect_duplicate_notice(replies[1], replies[0].int_at("id"))
+    (id, refused) = race_entries(i => post_notice(rosa, spellings[i], "2025-01/2025-03", "1"))
+    expect_clash(refused, :duplicate_notice, id)
   })
 }
 
@@ -589,7 +605,11 @@ test "a reference that only the database's key would refuse gets the same refusa
   with_server(() => {
     rosa = add_client(admin())
     id = enter_notice(rosa, "\u{1fb3}\u{ff9e}", "2025-01/2025-03", "1")
-    expect_duplicate_notice(post_notice(rosa, "\u{3b1}\u{3b9}\u{ff9e}", "2025-01/2025-03", "1"), id)
+    expect_clash(
+      post_notice(rosa, "\u{3b1}\u{3b9}\u{ff9e}", "2025-01/2025-03", "1"),
+      :duplicate_notice,
+      id,
+    )
   })
 }
 
@@ -598,12 +618,6 @@ fn add_awarded_client() -> Text {
   client = add_client(admin())
   _ = enter_award(client, "2025-01/2025-03", "800", decided_on: "2025-09-01")
   client
-}
-
-fn expect_duplicate_notice(reply: Reply, notice_id: Int) {
-  expect reply.status() == 409 and reply.text_at("code") == "duplicate_notice"
-  expect reply.text_at("error").starts_with("Notice {notice_id} ")
-  expect reply.text_at("error").contains("add a letter")
 }
 
 test "a notice counts once, whatever comes with its reference's letters and digits" {
@@ -623,7 +637,7 @@ test "a notice counts once, whatever comes with its reference's letters and digi
       "N - 1",
       "n1",
     ] {
-      expect_duplicate_notice(post_notice(rosa, pasted, "2025-01/2025-03", "1000"), id)
+      expect_clash(post_notice(rosa, pasted, "2025-01/2025-03", "1000"), :duplicate_notice, id)
     }
 
     expect top_total(rosa) == "1400.00"
@@ -696,23 +710,18 @@ test "a revision stands even if the decision that it revised is entered after it
   })
 }
 
-fn expect_same_day_award(reply: Reply, award_id: Int) {
-  expect reply.status() == 409 and reply.text_at("code") == "same_day_award"
-  expect reply.text_at("error").starts_with("Award {award_id} ")
-}
-
 test "entering an award again doesn't undo its revision" {
   with_server(() => {
     (rosa, sam) = (add_client(admin()), add_client(admin(), "Sam Okoro"))
     first = award_body("2025-01/2025-03", "800", decided_on: "2025-09-01")
     revision = award_body("2025-02", "950", decided_on: "2025-09-01", reference: "B-1")
     id = admin().post("{rosa}/awards", first).int_at("id")
-    expect_same_day_award(admin().post("{rosa}/awards", revision), id)
+    expect_clash(admin().post("{rosa}/awards", revision), :same_day_award, id)
     expect admin().get("{rosa}/awards").int_at("items.size") == 1 and top_total(rosa) == "2400.00"
 
     later = award_body("2025-02", "950", decided_on: "2025-09-02", reference: "B-1")
     expect admin().post("{rosa}/awards", later).status() == 201
-    expect_same_day_award(admin().post("{rosa}/awards", first), id)
+    expect_clash(admin().post("{rosa}/awards", first), :same_day_award, id)
     expect top_total(rosa) == "2550.00"
 
     expect admin().post("{rosa}/awards/{id}/void", "").status() == 204
@@ -737,11 +746,8 @@ test "of two awards that share a date and a month, one is accepted, even if they
   with_server(() => {
     rosa = add_client(admin())
     bodies = ["2025-01/2025-03", "2025-03/2025-05"].map(months => award_body(months, "800"))
-    replies = tasks
-      .map_index(2, i => admin().post("{rosa}/awards", bodies[i]))
-      .sorted_by(reply => reply.status())
-    expect replies[0].status() == 201
-    expect_same_day_award(replies[1], replies[0].int_at("id"))
+    (id, refused) = race_entries(i => admin().post("{rosa}/awards", bodies[i]))
+    expect_clash(refused, :same_day_award, id)
     expect top_total(rosa) == "2400.00"
   })
 }
@@ -751,7 +757,7 @@ test "awards of one day may name different months, and a refusal names the first
     rosa = add_client(admin())
     ids = ["2025-01", "2025-04", "2025-03", "2025-02"].map(month => enter_award(rosa, month, "0"))
     body = periods_body([("2025-02", "1"), ("2025-03/2025-09", "0")], reference: "B-1")
-    expect_same_day_award(admin().post("{rosa}/awards", body), ids[1])
+    expect_clash(admin().post("{rosa}/awards", body), :same_day_award, ids[1])
 
     // Any other refusal comes first.
     too_long = periods_body([("2025-02", "1"), ("2025-03/2027-04", "0")], reference: "B-1")
@@ -1046,10 +1052,8 @@ test "a dispute needs an amount, grounds, and a deduction of this client's unvoi
 test "of two disputes that together exceed their deduction, one is accepted, even if they arrive at once" {
   with_server(() => {
     (rosa, notice_id) = add_usual_file(admin())
-    replies = tasks
-      .map_index(2, _ => post_dispute(rosa, notice_id, 0, "400"))
-      .sorted_by(reply => reply.status())
-    expect replies[0].status() == 201 and refusal(replies[1]) == "409 over_disputed"
+    (_, refused) = race_entries(_ => post_dispute(rosa, notice_id, 0, "400"))
+    expect refusal(refused) == "409 over_disputed"
     expect top_stakes(rosa) == "400.00 400.00"
   })
 }
@@ -1206,22 +1210,17 @@ test "of two outcomes that arrive at once, one is accepted" {
   })
 }
 
-fn expect_duplicate_dispute(reply: Reply, dispute_id: Int) {
-  expect reply.status() == 409 and reply.text_at("code") == "duplicate_dispute"
-  expect reply.text_at("error").starts_with("Dispute {dispute_id} ")
-}
-
 test "a concession that's entered twice is demanded once" {
   with_server(() => {
     rosa = add_awarded_client()
     fee = `[{"reason":"Fee","amount":200}]`
     notice_id = enter_notice(rosa, "N-1", "2025-01/2025-03", "1800", fee)
     id = post_dispute(rosa, notice_id, 0, "100", "Waived").int_at("id")
-    expect_duplicate_dispute(post_dispute(rosa, notice_id, 0, "100", "Waived"), id)
+    expect_clash(post_dispute(rosa, notice_id, 0, "100", "Waived"), :duplicate_dispute, id)
     expect top_stakes(rosa) == "400.00 100.00"
 
     expect post_outcome("{rosa}/disputes/{id}", "100").status() == 204
-    expect_duplicate_dispute(post_dispute(rosa, notice_id, 0, "100", "waived."), id)
+    expect_clash(post_dispute(rosa, notice_id, 0, "100", "waived."), :duplicate_dispute, id)
     expect top_stakes(rosa) == "500.00 0.00"
 
     expect post_dispute(rosa, notice_id, 0, "100", "Waived, second half").status() == 201
@@ -1235,13 +1234,10 @@ test "a dispute is entered once, even by two people at once, until it's lost or 
     rosa = add_awarded_client()
     fees = `[{"reason":"Fee","amount":200},{"reason":"Fee","amount":200}]`
     notice_id = enter_notice(rosa, "N-1", "2025-01/2025-03", "1600", fees)
-    replies = tasks
-      .map_index(2, _ => post_dispute(rosa, notice_id, 0, "100"))
-      .sorted_by(reply => reply.status())
-    expect replies[0].status() == 201
-    expect_duplicate_dispute(replies[1], replies[0].int_at("id"))
+    (id, refused) = race_entries(_ => post_dispute(rosa, notice_id, 0, "100"))
+    expect_clash(refused, :duplicate_dispute, id)
 
-    expect post_outcome("{rosa}/disputes/{replies[0].int_at("id")}", "0").status() == 204
+    expect post_outcome("{rosa}/disputes/{id}", "0").status() == 204
     expect admin().post("{enter_dispute(rosa, notice_id, 0, "100")}/void", "").status() == 204
     _ = enter_dispute(rosa, notice_id, 0, "100")
     _ = enter_dispute(rosa, notice_id, 0, "50")
@@ -1701,7 +1697,7 @@ test "after each entry and each voiding, the statement, the demand and the ranki
     for step in steps {
       reply = send_step(rosa, file, step)
       if file.refused_for(step) is some(award_id) {
-        expect_same_day_award(reply, award_id)
+        expect_clash(reply, :same_day_award, award_id)
       } else {
         expect reply.status() == if step is :award(_) | :notice(_) { 201 } else { 204 }
         file.apply(step)
@@ -1729,7 +1725,11 @@ test "after each step of a file's disputes, the reply and the three reports are 
       answer = if reply.status() is 400 | 409 { refusal(reply) } else { "{reply.status()}" }
       expect answer == file.answer(step)
       if step is :dispute(new) and answer == "409 duplicate_dispute" {
-        expect_duplicate_dispute(reply, file.repeated_by(new) else panic("the model refused it"))
+        expect_clash(
+          reply,
+          :duplicate_dispute,
+          file.repeated_by(new) else panic("the model refused it"),
+        )
       }
 
       if file.accepts(step) { file.apply(step) }
@@ -1884,16 +1884,16 @@ test "what's on file is listed and counted as before, even if it would now be re
     expect listed_values("{rosa}/disputes", "grounds") == ["Waived", "Waived"]
     expect top_stakes(rosa) == "1200.00 0.00" and total_conceded(rosa) == "200.00"
 
-    expect_duplicate_notice(post_notice(rosa, "n1", "2025-01/2025-03", "100"), 1)
+    expect_clash(post_notice(rosa, "n1", "2025-01/2025-03", "100"), :duplicate_notice, 1)
     expect post_notice(rosa, "N-2", "2025-01/2025-03", "100").status() == 201
     expect top_total(rosa) == "1100.00"
 
     shown = ["at_stake", "disputes.0.grounds", "disputes.0.deducted_for"]
     expect fields_at(admin().get("{sam}/demand"), "", shown) == "200.00 ? ?"
-    expect_duplicate_dispute(post_dispute(sam, 4, 0, "50", "WAIVED"), 4)
+    expect_clash(post_dispute(sam, 4, 0, "50", "WAIVED"), :duplicate_dispute, 4)
     expect post_outcome("{sam}/disputes/5", "50").status() == 204
     expect admin().post("{sam}/disputes/4/void", "").status() == 204
-    expect_duplicate_dispute(post_dispute(sam, 4, 0, "50", "WAIVED"), 5)
+    expect_clash(post_dispute(sam, 4, 0, "50", "WAIVED"), :duplicate_dispute, 5)
   })
 }
 
