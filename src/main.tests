@@ -143,8 +143,9 @@ fn month_lines(reply: Reply, path: Str = "months") -> List<Text> {
   List.filled_by(reply.int_at("{path}.size"), at => fields_at(reply, "{path}.{at}.", names))
 }
 
-// Six months at 800, of which the last two were revised to 850.
-fn enter_example(client: Str) {
+// Awards 800 a month for the first half of 2025, revised to 850 for May and June. The notices
+// settle January, and leave February to April 400.00 short, and May and June 1,150.00.
+fn enter_revision_and_three_notices(client: Str) {
   _ = enter_award(client, "2025-01/2025-06", "800")
   _ = enter_award(client, "2025-05/2025-06", "850", decided_on: "2026-05-20")
   _ = enter_notice(client, "N-1", "2025-01", "800")
@@ -158,31 +159,36 @@ fn enter_example(client: Str) {
   )
 }
 
-// The total of the client who's owed the most, which the statement and the demand have to agree on.
-fn top_total(client: Str) -> Text {
-  total = admin().get("/ranking").json_at("items.0.outstanding")
-  expect admin().get("{client}/statement").json_at("outstanding") == total
-  expect admin().get("{client}/demand").json_at("total") == total
-  total
+// A field of the client's own row in the ranking.
+fn ranked(client: Str, field: Str) -> Text {
+  ranking = admin().get("/ranking")
+  for at in 0..ranking.int_at("items.size") {
+    if client == "/clients/{ranking.int_at("items.{at}.id")}" {
+      return ranking.json_at("items.{at}.{field}")
+    }
+  }
+
+  panic("every client is ranked")
 }
 
-// The same client's months without an award, which all three reports have to agree on.
-fn top_months_without_award(client: Str) -> Text {
-  months = admin().get("{client}/statement").json_at("months_without_award")
-  expect admin().get("{client}/demand").json_at("months_without_award") == months
-  expect admin().get("/ranking").json_at("items.0.months_without_award") == months
-  months
+// A field that the statement, the demand and the ranking have to agree on.
+fn agreed(client: Str, field: Str) -> Text {
+  found = ranked(client, field)
+  in_demand = if field == "outstanding" { "total" } else { field }
+  expect admin().get("{client}/statement").json_at(field) == found
+  expect admin().get("{client}/demand").json_at(in_demand) == found
+  found
 }
 
-// The same client's total and what's at stake, which all three reports have to agree on.
-fn top_stakes(client: Str) -> Text {
-  at_stake = admin().get("/ranking").json_at("items.0.at_stake")
-  expect admin().get("{client}/statement").json_at("at_stake") == at_stake
-  expect admin().get("{client}/demand").json_at("at_stake") == at_stake
-  "{top_total(client)} {at_stake}"
+fn outstanding(client: Str) -> Text { agreed(client, "outstanding") }
+
+fn outstanding_and_at_stake(client: Str) -> Text {
+  "{outstanding(client)} {agreed(client, "at_stake")}"
 }
 
-// The statement and the demand have to agree on it.
+fn months_without_award(client: Str) -> Text { agreed(client, "months_without_award") }
+
+// The statement and the demand have to agree on it. The ranking doesn't have it.
 fn total_conceded(client: Str) -> Text {
   conceded = admin().get("{client}/statement").json_at("conceded")
   expect admin().get("{client}/demand").json_at("conceded") == conceded
@@ -242,13 +248,17 @@ test "the admin's token is a setting, so a lawyer can't revoke it or get another
   })
 }
 
+// The migrations of the last build that could store a token for the admin. The next is
+// "admin_has_no_stored_token".
+const before_admin_setting = 12
+
 test "a token that an earlier build issued for the admin stops working, and the others go on" {
   issued: [Sql] = [
     "insert into account (name, role) values ('ann', 'caseworker')",
     "update account set token_hash = sha256(convert_to('the token of ' || name, 'utf8'))",
   ]
 
-  test_db.run(main, database.Migrations.steps[..12], inserts: issued, () => {
+  test_db.run(main, database.Migrations.steps[..before_admin_setting], inserts: issued, () => {
     expect with_token("eve", "the token of admin").get("/clients").status() == 401
     expect with_token("ann", "the token of ann").get("/clients").status() == 200
     expect admin().get("/clients").status() == 200
@@ -317,7 +327,7 @@ test "no route serves a request whose token was revoked or replaced while it was
   set_time_limit(120s)
   ending = each("DELETE", "POST")
   with_server(() => {
-    enter_example(add_client(admin()))
+    enter_revision_and_three_notices(add_client(admin()))
     _ = add_account("lee", "lawyer")
     routes = scenarios.served_routes().filter(route => route.1 != "/healthz")
     expect not routes.is_empty()
@@ -560,7 +570,7 @@ test "a notice counts once, though its reference was typed one time and pasted a
 
     // It has a no-break space, a no-break hyphen and a space of no width.
     expect post_notice(rosa, "Ref\u{a0}N\u{2011}1\u{200b}", "2025-01", "400").status() == 409
-    expect top_total(rosa) == "400.00"
+    expect outstanding(rosa) == "400.00"
   })
 }
 
@@ -613,16 +623,17 @@ test "a reference that only the database's key would refuse gets the same refusa
   })
 }
 
-// Nothing is paid yet, so it has 2,400.00 outstanding.
-fn add_awarded_client() -> Text {
-  client = add_client(admin())
+// Awards 800 a month for 2025-01/2025-03, on 2025-09-01, so 2,400.00 is outstanding. Returns the
+// client's path.
+fn add_awarded_client(user: TestClient, name: Str = "Rosa Diaz") -> Text {
+  client = add_client(user, name)
   _ = enter_award(client, "2025-01/2025-03", "800", decided_on: "2025-09-01")
   client
 }
 
 test "a notice counts once, whatever comes with its reference's letters and digits" {
   with_server(() => {
-    rosa = add_awarded_client()
+    rosa = add_awarded_client(admin())
     id = enter_notice(rosa, "N-1", "2025-01/2025-03", "1000")
     for pasted in [
       "N-1\u{1f}",
@@ -640,7 +651,7 @@ test "a notice counts once, whatever comes with its reference's letters and digi
       expect_clash(post_notice(rosa, pasted, "2025-01/2025-03", "1000"), :duplicate_notice, id)
     }
 
-    expect top_total(rosa) == "1400.00"
+    expect outstanding(rosa) == "1400.00"
 
     expect admin().post("{rosa}/notices/{id}/void", "").status() == 204
     expect post_notice(rosa, "N - 1", "2025-01/2025-03", "1000").status() == 201
@@ -650,7 +661,7 @@ test "a notice counts once, whatever comes with its reference's letters and digi
 
 test "a letter or an accent makes another notice, and punctuation doesn't" {
   with_server(() => {
-    rosa = add_awarded_client()
+    rosa = add_awarded_client(admin())
     for (reference, status) in [
       ("O'Neil 1", 201),
       ("O\u{2019}Neil 1", 409),
@@ -668,7 +679,7 @@ test "a letter or an accent makes another notice, and punctuation doesn't" {
       expect (reference, reply.status()) == (reference, status)
     }
 
-    expect top_total(rosa) == "1600.00"
+    expect outstanding(rosa) == "1600.00"
   })
 }
 
@@ -677,7 +688,7 @@ test "a statement has the least and the most owed for each month" {
     (ann, bo) = (add_caseworker("ann"), add_caseworker("bo"))
     rosa = add_client(ann)
     expect ann.get("{rosa}/statement").int_at("months.size") == 0
-    enter_example(rosa)
+    enter_revision_and_three_notices(rosa)
 
     found = ann.get("{rosa}/statement")
     totals = ["awarded", "paid", "deducted", "unapplied", "outstanding"]
@@ -717,15 +728,15 @@ test "entering an award again doesn't undo its revision" {
     revision = award_body("2025-02", "950", decided_on: "2025-09-01", reference: "B-1")
     id = admin().post("{rosa}/awards", first).int_at("id")
     expect_clash(admin().post("{rosa}/awards", revision), :same_day_award, id)
-    expect admin().get("{rosa}/awards").int_at("items.size") == 1 and top_total(rosa) == "2400.00"
+    expect admin().get("{rosa}/awards").int_at("items.size") == 1 and outstanding(rosa) == "2400.00"
 
     later = award_body("2025-02", "950", decided_on: "2025-09-02", reference: "B-1")
     expect admin().post("{rosa}/awards", later).status() == 201
     expect_clash(admin().post("{rosa}/awards", first), :same_day_award, id)
-    expect top_total(rosa) == "2550.00"
+    expect outstanding(rosa) == "2550.00"
 
     expect admin().post("{rosa}/awards/{id}/void", "").status() == 204
-    expect admin().post("{rosa}/awards", first).status() == 201 and top_total(rosa) == "2550.00"
+    expect admin().post("{rosa}/awards", first).status() == 201 and outstanding(rosa) == "2550.00"
     expect admin().post("{sam}/awards", first).status() == 201
   })
 }
@@ -738,7 +749,7 @@ test "a real same-day revision can be entered as README.md says" {
     body = periods_body([("2025-01", "800"), ("2025-03", "800")])
     expect admin().post("{rosa}/awards", body).status() == 201
     _ = enter_award(rosa, "2025-02", "950")
-    expect top_total(rosa) == "2550.00"
+    expect outstanding(rosa) == "2550.00"
   })
 }
 
@@ -748,7 +759,7 @@ test "of two awards that share a date and a month, one is accepted, even if they
     bodies = ["2025-01/2025-03", "2025-03/2025-05"].map(months => award_body(months, "800"))
     (id, refused) = race_entries(i => admin().post("{rosa}/awards", bodies[i]))
     expect_clash(refused, :same_day_award, id)
-    expect top_total(rosa) == "2400.00"
+    expect outstanding(rosa) == "2400.00"
   })
 }
 
@@ -793,17 +804,17 @@ test "the demand and the ranking warn of a missing award, for as long as it's mi
     rosa = add_client(admin())
     _ = enter_award(rosa, "2025-01/2025-03", "800")
     notice_id = enter_notice(rosa, "N-1", "2025-01/2025-06", "2400")
-    expect top_total(rosa) == "0.00" and top_months_without_award(rosa) == `["2025-04/2025-06"]`
+    expect outstanding(rosa) == "0.00" and months_without_award(rosa) == `["2025-04/2025-06"]`
     expect admin().get("{rosa}/demand").json_at("unapplied") == "0.00"
 
     award_id = enter_award(rosa, "2025-04/2025-06", "800")
-    expect top_total(rosa) == "2400.00" and top_months_without_award(rosa) == "[]"
+    expect outstanding(rosa) == "2400.00" and months_without_award(rosa) == "[]"
 
     expect admin().post("{rosa}/awards/{award_id}/void", "").status() == 204
-    expect top_total(rosa) == "0.00" and top_months_without_award(rosa) == `["2025-04/2025-06"]`
+    expect outstanding(rosa) == "0.00" and months_without_award(rosa) == `["2025-04/2025-06"]`
 
     expect admin().post("{rosa}/notices/{notice_id}/void", "").status() == 204
-    expect top_total(rosa) == "2400.00" and top_months_without_award(rosa) == "[]"
+    expect outstanding(rosa) == "2400.00" and months_without_award(rosa) == "[]"
   })
 }
 
@@ -813,8 +824,8 @@ test "a month that's awarded 0 isn't missing its award" {
     body = periods_body([("2025-02", "800"), ("2025-04", "0")], decided_on: "2025-09-01")
     expect admin().post("{rosa}/awards", body).status() == 201
     _ = enter_notice(rosa, "N-1", "2025-01/2025-06", "500")
-    expect top_total(rosa) == "300.00"
-    expect top_months_without_award(rosa) == `["2025-01","2025-03","2025-05/2025-06"]`
+    expect outstanding(rosa) == "300.00"
+    expect months_without_award(rosa) == `["2025-01","2025-03","2025-05/2025-06"]`
   })
 }
 
@@ -822,12 +833,12 @@ test "a demand shows an overpayment, which doesn't lower it" {
   with_server(() => {
     rosa = add_client(admin())
     expect admin().get("{rosa}/demand").json_at("unapplied") == "0.00"
-    expect top_months_without_award(rosa) == "[]"
+    expect months_without_award(rosa) == "[]"
 
     _ = enter_award(rosa, "2025-01/2025-02", "800")
     _ = enter_notice(rosa, "N-1", "2025-01", "1000")
     expect fields_at(admin().get("{rosa}/demand"), "", ["total", "unapplied"]) == "800.00 200.00"
-    expect top_months_without_award(rosa) == "[]"
+    expect months_without_award(rosa) == "[]"
   })
 }
 
@@ -835,7 +846,7 @@ test "a lawyer's demand has an item for each group of months that share a paymen
   with_server(() => {
     ann = add_caseworker("ann")
     rosa = add_client(ann)
-    enter_example(rosa)
+    enter_revision_and_three_notices(rosa)
     _ = enter_award(rosa, "2025-09", "75.25")
     expect ann.get("{rosa}/demand").status() == 403
     expect admin().get("/clients/9/demand").status() == 404
@@ -875,11 +886,11 @@ test "clients are ranked by what's outstanding, and the newer comes first in a t
 
     first = admin().get("/ranking?limit=2")
     second = admin().get("/ranking?limit=2&after={first.text_at("next")}")
-    ranked = [first, second].flat_map(page => {
+    rows = [first, second].flat_map(page => {
       List.filled_by(2, at => fields_at(page, "items.{at}.", ["name", "outstanding"]))
     })
 
-    expect ranked == ["Cal 1000.00", "Dee 90.00", "Bea 90.00", "Abe 0.00"]
+    expect rows == ["Cal 1000.00", "Dee 90.00", "Bea 90.00", "Abe 0.00"]
     expect add_caseworker("ann").get("/ranking").status() == 403
   })
 }
@@ -896,7 +907,7 @@ test "the ranking keeps up with entries that are made at the same time" {
       }
     })
 
-    expect top_total(rosa) == "4400.00"
+    expect outstanding(rosa) == "4400.00"
   })
 }
 
@@ -911,7 +922,7 @@ test "the ranking's warning keeps up with entries that are made at the same time
       }
     })
 
-    expect top_months_without_award(rosa) == `["2025-01/2025-02","2025-04/2025-05"]`
+    expect months_without_award(rosa) == `["2025-01/2025-02","2025-04/2025-05"]`
   })
 }
 
@@ -924,7 +935,7 @@ test "a payment that's sent again counts once, whatever failed the first time" {
       (admin().with_header("idempotency-key", "k"), notice_body("N-1", "2025-01/2025-02", "300"))
     _ = simulate(() => user.post("{rosa}/notices", body))
     expect user.post("{rosa}/notices", body).status() == 201
-    expect top_total(rosa) == "500.00" and top_months_without_award(rosa) == `["2025-02"]`
+    expect outstanding(rosa) == "500.00" and months_without_award(rosa) == `["2025-02"]`
   })
 }
 
@@ -935,15 +946,15 @@ test "a voided notice stays on file, counts for nothing, and can be entered agai
     _ = enter_award(rosa, "2025-01", "800")
     id = enter_notice(rosa, "N-1", "2025-01", "700")
     expect ann.post("{sam}/notices/{id}/void", "").status() == 404
-    expect top_total(rosa) == "100.00"
+    expect outstanding(rosa) == "100.00"
 
     expect ann.post("{rosa}/notices/{id}/void", "").status() == 204
     expect admin().post("{rosa}/notices/{id}/void", "").status() == 404
-    expect top_total(rosa) == "800.00"
+    expect outstanding(rosa) == "800.00"
     expect ann.get("{rosa}/notices").int_at("items.0.voided_by") == 2
 
     _ = enter_notice(rosa, "N-1", "2025-01", "70")
-    expect top_total(rosa) == "730.00"
+    expect outstanding(rosa) == "730.00"
   })
 }
 
@@ -953,21 +964,22 @@ test "voiding a revision brings back the award that it replaced" {
     _ = enter_award(rosa, "2025-01/2025-02", "800")
     id = enter_award(rosa, "2025-02", "8500", decided_on: "2026-05-20")
     expect admin().post("{sam}/awards/{id}/void", "").status() == 404
-    expect top_total(rosa) == "9300.00"
+    expect outstanding(rosa) == "9300.00"
 
     expect admin().post("{rosa}/awards/{id}/void", "").status() == 204
-    expect top_total(rosa) == "1600.00"
+    expect outstanding(rosa) == "1600.00"
   })
 }
 
-const usual_deductions: Str =
+const overpayment_and_fee: Str =
   `[{"reason":"Old overpayment","amount":600},{"reason":"Fee","amount":200}]`
 
-// It has 400.00 outstanding. Returns the client's path and the notice's id.
-fn add_usual_file(user: TestClient, name: Str = "Rosa Diaz") -> (Text, Int) {
-  client = add_client(user, name)
-  _ = enter_award(client, "2025-01/2025-03", "800", decided_on: "2025-09-01")
-  notice_id = enter_notice(client, "N-1", "2025-01/2025-03", "1200", usual_deductions)
+// Its notice pays 1,200 of the 2,400 awarded. Deduction 0 is 600 for an old overpayment, and
+// deduction 1 a fee of 200, so 400.00 is outstanding. Returns the client's path and the notice's
+// id.
+fn add_client_with_deductions(user: TestClient, name: Str = "Rosa Diaz") -> (Text, Int) {
+  client = add_awarded_client(user, name)
+  notice_id = enter_notice(client, "N-1", "2025-01/2025-03", "1200", overpayment_and_fee)
   (client, notice_id)
 }
 
@@ -1005,7 +1017,7 @@ fn refusal(reply: Reply) -> Text { "{reply.status()} {reply.text_at("code")}" }
 test "only a lawyer raises a dispute, and the client's caseworker may list it" {
   with_server(() => {
     (ann, bo, lee) = (add_caseworker("ann"), add_caseworker("bo"), add_account("lee", "lawyer"))
-    (rosa, notice_id) = add_usual_file(ann)
+    (rosa, notice_id) = add_client_with_deductions(ann)
     expect ann.post("{rosa}/disputes", dispute_body(notice_id, 1, "200")).status() == 403
     expect lee.post("{rosa}/disputes", dispute_body(notice_id, 1, "200")).status() == 201
     expect ann.get("{rosa}/statement").json_at("at_stake") == "200.00"
@@ -1025,8 +1037,8 @@ test "only a lawyer raises a dispute, and the client's caseworker may list it" {
 
 test "a dispute needs an amount, grounds, and a deduction of this client's unvoided notice" {
   with_server(() => {
-    (rosa, notice_id) = add_usual_file(admin())
-    (_, other_id) = add_usual_file(admin(), "Sam Okoro")
+    (rosa, notice_id) = add_client_with_deductions(admin())
+    (_, other_id) = add_client_with_deductions(admin(), "Sam Okoro")
     for deduction in [2, -1, 1 << 32, Int.max_value()] {
       expect post_dispute(rosa, notice_id, deduction, "1").status() == 404
     }
@@ -1051,17 +1063,17 @@ test "a dispute needs an amount, grounds, and a deduction of this client's unvoi
 
 test "of two disputes that together exceed their deduction, one is accepted, even if they arrive at once" {
   with_server(() => {
-    (rosa, notice_id) = add_usual_file(admin())
+    (rosa, notice_id) = add_client_with_deductions(admin())
     (_, refused) = race_entries(_ => post_dispute(rosa, notice_id, 0, "400"))
     expect refusal(refused) == "409 over_disputed"
-    expect top_stakes(rosa) == "400.00 400.00"
+    expect outstanding_and_at_stake(rosa) == "400.00 400.00"
   })
 }
 
 test "each deduction of each notice may be disputed in full, and no further" {
   with_server(() => {
-    (rosa, first) = add_usual_file(admin())
-    for notice_id in [first, enter_notice(rosa, "N-2", "2025-01", "0", usual_deductions)] {
+    (rosa, first) = add_client_with_deductions(admin())
+    for notice_id in [first, enter_notice(rosa, "N-2", "2025-01", "0", overpayment_and_fee)] {
       for deduction, amount in ["600", "200"] {
         expect refusal(post_dispute(rosa, notice_id, deduction, "{amount}.01"))
           == "409 over_disputed"
@@ -1075,7 +1087,7 @@ test "each deduction of each notice may be disputed in full, and no further" {
 test "a voided dispute stays on file, and frees its deduction and its notice" {
   with_server(() => {
     (ann, lee) = (add_caseworker("ann"), add_account("lee", "lawyer"))
-    (rosa, notice_id) = add_usual_file(ann)
+    (rosa, notice_id) = add_client_with_deductions(ann)
     (sam, disputed) = (add_client(ann, "Sam Okoro"), enter_dispute(rosa, notice_id, 0, "600"))
     expect refusal(ann.post("{rosa}/notices/{notice_id}/void", "")) == "409 notice_disputed"
     expect ann.post("{sam}/notices/{notice_id}/void", "").status() == 404
@@ -1097,7 +1109,7 @@ test "a voided dispute stays on file, and frees its deduction and its notice" {
 test "of a dispute and the voiding of its notice, exactly one succeeds, even if they arrive at once" {
   raiser = each(0, 1)
   with_server(() => {
-    (rosa, notice_id) = add_usual_file(admin())
+    (rosa, notice_id) = add_client_with_deductions(admin())
     statuses = tasks.map_index(2, i => {
       if i == raiser { return post_dispute(rosa, notice_id, 0, "400").status() }
       admin().post("{rosa}/notices/{notice_id}/void", "").status()
@@ -1110,14 +1122,14 @@ test "of a dispute and the voiding of its notice, exactly one succeeds, even if 
 test "a client may have 200 unvoided disputes, and any other refusal comes first" {
   set_time_limit(120s)
   with_server(() => {
-    (rosa, notice_id) = add_usual_file(admin())
+    (rosa, notice_id) = add_client_with_deductions(admin())
     disputed = List.filled_by(200, at => enter_dispute(rosa, notice_id, 0, "1", "Part {at}"))
     expect refusal(post_dispute(rosa, notice_id, 0, "1", "Part 0")) == "409 too_many_disputes"
     expect refusal(post_dispute(rosa, notice_id, 1, "1")) == "409 too_many_disputes"
     expect refusal(post_dispute(rosa, notice_id, 0, "400.01")) == "409 over_disputed"
     expect post_dispute(rosa, notice_id, 2, "1").status() == 404
 
-    (sam, other_id) = add_usual_file(admin(), "Sam Okoro")
+    (sam, other_id) = add_client_with_deductions(admin(), "Sam Okoro")
     _ = enter_dispute(sam, other_id, 0, "1")
     expect admin().post("{disputed[0]}/void", "").status() == 204
     _ = enter_dispute(rosa, notice_id, 1, "1")
@@ -1135,7 +1147,7 @@ fn post_outcome(disputed: Str, conceded: Str, decided_on: Str = "2025-12-01") ->
 test "only a lawyer decides a dispute, under its own client, and the list shows who did" {
   with_server(() => {
     (ann, lee) = (add_caseworker("ann"), add_account("lee", "lawyer"))
-    (rosa, notice_id) = add_usual_file(ann)
+    (rosa, notice_id) = add_client_with_deductions(ann)
     (sam, disputed) = (add_client(ann, "Sam Okoro"), enter_dispute(rosa, notice_id, 1, "200"))
     expect ann.post("{disputed}/outcome", outcome_body("50")).status() == 403
     expect lee.post("{sam}/disputes/1/outcome", outcome_body("50")).status() == 404
@@ -1153,7 +1165,7 @@ test "only a lawyer decides a dispute, under its own client, and the list shows 
 
 test "a dispute is decided once, for no more than its amount, and is voided with its outcome" {
   with_server(() => {
-    (rosa, notice_id) = add_usual_file(admin())
+    (rosa, notice_id) = add_client_with_deductions(admin())
     disputed = enter_dispute(rosa, notice_id, 0, "600")
     void_notice = "{rosa}/notices/{notice_id}/void"
     expect refusal(admin().post(void_notice, "")) == "409 notice_disputed"
@@ -1162,26 +1174,26 @@ test "a dispute is decided once, for no more than its amount, and is voided with
     expect refusal(post_outcome(disputed, "600.01", "1949-12-31")) == "400 impossible_date"
     expect post_outcome(disputed, "-0.01").text_at("field") == "conceded"
 
-    expect post_outcome(disputed, "600").status() == 204 and top_total(rosa) == "1000.00"
+    expect post_outcome(disputed, "600").status() == 204 and outstanding(rosa) == "1000.00"
     expect refusal(post_outcome(disputed, "600")) == "409 already_decided"
     expect refusal(post_outcome(disputed, "600.01")) == "400 over_conceded"
     expect refusal(admin().post(void_notice, "")) == "409 notice_disputed"
 
-    expect admin().post("{disputed}/void", "").status() == 204 and top_total(rosa) == "400.00"
+    expect admin().post("{disputed}/void", "").status() == 204 and outstanding(rosa) == "400.00"
     expect fields_at(admin().get("{rosa}/disputes"), "items.0.", ["outcome.conceded", "voided_by"])
       == "600.00 1"
     expect admin().post("{disputed}/void", "").status() == 404
     expect post_outcome(disputed, "600").status() == 404
     expect post_outcome(disputed, "600.01", "2099-01-01").status() == 404
 
-    expect admin().post(void_notice, "").status() == 204 and top_total(rosa) == "2400.00"
+    expect admin().post(void_notice, "").status() == 204 and outstanding(rosa) == "2400.00"
     expect post_dispute(rosa, notice_id, 0, "600").status() == 404
   })
 }
 
 test "the part of a deduction that was lost may be disputed again" {
   with_server(() => {
-    (rosa, notice_id) = add_usual_file(admin())
+    (rosa, notice_id) = add_client_with_deductions(admin())
     first = enter_dispute(rosa, notice_id, 0, "400")
     expect refusal(post_dispute(rosa, notice_id, 0, "200.01")) == "409 over_disputed"
     _ = enter_dispute(rosa, notice_id, 0, "200")
@@ -1189,10 +1201,10 @@ test "the part of a deduction that was lost may be disputed again" {
     expect post_outcome(first, "100").status() == 204
     expect refusal(post_dispute(rosa, notice_id, 0, "300.01")) == "409 over_disputed"
     _ = enter_dispute(rosa, notice_id, 0, "300")
-    expect top_stakes(rosa) == "500.00 500.00"
+    expect outstanding_and_at_stake(rosa) == "500.00 500.00"
 
     expect admin().post("{first}/void", "").status() == 204
-    expect top_stakes(rosa) == "400.00 500.00" and total_conceded(rosa) == "0.00"
+    expect outstanding_and_at_stake(rosa) == "400.00 500.00" and total_conceded(rosa) == "0.00"
     expect admin().get("{rosa}/disputes").int_at("items.size") == 3
     expect fields_at(admin().get("{rosa}/demand"), "disputes.", ["size", "0.id", "1.id"]) == "2 2 3"
   })
@@ -1200,7 +1212,7 @@ test "the part of a deduction that was lost may be disputed again" {
 
 test "of two outcomes that arrive at once, one is accepted" {
   with_server(() => {
-    (rosa, notice_id) = add_usual_file(admin())
+    (rosa, notice_id) = add_client_with_deductions(admin())
     (disputed, amounts) = (enter_dispute(rosa, notice_id, 0, "400"), ["100.00", "300.00"])
     replies = tasks.map_index(2, i => post_outcome(disputed, amounts[i]))
     accepted = replies.find_where(reply => reply.status() == 204) else panic("one is accepted")
@@ -1212,26 +1224,26 @@ test "of two outcomes that arrive at once, one is accepted" {
 
 test "a concession that's entered twice is demanded once" {
   with_server(() => {
-    rosa = add_awarded_client()
+    rosa = add_awarded_client(admin())
     fee = `[{"reason":"Fee","amount":200}]`
     notice_id = enter_notice(rosa, "N-1", "2025-01/2025-03", "1800", fee)
     id = post_dispute(rosa, notice_id, 0, "100", "Waived").int_at("id")
     expect_clash(post_dispute(rosa, notice_id, 0, "100", "Waived"), :duplicate_dispute, id)
-    expect top_stakes(rosa) == "400.00 100.00"
+    expect outstanding_and_at_stake(rosa) == "400.00 100.00"
 
     expect post_outcome("{rosa}/disputes/{id}", "100").status() == 204
     expect_clash(post_dispute(rosa, notice_id, 0, "100", "waived."), :duplicate_dispute, id)
-    expect top_stakes(rosa) == "500.00 0.00"
+    expect outstanding_and_at_stake(rosa) == "500.00 0.00"
 
     expect post_dispute(rosa, notice_id, 0, "100", "Waived, second half").status() == 201
-    expect top_stakes(rosa) == "500.00 100.00"
+    expect outstanding_and_at_stake(rosa) == "500.00 100.00"
     expect refusal(post_dispute(rosa, notice_id, 0, "100", "Waived")) == "409 over_disputed"
   })
 }
 
 test "a dispute is entered once, even by two people at once, until it's lost or voided" {
   with_server(() => {
-    rosa = add_awarded_client()
+    rosa = add_awarded_client(admin())
     fees = `[{"reason":"Fee","amount":200},{"reason":"Fee","amount":200}]`
     notice_id = enter_notice(rosa, "N-1", "2025-01/2025-03", "1600", fees)
     (id, refused) = race_entries(_ => post_dispute(rosa, notice_id, 0, "100"))
@@ -1242,7 +1254,7 @@ test "a dispute is entered once, even by two people at once, until it's lost or 
     _ = enter_dispute(rosa, notice_id, 0, "100")
     _ = enter_dispute(rosa, notice_id, 0, "50")
     _ = enter_dispute(rosa, notice_id, 1, "100")
-    expect top_stakes(rosa) == "400.00 250.00"
+    expect outstanding_and_at_stake(rosa) == "400.00 250.00"
   })
 }
 
@@ -1255,11 +1267,11 @@ fn expect_only_dispute(client: Str, more_fields: Str) {
 
 test "a deduction is owed again once it's conceded, until a notice refunds it" {
   with_server(() => {
-    (rosa, notice_id) = add_usual_file(admin())
+    (rosa, notice_id) = add_client_with_deductions(admin())
     months = admin().get("{rosa}/statement").json_at("months")
     items = admin().get("{rosa}/demand").json_at("items")
     disputed = enter_dispute(rosa, notice_id, 0, "600")
-    expect top_stakes(rosa) == "400.00 600.00" and total_conceded(rosa) == "0.00"
+    expect outstanding_and_at_stake(rosa) == "400.00 600.00" and total_conceded(rosa) == "0.00"
     expect admin().get("{rosa}/statement").json_at("months") == months
     expect admin().get("{rosa}/demand").json_at("items") == items
     expect_only_dispute(
@@ -1269,7 +1281,7 @@ test "a deduction is owed again once it's conceded, until a notice refunds it" {
     expect not admin().get("{rosa}/demand").contains("outcome")
 
     expect post_outcome(disputed, "450").status() == 204
-    expect top_stakes(rosa) == "850.00 0.00" and total_conceded(rosa) == "450.00"
+    expect outstanding_and_at_stake(rosa) == "850.00 0.00" and total_conceded(rosa) == "450.00"
     (stated, demanded) = (admin().get("{rosa}/statement"), admin().get("{rosa}/demand"))
     expect stated.json_at("deducted") == "350.00"
     expect demanded.json_at("disputes.0.outcome.conceded") == "450.00"
@@ -1281,7 +1293,7 @@ test "a deduction is owed again once it's conceded, until a notice refunds it" {
     expect admin().get("{rosa}/notices").json_at("items.0.deductions.0.amount") == "600.00"
 
     _ = enter_notice(rosa, "N-2", "2025-01/2025-03", "450")
-    expect top_total(rosa) == "400.00" and total_conceded(rosa) == "450.00"
+    expect outstanding(rosa) == "400.00" and total_conceded(rosa) == "450.00"
   })
 }
 
@@ -1292,12 +1304,12 @@ test "a deduction that's conceded in full is in no item, and is still listed" {
     deductions = `[{"reason":"Old debt","amount":800,"months":"2025-02"}]`
     notice_id = enter_notice(rosa, "N-1", "2025-01/2025-03", "500", deductions)
     disputed = enter_dispute(rosa, notice_id, 0, "800")
-    expect top_stakes(rosa) == "1100.00 800.00"
+    expect outstanding_and_at_stake(rosa) == "1100.00 800.00"
     expect admin().get("{rosa}/statement").text_at("months.1.status") == "settled"
     described = `"reference":"N-1","months":"2025-02","deducted_for":"Old debt"`
     expect_only_dispute(rosa, described)
 
-    expect post_outcome(disputed, "800").status() == 204 and top_total(rosa) == "1900.00"
+    expect post_outcome(disputed, "800").status() == 204 and outstanding(rosa) == "1900.00"
     expect_only_dispute(rosa, described)
     expect month_lines(admin().get("{rosa}/statement"))
       == [1, 2, 3].map(month => "2025-0{month} 800.00 300.00 800.00 certainly_underpaid")
@@ -1317,18 +1329,18 @@ test "less is at stake than is disputed, if unapplied money would fill the gap" 
     deductions = `[{"reason":"Old debt","amount":300},{"reason":"Fee","amount":200}]`
     notice_id = enter_notice(rosa, "N-1", "2025-01", "700", deductions)
     _ = enter_dispute(rosa, notice_id, 0, "300")
-    expect top_stakes(rosa) == "800.00 0.00"
+    expect outstanding_and_at_stake(rosa) == "800.00 0.00"
     _ = enter_dispute(rosa, notice_id, 1, "200")
-    expect top_stakes(rosa) == "800.00 100.00"
+    expect outstanding_and_at_stake(rosa) == "800.00 100.00"
     revision = enter_award(rosa, "2025-01", "1100", decided_on: "2025-09-02")
-    expect top_stakes(rosa) == "800.00 400.00"
+    expect outstanding_and_at_stake(rosa) == "800.00 400.00"
     payment = enter_notice(rosa, "N-2", "2025-01", "250")
-    expect top_stakes(rosa) == "800.00 150.00"
+    expect outstanding_and_at_stake(rosa) == "800.00 150.00"
 
     expect admin().post("{rosa}/notices/{payment}/void", "").status() == 204
-    expect top_stakes(rosa) == "800.00 400.00"
+    expect outstanding_and_at_stake(rosa) == "800.00 400.00"
     expect admin().post("{rosa}/awards/{revision}/void", "").status() == 204
-    expect top_stakes(rosa) == "800.00 100.00"
+    expect outstanding_and_at_stake(rosa) == "800.00 100.00"
   })
 }
 
@@ -1348,7 +1360,7 @@ fn ranked_names(order: Str) -> Text {
 
 test "clients may be ranked by what's outstanding plus what's at stake" {
   with_server(() => {
-    (client, notice_id) = add_usual_file(admin(), "P")
+    (client, notice_id) = add_client_with_deductions(admin(), "P")
     disputed = enter_dispute(client, notice_id, 0, "600")
     _ = enter_award(add_client(admin(), "Q"), "2025-01", "700")
     _ = enter_award(add_client(admin(), "R"), "2025-01", "1000")
@@ -1375,18 +1387,18 @@ test "clients may be ranked by what's outstanding plus what's at stake" {
 test "a concession that's sent again counts once, whatever failed the first time" {
   set_time_limit(5m)
   with_server(() => {
-    (rosa, notice_id) = add_usual_file(admin())
+    (rosa, notice_id) = add_client_with_deductions(admin())
     path = "{enter_dispute(rosa, notice_id, 0, "600")}/outcome"
     user = admin().with_header("idempotency-key", "k")
     _ = simulate(() => user.post(path, outcome_body("450")))
     expect user.post(path, outcome_body("450")).status() == 204
-    expect top_stakes(rosa) == "850.00 0.00"
+    expect outstanding_and_at_stake(rosa) == "850.00 0.00"
   })
 }
 
 test "a dispute that's retried with its idempotency key gets the first reply, as README.md says" {
   with_server(() => {
-    (rosa, notice_id) = add_usual_file(admin())
+    (rosa, notice_id) = add_client_with_deductions(admin())
     (user, path) = (admin().with_header("idempotency-key", "k"), "{rosa}/disputes")
     expect refusal(user.post(path, dispute_body(notice_id, 0, "601"))) == "409 over_disputed"
     for _ in 0..2 {
@@ -1394,13 +1406,14 @@ test "a dispute that's retried with its idempotency key gets the first reply, as
     }
 
     expect refusal(user.post(path, dispute_body(notice_id, 0, "50"))) == "409 key_reused"
-    expect top_stakes(rosa) == "400.00 100.00"
+    expect outstanding_and_at_stake(rosa) == "400.00 100.00"
   })
 }
 
-// Its demand has items of 400.00, 150.00 and 800.00. Returns the client's path. The notices have
-// the ids 1 to 3.
-fn add_six_months(user: TestClient) -> Text {
+// Its demand has 400.00 for 2025-01/2025-03, 150.00 for April and 800.00 for June, and May is
+// settled. Returns the client's path. The notices have the ids 1 to 3, and the first has a fee
+// of 200.
+fn add_client_with_three_items(user: TestClient) -> Text {
   client = add_client(user)
   _ = enter_award(client, "2025-01/2025-06", "800", decided_on: "2025-09-01")
   _ = enter_notice(client, "N-1", "2025-01/2025-03", "1800", `[{"reason":"Fee","amount":200}]`)
@@ -1419,7 +1432,7 @@ fn only_the_fee(amount: Str) -> Text {
 
 test "a demand for some months has their items, and lists the other months' deductions apart" {
   with_server(() => {
-    rosa = add_six_months(admin())
+    rosa = add_client_with_three_items(admin())
     winter = demand_for(rosa, "2025-01/2025-03")
     expect fields_at(winter, "", ["months", "total", "items.size", "other_deductions"])
       == "2025-01/2025-03 400.00 1 []"
@@ -1440,7 +1453,7 @@ test "a demand for some months has their items, and lists the other months' dedu
 
 test "a demand may be for one month, or for months in which nothing is owed" {
   with_server(() => {
-    rosa = add_six_months(admin())
+    rosa = add_client_with_three_items(admin())
     april = demand_for(rosa, "2025-04")
     expect fields_at(april, "", ["months", "total", "items.size"]) == "2025-04 150.00 1"
     expect demand_for(rosa, "2025-04/2025-04").body == april.body
@@ -1455,7 +1468,7 @@ test "a demand may be for one month, or for months in which nothing is owed" {
 
 test "a demand for every awarded month is the whole demand, and says which months were asked for" {
   with_server(() => {
-    rosa = add_six_months(admin())
+    rosa = add_client_with_three_items(admin())
     whole = admin().get("{rosa}/demand")
     expect whole.json_at("total") == "1350.00"
     expect not json.parse(whole.body).root().entries().any(field => field.name == "months")
@@ -1471,7 +1484,7 @@ test "a demand for every awarded month is the whole demand, and says which month
 
 test "a demand that splits a notice's months asks for nothing that the notice may have paid" {
   with_server(() => {
-    rosa = add_six_months(admin())
+    rosa = add_client_with_three_items(admin())
 
     // N-1 is 400.00 short, but that may all be in a month that wasn't asked for.
     for months in ["2025-01", "2025-01/2025-02", "2025-02/2025-03"] {
@@ -1521,7 +1534,7 @@ test "a demand for some months lists the whole demand's items that it splits" {
 
 test "an item isn't split by a settled month that lies between its months" {
   with_server(() => {
-    rosa = add_awarded_client()
+    rosa = add_awarded_client(admin())
     _ = enter_notice(rosa, "N-1", "2025-01/2025-03", "1000")
     _ = enter_notice(rosa, "N-2", "2025-02", "800")
     expect demand_for(rosa, "2025-02").json_at("split_items") == "[]"
@@ -1532,7 +1545,7 @@ test "an item isn't split by a settled month that lies between its months" {
 
 test "a demand for some months follows revisions and voidings" {
   with_server(() => {
-    rosa = add_six_months(admin())
+    rosa = add_client_with_three_items(admin())
     revision = enter_award(rosa, "2025-05/2025-06", "900", decided_on: "2025-09-02")
     found = demand_for(rosa, "2025-04/2025-05")
     expect fields_at(found, "", ["total", "items.size"]) == "250.00 2"
@@ -1547,7 +1560,7 @@ test "a demand for some months follows revisions and voidings" {
 
 test "a demand for some months has the whole file's disputes" {
   with_server(() => {
-    rosa = add_six_months(admin())
+    rosa = add_client_with_three_items(admin())
     disputed = enter_dispute(rosa, 1, 0, "200")
     amounts = ["total", "at_stake", "conceded", "disputes.size", "disputes.0.deducted_for"]
     expect fields_at(demand_for(rosa, "2025-04/2025-06"), "", amounts) == "950.00 200.00 0.00 1 Fee"
@@ -1562,19 +1575,19 @@ test "a demand for some months has the whole file's disputes" {
 
 test "a demand for some months has the whole file's warnings, and changes no other report" {
   with_server(() => {
-    rosa = add_six_months(admin())
+    rosa = add_client_with_three_items(admin())
     _ = enter_notice(rosa, "N-4", "2025-08", "300")
     april = demand_for(rosa, "2025-04")
     expect fields_at(april, "", ["total", "unapplied"]) == "150.00 300.00"
     expect april.json_at("months_without_award") == `["2025-08"]`
-    expect top_total(rosa) == "1350.00"
+    expect outstanding(rosa) == "1350.00"
   })
 }
 
 test "a demand's months have to be readable, and it's still for lawyers alone" {
   with_server(() => {
     ann = add_caseworker("ann")
-    rosa = add_six_months(ann)
+    rosa = add_client_with_three_items(ann)
     for months in [
       "2025-13", "2025-06/2025-04", "1949-12", "", "2100-01", "2025-04/", "/2025-04", "2025-4",
       "2025-04-01", "2025-04/2025-05/2025-06", "%202025-04", "%00", "%ff", "null",
@@ -1624,7 +1637,7 @@ test "the database lets an entry be voided once, and never edited or deleted" {
 
 test "the database lets a dispute be decided once and voided once, and never edited or deleted" {
   with_server(() => {
-    (rosa, notice_id) = add_usual_file(admin())
+    (rosa, notice_id) = add_client_with_deductions(admin())
     _ = enter_dispute(rosa, notice_id, 0, "400")
     expect post_outcome(enter_dispute(rosa, notice_id, 1, "200"), "100").status() == 204
     _ = enter_dispute(rosa, notice_id, 0, "200")
@@ -1674,18 +1687,16 @@ fn send_step(client: Str, file: model.File, step: model.Step) -> Reply {
 
 // The statement and the demand are the model's, and the lawyer is told all that the statement warns
 // of.
-fn expect_reports(id: Int, file: model.File) {
-  (stated, demanded) = (admin().get("/clients/{id}/statement"), admin().get("/clients/{id}/demand"))
+fn expect_reports(client: Str, file: model.File) {
+  (stated, demanded) = (admin().get("{client}/statement"), admin().get("{client}/demand"))
   compare.expect_statement(file, json.decode<Statement>(stated.body))
   compare.expect_demand(file, json.decode<Demand>(demanded.body))
   warnings = ["unapplied", "months_without_award"]
   expect fields_at(demanded, "", warnings) == fields_at(stated, "", warnings)
 
-  ranking = admin().get("/ranking")
-  ids = List.filled_by(ranking.int_at("items.size"), at => ranking.int_at("items.{at}.id"))
-  place = ids.find(id) else panic("every client is ranked")
-  ranked = ["outstanding", "at_stake", "months_without_award"]
-  expect fields_at(ranking, "items.{place}.", ranked) == fields_at(stated, "", ranked)
+  for field in ["outstanding", "at_stake", "months_without_award"] {
+    expect ranked(client, field) == stated.json_at(field)
+  }
 }
 
 test "after each entry and each voiding, the statement, the demand and the ranking are the model's" {
@@ -1704,7 +1715,7 @@ test "after each entry and each voiding, the statement, the demand and the ranki
       }
 
       expect admin().get("{rosa}/awards").int_at("items.size") == file.decisions.size
-      expect_reports(1, file)
+      expect_reports(rosa, file)
     }
   })
 }
@@ -1733,7 +1744,7 @@ test "after each step of a file's disputes, the reply and the three reports are 
       }
 
       if file.accepts(step) { file.apply(step) }
-      expect_reports(1, file)
+      expect_reports(rosa, file)
     }
 
     // Whichever of those that may win or have won is entered again by mistake, no report changes.
@@ -1741,7 +1752,7 @@ test "after each step of a file's disputes, the reply and the three reports are 
       expect send_step(rosa, file, :dispute(challenge)).status() == 409
     }
 
-    expect_reports(1, file)
+    expect_reports(rosa, file)
 
     for asked in compare.all_spans() {
       compare.expect_demand(file, json.decode<Demand>(demand_for(rosa, "{asked}").body), asked)
@@ -1749,7 +1760,8 @@ test "after each step of a file's disputes, the reply and the three reports are 
   })
 }
 
-// The migrations of the last build whose ranking had no months without an award.
+// The migrations of the last build whose ranking had no months without an award. The next is
+// "rank_with_months_without_award".
 const before_warnings = 13
 
 // Saves a client's file as that build did.
@@ -1795,7 +1807,7 @@ fn with_old_files(seed: Int, scene: fn(model.File)) {
 
 test "the reports on files that an earlier build saved are the model's, with no new entry" {
   set_time_limit(120s)
-  with_old_files(each(0..20), file => expect_reports(1, file))
+  with_old_files(each(0..20), file => expect_reports("/clients/1", file))
 }
 
 test "whichever of a file's awards is entered again by mistake, its reports stay as they were" {
@@ -1803,7 +1815,7 @@ test "whichever of a file's awards is entered again by mistake, its reports stay
   with_old_files(each(0..20), file => {
     for decision in file.decisions.filter(decision => not decision.is_voided) {
       _ = send_step("/clients/1", file, :award(decision))
-      expect_reports(1, file)
+      expect_reports("/clients/1", file)
     }
   })
 }
@@ -1829,8 +1841,8 @@ test "an earlier build's file keeps its same-day revision, and gains its warning
     rosa = "/clients/1"
     expect fields_at(admin().get("{rosa}/statement"), "months.1.", ["month", "awarded"])
       == "2025-02 950.00"
-    expect top_total(rosa) == "550.00" and top_months_without_award(rosa) == `["2025-04"]`
-    expect top_stakes(rosa) == "550.00 0.00" and total_conceded(rosa) == "0.00"
+    expect outstanding(rosa) == "550.00" and months_without_award(rosa) == `["2025-04"]`
+    expect outstanding_and_at_stake(rosa) == "550.00 0.00" and total_conceded(rosa) == "0.00"
     expect ranked_names("order=with_disputes") == "Rosa Sam"
     expect admin().get("/ranking").json_at("items.1.months_without_award") == `["1950-01/2099-12"]`
   })
@@ -1882,11 +1894,11 @@ test "what's on file is listed and counted as before, even if it would now be re
     expect listed_values("{rosa}/awards", "reference") == ["-"]
     expect listed_values("{rosa}/notices", "reference") == ["N-1", "N - 1", "?"]
     expect listed_values("{rosa}/disputes", "grounds") == ["Waived", "Waived"]
-    expect top_stakes(rosa) == "1200.00 0.00" and total_conceded(rosa) == "200.00"
+    expect outstanding_and_at_stake(rosa) == "1200.00 0.00" and total_conceded(rosa) == "200.00"
 
     expect_clash(post_notice(rosa, "n1", "2025-01/2025-03", "100"), :duplicate_notice, 1)
     expect post_notice(rosa, "N-2", "2025-01/2025-03", "100").status() == 201
-    expect top_total(rosa) == "1100.00"
+    expect outstanding(rosa) == "1100.00"
 
     shown = ["at_stake", "disputes.0.grounds", "disputes.0.deducted_for"]
     expect fields_at(admin().get("{sam}/demand"), "", shown) == "200.00 ? ?"
@@ -1917,7 +1929,7 @@ fn set_up_caseworker(name: Str) -> Customer {
       reference: "{name} {number}",
     )
     _ = user.post("{client}/awards", body)
-    letter = notice_body("{name} {number}", "2025-01/2025-02", "100", usual_deductions)
+    letter = notice_body("{name} {number}", "2025-01/2025-02", "100", overpayment_and_fee)
     notice_id = user.post("{client}/notices", letter).int_at("id")
 
     // The first notice has no dispute, so that it can be voided.
@@ -1959,7 +1971,7 @@ fn set_up_colleagues() -> (TestClient, TestClient, Text) {
 fn add_secrets(user: TestClient, client: Str, name: Str, reference: Str, amount: Str) -> Reply {
   _ = add_client(user, name)
   expect user.post("{client}/awards", award_body("2025-01/2025-06", amount)).status() == 201
-  body = notice_body(reference, "2025-01/2025-02", amount, usual_deductions)
+  body = notice_body(reference, "2025-01/2025-02", amount, overpayment_and_fee)
   reply = user.post("{client}/notices", body)
   add_two_disputes(client, reply.int_at("id"), grounds: name)
   reply
