@@ -1,16 +1,12 @@
 // These tests run the real server beside an empty database, on a simulated network and clock.
 import json
-import keys { FakeKeys }
 import random
 import sql
 import tasks
-import unicode
 import server/access_test { Customer }
-import server/db { Schema }
-import server/scenarios {
-  Reply, TestClient, anonymous, as_user, becomes_true, day, kill, start, wait,
-}
+import server/db
 import server/request_search
+import server/scenarios { Reply, TestClient, anonymous, becomes_true, day, start, wait }
 import server/test_db
 import server/two_worlds
 import ./compare
@@ -18,182 +14,16 @@ import ./demand { Demand }
 import ./model
 import ./money { Money }
 import ./statement { Statement }
-
-with scenarios
-
-const admin_token: Str = "the admin's token for tests"
-
-// The test database accepts any client, so its password is empty.
-with Keys, KeyChecks =
-  FakeKeys.with_keys([("DATABASE_URL", "".bytes), ("ADMIN_TOKEN", admin_token.bytes)])
-
-fn with_server(scene: fn()) { test_db.run(main, database.Migrations.steps, scene) }
-
-fn with_token(name: Str, token: Str) -> TestClient {
-  as_user(name).with_header("authorization", "Bearer {token}")
+import ./scenes/clinic {
+  add_account, add_awarded_client, add_caseworker, add_client, add_client_with_deductions, admin,
+  award_body, demand_for, dispute_body, enter_award, enter_dispute, enter_notice,
+  enter_revision_and_three_notices, expect_clash, fields_at, month_lines, months_without_award,
+  notice_body, outcome_body, outstanding, outstanding_and_at_stake, overpayment_and_fee,
+  periods_body, post_dispute, post_notice, post_outcome, race_entries, ranked, ranked_names,
+  refusal, samples_of, total_conceded, with_token,
 }
 
-fn admin() -> TestClient { with_token("admin", admin_token) }
-
-fn add_account(name: Str, role: Str) -> TestClient {
-  body = json.object().text("name", name).text("role", role).finish()
-  id = admin().post("/accounts", body).int_at("id")
-  with_token(name, admin().post("/accounts/{id}/token", "").text_at("token"))
-}
-
-fn add_caseworker(name: Str) -> TestClient { add_account(name, "caseworker") }
-
-// Returns the client's path.
-fn add_client(user: TestClient, name: Str = "Rosa Diaz") -> Text {
-  reply = user.post("/clients", json.object().text("name", name).finish())
-  "/clients/{reply.int_at("id")}"
-}
-
-// Each period is its months and its monthly amount.
-fn periods_body(
-  periods: [(Str, Str)],
-  decided_on: Str = "2026-05-10",
-  reference: Str = "A-1",
-) -> Text {
-  listed = periods.map(((months, monthly)) => "\{\"months\":\"{months}\",\"monthly\":{monthly}}")
-  """
-    \{"reference":{json.quote(reference)},"decided_on":"{decided_on}","periods":[{listed.join(",")}]}
-    """
-}
-
-// An award with one period.
-fn award_body(
-  months: Str,
-  monthly: Str,
-  decided_on: Str = "2026-05-10",
-  reference: Str = "A-1",
-) -> Text {
-  periods_body([(months, monthly)], decided_on, reference)
-}
-
-fn notice_body(
-  reference: Str,
-  months: Str,
-  paid: Str,
-  deductions: Str = "[]",
-  issued_on: Str = "2026-06-01",
-) -> Text {
-  """
-    \{"reference":{json.quote(reference)},"issued_on":"{issued_on}","months":"{months}",
-      "paid":{paid},"deductions":{deductions}}
-    """
-}
-
-// Expects that an entry was accepted, and returns its id.
-fn new_id(reply: Reply) -> Int {
-  expect reply.status() == 201
-  reply.int_at("id")
-}
-
-// The refusals that name an entry which is already on file, and what each calls that entry.
-table Clash         | noun: Str {
-  same_day_award    | "Award"
-  duplicate_notice  | "Notice"
-  duplicate_dispute | "Dispute"
-}
-
-fn expect_clash(reply: Reply, clash: Clash, id: Int) {
-  expect refusal(reply) == "409 {clash.name}"
-  expect reply.text_at("error").starts_with("{clash.noun} {id} ")
-  expect clash != :duplicate_notice or reply.text_at("error").contains("add a letter")
-}
-
-// Sends entries 0 and 1 at once. Returns the id of one that was accepted, and the other's reply.
-fn race_entries(send: concurrent fn(Int) -> Reply) -> (Int, Reply) {
-  replies = tasks.map_index(2, i => send(i)).sorted_by(reply => reply.status())
-  (new_id(replies[0]), replies[1])
-}
-
-fn enter_award(client: Str, months: Str, monthly: Str, decided_on: Str = "2026-05-10") -> Int {
-  new_id(admin().post("{client}/awards", award_body(months, monthly, decided_on)))
-}
-
-fn post_notice(
-  client: Str,
-  reference: Str,
-  months: Str,
-  paid: Str,
-  deductions: Str = "[]",
-) -> Reply {
-  admin().post("{client}/notices", notice_body(reference, months, paid, deductions))
-}
-
-fn enter_notice(
-  client: Str,
-  reference: Str,
-  months: Str,
-  paid: Str,
-  deductions: Str = "[]",
-) -> Int {
-  new_id(post_notice(client, reference, months, paid, deductions))
-}
-
-// The values of some fields of the object at `path`, with spaces between them.
-fn fields_at(reply: Reply, path: Str, names: [Str]) -> Text {
-  names.map(name => reply.json_at(path + name).replace(`"`, "")).join(" ")
-}
-
-fn month_lines(reply: Reply, path: Str = "months") -> List<Text> {
-  names = ["month", "awarded", "least_owed", "most_owed", "status"]
-  List.filled_by(reply.int_at("{path}.size"), at => fields_at(reply, "{path}.{at}.", names))
-}
-
-// Awards 800 a month for the first half of 2025, revised to 850 for May and June. The notices
-// settle January, and leave February to April 400.00 short, and May and June 1,150.00.
-fn enter_revision_and_three_notices(client: Str) {
-  _ = enter_award(client, "2025-01/2025-06", "800")
-  _ = enter_award(client, "2025-05/2025-06", "850", decided_on: "2026-05-20")
-  _ = enter_notice(client, "N-1", "2025-01", "800")
-  _ = enter_notice(client, "N-2", "2025-02/2025-04", "1800", `[{"reason":"Fee","amount":200}]`)
-  _ = enter_notice(
-    client,
-    "N-3",
-    "2025-05/2025-06",
-    "500",
-    `[{"reason":"Premium","amount":50,"months":"2025-06"}]`,
-  )
-}
-
-// A field of the client's own row in the ranking.
-fn ranked(client: Str, field: Str) -> Text {
-  ranking = admin().get("/ranking")
-  for at in 0..ranking.int_at("items.size") {
-    if client == "/clients/{ranking.int_at("items.{at}.id")}" {
-      return ranking.json_at("items.{at}.{field}")
-    }
-  }
-
-  panic("every client is ranked")
-}
-
-// A field that the statement, the demand and the ranking have to agree on.
-fn agreed(client: Str, field: Str) -> Text {
-  found = ranked(client, field)
-  in_demand = if field == "outstanding" { "total" } else { field }
-  expect admin().get("{client}/statement").json_at(field) == found
-  expect admin().get("{client}/demand").json_at(in_demand) == found
-  found
-}
-
-fn outstanding(client: Str) -> Text { agreed(client, "outstanding") }
-
-fn outstanding_and_at_stake(client: Str) -> Text {
-  "{outstanding(client)} {agreed(client, "at_stake")}"
-}
-
-fn months_without_award(client: Str) -> Text { agreed(client, "months_without_award") }
-
-// The statement and the demand have to agree on it. The ranking doesn't have it.
-fn total_conceded(client: Str) -> Text {
-  conceded = admin().get("{client}/statement").json_at("conceded")
-  expect admin().get("{client}/demand").json_at("conceded") == conceded
-  conceded
-}
+with main
 
 test "only lawyers hand out tokens, and a new token ends the last one" {
   with_server(() => {
@@ -258,7 +88,7 @@ test "a token that an earlier build issued for the admin stops working, and the 
     "update account set token_hash = sha256(convert_to('the token of ' || name, 'utf8'))",
   ]
 
-  test_db.run(main, database.Migrations.steps[..before_admin_setting], inserts: issued, () => {
+  with_saved_rows(before_admin_setting, issued, () => {
     expect with_token("eve", "the token of admin").get("/clients").status() == 401
     expect with_token("ann", "the token of ann").get("/clients").status() == 200
     expect admin().get("/clients").status() == 200
@@ -574,12 +404,6 @@ test "a notice counts once, though its reference was typed one time and pasted a
   })
 }
 
-// The characters at both ends of each of a Unicode property's ranges.
-fn samples_of(property: Str) -> List<Char> {
-  ends = unicode.property_ranges(property) else panic("Unicode has that property")
-  ends.filter_map(code => Char.of(u32(code)))
-}
-
 test "references that read the same are one notice, whichever comes first, and others are two" {
   set_time_limit(120s)
   spellings = samples_of("White_Space").map(c => "file{c}{c}N-1")
@@ -621,14 +445,6 @@ test "a reference that only the database's key would refuse gets the same refusa
       id,
     )
   })
-}
-
-// Awards 800 a month for 2025-01/2025-03, on 2025-09-01, so 2,400.00 is outstanding. Returns the
-// client's path.
-fn add_awarded_client(user: TestClient, name: Str = "Rosa Diaz") -> Text {
-  client = add_client(user, name)
-  _ = enter_award(client, "2025-01/2025-03", "800", decided_on: "2025-09-01")
-  client
 }
 
 test "a notice counts once, whatever comes with its reference's letters and digits" {
@@ -971,49 +787,6 @@ test "voiding a revision brings back the award that it replaced" {
   })
 }
 
-const overpayment_and_fee: Str =
-  `[{"reason":"Old overpayment","amount":600},{"reason":"Fee","amount":200}]`
-
-// Its notice pays 1,200 of the 2,400 awarded. Deduction 0 is 600 for an old overpayment, and
-// deduction 1 a fee of 200, so 400.00 is outstanding. Returns the client's path and the notice's
-// id.
-fn add_client_with_deductions(user: TestClient, name: Str = "Rosa Diaz") -> (Text, Int) {
-  client = add_awarded_client(user, name)
-  notice_id = enter_notice(client, "N-1", "2025-01/2025-03", "1200", overpayment_and_fee)
-  (client, notice_id)
-}
-
-const usual_grounds: Str = "Waived in 2024"
-
-fn dispute_body(notice_id: Int, deduction: Int, amount: Str, grounds: Str = usual_grounds) -> Text {
-  """
-    \{"notice_id":{notice_id},"deduction":{deduction},"amount":{amount},"grounds":{json.quote(grounds)}}
-    """
-}
-
-fn post_dispute(
-  client: Str,
-  notice_id: Int,
-  deduction: Int,
-  amount: Str,
-  grounds: Str = usual_grounds,
-) -> Reply {
-  admin().post("{client}/disputes", dispute_body(notice_id, deduction, amount, grounds))
-}
-
-// Returns the dispute's path.
-fn enter_dispute(
-  client: Str,
-  notice_id: Int,
-  deduction: Int,
-  amount: Str,
-  grounds: Str = usual_grounds,
-) -> Text {
-  "{client}/disputes/{new_id(post_dispute(client, notice_id, deduction, amount, grounds))}"
-}
-
-fn refusal(reply: Reply) -> Text { "{reply.status()} {reply.text_at("code")}" }
-
 test "only a lawyer raises a dispute, and the client's caseworker may list it" {
   with_server(() => {
     (ann, bo, lee) = (add_caseworker("ann"), add_caseworker("bo"), add_account("lee", "lawyer"))
@@ -1134,14 +907,6 @@ test "a client may have 200 unvoided disputes, and any other refusal comes first
     expect admin().post("{disputed[0]}/void", "").status() == 204
     _ = enter_dispute(rosa, notice_id, 1, "1")
   })
-}
-
-fn outcome_body(conceded: Str, decided_on: Str = "2025-12-01") -> Text {
-  "\{\"decided_on\":\"{decided_on}\",\"conceded\":{conceded}}"
-}
-
-fn post_outcome(disputed: Str, conceded: Str, decided_on: Str = "2025-12-01") -> Reply {
-  admin().post("{disputed}/outcome", outcome_body(conceded, decided_on))
 }
 
 test "only a lawyer decides a dispute, under its own client, and the list shows who did" {
@@ -1344,20 +1109,6 @@ test "less is at stake than is disputed, if unapplied money would fill the gap" 
   })
 }
 
-// The names in this order, which have to be the same if they're read one to a page.
-fn ranked_names(order: Str) -> Text {
-  whole = admin().get("/ranking?{order}")
-  names = List.filled_by(whole.int_at("items.size"), at => whole.text_at("items.{at}.name"))
-  var after = ""
-  for at, name in names {
-    page = admin().get("/ranking?limit=1&after={after}&{order}")
-    expect page.int_at("items.size") == 1 and page.text_at("items.0.name") == name
-    if at + 1 < names.size { after = page.text_at("next") }
-  }
-
-  names.join(" ")
-}
-
 test "clients may be ranked by what's outstanding plus what's at stake" {
   with_server(() => {
     (client, notice_id) = add_client_with_deductions(admin(), "P")
@@ -1421,8 +1172,6 @@ fn add_client_with_three_items(user: TestClient) -> Text {
   _ = enter_notice(client, "N-3", "2025-05", "800")
   client
 }
-
-fn demand_for(client: Str, months: Str) -> Reply { admin().get("{client}/demand?months={months}") }
 
 fn only_the_fee(amount: Str) -> Text {
   `[{"notice_id":1,"reference":"N-1","months":"2025-01/2025-03","amount":`
@@ -1795,7 +1544,7 @@ fn save_old_file(id: Int, file: model.File) {
 
 // Starts the server on two drawn files that the earlier build saved. The scene is given client 1's.
 fn with_old_files(seed: Int, scene: fn(model.File)) {
-  test_db.run(main, database.Migrations.steps[..before_warnings], autostart: false, () => {
+  with_saved_rows(before_warnings, [], autostart: false, () => {
     file = model.random_file(seed)
     save_old_file(1, file)
     save_old_file(2, model.random_file(seed + 1))
@@ -1837,7 +1586,7 @@ test "an earlier build's file keeps its same-day revision, and gains its warning
       """,
   ]
 
-  test_db.run(main, database.Migrations.steps[..before_warnings], inserts: saved, () => {
+  with_saved_rows(before_warnings, saved, () => {
     rosa = "/clients/1"
     expect fields_at(admin().get("{rosa}/statement"), "months.1.", ["month", "awarded"])
       == "2025-02 950.00"
@@ -1887,7 +1636,7 @@ fn listed_values(path: Str, field: Str) -> List<Text> {
 }
 
 test "what's on file is listed and counted as before, even if it would now be refused" {
-  test_db.run(main, database.Migrations.steps, inserts: refused_now, () => {
+  with_saved_rows(all_migrations, refused_now, () => {
     (rosa, sam) = ("/clients/1", "/clients/2")
     expect listed_values("/accounts", "name") == ["admin", "-"]
     expect listed_values("/clients", "name") == ["\u{200b}", "Sam"]
