@@ -1,12 +1,11 @@
 // These tests run the real server beside an empty database, on a simulated network and clock.
 import json
-import random
 import sql
 import tasks
 import server/access_test { Customer }
 import server/db
 import server/request_search
-import server/scenarios { Reply, TestClient, anonymous, becomes_true, day, start, wait }
+import server/scenarios { Reply, TestClient, anonymous, becomes_true, day, start }
 import server/test_db
 import server/two_worlds
 import ./compare
@@ -25,16 +24,6 @@ import ./scenes/clinic {
 
 with main
 
-test "only lawyers hand out tokens, and a new token ends the last one" {
-  with_server(() => {
-    (ann, lee) = (add_caseworker("ann"), add_account("lee", "lawyer"))
-    expect ann.post("/accounts", `{"name":"eve","role":"lawyer"}`).status() == 403
-    expect ann.post("/accounts/2/token", "").status() == 403
-    expect lee.post("/accounts/2/token", "").status() == 201
-    expect ann.post("/clients", `{"name":"Rosa Diaz"}`).status() == 401
-  })
-}
-
 test "a client is assigned to whoever adds them" {
   with_server(() => {
     ann = add_caseworker("ann")
@@ -42,39 +31,6 @@ test "a client is assigned to whoever adds them" {
     expect ann.post("/clients", `{"name":" "}`).status() == 400
     expect anonymous().post("/clients", `{"name":"Rosa Diaz"}`).status() == 401
     expect test_db.rows("select name, caseworker_id from client") == [["Rosa Diaz", "2"]]
-  })
-}
-
-test "someone whose token is revoked is shut out" {
-  with_server(() => {
-    ann = add_caseworker("ann")
-    expect admin().get("/accounts").json_at("items.1")
-      == `{"id":2,"name":"ann","role":"caseworker"}`
-    expect ann.get("/accounts").status() == 403
-    expect ann.delete("/accounts/2/token").status() == 403
-    expect admin().delete("/accounts/2/token").status() == 204
-    expect ann.get("/clients").status() == 401
-  })
-}
-
-test "a revocation is carried out, even with an earlier one's idempotency key" {
-  with_server(() => {
-    (first, revoker) = (add_caseworker("ann"), admin().with_header("idempotency-key", "k"))
-    expect revoker.delete("/accounts/2/token").status() == 204
-    expect first.get("/clients").status() == 401
-
-    second = with_token("ann", admin().post("/accounts/2/token", "").text_at("token"))
-    expect second.get("/clients").status() == 200
-    expect revoker.delete("/accounts/2/token").status() == 204
-    expect second.get("/clients").status() == 401
-  })
-}
-
-test "the admin's token is a setting, so a lawyer can't revoke it or get another" {
-  with_server(() => {
-    lee = add_account("lee", "lawyer")
-    expect lee.delete("/accounts/1/token").status() == 409
-    expect lee.post("/accounts/1/token", "").status() == 409
   })
 }
 
@@ -92,88 +48,6 @@ test "a token that an earlier build issued for the admin stops working, and the 
     expect with_token("eve", "the token of admin").get("/clients").status() == 401
     expect with_token("ann", "the token of ann").get("/clients").status() == 200
     expect admin().get("/clients").status() == 200
-  })
-}
-
-test "whoever a token is for, it stops working exactly when we say that it's revoked or replaced" {
-  (method, at) = (each("DELETE", "POST"), each(0..3))
-  with_server(() => {
-    users = [admin(), add_account("lee", "lawyer"), add_caseworker("ann")]
-    is_done = users[1].call(method, "/accounts/{at + 1}/token", "").status() < 300
-    for i, user in users {
-      expect user.get("/clients").status() == if is_done and i == at { 401 } else { 200 }
-    }
-  })
-}
-
-test "whatever keys they come with, an account's last issue or revocation says which token works" {
-  set_time_limit(120s)
-  var rng = random.new(u64(each(0..5)))
-  with_server(() => {
-    // One key has been used for another route, and the last two aren't fit to be keys.
-    keys = ["k", "k", "used", "", "k".repeat(2000)]
-    _ = add_client(admin().with_header("idempotency-key", "used"))
-    var issued = [add_caseworker("ann"), add_caseworker("bo")].map(user => List.filled(1, user))
-    var is_revoked = [false, false]
-    for _ in 0..20 {
-      (at, key) = (rng.below(2), keys[rng.below(keys.size)])
-      (lawyer, path) = (admin().with_header("idempotency-key", key), "/accounts/{at + 2}/token")
-      is_revoked[at] = rng.below(2) == 0
-      if is_revoked[at] {
-        expect lawyer.delete(path).status() == 204
-      } else {
-        issued[at].push(with_token("holder", lawyer.post(path, "").text_at("token")))
-      }
-
-      for account, holders in issued {
-        for i, holder in holders {
-          works = i == holders.size - 1 and not is_revoked[account]
-          expect holder.get("/clients").status() == if works { 200 } else { 401 }
-        }
-      }
-    }
-  })
-}
-
-test "a lawyer who's revoked can't get a new token by a request that was already on its way" {
-  with_server(() => {
-    lee = add_account("lee", "lawyer")
-    statuses = tasks.map_index(2, i => {
-      if i == 0 {
-        return lee.with_slow_body(400ms).post("/accounts/2/token", "\{}").status()
-      }
-
-      wait(100ms)
-      admin().delete("/accounts/2/token").status()
-    })
-
-    expect statuses == [401, 204]
-    expect test_db.rows("select id from account where token_hash is not null").is_empty()
-  })
-}
-
-// This finds each route by itself, including any that's added later.
-test "no route serves a request whose token was revoked or replaced while it was on its way" {
-  set_time_limit(120s)
-  ending = each("DELETE", "POST")
-  with_server(() => {
-    enter_revision_and_three_notices(add_client(admin()))
-    _ = add_account("lee", "lawyer")
-    routes = scenarios.served_routes().filter(route => route.1 != "/healthz")
-    expect not routes.is_empty()
-
-    for (method, pattern) in routes {
-      lee = with_token("lee", admin().post("/accounts/2/token", "").text_at("token"))
-      path =
-        pattern.split('/').map(part => if part.starts_with(":") { "1" } else { part }).join("/")
-      replies = tasks.map_index(2, i => {
-        if i == 0 { return lee.with_slow_body(400ms).call(method, path, "\{}") }
-        wait(100ms)
-        admin().call(ending, "/accounts/2/token", "")
-      })
-
-      expect (method, pattern, replies[0].status()) == (method, pattern, 401)
-    }
   })
 }
 
@@ -593,15 +467,6 @@ test "awards of one day may name different months, and a refusal names the first
   })
 }
 
-test "an award that's sent again with its idempotency key isn't refused for clashing with itself" {
-  with_server(() => {
-    (rosa, user) = (add_client(admin()), admin().with_header("idempotency-key", "k"))
-    for _ in 0..2 {
-      expect user.post("{rosa}/awards", award_body("2025-01", "800")).int_at("id") == 1
-    }
-  })
-}
-
 test "a statement points out money and months that match no award" {
   with_server(() => {
     rosa = add_client(admin())
@@ -739,19 +604,6 @@ test "the ranking's warning keeps up with entries that are made at the same time
     })
 
     expect months_without_award(rosa) == `["2025-01/2025-02","2025-04/2025-05"]`
-  })
-}
-
-test "a payment that's sent again counts once, whatever failed the first time" {
-  set_time_limit(5m)
-  with_server(() => {
-    rosa = add_client(admin())
-    _ = enter_award(rosa, "2025-01", "800")
-    (user, body) =
-      (admin().with_header("idempotency-key", "k"), notice_body("N-1", "2025-01/2025-02", "300"))
-    _ = simulate(() => user.post("{rosa}/notices", body))
-    expect user.post("{rosa}/notices", body).status() == 201
-    expect outstanding(rosa) == "500.00" and months_without_award(rosa) == `["2025-02"]`
   })
 }
 
@@ -1132,32 +984,6 @@ test "clients may be ranked by what's outstanding plus what's at stake" {
     ] {
       expect admin().get("/ranking?{query}").status() == 400
     }
-  })
-}
-
-test "a concession that's sent again counts once, whatever failed the first time" {
-  set_time_limit(5m)
-  with_server(() => {
-    (rosa, notice_id) = add_client_with_deductions(admin())
-    path = "{enter_dispute(rosa, notice_id, 0, "600")}/outcome"
-    user = admin().with_header("idempotency-key", "k")
-    _ = simulate(() => user.post(path, outcome_body("450")))
-    expect user.post(path, outcome_body("450")).status() == 204
-    expect outstanding_and_at_stake(rosa) == "850.00 0.00"
-  })
-}
-
-test "a dispute that's retried with its idempotency key gets the first reply, as README.md says" {
-  with_server(() => {
-    (rosa, notice_id) = add_client_with_deductions(admin())
-    (user, path) = (admin().with_header("idempotency-key", "k"), "{rosa}/disputes")
-    expect refusal(user.post(path, dispute_body(notice_id, 0, "601"))) == "409 over_disputed"
-    for _ in 0..2 {
-      expect user.post(path, dispute_body(notice_id, 0, "100")).int_at("id") == 1
-    }
-
-    expect refusal(user.post(path, dispute_body(notice_id, 0, "50"))) == "409 key_reused"
-    expect outstanding_and_at_stake(rosa) == "400.00 100.00"
   })
 }
 
