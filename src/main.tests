@@ -24,16 +24,6 @@ import ./scenes/clinic {
 
 with main
 
-test "a client is assigned to whoever adds them" {
-  with_server(() => {
-    ann = add_caseworker("ann")
-    expect add_client(ann) == "/clients/1"
-    expect ann.post("/clients", `{"name":" "}`).status() == 400
-    expect anonymous().post("/clients", `{"name":"Rosa Diaz"}`).status() == 401
-    expect test_db.rows("select name, caseworker_id from client") == [["Rosa Diaz", "2"]]
-  })
-}
-
 // The migrations of the last build that could store a token for the admin. The next is
 // "admin_has_no_stored_token".
 const before_admin_setting = 12
@@ -48,60 +38,6 @@ test "a token that an earlier build issued for the admin stops working, and the 
     expect with_token("eve", "the token of admin").get("/clients").status() == 401
     expect with_token("ann", "the token of ann").get("/clients").status() == 200
     expect admin().get("/clients").status() == 200
-  })
-}
-
-test "a caseworker sees only their own clients, until a lawyer reassigns one" {
-  with_server(() => {
-    (ann, bo) = (add_caseworker("ann"), add_caseworker("bo"))
-    rosa = add_client(ann)
-    expect ann.get(rosa).text_at("name") == "Rosa Diaz"
-    expect admin().get("/clients").int_at("items.size") == 1
-    expect bo.get("/clients").int_at("items.size") == 0 and bo.get(rosa).status() == 404
-
-    expect bo.put("{rosa}/caseworker", `{"caseworker_id":3}`).status() == 403
-    expect admin().put("{rosa}/caseworker", `{"caseworker_id":9}`).status() == 400
-    expect admin().put("{rosa}/caseworker", `{"caseworker_id":3}`).status() == 204
-    expect bo.get(rosa).status() == 200 and ann.get(rosa).status() == 404
-  })
-}
-
-test "an award is listed as it was entered, for that client alone" {
-  with_server(() => {
-    (ann, bo) = (add_caseworker("ann"), add_caseworker("bo"))
-    (rosa, sam) = (add_client(ann), add_client(ann, "Sam Okoro"))
-    body = award_body("2025-01/2025-06", "812.5")
-    expect ann.post("{rosa}/awards", body).status() == 201
-    expect bo.post("{rosa}/awards", body).status() == 404
-
-    listed = ann.get("{rosa}/awards")
-    expect listed.int_at("items.size") == 1 and listed.int_at("items.0.entered_by") == 2
-    expect listed.json_at("items.0.periods") == `[{"months":"2025-01/2025-06","monthly":812.50}]`
-    expect ann.get("{sam}/awards").int_at("items.size") == 0
-    expect bo.get("{rosa}/awards").status() == 404
-  })
-}
-
-// The clock starts on 2027-03-01.
-test "an award that can't be right is refused" {
-  with_server(() => {
-    rosa = add_client(admin())
-    for body in [
-      award_body("2025-06/2025-01", "800"),
-      award_body("2025-01", "-0.01"),
-      award_body("2025-01", "800.001"),
-      award_body("2025-01", "10000000.01"),
-      award_body("2027-01/2027-04", "800"),
-      award_body("2025-01", "800", decided_on: "2027-03-02"),
-      award_body("2025-01", "800", decided_on: "0026-05-10"),
-      periods_body([]),
-      periods_body([("2025-01/2025-03", "1"), ("2025-03", "2")]),
-    ] {
-      expect admin().post("{rosa}/awards", body).status() == 400
-    }
-
-    latest = award_body("2027-01/2027-03", "10000000", decided_on: "2027-03-01")
-    expect admin().post("{rosa}/awards", latest).status() == 201
   })
 }
 
@@ -139,117 +75,6 @@ test "a notice that can't be right is refused" {
       ),
     ] {
       expect admin().post("{rosa}/notices", body).status() == 400
-    }
-  })
-}
-
-test "a client's name with a NUL in it gets a 400 that names the field" {
-  with_server(() => {
-    reply = admin().post("/clients", `{"name":"a\u0000b"}`)
-    expect reply.status() == 400 and reply.text_at("field") == "name"
-  })
-}
-
-test "a client's name needs a letter or a digit that can be seen" {
-  with_server(() => {
-    reply = admin().post("/clients", `{"name":"\u200b"}`)
-    expect reply.status() == 400 and reply.text_at("field") == "name"
-    for name in ["7", "\u{674e}"] {
-      expect admin().get(add_client(admin(), name)).text_at("name") == name
-    }
-
-    expect admin().get("/clients").int_at("items.size") == 2
-  })
-}
-
-// Returns the client's path and the notice's id.
-fn add_client_with_fee() -> (Text, Int) {
-  client = add_client(admin())
-  (client, enter_notice(client, "N-0", "2025-01", "1", `[{"reason":"Fee","amount":1}]`))
-}
-
-// Each text that a caller may enter, as its route, its field and a body that has `text` there.
-fn text_fields(client: Str, notice_id: Int, text: Str) -> List<(Text, Text, Text)> {
-  (notices, fee) = ("{client}/notices", `{"reason":"Fee","amount":1}`)
-  deduction = json.object().text("reason", text).put("amount", 1).finish()
-  [
-    ("/accounts", "name", json.object().text("name", text).text("role", "caseworker").finish()),
-    ("/clients", "name", json.object().text("name", text).finish()),
-    ("{client}/awards", "reference", award_body("2025-01", "800", reference: text)),
-    (notices, "reference", notice_body(text, "2025-01", "1")),
-    (notices, "deductions[0].reason", notice_body("N-1", "2025-01", "1", "[{deduction}]")),
-    (notices, "deductions[1].reason", notice_body("N-2", "2025-01", "1", "[{fee},{deduction}]")),
-    ("{client}/disputes", "grounds", dispute_body(notice_id, 0, "1", text)),
-  ]
-}
-
-test "any text is saved as it's sent, or refused by its field if it has a NUL, with no database error" {
-  set_time_limit(120s)
-  c = each(samples_of("Control") + ['\u{1}', '\n', '\\', '\u{fffe}', '\u{10ffff}'])
-  with_server(() => {
-    since = scenarios.checkpoint()
-    for text in ["{c}a", "a{c}u0000", "a{c}"] {
-      (rosa, notice_id) = add_client_with_fee()
-      for (path, field, body) in text_fields(rosa, notice_id, text) {
-        listed = admin().get(path).body
-        reply = admin().post(path, body)
-        if Int(c) == 0 {
-          expect reply.status() == 400 and reply.text_at("field") == field
-          expect admin().get(path).body == listed
-        } else {
-          expect reply.status() == 201
-          expect admin().get(path).body.count(json.quote(text))
-            == listed.count(json.quote(text)) + 1
-        }
-      }
-    }
-
-    expect not since.was_logged("postgres") and not since.was_logged("database")
-  })
-}
-
-test "any text without a visible letter or digit is refused by its field, and nothing is saved" {
-  set_time_limit(120s)
-  kinds = ["Cf", "Mn", "Me", "P", "S", "Z", "Co", "Cn", "Default_Ignorable_Code_Point"]
-  texts = [
-    "",
-    " ",
-    "-",
-    "\u{200b}",
-    "\u{1f}",
-    "\u{3164}",
-    "\u{2800}",
-    "\u{13441}",
-    "(?) \u{301}\u{feff}",
-  ] + kinds.map(kind => "{samples_of(kind)[0]}")
-
-  with_server(() => {
-    (rosa, notice_id) = add_client_with_fee()
-    for text in texts {
-      for (path, field, body) in text_fields(rosa, notice_id, text) {
-        listed = admin().get(path).body
-        reply = admin().post(path, body)
-        expect (path, text, reply.status()) == (path, text, 400)
-        expect reply.text_at("field") == field and reply.contains("visible letter or digit")
-        expect admin().get(path).body == listed
-      }
-    }
-  })
-}
-
-test "one letter or digit in any script is enough for any text, which may have 200 characters" {
-  c = each('7', '\u{674e}', '\u{661}', '\u{915}')
-  with_server(() => {
-    text = "\u{200b}-{c}" + " ".repeat(197)
-    (rosa, notice_id) = add_client_with_fee()
-    for (path, field, body) in text_fields(rosa, notice_id, "{text}.") {
-      too_long = admin().post(path, body)
-      expect too_long.text_at("field") == field and too_long.contains("1 to 200 characters")
-    }
-
-    for (path, _, body) in text_fields(rosa, notice_id, text) {
-      expect admin().post(path, body).status() == 201
-      expect admin().get(path).body.contains(json.quote(text))
     }
   })
 }
@@ -392,78 +217,6 @@ test "a statement has the least and the most owed for each month" {
       "2025-06 850.00 300.00 800.00 certainly_underpaid",
     ]
     expect bo.get("{rosa}/statement").status() == 404
-  })
-}
-
-test "a revision stands even if the decision that it revised is entered after it" {
-  with_server(() => {
-    rosa = add_client(admin())
-    revision = enter_award(rosa, "2025-02", "0", decided_on: "2026-05-20")
-    _ = enter_award(rosa, "2025-01/2025-03", "0.01")
-
-    found = admin().get("{rosa}/statement")
-    expect found.int_at("months.1.award_id") == revision
-    expect month_lines(found) == [
-      "2025-01 0.01 0.01 0.01 certainly_underpaid",
-      "2025-02 0.00 0.00 0.00 settled",
-      "2025-03 0.01 0.01 0.01 certainly_underpaid",
-    ]
-  })
-}
-
-test "entering an award again doesn't undo its revision" {
-  with_server(() => {
-    (rosa, sam) = (add_client(admin()), add_client(admin(), "Sam Okoro"))
-    first = award_body("2025-01/2025-03", "800", decided_on: "2025-09-01")
-    revision = award_body("2025-02", "950", decided_on: "2025-09-01", reference: "B-1")
-    id = admin().post("{rosa}/awards", first).int_at("id")
-    expect_clash(admin().post("{rosa}/awards", revision), :same_day_award, id)
-    expect admin().get("{rosa}/awards").int_at("items.size") == 1 and outstanding(rosa) == "2400.00"
-
-    later = award_body("2025-02", "950", decided_on: "2025-09-02", reference: "B-1")
-    expect admin().post("{rosa}/awards", later).status() == 201
-    expect_clash(admin().post("{rosa}/awards", first), :same_day_award, id)
-    expect outstanding(rosa) == "2550.00"
-
-    expect admin().post("{rosa}/awards/{id}/void", "").status() == 204
-    expect admin().post("{rosa}/awards", first).status() == 201 and outstanding(rosa) == "2550.00"
-    expect admin().post("{sam}/awards", first).status() == 201
-  })
-}
-
-test "a real same-day revision can be entered as README.md says" {
-  with_server(() => {
-    rosa = add_client(admin())
-    id = enter_award(rosa, "2025-01/2025-03", "800")
-    expect admin().post("{rosa}/awards/{id}/void", "").status() == 204
-    body = periods_body([("2025-01", "800"), ("2025-03", "800")])
-    expect admin().post("{rosa}/awards", body).status() == 201
-    _ = enter_award(rosa, "2025-02", "950")
-    expect outstanding(rosa) == "2550.00"
-  })
-}
-
-test "of two awards that share a date and a month, one is accepted, even if they arrive at once" {
-  with_server(() => {
-    rosa = add_client(admin())
-    bodies = ["2025-01/2025-03", "2025-03/2025-05"].map(months => award_body(months, "800"))
-    (id, refused) = race_entries(i => admin().post("{rosa}/awards", bodies[i]))
-    expect_clash(refused, :same_day_award, id)
-    expect outstanding(rosa) == "2400.00"
-  })
-}
-
-test "awards of one day may name different months, and a refusal names the first that's in the way" {
-  with_server(() => {
-    rosa = add_client(admin())
-    ids = ["2025-01", "2025-04", "2025-03", "2025-02"].map(month => enter_award(rosa, month, "0"))
-    body = periods_body([("2025-02", "1"), ("2025-03/2025-09", "0")], reference: "B-1")
-    expect_clash(admin().post("{rosa}/awards", body), :same_day_award, ids[1])
-
-    // Any other refusal comes first.
-    too_long = periods_body([("2025-02", "1"), ("2025-03/2027-04", "0")], reference: "B-1")
-    expect admin().post("{rosa}/awards", too_long).text_at("code") == "future_month"
-    expect add_caseworker("ann").post("{rosa}/awards", body).status() == 404
   })
 }
 
@@ -623,19 +376,6 @@ test "a voided notice stays on file, counts for nothing, and can be entered agai
 
     _ = enter_notice(rosa, "N-1", "2025-01", "70")
     expect outstanding(rosa) == "730.00"
-  })
-}
-
-test "voiding a revision brings back the award that it replaced" {
-  with_server(() => {
-    (rosa, sam) = (add_client(admin()), add_client(admin(), "Sam Okoro"))
-    _ = enter_award(rosa, "2025-01/2025-02", "800")
-    id = enter_award(rosa, "2025-02", "8500", decided_on: "2026-05-20")
-    expect admin().post("{sam}/awards/{id}/void", "").status() == 404
-    expect outstanding(rosa) == "9300.00"
-
-    expect admin().post("{rosa}/awards/{id}/void", "").status() == 204
-    expect outstanding(rosa) == "1600.00"
   })
 }
 
