@@ -1,6 +1,7 @@
 // Runs the real server beside a database of its own, on a simulated network and clock. A file of
 // scenes gets these providers by `with main`. The clock starts on 2027-03-01.
 import keys { FakeKeys }
+import sql
 import server/db { Schema }
 import server/scenarios
 import server/test_db

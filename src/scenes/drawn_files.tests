@@ -1,0 +1,117 @@
+// Sends drawn files through the server, and compares what it says with the model.
+import json
+import server/scenarios { Reply }
+import ../compare
+import ../demand { Demand }
+import ../main { with_server }
+import ../model
+import ../money { Money }
+import ../statement { Statement }
+import ./clinic {
+  add_client, admin, demand_for, expect_clash, fields_at, post_dispute, post_notice, post_outcome,
+  ranked, refusal,
+}
+
+with main
+
+// `file` has the steps before this one.
+pub fn send_step(client: Str, file: model.File, step: model.Step) -> Reply {
+  match step {
+    :award(decision) => admin().post(
+      "{client}/awards",
+      json.object()
+        .text("reference", "A")
+        .put("decided_on", compare.date(decision.day))
+        .put("periods", compare.periods(decision))
+        .finish(),
+    )
+    :notice(letter) => post_notice(
+      client,
+      "N-{file.letters.size + 1}",
+      "{compare.span(letter.payment)}",
+      "{Money.units(letter.payment.cents)}",
+      json.encode(compare.deductions(letter)),
+    )
+    :void_award(id) => admin().post("{client}/awards/{id}/void", "")
+    :void_notice(id) => admin().post("{client}/notices/{id}/void", "")
+    :dispute(new) =>
+      post_dispute(client, new.notice_id, new.deduction, "{Money.units(new.cents)}", new.grounds)
+    :outcome(id, conceded) => post_outcome("{client}/disputes/{id}", "{Money.units(conceded)}")
+    :void_dispute(id) => admin().post("{client}/disputes/{id}/void", "")
+  }
+}
+
+// The statement and the demand are the model's, and the lawyer is told all that the statement warns
+// of.
+pub fn expect_reports(client: Str, file: model.File) {
+  (stated, demanded) = (admin().get("{client}/statement"), admin().get("{client}/demand"))
+  compare.expect_statement(file, json.decode<Statement>(stated.body))
+  compare.expect_demand(file, json.decode<Demand>(demanded.body))
+  warnings = ["unapplied", "months_without_award"]
+  expect fields_at(demanded, "", warnings) == fields_at(stated, "", warnings)
+
+  for field in ["outstanding", "at_stake", "months_without_award"] {
+    expect ranked(client, field) == stated.json_at(field)
+  }
+}
+
+test "after each entry and each voiding, the statement, the demand and the ranking are the model's" {
+  set_time_limit(120s)
+  steps = model.random_steps(each(0..20))
+  with_server(() => {
+    rosa = add_client(admin())
+    var file = model.File {}
+    for step in steps {
+      reply = send_step(rosa, file, step)
+      if file.refused_for(step) is some(award_id) {
+        expect_clash(reply, :same_day_award, award_id)
+      } else {
+        expect reply.status() == if step is :award(_) | :notice(_) { 201 } else { 204 }
+        file.apply(step)
+      }
+
+      expect admin().get("{rosa}/awards").int_at("items.size") == file.decisions.size
+      expect_reports(rosa, file)
+    }
+  })
+}
+
+test "after each step of a file's disputes, the reply and the three reports are the model's" {
+  set_time_limit(120s)
+  seed = each(0..20)
+  with_server(() => {
+    rosa = add_client(admin())
+    var file = model.File {}
+    for step in model.random_steps(seed) {
+      _ = send_step(rosa, file, step)
+      if file.accepts(step) { file.apply(step) }
+    }
+
+    for step in model.random_disputes(seed, file) {
+      reply = send_step(rosa, file, step)
+      answer = if reply.status() is 400 | 409 { refusal(reply) } else { "{reply.status()}" }
+      expect answer == file.answer(step)
+      if step is :dispute(new) and answer == "409 duplicate_dispute" {
+        expect_clash(
+          reply,
+          :duplicate_dispute,
+          file.repeated_by(new) else panic("the model refused it"),
+        )
+      }
+
+      if file.accepts(step) { file.apply(step) }
+      expect_reports(rosa, file)
+    }
+
+    // Whichever of those that may win or have won is entered again by mistake, no report changes.
+    for challenge in file.standing().filter(challenge => challenge.conceded != 0) {
+      expect send_step(rosa, file, :dispute(challenge)).status() == 409
+    }
+
+    expect_reports(rosa, file)
+
+    for asked in compare.all_spans() {
+      compare.expect_demand(file, json.decode<Demand>(demand_for(rosa, "{asked}").body), asked)
+    }
+  })
+}
