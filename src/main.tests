@@ -1,4 +1,5 @@
-// These tests run the real server beside an empty database, on a simulated network and clock.
+// These tests find each route by themselves, including any that's added later. The tests of each
+// rule are in src/scenes, which has a file for each subject.
 import server/access_test { Customer }
 import server/request_search
 import server/scenarios { Reply, TestClient, anonymous }
@@ -18,6 +19,9 @@ fn add_two_disputes(client: Str, notice_id: Int, grounds: Str) {
   expect post_outcome("{client}/disputes/{ids[1]}", "50").status() == 204
 }
 
+// ## Any request, from any caller
+
+// Gives them two clients. The first has two awards, two notices and two disputes.
 fn set_up_caseworker(name: Str) -> Customer {
   user = add_caseworker(name)
   client = add_client(user, "{name}'s client")
@@ -54,11 +58,17 @@ fn set_up_caseworker(name: Str) -> Customer {
   }
 }
 
-// This finds each route by itself, including any that's added later.
 test "each route keeps caseworkers' clients apart" {
   set_time_limit(10m)
   access_test.run(with_server, set_up_caseworker)
 }
+
+test "no run of requests gets a 500" (seed: request_search.Seed) {
+  set_time_limit(10m)
+  request_search.run(with_server, seed, set_up_caseworker)
+}
+
+// ## What one caseworker can learn of another's files
 
 // Returns Ann, Bo and the path of Ann's client. Bo has a client too, with an award and a notice.
 fn set_up_colleagues() -> (TestClient, TestClient, Text) {
@@ -69,6 +79,7 @@ fn set_up_colleagues() -> (TestClient, TestClient, Text) {
   (ann, bo, rosa)
 }
 
+// Adds another client, and gives `client` an entry of each kind. Returns the reply to the notice.
 fn add_secrets(user: TestClient, client: Str, name: Str, reference: Str, amount: Str) -> Reply {
   _ = add_client(user, name)
   expect user.post("{client}/awards", award_body("2025-01/2025-06", amount)).status() == 201
@@ -109,9 +120,4 @@ test "only a new id shows that another caseworker has added anything" {
       () => add_secrets(ann, rosa, "Ida Novak", "N-2", "800"),
     )
   })
-}
-
-test "no run of requests gets a 500" (seed: request_search.Seed) {
-  set_time_limit(10m)
-  request_search.run(with_server, seed, set_up_caseworker)
 }

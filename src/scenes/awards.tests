@@ -25,7 +25,7 @@ test "an award is listed as it was entered, for that client alone" {
   })
 }
 
-// The clock starts on 2027-03-01.
+// Today is 2027-03-01.
 test "an award that can't be right is refused" {
   with_server(() => {
     rosa = add_client(admin())
