@@ -110,6 +110,11 @@ def check():
     assert "too_many_awards" in str(expect(409, "POST", f"{client}/awards", award()))
     assert "too_many_notices" in str(expect(409, "POST", f"{client}/notices", notice(NOTICES)))
 
+    # The quota comes after a deduction outside its notice, and before a repeated reference.
+    outside = notice(0) | {"months": span(0, 0)}
+    assert expect(400, "POST", f"{client}/notices", outside)["code"] == "deduction_outside_notice"
+    assert expect(409, "POST", f"{client}/notices", notice(0))["code"] == "too_many_notices"
+
     owed = MONTHS * MONTHLY - NOTICES * (400_000 + DEDUCTIONS * 300_000)
     statement = timed(200, "GET", f"{client}/statement")
     assert statement["outstanding"] == owed and len(statement["months"]) == MONTHS

@@ -1,8 +1,8 @@
 // Entering, revising and voiding awards.
 import ../main { with_server }
 import ./clinic {
-  add_caseworker, add_client, admin, award_body, enter_award, expect_clash, month_lines,
-  outstanding, periods_body, race_entries,
+  add_awarded_client, add_caseworker, add_client, admin, award_body, enter_award, enter_notice,
+  expect_clash, month_lines, outstanding, periods_body, post_award, race_entries, refusal,
 }
 
 with main
@@ -45,6 +45,42 @@ test "an award that can't be right is refused" {
 
     latest = award_body("2027-01/2027-03", "10000000", decided_on: "2027-03-01")
     expect admin().post("{rosa}/awards", latest).status() == 201
+  })
+}
+
+test "an award's refusals come in order: its date, its months, the quota and then a clash" {
+  set_time_limit(120s)
+  with_server(() => {
+    rosa = add_awarded_client(admin())
+    expect refusal(post_award(rosa, "2025-03/2099-01", "800", "2099-01-01"))
+      == "400 impossible_date"
+    expect refusal(post_award(rosa, "2025-03/2099-01", "800", "2025-09-01")) == "400 future_month"
+
+    ids = List.filled_by(99, at => {
+      enter_award(rosa, "2025-01/2025-03", "800", "2024-0{1 + at / 20}-{(1 + at % 20).zero_pad(2)}")
+    })
+
+    expect refusal(post_award(rosa, "2025-03/2099-01", "800", "2025-09-01")) == "400 future_month"
+    expect refusal(post_award(rosa, "2025-01/2025-03", "800", "2025-09-01"))
+      == "409 too_many_awards"
+    expect admin().post("{rosa}/awards/{ids[0]}/void", "").status() == 204
+    expect_clash(post_award(rosa, "2025-01/2025-03", "800", "2025-09-01"), :same_day_award, 1)
+    expect outstanding(rosa) == "2400.00"
+  })
+}
+
+test "an award may have 240 periods" {
+  with_server(() => {
+    rosa = add_awarded_client(admin())
+    _ = enter_notice(rosa, "N-1", "2025-01/2025-03", "1120")
+    expect outstanding(rosa) == "1280.00"
+
+    months = List.filled_by(241, at => "{2000 + at / 12}-{(1 + at % 12).zero_pad(2)}")
+    periods = months.map(month => (month[..], "1"))
+    too_long = admin().post("{rosa}/awards", periods_body(periods, "2025-09-02"))
+    expect too_long.status() == 400 and too_long.text_at("field") == "periods"
+    expect admin().post("{rosa}/awards", periods_body(periods[..240], "2025-09-02")).status() == 201
+    expect outstanding(rosa) == "1520.00"
   })
 }
 

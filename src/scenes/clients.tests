@@ -2,7 +2,7 @@
 import server/scenarios { anonymous }
 import server/test_db
 import ../main { with_server }
-import ./clinic { add_caseworker, add_client, admin }
+import ./clinic { add_awarded_client, add_caseworker, add_client, admin, issue_token }
 
 with main
 
@@ -28,5 +28,18 @@ test "a caseworker sees only their own clients, until a lawyer reassigns one" {
     expect admin().put("{rosa}/caseworker", `{"caseworker_id":9}`).status() == 400
     expect admin().put("{rosa}/caseworker", `{"caseworker_id":3}`).status() == 204
     expect bo.get(rosa).status() == 200 and ann.get(rosa).status() == 404
+  })
+}
+
+test "a revoked account is listed as before, and a client may be assigned to it" {
+  with_server(() => {
+    (ann, bo) = (add_caseworker("ann"), add_caseworker("bo"))
+    (rosa, listed) = (add_awarded_client(ann), admin().get("/accounts").body)
+    expect admin().delete("/accounts/3/token").status() == 204
+    expect admin().get("/accounts").body == listed
+
+    expect admin().put("{rosa}/caseworker", `{"caseworker_id":3}`).status() == 204
+    expect ann.get(rosa).status() == 404 and bo.get(rosa).status() == 401
+    expect issue_token("bo", 3).get(rosa).status() == 200
   })
 }

@@ -15,10 +15,13 @@ pub fn with_token(name: Str, token: Str) -> TestClient {
 
 pub fn admin() -> TestClient { with_token("admin", admin_token) }
 
+pub fn issue_token(name: Str, account_id: Int) -> TestClient {
+  with_token(name, admin().post("/accounts/{account_id}/token", "").text_at("token"))
+}
+
 pub fn add_account(name: Str, role: Str) -> TestClient {
   body = json.object().text("name", name).text("role", role).finish()
-  id = admin().post("/accounts", body).int_at("id")
-  with_token(name, admin().post("/accounts/{id}/token", "").text_at("token"))
+  issue_token(name, admin().post("/accounts", body).int_at("id"))
 }
 
 pub fn add_caseworker(name: Str) -> TestClient { add_account(name, "caseworker") }
@@ -94,8 +97,12 @@ pub fn award_body(
   periods_body([(months, monthly)], decided_on, reference)
 }
 
+pub fn post_award(client: Str, months: Str, monthly: Str, decided_on: Str = "2026-05-10") -> Reply {
+  admin().post("{client}/awards", award_body(months, monthly, decided_on))
+}
+
 pub fn enter_award(client: Str, months: Str, monthly: Str, decided_on: Str = "2026-05-10") -> Int {
-  new_id(admin().post("{client}/awards", award_body(months, monthly, decided_on)))
+  new_id(post_award(client, months, monthly, decided_on))
 }
 
 pub fn notice_body(
@@ -212,7 +219,13 @@ pub fn enter_revision_and_three_notices(client: Str) {
   )
 }
 
-// ## Reports
+// ## Lists and reports
+
+// One field of each item in a list.
+pub fn listed_values(path: Str, field: Str) -> List<Text> {
+  reply = admin().get(path)
+  List.filled_by(reply.int_at("items.size"), at => reply.text_at("items.{at}.{field}"))
+}
 
 // A field of the client's own row in the ranking.
 pub fn ranked(client: Str, field: Str) -> Text {

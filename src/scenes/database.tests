@@ -10,8 +10,9 @@ import ../model
 import ../money { Money }
 import ./clinic {
   add_client, add_client_with_deductions, admin, enter_award, enter_dispute, enter_notice,
-  expect_clash, fields_at, months_without_award, outstanding, outstanding_and_at_stake,
-  post_dispute, post_notice, post_outcome, ranked_names, total_conceded, with_token,
+  expect_clash, fields_at, listed_values, months_without_award, outstanding,
+  outstanding_and_at_stake, post_dispute, post_notice, post_outcome, ranked_names, total_conceded,
+  with_token,
 }
 import ./drawn_files { expect_reports, send_step }
 
@@ -212,12 +213,6 @@ const refused_now: [Sql] = [
     values (2, 4, 0, 100, '?', 1), (2, 4, 0, 50, 'Waived', 1), (2, 4, 0, 50, 'waived.', 1)
     """,
 ]
-
-// One field of each item in a list.
-fn listed_values(path: Str, field: Str) -> List<Text> {
-  reply = admin().get(path)
-  List.filled_by(reply.int_at("items.size"), at => reply.text_at("items.{at}.{field}"))
-}
 
 test "what's on file is listed and counted as before, even if it would now be refused" {
   with_saved_rows(all_migrations, refused_now, () => {

@@ -296,6 +296,21 @@ test "a deduction is owed again once it's conceded, until a notice refunds it" {
   })
 }
 
+test "a refund counts twice until its concession is recorded, as README.md warns" {
+  with_server(() => {
+    rosa = add_awarded_client(admin())
+    fee = `[{"reason":"Fee","amount":200}]`
+    notice_id = enter_notice(rosa, "N-1", "2025-01/2025-03", "1800", fee)
+    expect outstanding(rosa) == "400.00"
+    _ = enter_notice(rosa, "N-2", "2025-01/2025-03", "200")
+    expect outstanding(rosa) == "200.00"
+
+    disputed = enter_dispute(rosa, notice_id, 0, "200")
+    expect outstanding_and_at_stake(rosa) == "200.00 200.00"
+    expect post_outcome(disputed, "200").status() == 204 and outstanding(rosa) == "400.00"
+  })
+}
+
 test "a deduction that's conceded in full is in no item, and is still listed" {
   with_server(() => {
     rosa = add_client(admin())

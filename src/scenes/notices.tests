@@ -2,7 +2,7 @@
 import ../main { with_server }
 import ./clinic {
   add_awarded_client, add_caseworker, add_client, admin, enter_award, enter_notice, expect_clash,
-  notice_body, outstanding, post_notice, race_entries, samples_of,
+  notice_body, outstanding, post_notice, race_entries, refusal, samples_of,
 }
 
 with main
@@ -44,6 +44,35 @@ test "a notice that can't be right is refused" {
     ] {
       expect admin().post("{rosa}/notices", body).status() == 400
     }
+  })
+}
+
+// test/largest_file.py has the quota's place in that order.
+test "a notice's refusals come in order: its date, its deductions and then its reference" {
+  with_server(() => {
+    rosa = add_awarded_client(admin())
+    id = enter_notice(rosa, "N-1", "2025-01/2025-03", "1000")
+    outside = `[{"reason":"Fee","amount":10,"months":"2025-04"}]`
+    postdated = notice_body("n1", "2025-01/2025-03", "1000", outside, issued_on: "2099-01-01")
+    expect refusal(admin().post("{rosa}/notices", postdated)) == "400 impossible_date"
+    expect refusal(post_notice(rosa, "n1", "2025-01/2025-03", "1000", outside))
+      == "400 deduction_outside_notice"
+    expect_clash(post_notice(rosa, "n1", "2025-01/2025-03", "1000"), :duplicate_notice, id)
+    expect outstanding(rosa) == "1400.00"
+  })
+}
+
+fn fees_of_ten(count: Int) -> Text {
+  "[{List.filled(count, `{"reason":"Fee","amount":10}`).join(",")}]"
+}
+
+test "a notice may have 12 deductions" {
+  with_server(() => {
+    rosa = add_awarded_client(admin())
+    refused = post_notice(rosa, "N-1", "2025-01/2025-03", "1000", fees_of_ten(13))
+    expect refused.status() == 400 and refused.text_at("field") == "deductions"
+    _ = enter_notice(rosa, "N-1", "2025-01/2025-03", "1000", fees_of_ten(12))
+    expect outstanding(rosa) == "1280.00"
   })
 }
 

@@ -3,8 +3,8 @@ import tasks
 import ../main { with_server }
 import ./clinic {
   add_caseworker, add_client, add_client_with_deductions, admin, enter_award, enter_dispute,
-  enter_notice, enter_revision_and_three_notices, fields_at, month_lines, months_without_award,
-  outstanding, periods_body, post_outcome, ranked_names,
+  enter_notice, enter_revision_and_three_notices, fields_at, listed_values, month_lines,
+  months_without_award, outstanding, periods_body, post_outcome, ranked_names,
 }
 
 with main
@@ -171,6 +171,19 @@ test "clients may be ranked by what's outstanding plus what's at stake" {
     ] {
       expect admin().get("/ranking?{query}").status() == 400
     }
+  })
+}
+
+test "a client who moves up between two pages of the ranking is on neither, as README.md warns" {
+  with_server(() => {
+    clients = ["P", "Q", "R"].map(name => add_client(admin(), name))
+    for at, monthly in ["300", "200", "100"] { _ = enter_award(clients[at], "2025-01", monthly) }
+
+    expect listed_values("/ranking?limit=2", "name") == ["P", "Q"]
+    next = admin().get("/ranking?limit=2").text_at("next")
+    _ = enter_award(clients[2], "2025-02", "5000")
+    expect listed_values("/ranking?limit=2&after={next}", "name").is_empty()
+    expect ranked_names("") == "R P Q"
   })
 }
 

@@ -1,10 +1,12 @@
 // What an `Idempotency-Key` does for each request, and where it's ignored.
+import json
 import random
+import server/scenarios { Reply }
 import ../main { with_server }
 import ./clinic {
-  add_caseworker, add_client, add_client_with_deductions, admin, award_body, dispute_body,
-  enter_award, enter_dispute, months_without_award, notice_body, outcome_body, outstanding,
-  outstanding_and_at_stake, refusal, with_token,
+  add_awarded_client, add_caseworker, add_client, add_client_with_deductions, admin, award_body,
+  dispute_body, enter_award, enter_dispute, issue_token, months_without_award, notice_body,
+  outcome_body, outstanding, outstanding_and_at_stake, refusal, with_token,
 }
 
 with main
@@ -59,6 +61,27 @@ test "a concession that's sent again counts once, whatever failed the first time
   })
 }
 
+// ## Reassigning
+
+fn assign(client: Str, account_id: Int, key: Str) -> Reply {
+  body = json.object().put("caseworker_id", account_id).finish()
+  admin().with_header("idempotency-key", key).put("{client}/caseworker", body)
+}
+
+test "a late retry doesn't undo a newer assignment, and a new key does" {
+  with_server(() => {
+    (ann, bo, rosa) = (add_caseworker("ann"), add_caseworker("bo"), add_awarded_client(admin()))
+    for (account_id, key) in [(2, "first"), (3, "second"), (2, "first")] {
+      expect assign(rosa, account_id, key).status() == 204
+    }
+
+    expect bo.get(rosa).status() == 200 and ann.get(rosa).status() == 404
+
+    expect assign(rosa, 2, "third").status() == 204
+    expect ann.get(rosa).status() == 200 and bo.get(rosa).status() == 404
+  })
+}
+
 // ## Tokens
 
 test "a revocation is carried out, even with an earlier one's idempotency key" {
@@ -67,7 +90,7 @@ test "a revocation is carried out, even with an earlier one's idempotency key" {
     expect revoker.delete("/accounts/2/token").status() == 204
     expect first.get("/clients").status() == 401
 
-    second = with_token("ann", admin().post("/accounts/2/token", "").text_at("token"))
+    second = issue_token("ann", 2)
     expect second.get("/clients").status() == 200
     expect revoker.delete("/accounts/2/token").status() == 204
     expect second.get("/clients").status() == 401

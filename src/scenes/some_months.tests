@@ -211,3 +211,19 @@ test "a demand's months have to be readable, and it's still for lawyers alone" {
     expect demand_for("/clients/9", "2025-13").status() == 400
   })
 }
+
+test "an unknown query field is ignored, so a misspelled `months` gets the whole report" {
+  with_server(() => {
+    rosa = add_awarded_client(admin())
+    _ = enter_notice(rosa, "N-1", "2025-01/2025-03", "1000")
+    found = admin().get("{rosa}/demand?month=2025-01")
+    expect found.status() == 200 and found.json_at("total") == "1400.00"
+    expect found.body == admin().get("{rosa}/demand").body
+    expect not json.parse(found.body)
+      .root()
+      .entries()
+      .any(field => field.name is "months" | "split_items")
+    expect admin().get("{rosa}/statement?months=2025-01").body
+      == admin().get("{rosa}/statement").body
+  })
+}

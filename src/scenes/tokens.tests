@@ -4,7 +4,7 @@ import server/scenarios { wait }
 import server/test_db
 import ../main { with_server }
 import ./clinic {
-  add_account, add_caseworker, add_client, admin, enter_revision_and_three_notices, with_token,
+  add_account, add_caseworker, add_client, admin, enter_revision_and_three_notices, issue_token,
 }
 
 with main
@@ -84,7 +84,7 @@ test "no route serves a request whose token was revoked or replaced while it was
     expect not routes.is_empty()
 
     for (method, pattern) in routes {
-      lee = with_token("lee", admin().post("/accounts/2/token", "").text_at("token"))
+      lee = issue_token("lee", 2)
       path =
         pattern.split('/').map(part => if part.starts_with(":") { "1" } else { part }).join("/")
       replies = tasks.map_index(2, i => {
