@@ -1,7 +1,13 @@
 // Reads and changes a client's stored awards, notices and disputes. The ranking reads a summary of
 // them from the client's row, so every change ends by saving that again.
+//
+// Each case of `Change` has one function here, which makes all of its checks and then its one
+// write. The checks are in the order that NOTES.md gives their refusals. A new kind of entry needs
+// a case and such a function for each thing that can be done to it, and a handler in src/entries.
 import error
 import json
+import sql
+import time { Date }
 import unicode
 import server/db { Tx }
 import server/row
@@ -70,28 +76,45 @@ pub fn change(edit tx: Tx, file: File, account_id: Int, wanted: Change) -> Added
 }
 
 fn write(edit tx: Tx, file: File, account_id: Int, wanted: Change) -> Added {
-  (awards, disputes) = (access.writable_awards(file), access.writable_disputes(file))
   match wanted {
     :add_award(new) => add_award(edit tx, file, account_id, new)
-    :void_award(id) => error.found(tx.execute_one<Added>("""
-      update {awards} set voided_by = {account_id}, voided_at = now()
-      where id = {id} and voided_at is null returning id
-      """))
+    :void_award(id) => void_award(edit tx, file, account_id, id)
     :add_notice(new) => add_notice(edit tx, file, account_id, new)
     :void_notice(id) => void_notice(edit tx, file, account_id, id)
     :add_dispute(new) => add_dispute(edit tx, file, account_id, new)
     :decide_dispute(id, new) => decide_dispute(edit tx, file, account_id, id, new)
-    :void_dispute(id) => error.found(tx.execute_one<Added>("""
-      update {disputes} set voided_by = {account_id}, voided_at = now()
-      where id = {id} and voided_at is null returning id
-      """))
+    :void_dispute(id) => void_dispute(edit tx, file, account_id, id)
   }
 }
+
+fn save_summary(edit tx: Tx, file: File, cents: Int, at_stake: Int, months_without_award: [Span]) {
+  tx.must_change("""
+    update {access.client_row(file)}
+    set outstanding = {Money.units(cents)}, at_stake = {Money.units(at_stake)},
+      months_without_award = {months_without_award}::text[]
+    """)
+}
+
+// ## Awards
+
+const max_awards = 100  // for each client
 
 fn add_award(edit tx: Tx, file: File, account_id: Int, new: NewAward) -> Added {
   claim if succeeds { award.first_clash(_, new) returned none }
 
+  check_date(new.decided_on)
+  this_month = today().year_month()
+  error.check(
+    new.periods.all(period => calendar.year_month(period.months.last) <= this_month),
+    "A month that hasn't begun can't be in arrears.",
+    code: "future_month",
+  )
+
   awards = access.writable_awards(file)
+  if count_unvoided(edit tx, awards) >= max_awards {
+    fail error.conflict("This client has too many awards.", code: "too_many_awards")
+  }
+
   same_day = tx.all<Award>(
     "select * from {awards} where voided_at is null and decided_on = {new.decided_on}"
   )
@@ -109,10 +132,30 @@ fn add_award(edit tx: Tx, file: File, account_id: Int, new: NewAward) -> Added {
     """))
 }
 
+fn void_award(edit tx: Tx, file: File, account_id: Int, id: Int) -> Added {
+  void(edit tx, access.writable_awards(file), account_id, id)
+}
+
+// ## Notices
+
+const max_notices = 2000  // for each client
+
 fn add_notice(edit tx: Tx, file: File, account_id: Int, new: NewNotice) -> Added {
   claim if succeeds { notice.first_repeated(_, new) returned none }
 
+  check_date(new.issued_on)
+  deductions = new.deductions_to_save()
+  error.check(
+    notice.are_within(deductions, new.months),
+    "A deduction names a month that its notice doesn't cover.",
+    code: "deduction_outside_notice",
+  )
+
   notices = access.writable_notices(file)
+  if count_unvoided(edit tx, notices) >= max_notices {
+    fail error.conflict("This client has too many notices.", code: "too_many_notices")
+  }
+
   on_file = tx.all<notice.Filed>(
     "select id, reference, reference_key from {notices} where voided_at is null"
   )
@@ -128,7 +171,7 @@ fn add_notice(edit tx: Tx, file: File, account_id: Int, new: NewNotice) -> Added
   row.required(tx.execute_one<Added>("""
     insert into {notices} (reference, reference_key, issued_on, months, paid, deductions, entered_by)
     values ({new.reference}, {unicode.name_key(new.reference)}, {new.issued_on}, {new.months},
-      {new.paid}, {json.AsText(new.deductions_to_save())}, {account_id})
+      {new.paid}, {json.AsText(deductions)}, {account_id})
     on conflict (reference_key) where voided_at is null do nothing returning id
     """))
 }
@@ -139,11 +182,10 @@ fn void_notice(edit tx: Tx, file: File, account_id: Int, id: Int) -> Added {
     fail error.conflict("Void that notice's disputes first.", code: "notice_disputed")
   }
 
-  error.found(tx.execute_one<Added>("""
-    update {access.writable_notices(file)} set voided_by = {account_id}, voided_at = now()
-    where id = {id} and voided_at is null returning id
-    """))
+  void(edit tx, access.writable_notices(file), account_id, id)
 }
+
+// ## Disputes
 
 const max_disputes = 200  // for each client
 
@@ -184,6 +226,15 @@ fn add_dispute(edit tx: Tx, file: File, account_id: Int, new: NewDispute) -> Add
 }
 
 fn decide_dispute(edit tx: Tx, file: File, account_id: Int, id: Int, new: NewOutcome) -> Added {
+  found = error.found(
+    tx.one<Dispute>("select * from {access.disputes(file)} where id = {id} and voided_at is null")
+  )
+  check_date(new.decided_on)
+  error.check(new.conceded <= found.amount, "That's more than was disputed.", code: "over_conceded")
+  if found.outcome is not none {
+    fail error.conflict("That dispute has already been decided.", code: "already_decided")
+  }
+
   outcome = Outcome {
     decided_on: new.decided_on,
     conceded: new.conceded,
@@ -197,10 +248,32 @@ fn decide_dispute(edit tx: Tx, file: File, account_id: Int, id: Int, new: NewOut
     """))
 }
 
-fn save_summary(edit tx: Tx, file: File, cents: Int, at_stake: Int, months_without_award: [Span]) {
-  tx.must_change("""
-    update {access.client_row(file)}
-    set outstanding = {Money.units(cents)}, at_stake = {Money.units(at_stake)},
-      months_without_award = {months_without_award}::text[]
-    """)
+fn void_dispute(edit tx: Tx, file: File, account_id: Int, id: Int) -> Added {
+  void(edit tx, access.writable_disputes(file), account_id, id)
+}
+
+// ## Steps that the changes share
+
+// The latest date that it is anywhere, since the clinic's time zone isn't known.
+fn today() -> Date { time.date(Clock.now() + 14h) }
+
+// Awards apply in the order of their dates, so a mistyped year could undo a revision.
+fn check_date(date: Date) {
+  error.check(
+    calendar.first_year <= date.year and date <= today(),
+    "The date has to be from 1950 to today.",
+    code: "impossible_date",
+  )
+}
+
+fn count_unvoided<T: sql.Named>(edit tx: Tx, entries: sql.Writable<T>) -> Int {
+  row.required(tx.one<Int>("select count(*) from {entries} where voided_at is null"))
+}
+
+// Fails with 404 if there's no such entry, or it's already voided.
+fn void<T: sql.Named>(edit tx: Tx, entries: sql.Writable<T>, account_id: Int, id: Int) -> Added {
+  error.found(tx.execute_one<Added>("""
+    update {entries} set voided_by = {account_id}, voided_at = now()
+    where id = {id} and voided_at is null returning id
+    """))
 }
