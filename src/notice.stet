@@ -16,6 +16,23 @@ pub fn are_within(deductions: [Deduction], months: Span) -> Bool {
   deductions.all(deduction => months.contains(deduction.months else months))
 }
 
+pub data Notice is Json, Row {
+  id: Int,
+  reference: Text,
+  issued_on: Date,
+  months: Span,
+  paid: Amount,  // what reached the client, after the deductions
+  deductions: json.AsText<List<Deduction>>,
+  entered_by: Int,
+  entered_at: Moment,
+  voided_by: Int? = none,
+  voided_at: Moment? = none,
+} where are_within(deductions.value, months)
+
+// ## A new notice
+
+// A Deduction as it's entered. They're two types because a new reason has to be a Label, and a
+// saved one has to stay readable even if it isn't.
 pub data NewDeduction is Json { reason: Label, amount: Amount, months: Span? = none }
 
 pub type Deductions = List<NewDeduction> where it.size <= 12, "can't be more than 12"
@@ -32,12 +49,19 @@ pub fn NewNotice.deductions_to_save(self) -> List<Deduction> {
   @deductions.map(new => Deduction { reason: new.reason, amount: new.amount, months: new.months })
 }
 
-// What a new notice is compared with. The database allows each `reference_key` once, but that only
-// ignores case and outer spaces, and an entry can't be given a new one.
-pub data Filed is Row { id: Int, reference: Text, reference_key: Text }
+// The database allows each key once among a client's unvoided notices. It's an older idea of
+// sameness than `spelling.as_read`, and only ignores case and outer spaces. It can't be replaced,
+// since saved entries are never edited. In rare cases, such as a Greek iota subscript before
+// another mark, two references have the same key and don't read the same, so a new notice is
+// compared in both ways.
+pub fn NewNotice.reference_key(self) -> Text { unicode.name_key(@reference) }
 
-// Returns the lowest id of the notices that have the new one's reference.
-pub fn first_repeated(on_file: [Filed], new: NewNotice) -> Int? {
+// Just enough of a saved notice to tell whether a new one repeats it.
+pub data ReferenceOnFile is Row { id: Int, reference: Text, reference_key: Text }
+
+// Returns the lowest id of the notices whose reference reads the same as the new one's, or has the
+// same key.
+pub fn first_repeated(on_file: [ReferenceOnFile], new: NewNotice) -> Int? {
   claim every paper in on_file {
     if spelling.as_read(paper.reference) == spelling.as_read(new.reference) {
       result is some(id) and id <= paper.id
@@ -52,26 +76,14 @@ pub fn first_repeated(on_file: [Filed], new: NewNotice) -> Int? {
     }
   }
 
-  // In rare cases, such as a Greek iota subscript before another mark, only the keys match.
-  (wanted, key) = (spelling.as_read(new.reference), unicode.name_key(new.reference))
+  (wanted, key) = (spelling.as_read(new.reference), new.reference_key())
   on_file
     .filter(paper => paper.reference_key == key or spelling.as_read(paper.reference) == wanted)
     .map(paper => paper.id)
     .min()
 }
 
-pub data Notice is Json, Row {
-  id: Int,
-  reference: Text,
-  issued_on: Date,
-  months: Span,
-  paid: Amount,  // what reached the client, after the deductions
-  deductions: json.AsText<List<Deduction>>,
-  entered_by: Int,
-  entered_at: Moment,
-  voided_by: Int? = none,
-  voided_at: Moment? = none,
-} where are_within(deductions.value, months)
+// ## What a notice credits
 
 // A notice's payment, or one of its deductions with the reason given.
 pub data Line { notice_id: Int, reference: Text, deducted_for: Text?, credit: Credit }

@@ -8,7 +8,6 @@ import error
 import json
 import sql
 import time { Date }
-import unicode
 import server/db { Tx }
 import server/row
 import ./access { File }
@@ -156,7 +155,7 @@ fn add_notice(edit tx: Tx, file: File, account_id: Int, new: NewNotice) -> Added
     fail error.conflict("This client has too many notices.", code: "too_many_notices")
   }
 
-  on_file = tx.all<notice.Filed>(
+  on_file = tx.all<notice.ReferenceOnFile>(
     "select id, reference, reference_key from {notices} where voided_at is null"
   )
   if notice.first_repeated(on_file, new) is some(id) {
@@ -170,7 +169,7 @@ fn add_notice(edit tx: Tx, file: File, account_id: Int, new: NewNotice) -> Added
   // again.
   row.required(tx.execute_one<Added>("""
     insert into {notices} (reference, reference_key, issued_on, months, paid, deductions, entered_by)
-    values ({new.reference}, {unicode.name_key(new.reference)}, {new.issued_on}, {new.months},
+    values ({new.reference}, {new.reference_key()}, {new.issued_on}, {new.months},
       {new.paid}, {json.AsText(deductions)}, {account_id})
     on conflict (reference_key) where voided_at is null do nothing returning id
     """))
