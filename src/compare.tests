@@ -19,61 +19,58 @@ pub fn span(payment: model.Payment) -> Span {
 
 pub fn date(day: Int) -> Date { Date.of(2026, 5, day) else panic("May has that day") }
 
-pub fn periods(decision: model.Decision) -> List<Period> {
-  decision.periods.map(period => Period {
-    months: span(period),
-    monthly: Money.units(period.cents),
-  })
+pub fn periods(award: model.Award) -> List<Period> {
+  award.periods.map(period => Period { months: span(period), monthly: Money.units(period.cents) })
 }
 
-pub fn deductions(letter: model.Letter) -> List<Deduction> {
-  letter.deductions.map(part => Deduction {
+pub fn deductions(notice: model.Notice) -> List<Deduction> {
+  notice.deductions.map(part => Deduction {
     reason: "Fee",
     amount: Money.units(part.cents),
-    months: if span(part) == span(letter.payment) { none } else { some(span(part)) },
+    months: if span(part) == span(notice.payment) { none } else { some(span(part)) },
   })
 }
 
 // Leaves out the voided entries, as the database does.
 pub fn papers(file: model.File) -> Papers {
   var found = Papers { awards: [], notices: [], disputes: [] }
-  for at, decision in file.decisions {
-    if decision.is_voided { continue }
+  for at, award in file.awards {
+    if award.is_voided { continue }
     found.awards.push(Award {
       id: at + 1,
       reference: "A",
-      decided_on: date(decision.day),
-      periods: json.AsText(periods(decision)),
+      decided_on: date(award.day),
+      periods: json.AsText(periods(award)),
       entered_by: 1,
       entered_at: Moment.epoch(),
     })
   }
 
-  for at, letter in file.letters {
-    if letter.is_voided { continue }
+  for at, notice in file.notices {
+    if notice.is_voided { continue }
     found.notices.push(Notice {
       id: at + 1,
       reference: "N-{at + 1}",
       issued_on: date(1),
-      months: span(letter.payment),
-      paid: Money.units(letter.payment.cents),
-      deductions: json.AsText(deductions(letter)),
+      months: span(notice.payment),
+      paid: Money.units(notice.payment.cents),
+      deductions: json.AsText(deductions(notice)),
       entered_by: 1,
       entered_at: Moment.epoch(),
     })
   }
 
-  for at, challenge in file.challenges {
-    if challenge.is_voided { continue }
+  for at, dispute in file.disputes {
+    if dispute.is_voided { continue }
     found.disputes.push(Dispute {
       id: at + 1,
-      notice_id: challenge.notice_id,
-      deduction: challenge.deduction,
-      amount: Money.units(challenge.cents),
-      grounds: challenge.grounds,
+      notice_id: dispute.notice_id,
+      deduction: dispute.deduction,
+      amount: Money.units(dispute.cents),
+      grounds: dispute.grounds,
       entered_by: 1,
       entered_at: Moment.epoch(),
-      outcome: challenge.conceded.map(cents => json.AsText(Outcome {
+      outcome: dispute.conceded.map(cents => json.AsText(Outcome {
         decided_on: date(1),
         conceded: Money.units(cents),
         entered_by: 1,
@@ -114,7 +111,7 @@ pub fn expect_statement(file: model.File, found: Statement) {
   expect found.months == all_months.filter_map(month => month_owed(file, outcomes, month))
   expect found.outstanding.units == outcomes[0].sum()
   expect found.conceded.units == file.conceded() and found.at_stake.units == file.at_stake()
-  expect found.awarded.units == file.awards().sum()
+  expect found.awarded.units == file.awarded().sum()
   expect found.paid.units
     == lines.filter(line => not line.is_deduction).sum(line => line.payment.cents)
   expect found.deducted.units
@@ -159,9 +156,9 @@ pub fn expect_demand(file: model.File, found: Demand, asked: Span? = none) {
   expect found.conceded.units == file.conceded() and found.at_stake.units == file.at_stake()
 
   expect found.disputes.size == file.standing().size
-  for at, challenge in file.standing() {
+  for at, dispute in file.standing() {
     (line, shown) = (found.disputes[at], found.disputes[at].dispute.value)
-    expect challenge == model.Challenge {
+    expect dispute == model.Dispute {
       notice_id: shown.notice_id,
       deduction: shown.deduction,
       cents: shown.amount.units,
@@ -169,9 +166,8 @@ pub fn expect_demand(file: model.File, found: Demand, asked: Span? = none) {
       conceded: shown.outcome?.value.conceded.units,
     }
 
-    expect line.reference == "N-{challenge.notice_id}"
-    expect line.months
-      == span(file.letters[challenge.notice_id - 1].deductions[challenge.deduction])
+    expect line.reference == "N-{dispute.notice_id}"
+    expect line.months == span(file.notices[dispute.notice_id - 1].deductions[dispute.deduction])
   }
 
   // Each month that may be short is in one item, and no other month is in any.
@@ -197,7 +193,7 @@ pub fn expect_demand(file: model.File, found: Demand, asked: Span? = none) {
   for at, item in found.items {
     months = groups[at]
     expect item.months == months.filter_map(month => month_owed(file, outcomes, month))
-    expect item.awarded.units == months.sum(month => file.awards()[month])
+    expect item.awarded.units == months.sum(month => file.awarded()[month])
     expect item.owed > 0 and item.owed == item.awarded - item.credits.sum(line => line.amount)
     expect outcomes.all(left => months.sum(month => left[month]) >= item.owed.units)
     expect kindest.all(left => months.sum(month => left[month]) == item.owed.units)

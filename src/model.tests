@@ -57,16 +57,17 @@ pub fn random_case(seed: Int) -> (List<Int>, List<Payment>) {
 }
 
 // ## A client's file
+// These have the program's names, but are the model's own types.
 // An entry's id is one more than its position, as on a server that has only this client.
 
 // Each period is a Payment's months, at its cents a month.
-pub data Decision { day: Int, periods: List<Payment>, is_voided: Bool = false }
+pub data Award { day: Int, periods: List<Payment>, is_voided: Bool = false }
 
 // A deduction that has the payment's months is entered with no months of its own.
-pub data Letter { payment: Payment, deductions: List<Payment>, is_voided: Bool = false }
+pub data Notice { payment: Payment, deductions: List<Payment>, is_voided: Bool = false }
 
-// A dispute, which is open until `conceded` is known.
-pub data Challenge {
+// It's open until `conceded` is known.
+pub data Dispute {
   notice_id: Int,
   deduction: Int,
   cents: Int,
@@ -75,42 +76,38 @@ pub data Challenge {
   is_voided: Bool = false,
 }
 
-pub data File {
-  decisions: List<Decision> = [],
-  letters: List<Letter> = [],
-  challenges: List<Challenge> = [],
-}
+pub data File { awards: List<Award> = [], notices: List<Notice> = [], disputes: List<Dispute> = [] }
 
 pub type Step =
-  | award(Decision)
-  | notice(Letter)
+  | award(Award)
+  | notice(Notice)
   | void_award(Int)
   | void_notice(Int)
-  | dispute(Challenge)
+  | dispute(Dispute)
   | outcome(id: Int, conceded: Int)
   | void_dispute(Int)
 
 pub fn File.apply(edit self, step: Step) {
   match step {
-    :award(decision) => @decisions.push(decision)
-    :notice(letter) => @letters.push(letter)
-    :void_award(id) => @decisions[id - 1].is_voided = true
-    :void_notice(id) => @letters[id - 1].is_voided = true
-    :dispute(challenge) => @challenges.push(challenge)
-    :outcome(id, conceded) => @challenges[id - 1].conceded = conceded
-    :void_dispute(id) => @challenges[id - 1].is_voided = true
+    :award(award) => @awards.push(award)
+    :notice(notice) => @notices.push(notice)
+    :void_award(id) => @awards[id - 1].is_voided = true
+    :void_notice(id) => @notices[id - 1].is_voided = true
+    :dispute(dispute) => @disputes.push(dispute)
+    :outcome(id, conceded) => @disputes[id - 1].conceded = conceded
+    :void_dispute(id) => @disputes[id - 1].is_voided = true
   }
 }
 
-fn Decision.names(self, month: Int) -> Bool { @periods.any(period => period.covers(month)) }
+fn Award.names(self, month: Int) -> Bool { @periods.any(period => period.covers(month)) }
 
 // An award is refused for the first unvoided one of its day that names any of the same months.
 pub fn File.refused_for(self, step: Step) -> Int? {
   :award(new) = step else return none
-  for at, decision in @decisions {
-    if decision.is_voided or decision.day != new.day { continue }
+  for at, award in @awards {
+    if award.is_voided or award.day != new.day { continue }
     for month in 0..months {
-      if decision.names(month) and new.names(month) { return at + 1 }
+      if award.names(month) and new.names(month) { return at + 1 }
     }
   }
 
@@ -119,8 +116,8 @@ pub fn File.refused_for(self, step: Step) -> Int? {
 
 // The first unvoided dispute of that deduction with the same amount and grounds, unless it was
 // lost.
-pub fn File.repeated_by(self, new: Challenge) -> Int? {
-  for at, other in @challenges {
+pub fn File.repeated_by(self, new: Dispute) -> Int? {
+  for at, other in @disputes {
     if other.is_voided or other.conceded == 0 { continue }
     if other.notice_id != new.notice_id or other.deduction != new.deduction { continue }
     if other.cents == new.cents and letters(other.grounds) == letters(new.grounds) { return at + 1 }
@@ -137,15 +134,15 @@ pub fn File.answer(self, step: Step) -> Text {
   match step {
     :award(_) => if @refused_for(step) is none { "201" } else { "409 same_day_award" }
     :notice(_) => "201"
-    :void_award(id) => if @decisions[id - 1].is_voided { "404" } else { "204" }
-    :void_notice(id) if @letters[id - 1].is_voided => "404"
+    :void_award(id) => if @awards[id - 1].is_voided { "404" } else { "204" }
+    :void_notice(id) if @notices[id - 1].is_voided => "404"
     :void_notice(id) if @standing().any(other => other.notice_id == id) => "409 notice_disputed"
     :void_notice(_) => "204"
     :dispute(new) => {
-      letter = @letters[new.notice_id - 1]
-      if letter.is_voided or new.deduction >= letter.deductions.size { return "404" }
+      notice = @notices[new.notice_id - 1]
+      if notice.is_voided or new.deduction >= notice.deductions.size { return "404" }
       taken = @against(new.notice_id, new.deduction).sum(other => other.conceded else other.cents)
-      if taken + new.cents > letter.deductions[new.deduction].cents {
+      if taken + new.cents > notice.deductions[new.deduction].cents {
         "409 over_disputed"
       } else if @repeated_by(new) is not none {
         "409 duplicate_dispute"
@@ -153,51 +150,49 @@ pub fn File.answer(self, step: Step) -> Text {
         "201"
       }
     }
-    :outcome(id, _) | :void_dispute(id) if @challenges[id - 1].is_voided => "404"
-    :outcome(id, conceded) if conceded > @challenges[id - 1].cents => "400 over_conceded"
-    :outcome(id, _) if @challenges[id - 1].conceded is not none => "409 already_decided"
+    :outcome(id, _) | :void_dispute(id) if @disputes[id - 1].is_voided => "404"
+    :outcome(id, conceded) if conceded > @disputes[id - 1].cents => "400 over_conceded"
+    :outcome(id, _) if @disputes[id - 1].conceded is not none => "409 already_decided"
     :outcome(_, _) | :void_dispute(_) => "204"
   }
 }
 
 pub fn File.accepts(self, step: Step) -> Bool { @answer(step).starts_with("2") }
 
-pub fn File.standing(self) -> List<Challenge> {
-  @challenges.filter(challenge => not challenge.is_voided)
-}
+pub fn File.standing(self) -> List<Dispute> { @disputes.filter(dispute => not dispute.is_voided) }
 
-fn File.against(self, notice_id: Int, deduction: Int) -> List<Challenge> {
+fn File.against(self, notice_id: Int, deduction: Int) -> List<Dispute> {
   @standing().filter(other => other.notice_id == notice_id and other.deduction == deduction)
 }
 
-pub fn File.conceded(self) -> Int { @standing().sum(challenge => challenge.conceded else 0) }
+pub fn File.conceded(self) -> Int { @standing().sum(dispute => dispute.conceded else 0) }
 
 // Concedes every open dispute in full, and sees how much more is owed.
 pub fn File.at_stake(self) -> Int {
   var won = copy self
-  for at, challenge in @challenges {
-    step: Step = :outcome(at + 1, challenge.cents)
+  for at, dispute in @disputes {
+    step: Step = :outcome(at + 1, dispute.cents)
     if won.accepts(step) { won.apply(step) }
   }
 
   won.outcomes()[0].sum() - @outcomes()[0].sum()
 }
 
-// The id and the amount of the last decision on this month.
+// The id and the amount of the last award that names this month.
 pub fn File.award_for(self, month: Int) -> (Int, Int)? {
   var found: (Int, Int)? = none, latest_day = 0
-  for at, decision in @decisions {
-    if decision.is_voided or decision.day < latest_day { continue }
-    if decision.periods.first_where(period => period.covers(month)) is some(period) {
+  for at, award in @awards {
+    if award.is_voided or award.day < latest_day { continue }
+    if award.periods.first_where(period => period.covers(month)) is some(period) {
       found = (at + 1, Int(period.cents))
-      latest_day = decision.day
+      latest_day = award.day
     }
   }
 
   found
 }
 
-pub fn File.awards(self) -> List<Int> {
+pub fn File.awarded(self) -> List<Int> {
   List.filled_by(months, month => @award_for(month).map(award => award.1) else 0)
 }
 
@@ -205,11 +200,11 @@ pub data Line { notice_id: Int, is_deduction: Bool, payment: Payment }
 
 pub fn File.lines(self) -> List<Line> {
   var lines = List<Line>()
-  for at, letter in @letters {
-    if letter.is_voided { continue }
-    lines.push(Line { notice_id: at + 1, is_deduction: false, payment: letter.payment })
-    for place, stated in letter.deductions {
-      conceded = @against(at + 1, place).sum(challenge => challenge.conceded else 0)
+  for at, notice in @notices {
+    if notice.is_voided { continue }
+    lines.push(Line { notice_id: at + 1, is_deduction: false, payment: notice.payment })
+    for place, stated in notice.deductions {
+      conceded = @against(at + 1, place).sum(dispute => dispute.conceded else 0)
       payment = Payment { ..stated, cents: stated.cents - conceded }
       lines.push(Line { notice_id: at + 1, is_deduction: true, payment })
     }
@@ -219,7 +214,7 @@ pub fn File.lines(self) -> List<Line> {
 }
 
 pub fn File.outcomes(self) -> List<List<Int>> {
-  outcomes(@awards(), @lines().map(line => line.payment))
+  outcomes(@awarded(), @lines().map(line => line.payment))
 }
 
 // The months of each of the whole demand's items, and what's owed for them. A month that may be
@@ -242,11 +237,11 @@ pub fn File.items(self) -> List<(List<Int>, Int)> {
   groups.map(group => (copy group, group.sum(month => found[0][month])))
 }
 
-// The first and the last month of each run of those that a notice covers and no decision names.
+// The first and the last month of each run of those that a notice covers and no award names.
 pub fn File.months_without_award(self) -> List<(Int, Int)> {
   missing = List.filled_by(months, month => month).filter(month => {
     @award_for(month) is none
-      and @letters.any(letter => not letter.is_voided and letter.payment.covers(month))
+      and @notices.any(notice => not notice.is_voided and notice.payment.covers(month))
   })
 
   firsts = missing.filter(month => not missing.has(month - 1))
@@ -254,16 +249,16 @@ pub fn File.months_without_award(self) -> List<(Int, Int)> {
   List.filled_by(firsts.size, at => (firsts[at], lasts[at]))
 }
 
-// There are only three days, so that decisions often tie and are often entered out of order. The
+// There are only three days, so that awards often tie and are often entered out of order. The
 // steps include those that are refused, which get no id. An earlier build accepted every tie.
 pub fn random_steps(seed: Int, accepts_ties: Bool = false) -> List<Step> {
   var rng = random.new(u64(seed)), steps = List<Step>(), file = File {}
   for _ in 0..10 {
     step: Step = match rng.below(8) {
-      0..=2 => :award(Decision { day: 1 + rng.below(3), periods: random_periods(edit rng) })
-      3..=5 => :notice(random_letter(edit rng))
-      6 if file.decisions.size > 0 => :void_award(1 + rng.below(file.decisions.size))
-      7 if file.letters.size > 0 => :void_notice(1 + rng.below(file.letters.size))
+      0..=2 => :award(Award { day: 1 + rng.below(3), periods: random_periods(edit rng) })
+      3..=5 => :notice(random_notice(edit rng))
+      6 if file.awards.size > 0 => :void_award(1 + rng.below(file.awards.size))
+      7 if file.notices.size > 0 => :void_notice(1 + rng.below(file.notices.size))
       else => continue
     }
 
@@ -288,15 +283,15 @@ pub fn random_file(seed: Int) -> File {
 pub fn random_disputes(seed: Int, start: File) -> List<Step> {
   var rng = random.new(u64(seed + 1000)), steps = List<Step>(), file = copy start
   for _ in 0..24 {
-    (awards, notices, disputes) = (file.decisions.size, file.letters.size, file.challenges.size)
+    (awards, notices, disputes) = (file.awards.size, file.notices.size, file.disputes.size)
     step: Step = match rng.below(15) {
-      0..=5 if notices > 0 => :dispute(random_challenge(edit rng, file))
+      0..=5 if notices > 0 => :dispute(random_dispute(edit rng, file))
       6..=8 if disputes > 0 => :outcome(1 + rng.below(disputes), rng.below(3))
       9 if disputes > 0 => :void_dispute(1 + rng.below(disputes))
       10 if notices > 0 => :void_notice(1 + rng.below(notices))
       11 if awards > 0 => :void_award(1 + rng.below(awards))
-      12 | 13 => :award(Decision { day: 1 + rng.below(6), periods: random_periods(edit rng) })
-      14 => :notice(random_letter(edit rng))
+      12 | 13 => :award(Award { day: 1 + rng.below(6), periods: random_periods(edit rng) })
+      14 => :notice(random_notice(edit rng))
       else => continue
     }
 
@@ -307,11 +302,11 @@ pub fn random_disputes(seed: Int, start: File) -> List<Step> {
   steps
 }
 
-fn random_challenge(edit rng: random.Rng, file: File) -> Challenge {
-  at = rng.below(file.letters.size)
-  deduction = rng.below(max(file.letters[at].deductions.size, 1))
+fn random_dispute(edit rng: random.Rng, file: File) -> Dispute {
+  at = rng.below(file.notices.size)
+  deduction = rng.below(max(file.notices[at].deductions.size, 1))
   grounds = ["Waived", " waived.", "Not waived"][rng.below(3)]
-  Challenge { notice_id: at + 1, deduction, cents: 1 + rng.below(2), grounds }
+  Dispute { notice_id: at + 1, deduction, cents: 1 + rng.below(2), grounds }
 }
 
 fn random_payment(edit rng: random.Rng, first: Int, last: Int) -> Payment {
@@ -327,9 +322,9 @@ fn random_periods(edit rng: random.Rng) -> List<Payment> {
   if one.last() < other.first() or other.last() < one.first() { [one, other] } else { [one] }
 }
 
-fn random_letter(edit rng: random.Rng) -> Letter {
+fn random_notice(edit rng: random.Rng) -> Notice {
   payment = random_payment(edit rng, 0, months - 1)
   deductions =
     List.filled_by(rng.below(3), _ => random_payment(edit rng, payment.first(), payment.last()))
-  Letter { payment, deductions }
+  Notice { payment, deductions }
 }

@@ -104,22 +104,22 @@ fn save_old_file(id: Int, file: model.File) {
       values ({id}, 'Rosa Diaz', 1, {Money.units(file.outcomes()[0].sum())})
       """)
 
-    for decision in file.decisions {
+    for award in file.awards {
       _ = db.execute("""
         insert into award (client_id, reference, decided_on, periods, entered_by, voided_at)
-        values ({id}, 'A', {compare.date(decision.day)}, {json.AsText(compare.periods(decision))}, 1,
-          case when {decision.is_voided} then now() end)
+        values ({id}, 'A', {compare.date(award.day)}, {json.AsText(compare.periods(award))}, 1,
+          case when {award.is_voided} then now() end)
         """)
     }
 
-    for at, letter in file.letters {
+    for at, notice in file.notices {
       reference = "N-{at + 1}"
       _ = db.execute("""
         insert into notice (client_id, reference, reference_key, issued_on, months, paid, deductions,
           entered_by, voided_at)
-        values ({id}, {reference}, lower({reference}), '2026-06-01', {compare.span(letter.payment)},
-          {Money.units(letter.payment.cents)}, {json.AsText(compare.deductions(letter))}, 1,
-          case when {letter.is_voided} then now() end)
+        values ({id}, {reference}, lower({reference}), '2026-06-01', {compare.span(notice.payment)},
+          {Money.units(notice.payment.cents)}, {json.AsText(compare.deductions(notice))}, 1,
+          case when {notice.is_voided} then now() end)
         """)
     }
   }
@@ -145,8 +145,8 @@ test "the reports on files that an earlier build saved are the model's, with no 
 test "whichever of a file's awards is entered again by mistake, its reports stay as they were" {
   set_time_limit(120s)
   with_old_files(each(0..20), file => {
-    for decision in file.decisions.filter(decision => not decision.is_voided) {
-      _ = send_step("/clients/1", file, :award(decision))
+    for award in file.awards.filter(award => not award.is_voided) {
+      _ = send_step("/clients/1", file, :award(award))
       expect_reports("/clients/1", file)
     }
   })

@@ -17,20 +17,20 @@ with main
 // `file` has the steps before this one.
 pub fn send_step(client: Str, file: model.File, step: model.Step) -> Reply {
   match step {
-    :award(decision) => admin().post(
+    :award(award) => admin().post(
       "{client}/awards",
       json.object()
         .text("reference", "A")
-        .put("decided_on", compare.date(decision.day))
-        .put("periods", compare.periods(decision))
+        .put("decided_on", compare.date(award.day))
+        .put("periods", compare.periods(award))
         .finish(),
     )
-    :notice(letter) => post_notice(
+    :notice(notice) => post_notice(
       client,
-      "N-{file.letters.size + 1}",
-      "{compare.span(letter.payment)}",
-      "{Money.units(letter.payment.cents)}",
-      json.encode(compare.deductions(letter)),
+      "N-{file.notices.size + 1}",
+      "{compare.span(notice.payment)}",
+      "{Money.units(notice.payment.cents)}",
+      json.encode(compare.deductions(notice)),
     )
     :void_award(id) => admin().post("{client}/awards/{id}/void", "")
     :void_notice(id) => admin().post("{client}/notices/{id}/void", "")
@@ -70,7 +70,7 @@ test "after each entry and each voiding, the statement, the demand and the ranki
         file.apply(step)
       }
 
-      expect admin().get("{rosa}/awards").int_at("items.size") == file.decisions.size
+      expect admin().get("{rosa}/awards").int_at("items.size") == file.awards.size
       expect_reports(rosa, file)
     }
   })
@@ -104,8 +104,8 @@ test "after each step of a file's disputes, the reply and the three reports are 
     }
 
     // Whichever of those that may win or have won is entered again by mistake, no report changes.
-    for challenge in file.standing().filter(challenge => challenge.conceded != 0) {
-      expect send_step(rosa, file, :dispute(challenge)).status() == 409
+    for dispute in file.standing().filter(dispute => dispute.conceded != 0) {
+      expect send_step(rosa, file, :dispute(dispute)).status() == 409
     }
 
     expect_reports(rosa, file)
