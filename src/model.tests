@@ -99,11 +99,12 @@ pub fn File.apply(edit self, step: Step) {
   }
 }
 
+// ## Which steps are refused
+
 fn Award.names(self, month: Int) -> Bool { @periods.any(period => period.covers(month)) }
 
-// An award is refused for the first unvoided one of its day that names any of the same months.
-pub fn File.refused_for(self, step: Step) -> Int? {
-  :award(new) = step else return none
+// The first unvoided award of the new one's day that names any of the same months.
+fn File.same_day_award(self, new: Award) -> Int? {
   for at, award in @awards {
     if award.is_voided or award.day != new.day { continue }
     for month in 0..months {
@@ -116,7 +117,7 @@ pub fn File.refused_for(self, step: Step) -> Int? {
 
 // The first unvoided dispute of that deduction with the same amount and grounds, unless it was
 // lost.
-pub fn File.repeated_by(self, new: Dispute) -> Int? {
+fn File.repeated_dispute(self, new: Dispute) -> Int? {
   for at, other in @disputes {
     if other.is_voided or other.conceded == 0 { continue }
     if other.notice_id != new.notice_id or other.deduction != new.deduction { continue }
@@ -129,35 +130,49 @@ pub fn File.repeated_by(self, new: Dispute) -> Int? {
 // The drawn grounds are in ASCII, and have no digits.
 fn letters(text: Str) -> List<u8> { text.lower_ascii().bytes.filter(c => c.is_letter()) }
 
-// The status that a step gets, and the code if it's a 400 or a 409.
-pub fn File.answer(self, step: Step) -> Text {
+// What the server has to reply. A clash names the entry that's already on file.
+pub type Answer =
+  | added
+  | done
+  | not_found
+  | refused(status: Int, code: Text)
+  | clash(code: Text, id: Int)
+
+pub fn File.answer(self, step: Step) -> Answer {
   match step {
-    :award(_) => if @refused_for(step) is none { "201" } else { "409 same_day_award" }
-    :notice(_) => "201"
-    :void_award(id) => if @awards[id - 1].is_voided { "404" } else { "204" }
-    :void_notice(id) if @notices[id - 1].is_voided => "404"
-    :void_notice(id) if @standing().any(other => other.notice_id == id) => "409 notice_disputed"
-    :void_notice(_) => "204"
+    :award(new) => if @same_day_award(new) is some(id) {
+      :clash("same_day_award", id)
+    } else {
+      :added
+    }
+    :notice(_) => :added
+    :void_award(id) => if @awards[id - 1].is_voided { :not_found } else { :done }
+    :void_notice(id) if @notices[id - 1].is_voided => :not_found
+    :void_notice(id) if @standing().any(other => other.notice_id == id) =>
+      :refused(409, "notice_disputed")
+    :void_notice(_) => :done
     :dispute(new) => {
       notice = @notices[new.notice_id - 1]
-      if notice.is_voided or new.deduction >= notice.deductions.size { return "404" }
+      if notice.is_voided or new.deduction >= notice.deductions.size { return :not_found }
       taken = @against(new.notice_id, new.deduction).sum(other => other.conceded else other.cents)
       if taken + new.cents > notice.deductions[new.deduction].cents {
-        "409 over_disputed"
-      } else if @repeated_by(new) is not none {
-        "409 duplicate_dispute"
+        :refused(409, "over_disputed")
+      } else if @repeated_dispute(new) is some(id) {
+        :clash("duplicate_dispute", id)
       } else {
-        "201"
+        :added
       }
     }
-    :outcome(id, _) | :void_dispute(id) if @disputes[id - 1].is_voided => "404"
-    :outcome(id, conceded) if conceded > @disputes[id - 1].cents => "400 over_conceded"
-    :outcome(id, _) if @disputes[id - 1].conceded is not none => "409 already_decided"
-    :outcome(_, _) | :void_dispute(_) => "204"
+    :outcome(id, _) | :void_dispute(id) if @disputes[id - 1].is_voided => :not_found
+    :outcome(id, conceded) if conceded > @disputes[id - 1].cents => :refused(400, "over_conceded")
+    :outcome(id, _) if @disputes[id - 1].conceded is not none => :refused(409, "already_decided")
+    :outcome(_, _) | :void_dispute(_) => :done
   }
 }
 
-pub fn File.accepts(self, step: Step) -> Bool { @answer(step).starts_with("2") }
+pub fn File.accepts(self, step: Step) -> Bool { @answer(step) is :added | :done }
+
+// ## What a file is owed
 
 pub fn File.standing(self) -> List<Dispute> { @disputes.filter(dispute => not dispute.is_voided) }
 
@@ -249,6 +264,8 @@ pub fn File.months_without_award(self) -> List<(Int, Int)> {
   List.filled_by(firsts.size, at => (firsts[at], lasts[at]))
 }
 
+// ## Drawn files
+
 // There are only three days, so that awards often tie and are often entered out of order. The
 // steps include those that are refused, which get no id. An earlier build accepted every tie.
 pub fn random_steps(seed: Int, accepts_ties: Bool = false) -> List<Step> {
@@ -264,7 +281,7 @@ pub fn random_steps(seed: Int, accepts_ties: Bool = false) -> List<Step> {
 
     // Nothing is voided twice.
     if step is :void_award(_) | :void_notice(_) and steps.has(step) { continue }
-    if accepts_ties or file.refused_for(step) is none { file.apply(step) }
+    if accepts_ties or file.accepts(step) { file.apply(step) }
     steps.push(step)
   }
 

@@ -8,8 +8,8 @@ import ../model
 import ../money { Money }
 import ../statement { Statement }
 import ./clinic {
-  add_client, admin, demand_for, expect_clash, fields_at, post_dispute, post_notice, post_outcome,
-  ranked, refusal,
+  Clash, add_client, admin, demand_for, expect_clash, fields_at, post_dispute, post_notice,
+  post_outcome, ranked, refusal,
 }
 
 with main
@@ -41,6 +41,20 @@ pub fn send_step(client: Str, file: model.File, step: model.Step) -> Reply {
   }
 }
 
+// Sends the step, expects the model's answer, and adds the step to `file` if it's accepted.
+fn take_step(client: Str, edit file: model.File, step: model.Step) {
+  reply = send_step(client, file, step)
+  match file.answer(step) {
+    :added => expect reply.status() == 201
+    :done => expect reply.status() == 204
+    :not_found => expect reply.status() == 404
+    :refused(status, code) => expect refusal(reply) == "{status} {code}"
+    :clash(code, id) => expect_clash(reply, Clash.from_name(code) else panic("that's a clash"), id)
+  }
+
+  if file.accepts(step) { file.apply(step) }
+}
+
 // The statement and the demand are the model's, and the lawyer is told all that the statement warns
 // of.
 pub fn expect_reports(client: Str, file: model.File) {
@@ -62,14 +76,7 @@ test "after each entry and each voiding, the statement, the demand and the ranki
     rosa = add_client(admin())
     var file = model.File {}
     for step in steps {
-      reply = send_step(rosa, file, step)
-      if file.refused_for(step) is some(award_id) {
-        expect_clash(reply, :same_day_award, award_id)
-      } else {
-        expect reply.status() == if step is :award(_) | :notice(_) { 201 } else { 204 }
-        file.apply(step)
-      }
-
+      take_step(rosa, edit file, step)
       expect admin().get("{rosa}/awards").int_at("items.size") == file.awards.size
       expect_reports(rosa, file)
     }
@@ -82,24 +89,10 @@ test "after each step of a file's disputes, the reply and the three reports are 
   with_server(() => {
     rosa = add_client(admin())
     var file = model.File {}
-    for step in model.random_steps(seed) {
-      _ = send_step(rosa, file, step)
-      if file.accepts(step) { file.apply(step) }
-    }
+    for step in model.random_steps(seed) { take_step(rosa, edit file, step) }
 
     for step in model.random_disputes(seed, file) {
-      reply = send_step(rosa, file, step)
-      answer = if reply.status() is 400 | 409 { refusal(reply) } else { "{reply.status()}" }
-      expect answer == file.answer(step)
-      if step is :dispute(new) and answer == "409 duplicate_dispute" {
-        expect_clash(
-          reply,
-          :duplicate_dispute,
-          file.repeated_by(new) else panic("the model refused it"),
-        )
-      }
-
-      if file.accepts(step) { file.apply(step) }
+      take_step(rosa, edit file, step)
       expect_reports(rosa, file)
     }
 
