@@ -1,38 +1,20 @@
-import time { Date }
-import ./award { Award, Period }
-import ./ledger { Papers }
+import ./compare
 import ./model
-import ./notice { Deduction, Notice }
 
-fn demand_for(awards: [Int], payments: [model.Payment]) -> Demand {
-  (day, entered_at) = (time.date(Moment.epoch()), Moment.epoch())
-  periods = List.filled_by(awards.size, month => Period {
-    months: Span { first: month, last: month },
-    monthly: Money.units(awards[month]),
+// The file has one award, with an amount for each month, and a notice for each payment.
+fn whole_demand(awards: [Int], payments: [model.Payment]) -> Demand {
+  periods = List.filled_by(awards.size, month => model.Payment {
+    one_end: month,
+    other_end: month,
+    cents: awards[month],
   })
 
-  granted = Award {
-    id: 1,
-    reference: "A",
-    decided_on: day,
-    periods: json.AsText(periods),
-    entered_by: 1,
-    entered_at,
+  file = model.File {
+    awards: [model.Award { day: 1, periods }],
+    notices: payments.map(payment => model.Notice { payment, deductions: [] }),
   }
 
-  notices = List.filled_by(payments.size, id => Notice {
-    id,
-    reference: "N",
-    issued_on: day,
-    months: Span { first: payments[id].first(), last: payments[id].last() },
-    paid: Money.units(payments[id].cents),
-    deductions: json.AsText(List<Deduction>()),
-    entered_by: 1,
-    entered_at,
-  })
-
-  client = Client { id: 1, name: "Rosa Diaz", caseworker_id: 1 }
-  Demand(client, Ledger(Papers { awards: [granted], notices, disputes: [] }))
+  Demand(Client { id: 1, name: "Rosa Diaz", caseworker_id: 1 }, Ledger(compare.papers(file)))
 }
 
 test "each item is owed under every valid division, and no month or payment is in two" {
@@ -40,7 +22,7 @@ test "each item is owed under every valid division, and no month or payment is i
   for seed in 0..500 {
     (awards, payments) = model.random_case(seed)
     outcomes = model.outcomes(awards, payments)
-    demand = demand_for(awards, payments)
+    demand = whole_demand(awards, payments)
     expect demand.total.units == outcomes[0].sum()
 
     var months_seen = Set<Int>(), notices_seen = Set<Int>()
@@ -61,6 +43,6 @@ test "each item is owed under every valid division, and no month or payment is i
 }
 
 test "a notice that paid nothing doesn't join its months into one item" {
-  demand = demand_for([3, 4], [model.Payment { one_end: 0, other_end: 1, cents: 0 }])
+  demand = whole_demand([3, 4], [model.Payment { one_end: 0, other_end: 1, cents: 0 }])
   expect demand.items.map(item => item.owed.units) == [3, 4]
 }

@@ -319,6 +319,15 @@ pub fn random_disputes(seed: Int, start: File) -> List<Step> {
   steps
 }
 
+pub fn random_file_with_disputes(seed: Int) -> File {
+  var file = random_file(seed)
+  for step in random_disputes(seed, file) {
+    if file.accepts(step) { file.apply(step) }
+  }
+
+  file
+}
+
 fn random_dispute(edit rng: random.Rng, file: File) -> Dispute {
   at = rng.below(file.notices.size)
   deduction = rng.below(max(file.notices[at].deductions.size, 1))

@@ -18,11 +18,7 @@ test "so are the reports on a file with disputes" {
   client = Client { id: 1, name: "Rosa Diaz", caseworker_id: 1 }
   var with_both = 0, partly_filled = 0
   for seed in 0..500 {
-    var file = model.random_file(seed)
-    for step in model.random_disputes(seed, file) {
-      if file.accepts(step) { file.apply(step) }
-    }
-
+    file = model.random_file_with_disputes(seed)
     worked_out = Ledger(compare.papers(file))
     compare.expect_statement(file, Statement(client, worked_out))
     compare.expect_demand(file, Demand(client, worked_out))
@@ -40,13 +36,9 @@ test "so are the reports on a file with disputes" {
 test "a demand for any span of months is the model's, with the whole demand's background" {
   set_time_limit(120s)
   client = Client { id: 1, name: "Rosa Diaz", caseworker_id: 1 }
-  var split_items = 0
+  var partial_items = 0
   for seed in 0..200 {
-    var file = model.random_file(seed)
-    for step in model.random_disputes(seed, file) {
-      if file.accepts(step) { file.apply(step) }
-    }
-
+    file = model.random_file_with_disputes(seed)
     worked_out = Ledger(compare.papers(file))
     whole = Demand(client, worked_out)
     for asked in compare.all_spans() {
@@ -61,10 +53,10 @@ test "a demand for any span of months is the model's, with the whole demand's ba
         expect found == Demand { ..whole, months: asked, split_items: some([]) }
       }
 
-      split_items += found.items.count(item => not whole.items.has(item))
+      partial_items += found.items.count(item => not whole.items.has(item))
     }
   }
 
   // The drawn spans often cut through an item of the whole demand, and still have some of it owed.
-  expect split_items >= 100
+  expect partial_items >= 100
 }
