@@ -11,23 +11,18 @@ import ./shortfall { is_chosen, no_division_does_better, owed_in, shortfall, unc
 pub type Arrears {
   pub readonly due: Dues,
   pub readonly credits: List<Credit>,
-  pub readonly outstanding: Int,
-  pub readonly may_be_short: List<Bool>,  // for each month
-  pub readonly shares: List<Share>,
+  pub readonly best: Best,
 }
   claim @credits.size <= division.max_credits
-  claim is_best(@due, @credits, Best {
-    shares: @shares,
-    outstanding: @outstanding,
-    may_be_short: @may_be_short,
-  })
+  claim is_best(@due, @credits, @best)
 
-  // `shares` is a valid division that leaves `outstanding` owed, so every valid division does.
-  claim is_valid(@due, @credits, @shares) and @outstanding == total_owed(@due, @shares)
+  // The best division is valid, so every valid one leaves as much outstanding.
+  claim is_valid(@due, @credits, @best.shares)
+    and @best.outstanding == total_owed(@due, @best.shares)
 
-  // They all pay the other months in full.
+  // Every valid one pays a month in full, unless it's one that may be short.
   claim every shares: List<Share> {
-    every month, is_short in @may_be_short {
+    every month, is_short in @best.may_be_short {
       if is_valid(@due, @credits, shares) and not is_short { owed(@due, shares, month) == 0 }
     }
   }
@@ -46,8 +41,7 @@ pub fn Arrears.new(take due: Dues, take credits: List<Credit>) -> Arrears {
     no_division_does_better(due, credits, other, found.may_be_short)
   }
 
-  Best { shares, outstanding, may_be_short } = take found
-  Arrears { due, credits, outstanding, may_be_short, shares }
+  Arrears { due, credits, best: found }
 }
 
 // What's left if the month gets every credit that covers it.
@@ -61,7 +55,7 @@ pub fn Arrears.least_owed(self, month: Month) -> Int {
   var chosen = List.filled(@due.size, false)
   chosen[month] = true
 
-  proof extremes.least_is_reached(@due, @credits, @shares, chosen, month)
+  proof extremes.least_is_reached(@due, @credits, @best.shares, chosen, month)
   max(shortfall(@due, @credits, chosen), 0)
 }
 
@@ -86,26 +80,16 @@ pub fn Arrears.most_owed(self, month: Month) -> Int {
     no_division_does_better(@due, @credits, shares, others.may_be_short)
   }
 
-  proof extremes.most_is_reached(
-    @due,
-    @credits,
-    month,
-    Best { shares: @shares, outstanding: @outstanding, may_be_short: @may_be_short },
-    others,
-  )
-  @outstanding - others.outstanding
+  proof extremes.most_is_reached(@due, @credits, month, @best, others)
+  @best.outstanding - others.outstanding
 }
 
 // The arrears if these months are served first, which is as if no other had an award. A credit that
 // also covers other months may all have gone to these, so it counts in full.
 pub fn Arrears.within(self, months: Span) -> Arrears {
   claim is_cut_to(@due, result.due, months) and result.credits == @credits
-  claim is_least_owed(@due, @credits, months, result.outstanding) by {
-    extremes.span_is_least(@due, @credits, @shares, months, result.due, Best {
-      shares: result.shares,
-      outstanding: result.outstanding,
-      may_be_short: result.may_be_short,
-    })
+  claim is_least_owed(@due, @credits, months, result.best.outstanding) by {
+    extremes.span_is_least(@due, @credits, @best.shares, months, result.due, result.best)
   }
 
   claim if is_cut_to(@due, @due, months) { result == self }
@@ -118,5 +102,5 @@ pub fn Arrears.within(self, months: Span) -> Arrears {
 
 // The money that none of its months had room for.
 pub fn Arrears.unapplied(self) -> Int {
-  @credits.sum(credit => credit.cents) - (@due.sum() - @outstanding)
+  @credits.sum(credit => credit.cents) - (@due.sum() - @best.outstanding)
 }

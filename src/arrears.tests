@@ -7,7 +7,7 @@ fn ranges(arrears: Arrears, count: Int) -> List<(Int, Int)> {
 
 test "a lump sum can leave money owed, with no one month certainly underpaid" {
   arrears = Arrears(dues([800, 800, 800]), [credit(0, 2, 2000)])
-  expect arrears.outstanding == 400
+  expect arrears.best.outstanding == 400
   expect ranges(arrears, 3) == [(0, 400), (0, 400), (0, 400)]
 }
 
@@ -23,21 +23,21 @@ test "overlapping notices can settle a month that neither names alone" {
 
 test "an overpayment is unapplied, and offsets no other month" {
   arrears = Arrears(dues([100, 100]), [credit(0, 0, 250), credit(5, 9, 7)])
-  expect arrears.outstanding == 100 and arrears.unapplied() == 157
+  expect arrears.best.outstanding == 100 and arrears.unapplied() == 157
   expect ranges(arrears, 2) == [(0, 0), (100, 100)]
 }
 
 test "a credit counts in full toward some of its months, since it may all have gone to them" {
   arrears = Arrears(dues([800, 800, 800]), [credit(0, 2, 1000)])
-  expect arrears.within(Span { first: 0, last: 0 }).outstanding == 0
-  expect arrears.within(Span { first: 0, last: 1 }).outstanding == 600
-  expect arrears.within(Span { first: 1, last: 2 }).outstanding == 600
-  expect arrears.within(Span { first: 0, last: 2 }).outstanding == 1400
+  expect arrears.within(Span { first: 0, last: 0 }).best.outstanding == 0
+  expect arrears.within(Span { first: 0, last: 1 }).best.outstanding == 600
+  expect arrears.within(Span { first: 1, last: 2 }).best.outstanding == 600
+  expect arrears.within(Span { first: 0, last: 2 }).best.outstanding == 1400
 }
 
 test "a credit that's more than its asked months need offsets no other asked month" {
   arrears = Arrears(dues([800, 800, 800]), [credit(0, 1, 1500)])
-  expect arrears.within(Span { first: 1, last: 2 }).outstanding == 800
+  expect arrears.within(Span { first: 1, last: 2 }).best.outstanding == 800
 }
 
 fn expect_same_as_model(awards: [Int], payments: [model.Payment]) {
@@ -45,21 +45,21 @@ fn expect_same_as_model(awards: [Int], payments: [model.Payment]) {
   credits = payments.map(payment => credit(payment.first(), payment.last(), payment.cents))
   arrears = Arrears(dues(awards.map(cents => Cents(cents))), credits)
 
-  expect arrears.outstanding == outcomes[0].sum()
+  expect arrears.best.outstanding == outcomes[0].sum()
   for month in 0..model.months {
     left = outcomes.map(outcome => outcome[month])
     expect arrears.least_owed(month) == left.min()
     expect arrears.most_owed(month) == left.max()
-    expect arrears.may_be_short[month] == left.any(cents => cents > 0)
+    expect arrears.best.may_be_short[month] == left.any(cents => cents > 0)
   }
 
   for first in 0..model.months {
     for last in first..model.months {
       asked = List.filled_by(last - first + 1, at => first + at)
       (kindest, found) = (model.kindest_to(outcomes, asked), arrears.within(Span { first, last }))
-      expect found.outstanding == asked.sum(month => kindest[0][month])
+      expect found.best.outstanding == asked.sum(month => kindest[0][month])
       for month in 0..model.months {
-        expect found.may_be_short[month]
+        expect found.best.may_be_short[month]
           == (asked.has(month) and kindest.any(left => left[month] > 0))
       }
     }

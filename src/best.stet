@@ -10,7 +10,12 @@ import ./shortfall {
   gets_all_it_can, is_chosen, no_division_does_better, owed_in, reaches, uncovered,
 }
 
-pub data Best { shares: List<Share>, outstanding: Int, may_be_short: List<Bool> }
+// A division that leaves the least owed, with what it shows about every other valid one.
+pub data Best {
+  shares: List<Share>,
+  outstanding: Int,
+  may_be_short: List<Bool>,  // for each month
+}
 
 pub spec fn is_best(due: [Cents], credits: [Credit], best: Best) -> Bool {
   best.may_be_short.size == due.size

@@ -87,7 +87,7 @@ pub fn Demand.new(client: Client, ledger: Ledger, asked: Span? = none) -> Demand
   spec credits = ledger.arrears.credits
 
   claim result.client == client and result.months == asked
-  claim if asked is none { result.total.units == ledger.arrears.outstanding }
+  claim if asked is none { result.total.units == ledger.arrears.best.outstanding }
   claim result.items.sum(item => item.owed.units) == result.total.units
 
   // For some months, we demand nothing that the agency may have paid, and leave out nothing that it
@@ -185,7 +185,7 @@ pub fn Demand.new(client: Client, ledger: Ledger, asked: Span? = none) -> Demand
   }
 
   prove every month in 0..month_count {
-    if arrears.may_be_short[month] {
+    if arrears.best.may_be_short[month] {
       any item in items { months_of(item).has(month) }
     }
   }
@@ -199,9 +199,9 @@ pub fn Demand.new(client: Client, ledger: Ledger, asked: Span? = none) -> Demand
   }
 
   prove every at, item in items {
-    item.owed.units == linked[at].sum(month => owed(arrears.due, arrears.shares, month))
+    item.owed.units == linked[at].sum(month => owed(arrears.due, arrears.best.shares, month))
   } by {
-    group_is_owed(due, arrears, linked, at, arrears.shares)
+    group_is_owed(due, arrears, linked, at, arrears.best.shares)
   }
 
   prove every line in ledger.lines {
@@ -219,7 +219,7 @@ pub fn Demand.new(client: Client, ledger: Ledger, asked: Span? = none) -> Demand
   Demand {
     client,
     months: asked,
-    total: Money.units(arrears.outstanding),
+    total: Money.units(arrears.best.outstanding),
     items,
     split_items: asked.map(months => split_items(ledger.arrears, months)),
     other_deductions: deductions_outside(ledger, linked),

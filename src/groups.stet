@@ -2,7 +2,6 @@
 // items. No money can move between groups, so every valid division leaves each the same amount
 // short.
 import ./arrears { Arrears }
-import ./best { Best }
 import ./calendar { Month, Span, month_count }
 import ./division { Credit, Dues, Share, is_allowed, is_valid, owed, spent, total_owed }
 import ./extremes
@@ -11,7 +10,7 @@ import ./shortfall {
 }
 
 pub spec fn short_before(arrears: Arrears, until: Int) -> [Int] {
-  range_list(0, until).filter(month => is_chosen(arrears.may_be_short, month))
+  range_list(0, until).filter(month => is_chosen(arrears.best.may_be_short, month))
 }
 
 // One comes before the other, and no payment or deduction could count toward both.
@@ -32,10 +31,10 @@ pub spec fn is_grouping(arrears: Arrears, until: Int, groups: [List<Month>]) -> 
     and (every group in groups {
       group.size > 0
         and is_ascending(group)
-        and every month in group { month < until and arrears.may_be_short[month] }
+        and every month in group { month < until and arrears.best.may_be_short[month] }
     })
     and (every month in 0..until {
-      if is_chosen(arrears.may_be_short, month) {
+      if is_chosen(arrears.best.may_be_short, month) {
         any group in groups { group.has(month) }
       }
     })
@@ -57,7 +56,7 @@ pub fn linked_months(arrears: Arrears) -> List<List<Month>> {
     // The two lemmas below each extend this by a month.
     invariant is_grouping(arrears, month, groups)
 
-    if not arrears.may_be_short[month] { continue }
+    if not arrears.best.may_be_short[month] { continue }
 
     spec before = groups
     if edit groups.last() is some(group) and share_a_credit(arrears, group[group.size - 1], month) {
@@ -88,7 +87,7 @@ proof fn joins_the_last(
   before: [List<Month>],
   after: [List<Month>],
 ) {
-  require is_grouping(arrears, month, before), arrears.may_be_short[month], before.size > 0
+  require is_grouping(arrears, month, before), arrears.best.may_be_short[month], before.size > 0
 
   spec last = before.size - 1
 
@@ -118,7 +117,7 @@ proof fn starts_another(
   before: [List<Month>],
   after: [List<Month>],
 ) {
-  require is_grouping(arrears, month, before), arrears.may_be_short[month]
+  require is_grouping(arrears, month, before), arrears.best.may_be_short[month]
   require if before.last() is some(group) {
     are_apart(arrears.credits, group[group.size - 1], month)
   }
@@ -165,8 +164,8 @@ pub proof fn sum_of_choice(months: [Month], chosen: [Bool], f: fn(Int) -> Int) {
 spec fn stands_alone(arrears: Arrears, chosen: [Bool]) -> Bool {
   chosen.size == month_count and every inside in 0..month_count {
     if chosen[inside] {
-      arrears.may_be_short[inside] and every outside in 0..month_count {
-        if arrears.may_be_short[outside] and not chosen[outside] {
+      arrears.best.may_be_short[inside] and every outside in 0..month_count {
+        if arrears.best.may_be_short[outside] and not chosen[outside] {
           are_apart(arrears.credits, inside, outside) or are_apart(arrears.credits, outside, inside)
         }
       }
@@ -177,12 +176,12 @@ spec fn stands_alone(arrears: Arrears, chosen: [Bool]) -> Bool {
 proof fn is_left_its_shortfall(arrears: Arrears, chosen: [Bool]) {
   require stands_alone(arrears, chosen)
 
-  claim owed_in(arrears.due, arrears.shares, chosen)
+  claim owed_in(arrears.due, arrears.best.shares, chosen)
     == uncovered(arrears.due, arrears.credits, chosen)
 
-  prove gets_all_it_can(arrears.credits, arrears.shares, chosen)
+  prove gets_all_it_can(arrears.credits, arrears.best.shares, chosen)
 
-  no_division_does_better(arrears.due, arrears.credits, arrears.shares, chosen)
+  no_division_does_better(arrears.due, arrears.credits, arrears.best.shares, chosen)
 }
 
 // A division that left this group more would have to leave the others less than their shortfall.
@@ -197,20 +196,20 @@ pub proof fn group_is_exact(
 
   require is_grouping(arrears, month_count, groups), 0 <= at < groups.size
   require is_choice_of(groups[at], chosen), is_allowed(due, arrears.credits, shares)
-  require total_owed(due, shares) == arrears.outstanding
+  require total_owed(due, shares) == arrears.best.outstanding
 
   claim owed_in(due, shares, chosen) == uncovered(due, arrears.credits, chosen)
 
   rest = range_list(0, month_count)
-    .map(m => is_chosen(arrears.may_be_short, m) and not is_chosen(chosen, m))
+    .map(m => is_chosen(arrears.best.may_be_short, m) and not is_chosen(chosen, m))
   is_left_its_shortfall(arrears, chosen)
   is_left_its_shortfall(arrears, rest)
   no_division_does_better(due, arrears.credits, shares, chosen)
   no_division_does_better(due, arrears.credits, shares, rest)
-  owed_in_both(due, arrears.shares, chosen, rest, arrears.may_be_short)
-  owed_in_both(due, shares, chosen, rest, arrears.may_be_short)
-  prove owed_in(due, arrears.shares, arrears.may_be_short) == arrears.outstanding
-  prove owed_in(due, shares, arrears.may_be_short) <= total_owed(due, shares)
+  owed_in_both(due, arrears.best.shares, chosen, rest, arrears.best.may_be_short)
+  owed_in_both(due, shares, chosen, rest, arrears.best.may_be_short)
+  prove owed_in(due, arrears.best.shares, arrears.best.may_be_short) == arrears.best.outstanding
+  prove owed_in(due, shares, arrears.best.may_be_short) <= total_owed(due, shares)
 }
 
 proof fn owed_in_both(due: Dues, shares: [Share], one: [Bool], other: [Bool], both: [Bool]) {
@@ -230,14 +229,18 @@ pub proof fn groups_add_up(arrears: Arrears, groups: [List<Month>]) {
 
   require is_grouping(arrears, month_count, groups)
 
-  claim groups.sum(group => group.sum(month => owed(due, arrears.shares, month)))
-    == arrears.outstanding
+  claim groups.sum(group => group.sum(month => owed(due, arrears.best.shares, month)))
+    == arrears.best.outstanding
 
-  sum_by_pieces(groups.flat_map(group => group), groups, month => owed(due, arrears.shares, month))
+  sum_by_pieces(
+    groups.flat_map(group => group),
+    groups,
+    month => owed(due, arrears.best.shares, month),
+  )
   filter_sum(
     range_list(0, month_count),
-    month => is_chosen(arrears.may_be_short, month),
-    month => owed(due, arrears.shares, month),
+    month => is_chosen(arrears.best.may_be_short, month),
+    month => owed(due, arrears.best.shares, month),
   )
 }
 
@@ -252,7 +255,7 @@ pub proof fn only_groups_are_short(
 
   require is_grouping(arrears, month_count, groups), is_valid(due, arrears.credits, shares)
 
-  claim total_owed(due, shares) == arrears.outstanding
+  claim total_owed(due, shares) == arrears.best.outstanding
   claim division.owed_during(due, shares, asked)
     == groups.sum(group => group.sum(month => if asked.first <= month <= asked.last {
       owed(due, shares, month)
@@ -260,12 +263,12 @@ pub proof fn only_groups_are_short(
       0
     }))
 
-  no_division_does_better(due, arrears.credits, shares, arrears.may_be_short)
-  prove owed_in(due, shares, arrears.may_be_short) <= total_owed(due, shares)
+  no_division_does_better(due, arrears.credits, shares, arrears.best.may_be_short)
+  prove owed_in(due, shares, arrears.best.may_be_short) <= total_owed(due, shares)
   prove every month in 0..month_count {
-    if not is_chosen(arrears.may_be_short, month) { owed(due, shares, month) == 0 }
+    if not is_chosen(arrears.best.may_be_short, month) { owed(due, shares, month) == 0 }
   } by {
-    extremes.apart_in_total(due, arrears.credits, shares, arrears.may_be_short, month)
+    extremes.apart_in_total(due, arrears.credits, shares, arrears.best.may_be_short, month)
   }
 
   sum_by_pieces(
@@ -275,7 +278,7 @@ pub proof fn only_groups_are_short(
   )
   filter_sum(
     range_list(0, month_count),
-    month => is_chosen(arrears.may_be_short, month),
+    month => is_chosen(arrears.best.may_be_short, month),
     month => if asked.first <= month <= asked.last { owed(due, shares, month) } else { 0 },
   )
 }

@@ -65,7 +65,7 @@ pub fn Ledger.new(papers: Papers) -> Ledger {
   claim is_left_owed(
     result.arrears.due,
     credits_with(papers.notices, if_won),
-    result.arrears.outstanding + result.at_stake,
+    result.arrears.best.outstanding + result.at_stake,
   )
 
   // Each dispute is shown once, with its own deduction.
@@ -98,7 +98,7 @@ pub fn Ledger.new(papers: Papers) -> Ledger {
   at_stake = if won == concessions {
     0
   } else {
-    outstanding_with(due, papers.notices, won) - arrears.outstanding
+    outstanding_with(due, papers.notices, won) - arrears.best.outstanding
   }
 
   Ledger { in_force, lines, arrears, disputes, conceded, at_stake, months_without_award }
@@ -110,7 +110,7 @@ fn outstanding_with(due: Dues, notices: [Notice], concessions: [Concession]) -> 
 
   lines = notices.flat_map(paper => paper.lines(concessions))
   arrears = Arrears(due, lines.map(line => line.credit))
-  arrears.outstanding
+  arrears.best.outstanding
 }
 
 // ## What a dispute does to the money
@@ -129,7 +129,7 @@ pub proof fn winning_adds_the_stake(before: Papers, after: Papers) {
   require every at, paper in before.disputes { is_won(paper, after.disputes[at]) }
 
   claim if Ledger(before) returns was and Ledger(after) returns now {
-    now.arrears.outstanding == was.arrears.outstanding + was.at_stake
+    now.arrears.best.outstanding == was.arrears.best.outstanding + was.at_stake
   }
 
   if_won = dispute.conceded_if_won(before.disputes)
@@ -144,7 +144,7 @@ pub proof fn raising_changes_no_amount(before: Papers, after: Papers, raised: Di
   claim if Ledger(before) returns was and Ledger(after) returns now {
     now.lines == was.lines
       and now.conceded == was.conceded
-      and now.arrears.outstanding == was.arrears.outstanding
+      and now.arrears.best.outstanding == was.arrears.best.outstanding
   }
 
   (earlier, later) =

@@ -57,7 +57,7 @@ pub fn change(edit tx: Tx, file: File, account_id: Int, wanted: Change) -> Added
 
   claim before save_summary(_, _, cents, at_stake, months) {
     last read(_, file) returned found
-      and cents == Ledger(found).arrears.outstanding
+      and cents == Ledger(found).arrears.best.outstanding
       and at_stake == Ledger(found).at_stake
       and months == Ledger(found).months_without_award
   }
@@ -67,7 +67,7 @@ pub fn change(edit tx: Tx, file: File, account_id: Int, wanted: Change) -> Added
   save_summary(
     edit tx,
     file,
-    ledger.arrears.outstanding,
+    ledger.arrears.best.outstanding,
     ledger.at_stake,
     ledger.months_without_award,
   )

@@ -38,7 +38,7 @@ pub fn Statement.new(client: Client, ledger: Ledger) -> Statement {
   claim result.months.map(entry => calendar.number(entry.month)) == awarded
   claim every at, entry in result.months { entry == MonthOwed(ledger, awarded[at]) }
 
-  claim result.client == client and result.outstanding.units == ledger.arrears.outstanding
+  claim result.client == client and result.outstanding.units == ledger.arrears.best.outstanding
   claim result.awarded.units == result.months.sum(entry => entry.awarded.units)
   claim result.paid.units
     == ledger.lines.filter(line => line.deducted_for is none).sum(line => line.credit.cents)
@@ -65,7 +65,7 @@ pub fn Statement.new(client: Client, ledger: Ledger) -> Statement {
     deducted: Money.units(arrears.credits.sum(credit => credit.cents) - paid),
     conceded: Money.units(ledger.conceded),
     unapplied: Money.units(arrears.unapplied()),
-    outstanding: Money.units(arrears.outstanding),
+    outstanding: Money.units(arrears.best.outstanding),
     at_stake: Money.units(ledger.at_stake),
     months: awarded_months.map(month => MonthOwed(ledger, month)),
     months_without_award: ledger.months_without_award,
