@@ -4,10 +4,8 @@ import ./access { Client }
 import ./arrears { Arrears }
 import ./calendar { Month, Span, month_count }
 import ./dispute { DisputeLine }
-import ./division {
-  Candidate, Credit, Dues, Share, is_allowed, is_cut_to, is_least_owed, is_valid, owed, owed_during,
-}
-import ./groups { are_apart, is_ascending, linked_months }
+import ./division { Credit, Share, is_allowed, is_least_owed, is_valid, owed }
+import ./groups { are_apart, choice_of, group_owed, is_ascending, is_split, lie_in, linked_months }
 import ./ledger { Ledger }
 import ./money { Cents, Money }
 import ./notice { Line }
@@ -195,13 +193,13 @@ pub fn Demand.new(client: Client, ledger: Ledger, asked: Span? = none) -> Demand
       if is_valid(asked_due, credits, shares) { left_owed(due, shares, item) == item.owed.units }
     }
   } by {
-    group_is_owed(due, arrears, linked, at, shares)
+    groups.group_is_owed(due, arrears, linked, at, shares)
   }
 
   prove every at, item in items {
     item.owed.units == linked[at].sum(month => owed(arrears.due, arrears.best.shares, month))
   } by {
-    group_is_owed(due, arrears, linked, at, arrears.best.shares)
+    groups.group_is_owed(due, arrears, linked, at, arrears.best.shares)
   }
 
   prove every line in ledger.lines {
@@ -240,14 +238,6 @@ pub proof fn all_awarded_months(client: Client, ledger: Ledger, asked: Span) {
   claim if Demand(client, ledger, asked) returns part and Demand(client, ledger) returns whole {
     part.items == whole.items and part.total == whole.total
   }
-}
-
-spec fn lie_in(months: [Int], asked: Span) -> Bool {
-  every month in months { asked.first <= month <= asked.last }
-}
-
-spec fn is_split(months: [Int], asked: Span) -> Bool {
-  (any month in months { asked.first <= month <= asked.last }) and not lie_in(months, asked)
 }
 
 spec fn is_span_of(span: Span, months: [Int]) -> Bool {
@@ -290,9 +280,9 @@ pub proof fn nothing_is_given_up(client: Client, ledger: Ledger, asked: Span) {
       and listed.size == 0 {
     prove groups.is_grouping(ledger.arrears, month_count, linked)
     prove every months in linked { not is_split(months, asked) }
-    least_is_whole_groups(ledger.arrears, linked, asked, part.total.units)
+    groups.least_is_whole_groups(ledger.arrears, linked, asked, part.total.units)
     prove whole.items.map(item => if lie_in(months_of(item), asked) { item.owed.units } else { 0 })
-      == linked.map(months => owed_if_in(ledger.arrears, months, asked))
+      == linked.map(months => groups.owed_if_in(ledger.arrears, months, asked))
   }
 }
 
@@ -402,40 +392,6 @@ fn CreditLine.new(line: Line) -> CreditLine {
 
 // ## The proof
 
-spec fn choice_of(months: [Month]) -> [Bool] {
-  claim groups.is_choice_of(months, result)
-
-  range_list(0, month_count).map(month => any other in months { other == month })
-}
-
-// `arrears` may lack some of the awards in `due`, but none of the group's.
-proof fn group_is_owed(
-  due: Dues,
-  arrears: Arrears,
-  linked: [List<Month>],
-  at: Int,
-  shares: [Share],
-) {
-  require groups.is_grouping(arrears, month_count, linked), 0 <= at < linked.size
-  require every month in linked[at] { arrears.due[month] == due[month] }
-  require is_valid(arrears.due, arrears.credits, shares)
-
-  spec short = uncovered(due, arrears.credits, choice_of(linked[at]))
-
-  claim linked[at].sum(month => owed(due, shares, month)) == short
-  claim linked[at].sum(month => owed(arrears.due, shares, month)) == short
-
-  chosen = choice_of(linked[at])
-  groups.group_is_exact(arrears, linked, at, chosen, shares)
-  groups.sum_of_choice(linked[at], chosen, month => owed(arrears.due, shares, month))
-  prove uncovered(arrears.due, arrears.credits, chosen) == short
-}
-
-// These say of the groups of months what the claims above say of their items.
-spec fn group_owed(arrears: Arrears, months: [Month]) -> Int {
-  uncovered(arrears.due, arrears.credits, choice_of(months))
-}
-
 spec fn stands_for(listed: SplitItem, whole: Arrears, months: [Month]) -> Bool {
   is_span_of(listed.months, months) and listed.owed.units == group_owed(whole, months)
 }
@@ -462,56 +418,6 @@ spec fn lists_splits(
         is_split(months, asked) and stands_for(listed, whole, months)
       }
     }
-}
-
-spec fn owed_if_in(arrears: Arrears, months: [Month], asked: Span) -> Int {
-  if lie_in(months, asked) { group_owed(arrears, months) } else { 0 }
-}
-
-proof fn least_is_whole_groups(arrears: Arrears, linked: [List<Month>], asked: Span, cents: Int) {
-  require groups.is_grouping(arrears, month_count, linked)
-  require every months in linked { not is_split(months, asked) }
-  require is_least_owed(arrears.due, arrears.credits, asked, cents)
-
-  claim cents == linked.sum(months => owed_if_in(arrears, months, asked))
-
-  prove every found: Candidate {
-    if is_valid(arrears.due, arrears.credits, found.shares) {
-      owed_during(arrears.due, found.shares, asked)
-        == linked.sum(months => owed_if_in(arrears, months, asked))
-    }
-  } by {
-    if is_valid(arrears.due, arrears.credits, found.shares) {
-      whole_groups_are_owed(arrears, linked, asked, found.shares)
-    }
-  }
-}
-
-// If the asked months split no group, every valid division leaves them what their groups are owed.
-proof fn whole_groups_are_owed(
-  arrears: Arrears,
-  linked: [List<Month>],
-  asked: Span,
-  shares: [Share],
-) {
-  spec due = arrears.due
-
-  require groups.is_grouping(arrears, month_count, linked), is_valid(due, arrears.credits, shares)
-  require every months in linked { not is_split(months, asked) }
-
-  claim owed_during(due, shares, asked) == linked.sum(months => owed_if_in(arrears, months, asked))
-
-  groups.only_groups_are_short(arrears, linked, shares, asked)
-  prove every at, months in linked {
-    months.sum(month => if asked.first <= month <= asked.last {
-      owed(due, shares, month)
-    } else {
-      0
-    }) == owed_if_in(arrears, months, asked)
-  } by {
-    groups.group_is_exact(arrears, linked, at, choice_of(months), shares)
-    groups.sum_of_choice(months, choice_of(months), month => owed(due, shares, month))
-  }
 }
 
 proof fn awards_less_credits(ledger: Ledger, months: [Month], chosen: [Bool]) {

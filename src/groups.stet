@@ -3,7 +3,10 @@
 // short.
 import ./arrears { Arrears }
 import ./calendar { Month, Span, month_count }
-import ./division { Credit, Dues, Share, is_allowed, is_valid, owed, spent, total_owed }
+import ./division {
+  Candidate, Credit, Dues, Share, is_allowed, is_least_owed, is_valid, owed, owed_during, spent,
+  total_owed,
+}
 import ./extremes
 import ./shortfall {
   gets_all_it_can, is_chosen, no_division_does_better, owed_in, reaches, uncovered,
@@ -141,6 +144,17 @@ pub spec fn is_choice_of(months: [Month], chosen: [Bool]) -> Bool {
   chosen.size == month_count and every month, is_in in chosen { is_in == months.has(month) }
 }
 
+pub spec fn choice_of(months: [Month]) -> [Bool] {
+  claim is_choice_of(months, result)
+
+  range_list(0, month_count).map(month => any other in months { other == month })
+}
+
+// The months' awards, less every credit that could count toward them.
+pub spec fn group_owed(arrears: Arrears, months: [Month]) -> Int {
+  uncovered(arrears.due, arrears.credits, choice_of(months))
+}
+
 pub proof fn sum_of_choice(months: [Month], chosen: [Bool], f: fn(Int) -> Int) {
   require is_ascending(months), is_choice_of(months, chosen)
   decreases months.size
@@ -185,7 +199,7 @@ proof fn is_left_its_shortfall(arrears: Arrears, chosen: [Bool]) {
 }
 
 // A division that left this group more would have to leave the others less than their shortfall.
-pub proof fn group_is_exact(
+proof fn group_is_exact(
   arrears: Arrears,
   groups: [List<Month>],
   at: Int,
@@ -224,6 +238,29 @@ proof fn owed_in_both(due: Dues, shares: [Share], one: [Bool], other: [Bool], bo
   claim owed_in(due, shares, one) + owed_in(due, shares, other) == owed_in(due, shares, both)
 }
 
+// `arrears` may lack some of the awards in `due`, but none of the group's.
+pub proof fn group_is_owed(
+  due: Dues,
+  arrears: Arrears,
+  groups: [List<Month>],
+  at: Int,
+  shares: [Share],
+) {
+  require is_grouping(arrears, month_count, groups), 0 <= at < groups.size
+  require every month in groups[at] { arrears.due[month] == due[month] }
+  require is_valid(arrears.due, arrears.credits, shares)
+
+  spec short = uncovered(due, arrears.credits, choice_of(groups[at]))
+
+  claim groups[at].sum(month => owed(due, shares, month)) == short
+  claim groups[at].sum(month => owed(arrears.due, shares, month)) == short
+
+  chosen = choice_of(groups[at])
+  group_is_exact(arrears, groups, at, chosen, shares)
+  sum_of_choice(groups[at], chosen, month => owed(arrears.due, shares, month))
+  prove uncovered(arrears.due, arrears.credits, chosen) == short
+}
+
 pub proof fn groups_add_up(arrears: Arrears, groups: [List<Month>]) {
   spec due = arrears.due
 
@@ -244,8 +281,73 @@ pub proof fn groups_add_up(arrears: Arrears, groups: [List<Month>]) {
   )
 }
 
+// ## The groups in a span of months
+
+pub spec fn lie_in(months: [Int], asked: Span) -> Bool {
+  every month in months { asked.first <= month <= asked.last }
+}
+
+pub spec fn is_split(months: [Int], asked: Span) -> Bool {
+  (any month in months { asked.first <= month <= asked.last }) and not lie_in(months, asked)
+}
+
+pub spec fn owed_if_in(arrears: Arrears, months: [Month], asked: Span) -> Int {
+  if lie_in(months, asked) { group_owed(arrears, months) } else { 0 }
+}
+
+pub proof fn least_is_whole_groups(
+  arrears: Arrears,
+  groups: [List<Month>],
+  asked: Span,
+  cents: Int,
+) {
+  require is_grouping(arrears, month_count, groups)
+  require every months in groups { not is_split(months, asked) }
+  require is_least_owed(arrears.due, arrears.credits, asked, cents)
+
+  claim cents == groups.sum(months => owed_if_in(arrears, months, asked))
+
+  prove every found: Candidate {
+    if is_valid(arrears.due, arrears.credits, found.shares) {
+      owed_during(arrears.due, found.shares, asked)
+        == groups.sum(months => owed_if_in(arrears, months, asked))
+    }
+  } by {
+    if is_valid(arrears.due, arrears.credits, found.shares) {
+      whole_groups_are_owed(arrears, groups, asked, found.shares)
+    }
+  }
+}
+
+// If the asked months split no group, every valid division leaves them what their groups are owed.
+proof fn whole_groups_are_owed(
+  arrears: Arrears,
+  groups: [List<Month>],
+  asked: Span,
+  shares: [Share],
+) {
+  spec due = arrears.due
+
+  require is_grouping(arrears, month_count, groups), is_valid(due, arrears.credits, shares)
+  require every months in groups { not is_split(months, asked) }
+
+  claim owed_during(due, shares, asked) == groups.sum(months => owed_if_in(arrears, months, asked))
+
+  only_groups_are_short(arrears, groups, shares, asked)
+  prove every at, months in groups {
+    months.sum(month => if asked.first <= month <= asked.last {
+      owed(due, shares, month)
+    } else {
+      0
+    }) == owed_if_in(arrears, months, asked)
+  } by {
+    group_is_exact(arrears, groups, at, choice_of(months), shares)
+    sum_of_choice(months, choice_of(months), month => owed(due, shares, month))
+  }
+}
+
 // All that a valid division leaves owed for some months is in the groups.
-pub proof fn only_groups_are_short(
+proof fn only_groups_are_short(
   arrears: Arrears,
   groups: [List<Month>],
   shares: [Share],
@@ -256,7 +358,7 @@ pub proof fn only_groups_are_short(
   require is_grouping(arrears, month_count, groups), is_valid(due, arrears.credits, shares)
 
   claim total_owed(due, shares) == arrears.best.outstanding
-  claim division.owed_during(due, shares, asked)
+  claim owed_during(due, shares, asked)
     == groups.sum(group => group.sum(month => if asked.first <= month <= asked.last {
       owed(due, shares, month)
     } else {
