@@ -2,7 +2,7 @@
 import ./best { Best, is_best }
 import ./calendar { Month, Span, month_count }
 import ./division {
-  Credit, Dues, Share, can_leave, is_allowed, is_cut_to, is_least_owed, is_valid, owed, total_owed,
+  Credit, Dues, Share, can_leave, cut_to, is_allowed, is_least_owed, is_valid, owed, total_owed,
 }
 import ./extremes
 import ./money { Cents }
@@ -87,12 +87,12 @@ pub fn Arrears.most_owed(self, month: Month) -> Int {
 // The arrears if these months are served first, which is as if no other had an award. A credit that
 // also covers other months may all have gone to these, so it counts in full.
 pub fn Arrears.within(self, months: Span) -> Arrears {
-  claim is_cut_to(@due, result.due, months) and result.credits == @credits
+  claim result.due == cut_to(@due, months) and result.credits == @credits
   claim is_least_owed(@due, @credits, months, result.best.outstanding) by {
     extremes.span_is_least(@due, @credits, @best.shares, months, result.due, result.best)
   }
 
-  claim if is_cut_to(@due, @due, months) { result == self }
+  claim if @due == cut_to(@due, months) { result == self }
 
   due: List<Cents> =
     List.filled_by(month_count, month => if months.covers(month) { @due[month] } else { 0 })

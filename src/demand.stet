@@ -4,7 +4,7 @@ import ./access { Client }
 import ./arrears { Arrears }
 import ./calendar { Month, Span, month_count }
 import ./dispute { DisputeLine }
-import ./division { Credit, Share, is_allowed, is_least_owed, is_valid, owed }
+import ./division { Credit, Share, cut_to, is_allowed, is_least_owed, is_valid, owed }
 import ./groups { are_apart, choice_of, group_owed, is_ascending, is_split, lie_in, linked_months }
 import ./ledger { Ledger }
 import ./money { Cents, Money }
@@ -71,17 +71,10 @@ spec fn lists(demand: Demand, line: Line) -> Bool {
   }
 }
 
-// The awards that a demand is for.
-spec fn asked_of(due: [Cents], asked: Span?) -> [Cents] {
-  months = asked else return due
-  range_list(0, due.size)
-    .map(month => if months.first <= month <= months.last { due[month] } else { 0 })
-}
-
 // If `asked` is given, the total and the items are for those months alone.
 pub fn Demand.new(client: Client, ledger: Ledger, asked: Span? = none) -> Demand {
   spec due = ledger.arrears.due
-  spec asked_due = asked_of(due, asked)
+  spec asked_due = if asked is some(months) { cut_to(due, months) } else { due }
   spec credits = ledger.arrears.credits
 
   claim result.client == client and result.months == asked
@@ -240,13 +233,11 @@ pub proof fn all_awarded_months(client: Client, ledger: Ledger, asked: Span) {
   }
 }
 
-spec fn is_span_of(span: Span, months: [Int]) -> Bool {
-  months.first() == span.first and months.last() == span.last
-}
-
-// It has the item's amount, and the span from its first month to its last.
-spec fn describes(listed: SplitItem, item: Item) -> Bool {
-  is_span_of(listed.months, months_of(item)) and listed.owed.units == item.owed.units
+// It has this amount, and the span from the first of these months to the last.
+spec fn describes(listed: SplitItem, months: [Int], cents: Int) -> Bool {
+  months.first() == listed.months.first
+    and months.last() == listed.months.last
+    and listed.owed.units == cents
 }
 
 // A demand for some months lists each item of the whole demand that it splits, and no other.
@@ -255,11 +246,13 @@ pub proof fn split_items_are_listed(client: Client, ledger: Ledger, asked: Span)
     part.split_items is some(list)
       and (every item in whole.items {
         if is_split(months_of(item), asked) {
-          any listed in list { describes(listed, item) }
+          any listed in list { describes(listed, months_of(item), item.owed.units) }
         }
       })
       and every listed in list {
-        any item in whole.items { is_split(months_of(item), asked) and describes(listed, item) }
+        any item in whole.items {
+          is_split(months_of(item), asked) and describes(listed, months_of(item), item.owed.units)
+        }
       }
   }
 }
@@ -392,10 +385,6 @@ fn CreditLine.new(line: Line) -> CreditLine {
 
 // ## The proof
 
-spec fn stands_for(listed: SplitItem, whole: Arrears, months: [Month]) -> Bool {
-  is_span_of(listed.months, months) and listed.owed.units == group_owed(whole, months)
-}
-
 spec fn are_items_of(items: [Item], whole: Arrears, linked: [List<Month>]) -> Bool {
   items.size == linked.size and every at, item in items {
     months_of(item) == linked[at] and item.owed.units == group_owed(whole, linked[at])
@@ -410,12 +399,12 @@ spec fn lists_splits(
 ) -> Bool {
   (every months in linked {
     if is_split(months, asked) {
-      any listed in list { stands_for(listed, whole, months) }
+      any listed in list { describes(listed, months, group_owed(whole, months)) }
     }
   })
     and every listed in list {
       any months in linked {
-        is_split(months, asked) and stands_for(listed, whole, months)
+        is_split(months, asked) and describes(listed, months, group_owed(whole, months))
       }
     }
 }

@@ -77,11 +77,10 @@ pub spec fn is_least_owed(due: [Cents], credits: [Credit], months: Span, cents: 
     }
 }
 
-// The second has the first's awards for these months, and none for any other.
-pub spec fn is_cut_to(due: [Cents], cut: [Cents], months: Span) -> Bool {
-  cut.size == due.size and every month, cents in cut {
-    cents == if months.first <= month <= months.last { due[month] } else { 0 }
-  }
+// The awards for these months, and none for any other.
+pub spec fn cut_to(due: [Cents], months: Span) -> [Cents] {
+  range_list(0, due.size)
+    .map(month => if months.first <= month <= months.last { due[month] } else { 0 })
 }
 
 // ## Dividing

@@ -3,7 +3,7 @@
 import ./best { Best, is_best }
 import ./calendar { Span, month_count }
 import ./division {
-  Candidate, Credit, Dues, Share, can_leave, is_allowed, is_cut_to, is_least_owed, is_valid, owed,
+  Candidate, Credit, Dues, Share, can_leave, cut_to, is_allowed, is_least_owed, is_valid, owed,
   owed_during, received, spent, total_owed,
 }
 import ./money { Cents }
@@ -189,7 +189,7 @@ pub proof fn span_is_least(
   cut: Dues,
   alone: Best,
 ) {
-  require is_valid(due, credits, shares), is_cut_to(due, cut, months), is_best(cut, credits, alone)
+  require is_valid(due, credits, shares), cut == cut_to(due, months), is_best(cut, credits, alone)
   require credits.size <= division.max_credits
 
   claim is_least_owed(due, credits, months, alone.outstanding)
