@@ -3,12 +3,13 @@ import json
 import time { Date, YearMonth }
 import ./award { Award, Period }
 import ./calendar { Span }
-import ./demand { Demand, SplitItem }
+import ./demand { Demand }
 import ./dispute { Dispute, Outcome }
 import ./ledger { Papers }
 import ./model
 import ./money { Money }
 import ./notice { Deduction, Notice }
+import ./split_item { SplitItem }
 import ./statement { MonthOwed, Statement, Status }
 
 // ## Entries

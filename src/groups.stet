@@ -150,6 +150,12 @@ pub spec fn choice_of(months: [Month]) -> [Bool] {
   range_list(0, month_count).map(month => any other in months { other == month })
 }
 
+pub fn choose(months: [Month]) -> List<Bool> {
+  claim result == choice_of(months)
+
+  List.filled_by(month_count, month => months.has(month))
+}
+
 // The months' awards, less every credit that could count toward them.
 pub spec fn group_owed(arrears: Arrears, months: [Month]) -> Int {
   uncovered(arrears.due, arrears.credits, choice_of(months))
