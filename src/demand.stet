@@ -1,15 +1,15 @@
-// What to ask the agency for, in items that each stand alone.
+// What to ask the agency for, in items that each stand alone. The claims here are what a demand
+// promises. The steps that prove them are in src/demand_item.stet and src/groups.stet.
 import json { Json }
 import ./access { Client }
-import ./arrears { Arrears }
-import ./calendar { Month, Span, month_count }
+import ./calendar { Span, month_count }
 import ./demand_item {
-  CreditLine, Item, adds_up, are_separate, could_pay, deductions_outside, left_owed, lists_credits,
-  months_of, shows,
+  CreditLine, Item, adds_up, are_items_of, are_separate, deductions_outside, left_owed,
+  lists_credits, months_of, shows,
 }
 import ./dispute { DisputeLine }
 import ./division { Share, cut_to, is_allowed, is_least_owed, is_valid, owed }
-import ./groups { group_owed, is_ascending, is_split, lie_in, linked_months }
+import ./groups { is_ascending, is_split, lie_in, linked_months }
 import ./ledger { Ledger }
 import ./money { Money }
 import ./notice { Line }
@@ -28,12 +28,6 @@ pub data Demand is Json {
   at_stake: Money,
   unapplied: Money,
   months_without_award: List<Span>,
-}
-
-spec fn lists(demand: Demand, line: Line) -> Bool {
-  (any listed in demand.other_deductions { shows(listed, line) }) or any item in demand.items {
-    any listed in item.credits { shows(listed, line) }
-  }
 }
 
 // If `asked` is given, the total and the items are for those months alone.
@@ -98,16 +92,6 @@ pub fn Demand.new(client: Client, ledger: Ledger, asked: Span? = none) -> Demand
     }
   }
 
-  // The whole demand has an item for each group, and one for some months lists those that it
-  // splits.
-  claim if asked is some(months) {
-    result.split_items is some(list)
-      and lists_splits(list, ledger.arrears, linked_months(ledger.arrears), months)
-  } else {
-    result.split_items is none
-      and are_items_of(result.items, ledger.arrears, linked_months(ledger.arrears))
-  }
-
   // The lawyer is shown each deduction, whatever is left owed for its months.
   claim every line in ledger.lines {
     if line.deducted_for is not none { lists(result, line) }
@@ -122,55 +106,21 @@ pub fn Demand.new(client: Client, ledger: Ledger, asked: Span? = none) -> Demand
   claim result.conceded == Statement(client, ledger).conceded
   claim result.at_stake == Statement(client, ledger).at_stake
 
+  // The whole demand has an item for each group of months, and one for some months lists the groups
+  // that it splits. The rules below, which compare the two, rest on this.
+  claim if asked is some(months) {
+    result.split_items is some(list)
+      and lists_splits(list, ledger.arrears, linked_months(ledger.arrears), months)
+  } else {
+    result.split_items is none
+      and are_items_of(result.items, ledger.arrears, linked_months(ledger.arrears))
+  }
+
   arrears = if asked is some(months) { ledger.arrears.within(months) } else { ledger.arrears }
-  prove arrears.due == asked_due and arrears.credits == credits
   linked = linked_months(arrears)
-  prove every months in linked {
-    every month in months { 0 < arrears.due[month] == due[month] }
-  }
-
   items = linked.map(months => Item(ledger, months))
-  prove every at, item in items {
-    months_of(item) == linked[at] and lists_credits(ledger, item, linked[at])
-  }
-
-  prove every j, item in items {
-    every i in 0..j { are_separate(items[i], item) }
-  } by {
-    demand_item.apart_items(ledger, items[i], linked[i], item, linked[j])
-  }
-
-  prove every month in 0..month_count {
-    if arrears.best.may_be_short[month] {
-      any item in items { months_of(item).has(month) }
-    }
-  }
-
-  prove every at, item in items {
-    every shares: List<Share> {
-      if is_valid(asked_due, credits, shares) { left_owed(due, shares, item) == item.owed.units }
-    }
-  } by {
-    groups.group_is_owed(due, arrears, linked, at, shares)
-  }
-
-  prove every at, item in items {
-    item.owed.units == linked[at].sum(month => owed(arrears.due, arrears.best.shares, month))
-  } by {
-    groups.group_is_owed(due, arrears, linked, at, arrears.best.shares)
-  }
-
-  prove every line in ledger.lines {
-    every at, months in linked {
-      if could_pay(line.credit, months) {
-        any listed in items[at].credits { shows(listed, line) }
-      }
-    }
-  } by {
-    demand_item.credit_is_listed(ledger, items[at], months, line)
-  }
-
-  proof groups.groups_add_up(arrears, linked)
+  prove arrears.due == asked_due and arrears.credits == credits
+  proof demand_item.items_stand_alone(ledger, arrears, linked, items)
 
   Demand {
     client,
@@ -186,6 +136,14 @@ pub fn Demand.new(client: Client, ledger: Ledger, asked: Span? = none) -> Demand
     months_without_award: ledger.months_without_award,
   }
 }
+
+spec fn lists(demand: Demand, line: Line) -> Bool {
+  (any listed in demand.other_deductions { shows(listed, line) }) or any item in demand.items {
+    any listed in item.credits { shows(listed, line) }
+  }
+}
+
+// ## How a demand for some months compares with the whole demand
 
 // Months that take in every awarded one get the whole demand.
 pub proof fn all_awarded_months(client: Client, ledger: Ledger, asked: Span) {
@@ -229,18 +187,7 @@ pub proof fn nothing_is_given_up(client: Client, ledger: Ledger, asked: Span) {
       and linked_months(ledger.arrears) returns linked
       and part.split_items is some(listed)
       and listed.size == 0 {
-    prove groups.is_grouping(ledger.arrears, month_count, linked)
     prove every months in linked { not is_split(months, asked) }
-    groups.least_is_whole_groups(ledger.arrears, linked, asked, part.total.units)
-    prove whole.items.map(item => if lie_in(months_of(item), asked) { item.owed.units } else { 0 })
-      == linked.map(months => groups.owed_if_in(ledger.arrears, months, asked))
-  }
-}
-
-// ## The proof
-
-spec fn are_items_of(items: [Item], whole: Arrears, linked: [List<Month>]) -> Bool {
-  items.size == linked.size and every at, item in items {
-    months_of(item) == linked[at] and item.owed.units == group_owed(whole, linked[at])
+    demand_item.least_is_whole_items(ledger.arrears, linked, whole.items, asked, part.total.units)
   }
 }

@@ -1,8 +1,11 @@
 // One of a demand's items, and the payments and deductions that it lists.
 import json { Json }
+import ./arrears { Arrears }
 import ./calendar { Month, Span, month_count }
-import ./division { Credit, Share, is_allowed, owed }
-import ./groups { are_apart, choice_of, choose, is_ascending }
+import ./division { Credit, Share, is_allowed, is_least_owed, is_valid, owed }
+import ./groups {
+  are_apart, choice_of, choose, group_owed, is_ascending, is_grouping, is_split, lie_in,
+}
 import ./ledger { Ledger }
 import ./money { Cents, Money }
 import ./notice { Line }
@@ -119,7 +122,7 @@ pub spec fn lists_credits(ledger: Ledger, item: Item, months: [Int]) -> Bool {
     and every at, listed in item.credits { shows(listed, wanted[at]) }
 }
 
-pub spec fn could_pay(credit: Credit, months: [Int]) -> Bool {
+spec fn could_pay(credit: Credit, months: [Int]) -> Bool {
   credit.cents > 0 and any month in months { credit.months.first <= month <= credit.months.last }
 }
 
@@ -131,7 +134,94 @@ pub spec fn shows(listed: CreditLine, line: Line) -> Bool {
     and listed.amount.units == line.credit.cents
 }
 
+// They're the items of these groups of months, in order.
+pub spec fn are_items_of(items: [Item], arrears: Arrears, linked: [List<Month>]) -> Bool {
+  items.size == linked.size and every at, item in items {
+    months_of(item) == linked[at] and item.owed.units == group_owed(arrears, linked[at])
+  }
+}
+
 // ## The proof
+
+// `arrears` is the ledger's, or just the part of it that's in some months.
+pub proof fn items_stand_alone(
+  ledger: Ledger,
+  arrears: Arrears,
+  linked: [List<Month>],
+  items: [Item],
+) {
+  spec due = ledger.arrears.due
+
+  require is_grouping(arrears, month_count, linked), arrears.credits == ledger.arrears.credits
+  require every month, cents in arrears.due { cents == 0 or cents == due[month] }
+  require are_items_of(items, ledger.arrears, linked)
+  require every at, item in items { lists_credits(ledger, item, linked[at]) }
+
+  claim every j, item in items {
+    every i in 0..j { are_separate(items[i], item) }
+  } by {
+    apart_items(ledger, items[i], linked[i], item, linked[j])
+  }
+
+  claim every month in 0..month_count {
+    if arrears.best.may_be_short[month] {
+      any item in items { months_of(item).has(month) }
+    }
+  }
+
+  claim every at, item in items {
+    every shares: List<Share> {
+      if is_valid(arrears.due, arrears.credits, shares) {
+        left_owed(due, shares, item) == item.owed.units
+      }
+    }
+  } by {
+    groups.group_is_owed(due, arrears, linked, at, shares)
+  }
+
+  claim every line in ledger.lines {
+    every at, months in linked {
+      if could_pay(line.credit, months) {
+        any listed in items[at].credits { shows(listed, line) }
+      }
+    }
+  } by {
+    credit_is_listed(ledger, items[at], months, line)
+  }
+
+  claim items.sum(item => item.owed.units) == arrears.best.outstanding
+
+  prove every months in linked {
+    every month in months { 0 < arrears.due[month] == due[month] }
+  }
+
+  prove every at, item in items {
+    item.owed.units == linked[at].sum(month => owed(arrears.due, arrears.best.shares, month))
+  } by {
+    groups.group_is_owed(due, arrears, linked, at, arrears.best.shares)
+  }
+
+  groups.groups_add_up(arrears, linked)
+}
+
+// If the asked months split no item, the least that they can be owed is the sum of theirs.
+pub proof fn least_is_whole_items(
+  arrears: Arrears,
+  linked: [List<Month>],
+  items: [Item],
+  asked: Span,
+  cents: Int,
+) {
+  require is_grouping(arrears, month_count, linked), are_items_of(items, arrears, linked)
+  require every months in linked { not is_split(months, asked) }
+  require is_least_owed(arrears.due, arrears.credits, asked, cents)
+
+  claim cents == items.sum(item => if lie_in(months_of(item), asked) { item.owed.units } else { 0 })
+
+  groups.least_is_whole_groups(arrears, linked, asked, cents)
+  prove items.map(item => if lie_in(months_of(item), asked) { item.owed.units } else { 0 })
+    == linked.map(months => groups.owed_if_in(arrears, months, asked))
+}
 
 proof fn awards_less_credits(ledger: Ledger, months: [Month], chosen: [Bool]) {
   spec due = ledger.arrears.due
@@ -162,7 +252,7 @@ proof fn usable_by_months(credits: [Credit], months: [Month], chosen: [Bool], at
   prove every month in months { chosen[month] and is_chosen(chosen, month) }
 }
 
-pub proof fn credit_is_listed(ledger: Ledger, item: Item, months: [Month], line: Line) {
+proof fn credit_is_listed(ledger: Ledger, item: Item, months: [Month], line: Line) {
   require lists_credits(ledger, item, months),
     ledger.lines.has(line),
     could_pay(line.credit, months)
@@ -170,13 +260,7 @@ pub proof fn credit_is_listed(ledger: Ledger, item: Item, months: [Month], line:
   claim any listed in item.credits { shows(listed, line) }
 }
 
-pub proof fn apart_items(
-  ledger: Ledger,
-  first: Item,
-  firsts: [Month],
-  second: Item,
-  seconds: [Month],
-) {
+proof fn apart_items(ledger: Ledger, first: Item, firsts: [Month], second: Item, seconds: [Month]) {
   require months_of(first) == firsts, lists_credits(ledger, first, firsts)
   require months_of(second) == seconds, lists_credits(ledger, second, seconds)
   require every earlier in firsts {
