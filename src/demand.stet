@@ -187,7 +187,6 @@ pub proof fn nothing_is_given_up(client: Client, ledger: Ledger, asked: Span) {
       and linked_months(ledger.arrears) returns linked
       and part.split_items is some(listed)
       and listed.size == 0 {
-    prove every months in linked { not is_split(months, asked) }
     demand_item.least_is_whole_items(ledger.arrears, linked, whole.items, asked, part.total.units)
   }
 }

@@ -191,6 +191,7 @@ pub proof fn items_stand_alone(
 
   claim items.sum(item => item.owed.units) == arrears.best.outstanding
 
+  // A month that may be short has an award in `arrears`, so it has the same one in the ledger.
   prove every months in linked {
     every month in months { 0 < arrears.due[month] == due[month] }
   }
@@ -219,8 +220,6 @@ pub proof fn least_is_whole_items(
   claim cents == items.sum(item => if lie_in(months_of(item), asked) { item.owed.units } else { 0 })
 
   groups.least_is_whole_groups(arrears, linked, asked, cents)
-  prove items.map(item => if lie_in(months_of(item), asked) { item.owed.units } else { 0 })
-    == linked.map(months => groups.owed_if_in(arrears, months, asked))
 }
 
 proof fn awards_less_credits(ledger: Ledger, months: [Month], chosen: [Bool]) {

@@ -105,6 +105,7 @@ pub fn divide(due: Dues, credits: [Credit]) -> Division {
   var shares = List<Share>(), open = OpenMonths()
   var still_owed: List<Cents> = due, unspent = credits.map(credit => credit.cents)
   for turn, credit in order {
+    // Each share closes a month or uses up a credit, so the list of them stays short.
     invariant shares.size + open.open_count() <= turn + month_count
     invariant is_tallied(due, credits, shares, still_owed, unspent)
     invariant every month in 0..month_count { open.is_open(month) or still_owed[month] == 0 }
@@ -125,6 +126,8 @@ pub fn divide(due: Dues, credits: [Credit]) -> Division {
       decreases unspent[credit] + open.open_count()
       invariant shares.size + open.open_count()
         <= turn + month_count + if unspent[credit] == 0 { 1 } else { 0 }
+
+      // The two running totals always match the shares.
       invariant is_tallied(due, credits, shares, still_owed, unspent)
 
       // So no month that this credit passes over was paid by one that could have gone later.
