@@ -1,19 +1,26 @@
 # Benefit Arrears Checker
 
-An HTTP service for a legal clinic, on Postgres. Caseworkers enter a client's appeal awards and the
-agency's payment notices. It works out the least and the most that could still be owed for each month,
-and gives a supervising lawyer an itemized demand and a ranking of clients. A lawyer can dispute a
-deduction, and collect what the agency concedes.
-NOTES.md says how it reads the spec where that's silent.
+After a client wins a benefits appeal, the agency often pays the arrears in lump sums, and doesn't say how
+much of each is for which month. This service helps a legal clinic find out what's still owed. Caseworkers
+enter the client's awards and the agency's payment notices, and it works out the least and the most that
+could still be owed for each month. A supervising lawyer gets an itemized demand to send to the agency, and a
+ranking of clients by what's outstanding. A lawyer can also dispute a deduction, and demand what the agency
+concedes.
+
+It's an HTTP service that keeps its data in Postgres. NOTES.md has the rules that must always hold, and the
+finer ones that aren't here.
 
 ## Running it
 
-    export ADMIN_TOKEN=$(openssl rand -hex 16)   # signs in as the first lawyer
-    stet run        # serves http://127.0.0.1:8080, on a development database
-    stet release    # or builds it into out/, to run on the Postgres that DATABASE_URL names
+Make up a token for the first lawyer, who's called the admin, and start the server. It listens at
+http://127.0.0.1:8080, and uses a development database.
 
-HOST and PORT change where it listens, and HOSTS lists the names that it answers to. With the same
-ADMIN_TOKEN in another shell:
+    export ADMIN_TOKEN=$(openssl rand -hex 16); echo $ADMIN_TOKEN
+    stet run
+
+In another shell, export the same ADMIN_TOKEN. Then enter a client who was awarded 800 a month for January to
+April. The agency has paid 1,800 for the first three months together, after deducting a fee of 200, and 650
+for April. Each reply is the new entry's id, such as `{"id":1}`.
 
     api() { curl -s -H "Authorization: Bearer $ADMIN_TOKEN" "127.0.0.1:8080$@"; echo; }
     api /clients --json '{"name": "Rosa Diaz"}'
@@ -23,19 +30,45 @@ ADMIN_TOKEN in another shell:
       "months": "2025-01/2025-03", "paid": 1800, "deductions": [{"reason": "Fee", "amount": 200}]}'
     api /clients/1/notices --json '{"reference": "N-2", "issued_on": "2025-11-01",
       "months": "2025-04", "paid": 650}'
+
+The statement says where each month stands. The replies here show only the fields that matter.
+
     api /clients/1/statement
+
+```json
+{"awarded": 3200.00, "paid": 2450.00, "deducted": 200.00, "outstanding": 550.00, "months": [
+  {"month": "2025-01", "least_owed": 0.00, "most_owed": 400.00, "status": "uncertain"},
+  {"month": "2025-02", "least_owed": 0.00, "most_owed": 400.00, "status": "uncertain"},
+  {"month": "2025-03", "least_owed": 0.00, "most_owed": 400.00, "status": "uncertain"},
+  {"month": "2025-04", "least_owed": 150.00, "most_owed": 150.00, "status": "certainly_underpaid"}]}
+```
+
+A month is `certainly_underpaid` if it's short however the payments are shared out, and `settled` if there's
+no doubt that it's paid in full. Otherwise it's `uncertain`, and may or may not be short. Nobody can say which
+of January to March is short, but together they certainly lack 400.00. So the demand has one item for those
+three months, and another for April.
+
     api /clients/1/demand
+
+```json
+{"total": 550.00, "items": [
+  {"months": [{"month": "2025-01"}, {"month": "2025-02"}, {"month": "2025-03"}], "awarded": 2400.00,
+    "credits": [{"reference": "N-1", "amount": 1800.00},
+      {"reference": "N-1", "amount": 200.00, "deducted_for": "Fee"}],
+    "owed": 400.00},
+  {"months": [{"month": "2025-04"}], "awarded": 800.00,
+    "credits": [{"reference": "N-2", "amount": 650.00}],
+    "owed": 150.00}]}
+```
+
+An item's `credits` are the payments and deductions that could count toward its months. The ranking lists the
+clinic's clients, with whoever is owed the most first.
+
     api /ranking
 
-April is `certainly_underpaid`, by 150.00. January to March are each `uncertain`, at 0.00 to 400.00,
-but together they're certainly 400.00 short. So the demand has two items, and comes to 550.00.
-
-To upgrade, stop every copy of the old build first. One from before disputes would credit conceded money
-and leave the ranking stale, so it won't start once the database has been upgraded.
-
-**Whatever is already on file stays readable and counts as before,** even if it would now be refused. That
-includes a name that can't be seen, and two notices or two disputes that now count as the same. Nothing
-points those out, so void one of a pair if it was a mistake.
+```json
+{"items": [{"id": 1, "name": "Rosa Diaz", "outstanding": 550.00}]}
+```
 
 ## Routes
 
@@ -56,6 +89,8 @@ points those out, so void one of a pair if it was a mistake.
 | `POST` or `GET /accounts` | Lawyer | Adds `{"name": "Ann", "role": "caseworker"}` or a `lawyer`, or lists them |
 | `POST` or `DELETE /accounts/:id/token` | Lawyer | Issues a new bearer token, or revokes it. For the admin, change ADMIN_TOKEN instead |
 | `GET /healthz` | Anyone | Says that the server is up |
+
+An entry is never edited or deleted. To mend a mistake, void the entry and enter it again.
 
 A lawyer can use a caseworker's routes on any client. `months` is one month or a span with both ends
 included. A notice's `paid` is what reached the client. A deduction settles the award just as money paid
@@ -152,6 +187,19 @@ different one under that key gets 409 `key_reused`. A request that was refused i
 assigning a client back to an earlier caseworker. Reassigning honors the key so that a late retry can't undo
 a newer assignment. Issuing or revoking a token ignores the key, and is carried out every time.
 
+## Deploying and upgrading
+
+`stet release` builds the server into out/, to run on the Postgres that DATABASE_URL names. HOST and PORT
+change where it listens, and HOSTS lists the names that it answers to. The largest file that the quotas allow
+takes about a second for a statement or a demand.
+
+To upgrade, stop every copy of the old build first. One from before disputes would credit conceded money
+and leave the ranking stale, so it won't start once the database has been upgraded.
+
+**Whatever is already on file stays readable and counts as before,** even if it would now be refused. That
+includes a name that can't be seen, and two notices or two disputes that now count as the same. Nothing
+points those out, so void one of a pair if it was a mistake.
+
 ## Limits
 
 - **Two references are two notices.** One payment that's entered under both, such as a letter and its
@@ -160,6 +208,11 @@ a newer assignment. Issuing or revoking a token ignores the key, and is carried 
   Different letters that look alike, such as a Latin A and a Cyrillic А, don't clash, and make two notices.
 - **Reworded grounds make another dispute.** 100 on "Waived" and 100 on "Fee waived" are both accepted, if
   the deduction has room. One concession that's recorded under both is demanded twice. Void one of them.
+- **The ranking can change between its pages.** An entry that's made while someone pages through it can leave
+  a client off every page, or put them on two.
+- **An unknown query field is ignored.** So `month=`, in place of `months=`, gets the whole demand. The only sign
+  is that the reply has no `months` and no `split_items`.
+- **`GET /accounts` doesn't show whose token is revoked,** and a client can be assigned to such an account.
 - **Revoking ends that account's token alone.** Accounts that a lawyer added, and tokens that they
   issued to others, keep working. So when a lawyer leaves, look over `GET /accounts` and replace every
   token, including ADMIN_TOKEN.
@@ -170,10 +223,21 @@ a newer assignment. Issuing or revoking a token ignores the key, and is carried 
 
 ## What's proved, and what's tested
 
-A *division* shares out the payments and deductions so that each counts only toward its own months, no
-cent counts twice, and no month gets more than its award. It's *valid* if no other leaves less owed.
+The amounts in a statement and a demand are proved. That means that a computer has checked a mathematical
+argument that they're right for every possible file. So if the entries are complete and correct, the agency
+can't explain away a demand by saying which months its payments were for. However it shares them out among the
+months that its notices cover, it still owes at least that much. The whole demand also leaves nothing out,
+once every payment and deduction has counted as far as it can. Nothing proves that the entries match the
+agency's letters. Saving them, reading them back and deciding who may see them are only tested, which means
+that they were tried on many examples.
 
-These are **proved** for any awards, notices and disputes, from the entries as they're read to the report.
+The rest of this section says exactly where that line falls. A *division* shares out the payments and
+deductions so that each counts only toward its own months, no cent counts twice, and no month gets more than
+its award. It's *valid* if no other leaves less owed.
+
+### Proved
+
+These hold for any awards, notices and disputes, from the entries as they're read to the report.
 
 *Awards and notices*
 - Each month has the amount of the last award that names it, by date and then by order of entry. So a
@@ -192,8 +256,9 @@ These are **proved** for any awards, notices and disputes, from the entries as t
   leave it owed.
 - A month is called certainly underpaid if no division could cover it, and only then. It's called
   settled if every valid one covers it, and only then.
-- It has every month that an award names, once and in order. `awarded`, `paid` and `deducted` add up the
-  entries, with concessions taken off `deducted`. `unapplied` is the credited money that no month received.
+- It has every month that an award names, once and in order, and no other. `awarded`, `paid` and `deducted`
+  add up the entries, with concessions taken off `deducted`. `unapplied` is the credited money that no
+  month received.
 - `months_without_award` has just the months that a notice covers and no award names, in order and in
   the fewest spans.
 
@@ -209,20 +274,21 @@ These are **proved** for any awards, notices and disputes, from the entries as t
 - Its `split_items` has each item of the whole demand with months both inside and outside those asked for,
   with its span and its amount, and no other. If there's none, its total is the sum of the whole demand's items
   that lie in those months. That each is listed once, and earliest first, is only tested.
-- Every deduction is listed, in an item or in `other_deductions`. Each dispute is listed once, with its
-  notice's reference and its deduction's months and reason.
+- Every deduction is listed, in an item or in `other_deductions`, even at 0.00. Each dispute is listed once,
+  with its notice's reference and its deduction's months and reason.
 - It agrees with the statement on each month that it shows, and on `conceded`, `at_stake`, `unapplied` and
   `months_without_award`.
 
 *Disputes*
 - Raising a dispute changes no credit, and neither `conceded` nor the total outstanding.
 - `conceded` is the sum of what the outcomes concede.
-- Conceding every open dispute in full adds exactly `at_stake` to the whole demand. It may add less, or
-  nothing, to a demand for some months.
+- Conceding every open dispute in full adds exactly `at_stake` to the whole demand. That isn't so of a
+  demand for some months, to which it may add less, or nothing.
 - The check on a new dispute passes only when it fits in the deduction, beside what's already open or
   conceded, and always passes then. Finding the deduction and its disputes is only tested.
 - The check for a repeated dispute finds the lowest id of those that are open or won, for the same amount of
-  the same deduction and on grounds that read the same, and nothing if there's none.
+  the same deduction and on grounds that read the same, and nothing if there's none. How a text is read is
+  only tested.
 
 *The ranking*
 - Every entry, outcome or voiding works out the client's total, `at_stake` and `months_without_award` again,
@@ -234,36 +300,38 @@ a payment that's entered under two references, or a concession that's entered on
 They don't see what a SQL statement does, or how JSON is read and written. They don't rule out a request that
 fails or runs out of time. They trust a few claims that Stet's library makes of itself, such as those on sorting.
 
-**Checked at run time,** by the database: a client has no two notices in force with the same reference,
-no outcome concedes more than was disputed, and an entry is never edited or deleted, other than by
+### Checked as it runs
+
+The database checks that a client has no two unvoided notices with the same reference, apart from case and outer
+spaces, and that no outcome concedes more than was disputed. It lets no entry be edited or deleted, other than by
 voiding it once or deciding a dispute once. On every change and every statement or demand, the service
 checks that no deduction's open and conceded amounts exceed it, and that no disputed notice is voided.
 
-**Only tested:**
-- That the papers which are read are the client's entries, each once and without the voided ones, and
-  that the routes send the reports that were made of them. Drawn files with revisions, deductions, disputes
-  and voided entries go through the server, and are compared with a model that tries every division.
-- Which disputes, outcomes and voidings are refused, and with what, even when they arrive at once.
-- That `at_stake` is from 0 to the sum of the open amounts, and the ranking's two orders.
-- That each client's amounts and `months_without_award` reach the ranking, also through crashes and entries
-  made at the same time, and that the five routes on accounts and clients leave them alone.
-- That an upgrade gives the ranking `months_without_award` for the files that are already there. A migration
-  works it out in SQL, and is compared with the model on drawn files.
-- That the route passes on a demand's `months`, and refuses any that it can't read. The demand for each
-  span of a drawn file is compared with the model.
-- That a demand's items are as small as they can be and have no settled month, and that its
-  `other_deductions` have the rest once each and nothing else.
-- Reading months, amounts and text, and refusing an entry that can't be right, or a text with no visible
-  letter or digit.
-- Which texts read the same. That's tried on each character that Unicode assigns, apart from those for private
-  use, and on drawn spellings. A new notice is checked against all of the client's unvoided ones, even one that
-  arrives at the same time.
-- That what's on file is listed and counted as before, even if it would now be refused.
-- That a new award is checked against all of the client's unvoided awards of its day, even one that
-  arrives at the same time, and that entering an award again changes no report.
-- That every route refuses a token that's revoked or replaced while the request is on its way, and that
-  revoking or replacing one is carried out whatever its idempotency key.
-- Who may see and change what, and that no reply to a caseworker depends on what another's files say.
-  The exception is an id, as the limits above say.
+### Only tested
 
-The largest file that the quotas allow takes about a second for a statement or a demand.
+- The papers that are read are the client's entries, each once and without the voided ones, and the routes send
+  the reports that were made of them. Random files with revisions, deductions, disputes and voided entries go
+  through the server, and are compared with a slow model that tries every division.
+- Entries, outcomes and voidings get the right refusals in the right order, even when they arrive at once.
+- `at_stake` is from 0 to the sum of the open amounts, and the ranking is sorted rightly in both of its orders.
+- Each client's amounts and `months_without_award` reach the ranking, also through crashes and entries
+  made at the same time. The five routes on accounts and clients leave them alone.
+- An upgrade gives the ranking `months_without_award` for the files that are already there. A migration
+  works it out in SQL, and is compared with the model on random files.
+- The route passes on a demand's `months`, and refuses any that it can't read. The demand for each
+  span of a random file is compared with the model.
+- A demand's items are as small as they can be and have no settled month, and its `other_deductions` have the
+  rest once each and nothing else.
+- Months, amounts and text are read rightly. An entry that can't be right is refused, and so is a text with no
+  visible letter or digit.
+- Texts read the same just when this page and NOTES.md say so. That's tried on each character that Unicode
+  assigns, apart from those for private use, and on random spellings. A new notice is checked against all of the
+  client's unvoided ones, even one that arrives at the same time.
+- What's on file is listed and counted as before, even if it would now be refused.
+- A new award is checked against all of the client's unvoided awards of its day, even one that
+  arrives at the same time, and entering an award again changes no report.
+- An entry or a reassignment that's retried with its idempotency key is carried out once.
+- Every route refuses a token that's revoked or replaced while the request is on its way, and revoking or
+  replacing one is carried out whatever its idempotency key.
+- Each caller can see and change only what the table of routes allows. No reply to a caseworker depends on what
+  another's files say, apart from its ids.

@@ -12,6 +12,8 @@ pub fn add_routes(edit router: http.Router<Bearer>) {
   router.change("POST /clients", add_client)
   router.read("GET /clients", list_clients)
   router.query("GET /clients/:id", show_client)
+
+  // This honors its idempotency key, so that a late retry can't undo a newer assignment.
   router.change("PUT /clients/:id/caseworker", reassign)
 }
 
